@@ -1,0 +1,15 @@
+# Notes
+
+## Open questions about the spec
+- **Does being told once count as not being passed over?** Taken as yes, for as long as the item stays in stock, even if its price moves. Otherwise every wave would go to the same people. Once it has sold out and come back, they are first again.
+- **Does a purchase above the shopper's price end the watch?** Taken as yes. A variant is a size and a color, and someone who has bought one doesn't want to hear about the others.
+- **Is "the same item" a product or a variant?** Taken as a variant. Each has its own waves, so a shopper who accepts red and blue is told about both.
+
+## Rules that must always hold
+1. While I'm connected, nobody who asked after me is told about an item before I am.
+2. I'm never told about something that's sold out, above my price, or in a size or color that I didn't ask for.
+3. Once I buy any variant that my watch accepts, that watch is over for all of them.
+4. A few items never summon a crowd: a wave is no larger than the stock times the notices that one sale takes.
+5. If stock is left after the pause, the next people in line are told.
+6. I don't lose my place in line, or a notice that still stands, to a dropped connection or a restart.
+7. Only the shop can publish stock and purchases, and only I can see or change my watches.
