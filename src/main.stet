@@ -1,0 +1,41 @@
+// broker --listen HOST:PORT [--data DIR]
+//
+// Tells waiting shoppers about restocks, in waves that are sized to the stock. README.md describes
+// the protocol and the settings.
+import cli
+import net
+import system
+import tasks
+import server/listener
+import server/saved_state
+import ./state { database }
+import ./talk
+
+data Options is cli.Cli {
+  listen: net.Address,  // where the shop and the shoppers connect
+  data: cli.File?,      // the folder for the broker's data (data by default)
+}
+
+fn serve(options: Options, credentials: talk.Credentials) {
+  has_listened = listener.serve(
+    options.listen.host,
+    options.listen.port,
+    talk.options,
+    port => Console.line("listening on {options.listen.line_with_port(port)}"),
+    connection => talk.handle_connection(edit connection, credentials),
+    talk.send_goodbye,
+  )
+  if not has_listened { tasks.quit(1) }
+}
+
+// The exit code is 2 for a bad setting, 3 if the data is in use, 4 if it's damaged, and 1 for any
+// other failure.
+fn main() {
+  system.private_file_modes()  // so that this machine's other users can't read what it saves
+  options = cli.read<Options>("broker")
+  credentials = talk.Credentials.from_env()
+  data: Path = options.data?.path() else "data"
+  with saved_state.Store = database.open_in(data, saved_state.Options {}) {
+    database.upkeep().run(() => serve(options, credentials))
+  }
+}

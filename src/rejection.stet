@@ -1,0 +1,6 @@
+// Why a request was rejected. The client gets "ERR" and the case's name.
+pub type Rejection =
+  | unknown  // This client has no such command, or it has the wrong number of words.
+  | denied   // The sign-in is wrong.
+  | bad      // A name or a number is malformed or out of range.
+  | full     // A quota has been reached.

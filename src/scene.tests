@@ -1,0 +1,43 @@
+// Helpers for the tests that run the real main on a simulated network, disk and clock.
+import server/scenarios { close, power_loss, start, write_bytes }
+import ./main
+
+pub const shop_token = "the-shop-s-secret-token"
+
+pub fn with_broker(scene: fn()) {
+  scenarios.run(
+    main.main,
+    settings: ["--listen", "127.0.0.1:8090", "SHOP_TOKENS=shop:{shop_token}"],
+    () => {
+      connect_shop()
+      scene()
+    },
+  )
+}
+
+// Sends a line on the named connection, which stays open, and returns what comes back.
+pub fn send(connection: Str, line: Str) -> Text {
+  write_bytes(connection, "{line}\n", 5s).bytes().utf8_lossy().trim_end()
+}
+
+fn connect_shop() { expect send("shop", "SHOP {shop_token}") == "OK" }
+
+pub fn reconnect_shop() {
+  close("shop")
+  connect_shop()
+}
+
+// Cuts the power and starts the broker again. Only the shop reconnects.
+pub fn restart() {
+  power_loss()
+  start([])
+  reconnect_shop()
+}
+
+pub fn publish(line: Str) { expect send("shop", line) == "OK" }
+
+// Returns one field of an item's status.
+pub fn status(item: Str, field: Str) -> Text {
+  reply = send("shop", "STATUS {item}")
+  reply.words().filter_map(word => word.strip_prefix("{field}="))[0]
+}

@@ -1,0 +1,30 @@
+// Serves a connection from the shop. A write gets its reply only once it's on disk.
+import server/listener
+import server/rules
+import ./catalog { Item }
+import ./protocol
+import ./reply
+import ./state { database, State }
+import ./stock
+
+pub fn serve(edit connection: listener.Connection) {
+  connection.send("OK\n")
+  loop {
+    connection.mark_idle()
+    line = connection.read_line(protocol.max_line_size)
+    if not reply.send(edit connection, () => respond(line)) { return }
+  }
+}
+
+fn respond(line: [u8]) -> Text {
+  match protocol.parse_shop_request(line) {
+    :stock(item, quantity, price) => database.change(rules.no_caller(), (state, tx) => {
+      tx.allow_when_full()  // Shoppers who fill the memory mustn't keep the stock out of date.
+      stock.publish(edit state, item, quantity, price)
+      "OK"
+    })
+    :status(item) => status(database.state(), item)
+  }
+}
+
+fn status(state: State, item: Item) -> Text { "OK stock={state.offers.get(item)?.quantity else 0}" }

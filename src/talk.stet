@@ -1,0 +1,54 @@
+// Signs a connection in, and hands it to the code for that kind of client.
+import net
+import server/auth_throttle
+import server/config
+import server/listener
+import ./protocol
+import ./rejection { Rejection }
+import ./shop
+
+pub const options: listener.Options = listener.Options {
+  request_read_timeout: 30s,
+  shutdown_timeout: 4s,
+  files_per_connection: 0,
+}
+
+pub type Credentials { shop_tokens: config.Tokens }
+
+pub fn Credentials.from_env() -> Credentials {
+  Credentials { shop_tokens: config.tokens_from_env("SHOP_TOKENS") }
+}
+
+type Client = shop
+
+pub fn handle_connection(edit connection: listener.Connection, credentials: Credentials) {
+  connection.mark_idle()
+  line = connection.read_line(protocol.max_line_size)
+  client = identify(connection.socket, line, credentials) catch reason {
+    return connection.send("ERR {reason.name}\n")
+  }
+
+  // A client may be silent for weeks. TCP keepalive drops a dead one.
+  connection.idle_timeout = forever
+  match client {
+    :shop => shop.serve(edit connection)
+  }
+}
+
+fn identify(socket: net.Conn, line: [u8], credentials: Credentials) -> Client fails Rejection {
+  match protocol.parse_sign_in(line) {
+    :shop(token) => match auth_throttle.verify_token_text(socket, token, credentials.shop_tokens) {
+      :valid(_) => :shop
+      :invalid | :try_later => fail Rejection.denied
+    }
+  }
+}
+
+// The listener calls this whenever a connection ends, unless handle_connection returned normally.
+pub fn send_goodbye(socket: net.Conn, reason: listener.EndReason) {
+  match reason {
+    :full => _ = Net.write(socket, "ERR full\n")
+    :too_long => _ = Net.write(socket, "ERR long\n")
+    :draining | :idle | :stopped(_) | :closed | :aborted => {}
+  }
+}
