@@ -1,6 +1,6 @@
 // Tests of the protocol, against the real main.
 import server/scenarios { checkpoint, close, send_sigterm, write_bytes }
-import ./scene { publish, restart, send, shop_token, status, with_broker }
+import ./scene { publish, restart, send, shop_token, sign_in, signature, status, with_broker }
 
 with scenarios
 
@@ -23,6 +23,9 @@ test "a stranger is cut off, and its later lines aren't run" {
   with_broker(() => {
     for (line, refusal) in [
       ("SHOP {shop_token}x", "ERR denied\n"),
+      ("SHOPPER ann {signature("bo")}", "ERR denied\n"),
+      ("SHOPPER ann {signature("ann")[..2]}", "ERR denied\n"),
+      ("SHOPPER ann {shop_token}", "ERR denied\n"),
       ("STOCK coat M red 3 5000", "ERR unknown\n"),
       ("x".repeat(5_000), "ERR long\n"),
     ] {
@@ -60,5 +63,51 @@ test "a shutdown doesn't wait for an idle client" {
     expect since.exit_codes() == [0]
     elapsed_ms = checkpoint().at - since.at
     expect elapsed_ms < 1000
+  })
+}
+
+// ## Watches
+
+test "a watch that's sent again keeps its ticket, even after a power failure" {
+  with_broker(() => {
+    expect sign_in("ann") == "OK"
+    expect send("ann", "WATCH coat M,L * 5000") == "OK 1"
+    expect send("ann", "WATCH coat M,L * 6000") == "OK 2"
+
+    restart()
+    close("ann")
+    expect sign_in("ann") == "OK"
+    expect send("ann", "WATCH coat L,M,L * 5000") == "OK 1"
+    expect send("ann", "LIST") == "OK 2\nWATCH 1 coat L,M * 5000\nWATCH 2 coat L,M * 6000"
+  })
+}
+
+test "only its owner can see or cancel a watch" {
+  with_broker(() => {
+    for shopper in ["ann", "bo"] { expect sign_in(shopper) == "OK" }
+    expect send("ann", "WATCH coat M red 5000") == "OK 1"
+    expect send("bo", "LIST") == "OK 0"
+    expect send("bo", "UNWATCH 1") == "ERR missing"
+
+    expect send("ann", "UNWATCH 1") == "OK"
+    expect send("ann", "LIST") == "OK 0"
+    expect send("ann", "WATCH coat M red 5000") == "OK 2"
+  })
+}
+
+test "a shopper can't speak for the shop" {
+  with_broker(() => {
+    expect sign_in("ann") == "OK"
+    expect send("ann", "STOCK coat M red 3 5000") == "ERR unknown"
+    expect status("coat M red", "stock") == "0"
+  })
+}
+
+test "a shopper may have 100 watches" {
+  with_broker(() => {
+    expect sign_in("ann") == "OK"
+    for price in 1..=100 { expect send("ann", "WATCH coat * * {price}") == "OK {price}" }
+    expect send("ann", "WATCH hat * * 1") == "ERR full"
+    expect send("ann", "WATCH coat * * 7") == "OK 7"
   })
 }

@@ -1,17 +1,26 @@
-// Parses a line into a request. README.md describes the commands.
+// Parses requests, and writes the lines that describe the state. README.md describes the commands.
+import codec
 import ./catalog { Item, Name, Price, Quantity }
 import ./rejection { Rejection }
+import ./state { Place, Ticket, Watch }
+import ./wish { Choice, Wish }
 
 pub const max_line_size = 4_096
 
 // A connection's first line.
-pub type SignIn = shop(token: Text)
+pub type SignIn = shop(token: Text) | shopper(name: Name, signature: List<u8>)
 
 pub type ShopRequest = stock(item: Item, quantity: Quantity, price: Price) | status(item: Item)
+
+pub type ShopperRequest = watch(product: Name, wish: Wish) | unwatch(ticket: Ticket) | list
+
+// ## Requests
 
 pub fn parse_sign_in(line: [u8]) -> SignIn {
   match words_of(line) {
     ["SHOP", token] => :shop(token)
+    ["SHOPPER", name, signature] =>
+      :shopper(parse_name(name), codec.from_hex(signature) else fail Rejection.denied)
     else => fail Rejection.unknown
   }
 }
@@ -25,10 +34,30 @@ pub fn parse_shop_request(line: [u8]) -> ShopRequest {
   }
 }
 
+pub fn parse_shopper_request(line: [u8]) -> ShopperRequest {
+  match words_of(line) {
+    ["WATCH", product, sizes, colors, max_price] => :watch(parse_name(product), Wish {
+      sizes: parse_choice(sizes),
+      colors: parse_choice(colors),
+      max_price: parse_price(max_price),
+    })
+    ["UNWATCH", ticket] => :unwatch(parse_number(ticket))
+    ["LIST"] => :list
+    else => fail Rejection.unknown
+  }
+}
+
 fn words_of(line: [u8]) -> List<Str> { (line.utf8() else fail Rejection.unknown).words().list() }
 
 fn parse_item(product: Str, size: Str, color: Str) -> Item {
   (parse_name(product), parse_name(size), parse_name(color))
+}
+
+fn parse_choice(word: Str) -> Choice {
+  if word == "*" { return :anything }
+  var names = word.split(',').map(name => parse_name(name)).sorted()
+  names.dedup()
+  :one_of(names)
 }
 
 fn parse_name(word: Str) -> Name { Name.of(word) else fail Rejection.bad }
@@ -38,3 +67,22 @@ fn parse_number(word: Str) -> Int { word.parse_digits(10) else fail Rejection.ba
 fn parse_price(word: Str) -> Price { Price.of(parse_number(word)) else fail Rejection.bad }
 
 fn parse_quantity(word: Str) -> Quantity { Quantity.of(parse_number(word)) else fail Rejection.bad }
+
+// ## Replies
+
+pub fn watch_list(rows: [(Place, Watch)]) -> Text {
+  var text = "OK {rows.size}"
+  for ((product, ticket), watch) in rows {
+    Wish { sizes, colors, max_price } = watch.wish
+    text.add("\nWATCH {ticket} {product} {choice_word(sizes)} {choice_word(colors)} {max_price}")
+  }
+
+  text
+}
+
+fn choice_word(choice: Choice) -> Text {
+  match choice {
+    :anything => "*"
+    :one_of(names) => names.join(",")
+  }
+}

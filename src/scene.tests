@@ -1,13 +1,21 @@
 // Helpers for the tests that run the real main on a simulated network, disk and clock.
+import codec
+import sha256
 import server/scenarios { close, power_loss, start, write_bytes }
 import ./main
 
 pub const shop_token = "the-shop-s-secret-token"
+const shopper_key = "the-key-that-signs-shoppers"
 
 pub fn with_broker(scene: fn()) {
   scenarios.run(
     main.main,
-    settings: ["--listen", "127.0.0.1:8090", "SHOP_TOKENS=shop:{shop_token}"],
+    settings: [
+      "--listen",
+      "127.0.0.1:8090",
+      "SHOP_TOKENS=shop:{shop_token}",
+      "SHOPPER_KEY={shopper_key}",
+    ],
     () => {
       connect_shop()
       scene()
@@ -41,3 +49,8 @@ pub fn status(item: Str, field: Str) -> Text {
   reply = send("shop", "STATUS {item}")
   reply.words().filter_map(word => word.strip_prefix("{field}="))[0]
 }
+
+pub fn signature(shopper: Str) -> Text { codec.hex(sha256.hmac(shopper_key, shopper).to_send()) }
+
+// Opens a connection with the shopper's name, and returns what it's sent.
+pub fn sign_in(shopper: Str) -> Text { send(shopper, "SHOPPER {shopper} {signature(shopper)}") }

@@ -1,18 +1,31 @@
 // The broker's data, and the rules that every change to it has to follow.
 import server/saved_state
 import server/store
-import ./catalog { Item, Price, Quantity }
+import ./catalog { Item, Name, Price, Quantity }
+import ./wish { Wish }
 
 // An item that's in stock. `restock` is new each time that it comes back after selling out.
 pub data Offer { quantity: Quantity, price: Price, restock: Int } where quantity > 0
 
+// Tickets are given out in order, so a product's watches sort from the longest-waiting.
+pub type Ticket = Int
+pub type Place = (Name, Ticket)
+pub data Watch { shopper: Name, wish: Wish }
+
+pub data WatchIndexes { shopper: store.Index<Name> }
+
+pub WatchIndexes is store.Indexes<Place, Watch> {
+  fn add_keys(edit self, _place: Place, watch: Watch) { @shopper.add(watch.shopper) }
+}
+
 // Each series counts up from 1, and never gives a number twice.
-pub type Series = restock
+pub type Series = restock | ticket
 
 pub type State {
   // An item that's sold out has no row.
   pub offers: store.Table<Item, Offer> = store.Table(),
 
+  pub watches: store.Table<Place, Watch, store.InMemory, WatchIndexes> = store.Table(),
   last_numbers: store.Table<Text, Int> = store.Table(),
 }
 

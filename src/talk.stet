@@ -1,11 +1,15 @@
 // Signs a connection in, and hands it to the code for that kind of client.
+import keys
 import net
+import settings
 import server/auth_throttle
 import server/config
 import server/listener
+import ./catalog { Name }
 import ./protocol
 import ./rejection { Rejection }
 import ./shop
+import ./shopper
 
 pub const options: listener.Options = listener.Options {
   request_read_timeout: 30s,
@@ -13,13 +17,19 @@ pub const options: listener.Options = listener.Options {
   files_per_connection: 0,
 }
 
-pub type Credentials { shop_tokens: config.Tokens }
+// The shop vouches for a shopper by signing their name with `shopper_key`.
+pub type Credentials { shop_tokens: config.Tokens, shopper_key: keys.Key }
 
 pub fn Credentials.from_env() -> Credentials {
-  Credentials { shop_tokens: config.tokens_from_env("SHOP_TOKENS") }
+  shopper_key = Keys.get("SHOPPER_KEY") else fail settings.invalid("SHOPPER_KEY", "is required")
+  if not keys.has_min_size(shopper_key, 16) {
+    fail settings.invalid("SHOPPER_KEY", "needs at least 16 bytes")
+  }
+
+  Credentials { shop_tokens: config.tokens_from_env("SHOP_TOKENS"), shopper_key }
 }
 
-type Client = shop
+type Client = shop | shopper(Name)
 
 pub fn handle_connection(edit connection: listener.Connection, credentials: Credentials) {
   connection.mark_idle()
@@ -32,6 +42,7 @@ pub fn handle_connection(edit connection: listener.Connection, credentials: Cred
   connection.idle_timeout = forever
   match client {
     :shop => shop.serve(edit connection)
+    :shopper(name) => shopper.serve(edit connection, name)
   }
 }
 
@@ -40,6 +51,15 @@ fn identify(socket: net.Conn, line: [u8], credentials: Credentials) -> Client fa
     :shop(token) => match auth_throttle.verify_token_text(socket, token, credentials.shop_tokens) {
       :valid(_) => :shop
       :invalid | :try_later => fail Rejection.denied
+    }
+    :shopper(name, signature) => {
+      verified = keys.verify(credentials.shopper_key, name, signature) catch e {
+        Log.line("can't check a signature: {e}")
+        fail Rejection.down
+      }
+
+      if verified is none { fail Rejection.denied }
+      :shopper(name)
     }
   }
 }

@@ -1,0 +1,35 @@
+// Starts and ends watches. A watch is never edited, so it has had its terms for as long as it has
+// had its place in line.
+import ./catalog { Name }
+import ./rejection { Rejection }
+import ./state { Place, State, Ticket, Watch }
+import ./wish { Wish }
+
+const max_watches = 1_000_000
+const max_watches_per_shopper = 100
+
+// Returns a shopper's watches, by product and then oldest first.
+pub fn of_shopper(state: State, shopper: Name) -> List<(Place, Watch)> {
+  state.watches.all_with_key(it => it.shopper, shopper).to_list()
+}
+
+// Puts a watch at the back of a product's line. One that the shopper already has keeps its place,
+// so an app can safely send it again.
+pub fn start(edit state: State, shopper: Name, product: Name, wish: Wish) -> Ticket {
+  own = of_shopper(state, shopper)
+  for (place, watch) in own {
+    if place.0 == product and watch.wish == wish { return place.1 }
+  }
+
+  if own.size >= max_watches_per_shopper { fail Rejection.full }
+  if state.watches.size() >= max_watches { fail Rejection.full }
+  ticket = state.next_number(:ticket)
+  state.watches.insert((product, ticket), Watch { shopper, wish })
+  ticket
+}
+
+pub fn cancel(edit state: State, shopper: Name, ticket: Ticket) {
+  own = of_shopper(state, shopper)
+  (place, _) = own.first_where(row => row.0.1 == ticket) else fail Rejection.missing
+  state.watches.remove(place)
+}
