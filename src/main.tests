@@ -111,3 +111,35 @@ test "a shopper may have 100 watches" {
     expect send("ann", "WATCH coat * * 7") == "OK 7"
   })
 }
+
+// ## Purchases
+
+test "a purchase ends the buyer's watches that accept it, and no others" {
+  with_broker(() => {
+    for shopper in ["ann", "bo"] { expect sign_in(shopper) == "OK" }
+    expect send("ann", "WATCH coat M,L red,blue 5000") == "OK 1"
+    expect send("ann", "WATCH coat * * 1") == "OK 2"
+    expect send("ann", "WATCH coat S * 5000") == "OK 3"
+    expect send("ann", "WATCH hat * * 5000") == "OK 4"
+    expect send("bo", "WATCH coat * * 5000") == "OK 5"
+
+    publish("SOLD ann coat L blue 0")
+    expect send("ann", "LIST") == "OK 2\nWATCH 3 coat S * 5000\nWATCH 4 hat * * 5000"
+    expect send("bo", "LIST") == "OK 1\nWATCH 5 coat * * 5000"
+  })
+}
+
+test "a sale that's repeated or late doesn't change the stock" {
+  with_broker(() => {
+    publish("STOCK coat M red 3 5000")
+    for line in ["SOLD bo coat M red 1", "SOLD bo coat M red 1", "SOLD ann coat M red 2"] {
+      publish(line)
+      expect status("coat M red", "stock") == "1"
+    }
+
+    for line in ["SOLD cy coat M red 0", "SOLD ann coat M red 2"] {
+      publish(line)
+      expect status("coat M red", "stock") == "0"
+    }
+  })
+}

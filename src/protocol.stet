@@ -10,7 +10,10 @@ pub const max_line_size = 4_096
 // A connection's first line.
 pub type SignIn = shop(token: Text) | shopper(name: Name, signature: List<u8>)
 
-pub type ShopRequest = stock(item: Item, quantity: Quantity, price: Price) | status(item: Item)
+pub type ShopRequest =
+  | stock(item: Item, quantity: Quantity, price: Price)
+  | sold(shopper: Name, item: Item, left: Quantity)
+  | status(item: Item)
 
 pub type ShopperRequest = watch(product: Name, wish: Wish) | unwatch(ticket: Ticket) | list
 
@@ -29,6 +32,8 @@ pub fn parse_shop_request(line: [u8]) -> ShopRequest {
   match words_of(line) {
     ["STOCK", product, size, color, quantity, price] =>
       :stock(parse_item(product, size, color), parse_quantity(quantity), parse_price(price))
+    ["SOLD", shopper, product, size, color, left] =>
+      :sold(parse_name(shopper), parse_item(product, size, color), parse_quantity(left))
     ["STATUS", product, size, color] => :status(parse_item(product, size, color))
     else => fail Rejection.unknown
   }

@@ -23,6 +23,11 @@ fn respond(line: [u8]) -> Text {
       stock.publish(edit state, item, quantity, price)
       "OK"
     })
+    :sold(shopper, item, left) => database.change(rules.no_caller(), (state, tx) => {
+      tx.allow_when_full()
+      stock.record_sale(edit state, shopper, item, left)
+      "OK"
+    })
     :status(item) => status(database.state(), item)
   }
 }

@@ -1,7 +1,8 @@
 // What the shop's news does to the state.
-import ./catalog { Item, Price, Quantity }
+import ./catalog { Item, Name, Price, Quantity }
 import ./rejection { Rejection }
 import ./state { Offer, State }
+import ./watches
 
 const max_offers = 1_000_000
 const max_offers_per_product = 1_000
@@ -11,6 +12,15 @@ pub fn publish(edit state: State, item: Item, quantity: Quantity, price: Price) 
 
   restock = state.offers.get(item)?.restock else begin_restock(edit state, item)
   state.offers.put(item, Offer { quantity, price, restock })
+}
+
+// The shop says how many are left, and not how many were sold, so that it can safely repeat this.
+// A sale that's reported late never puts stock back.
+pub fn record_sale(edit state: State, shopper: Name, item: Item, left: Quantity) {
+  watches.end_by_purchase(edit state, shopper, item)
+  if state.offers.get(item) is some(offer) and left < offer.quantity {
+    publish(edit state, item, left, offer.price)
+  }
 }
 
 fn begin_restock(edit state: State, item: Item) -> Int {

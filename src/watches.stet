@@ -1,6 +1,6 @@
 // Starts and ends watches. A watch is never edited, so it has had its terms for as long as it has
 // had its place in line.
-import ./catalog { Name }
+import ./catalog { Item, Name }
 import ./rejection { Rejection }
 import ./state { Place, State, Ticket, Watch }
 import ./wish { Wish }
@@ -32,4 +32,11 @@ pub fn cancel(edit state: State, shopper: Name, ticket: Ticket) {
   own = of_shopper(state, shopper)
   (place, _) = own.first_where(row => row.0.1 == ticket) else fail Rejection.missing
   state.watches.remove(place)
+}
+
+// Ends each of the buyer's watches that accepts the item, whatever they paid for it.
+pub fn end_by_purchase(edit state: State, shopper: Name, item: Item) {
+  for (place, watch) in of_shopper(state, shopper) {
+    if place.0 == item.0 and watch.wish.accepts(item) { state.watches.remove(place) }
+  }
 }
