@@ -18,15 +18,37 @@ pub WatchIndexes is store.Indexes<Place, Watch> {
   fn add_keys(edit self, _place: Place, watch: Watch) { @shopper.add(watch.shopper) }
 }
 
+// A shopper's latest notice of an item, and the watch that it was for. It's saved so that it can be
+// sent again if the connection drops.
+pub data Notice { id: Int, restock: Int, ticket: Ticket }
+
+// The shopper and then the item, since a table's key can't have a tuple inside it.
+pub type NoticeKey = (Name, Name, Name, Name)
+
+pub fn notice_key(shopper: Name, item: Item) -> NoticeKey { (shopper, item.0, item.1, item.2) }
+
+pub data Wave { notices: Size = 0 }
+
+pub type SessionId = u64
+
 // Each series counts up from 1, and never gives a number twice.
-pub type Series = restock | ticket
+pub type Series = restock | ticket | notice
 
 pub type State {
   // An item that's sold out has no row.
   pub offers: store.Table<Item, Offer> = store.Table(),
 
   pub watches: store.Table<Place, Watch, store.InMemory, WatchIndexes> = store.Table(),
+  pub notices: store.Table<NoticeKey, Notice> = store.Table(),
+  pub waves: store.Table<Item, Wave> = store.Table(),
   last_numbers: store.Table<Text, Int> = store.Table(),
+
+  // The connected shoppers. They're in the store so that a wave sees exactly who is there.
+  pub sessions: store.Table<Name, List<SessionId>, store.Unsaved> = store.Table(),
+
+  // The items that someone may be due a notice of. A restart loses nothing, since shoppers ask
+  // again as they reconnect.
+  pub to_review: store.Table<Item, (), store.Unsaved> = store.Table(),
 }
 
 pub State is store.Tables
@@ -40,6 +62,8 @@ pub fn State.next_number(edit self, series: Series) -> Int {
   @last_numbers.put(series.name, number)
   number
 }
+
+pub fn State.ask_for_review(edit self, item: Item) { @to_review.put(item, ()) }
 
 pub State is saved_state.Stored {
   fn rules(_before: State, _after: State, edit _tx: saved_state.Tx) {}

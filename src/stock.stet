@@ -3,15 +3,24 @@ import ./catalog { Item, Name, Price, Quantity }
 import ./rejection { Rejection }
 import ./state { Offer, State }
 import ./watches
+import ./waves
 
 const max_offers = 1_000_000
 const max_offers_per_product = 1_000
 
 pub fn publish(edit state: State, item: Item, quantity: Quantity, price: Price) {
-  if quantity == 0 { return state.offers.remove(item) }
+  if quantity == 0 {
+    state.offers.remove(item)
+    return waves.end(edit state, item)
+  }
 
-  restock = state.offers.get(item)?.restock else begin_restock(edit state, item)
+  before = state.offers.get(item)
+  restock = before?.restock else begin_restock(edit state, item)
   state.offers.put(item, Offer { quantity, price, restock })
+
+  // A review may read the whole line, so don't ask for one at every sale.
+  if before is some(offer) and quantity <= offer.quantity and price == offer.price { return }
+  state.ask_for_review(item)
 }
 
 // The shop says how many are left, and not how many were sold, so that it can safely repeat this.

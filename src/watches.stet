@@ -1,6 +1,7 @@
 // Starts and ends watches. A watch is never edited, so it has had its terms for as long as it has
 // had its place in line.
 import ./catalog { Item, Name }
+import ./line
 import ./rejection { Rejection }
 import ./state { Place, State, Ticket, Watch }
 import ./wish { Wish }
@@ -24,19 +25,36 @@ pub fn start(edit state: State, shopper: Name, product: Name, wish: Wish) -> Tic
   if own.size >= max_watches_per_shopper { fail Rejection.full }
   if state.watches.size() >= max_watches { fail Rejection.full }
   ticket = state.next_number(:ticket)
-  state.watches.insert((product, ticket), Watch { shopper, wish })
+  watch = Watch { shopper, wish }
+  state.watches.insert((product, ticket), watch)
+  line.announce(edit state, product, watch)
   ticket
 }
 
 pub fn cancel(edit state: State, shopper: Name, ticket: Ticket) {
   own = of_shopper(state, shopper)
-  (place, _) = own.first_where(row => row.0.1 == ticket) else fail Rejection.missing
-  state.watches.remove(place)
+  (place, _) = own.first_where(((key, _)) => key.1 == ticket) else fail Rejection.missing
+  end(edit state, shopper, place.0, [ticket])
 }
 
 // Ends each of the buyer's watches that accepts the item, whatever they paid for it.
 pub fn end_by_purchase(edit state: State, shopper: Name, item: Item) {
+  var tickets = List<Ticket>()
+  for ((product, ticket), watch) in of_shopper(state, shopper) {
+    if product == item.0 and watch.wish.accepts(item) { tickets.push(ticket) }
+  }
+
+  end(edit state, shopper, item.0, tickets)
+}
+
+fn end(edit state: State, shopper: Name, product: Name, tickets: [Ticket]) {
+  for ticket in tickets { state.watches.remove((product, ticket)) }
+  for (key, notice) in state.notices.all().under((shopper, product)).to_list() {
+    if tickets.has(notice.ticket) { state.notices.remove(key) }
+  }
+
+  // Without those notices, another of the shopper's watches may be waiting for the same items.
   for (place, watch) in of_shopper(state, shopper) {
-    if place.0 == item.0 and watch.wish.accepts(item) { state.watches.remove(place) }
+    if place.0 == product { line.announce(edit state, product, watch) }
   }
 }

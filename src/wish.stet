@@ -15,3 +15,7 @@ fn Choice.allows(self, name: Name) -> Bool {
 
 // The caller has already matched the product.
 pub fn Wish.accepts(self, item: Item) -> Bool { @sizes.allows(item.1) and @colors.allows(item.2) }
+
+pub fn Wish.is_met_by(self, item: Item, price: Price) -> Bool {
+  @accepts(item) and price <= @max_price
+}

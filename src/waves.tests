@@ -1,0 +1,107 @@
+// Tests of who gets a notice, on a plain State.
+import ./catalog { Name, Price, Quantity }
+import ./sessions
+import ./stock
+import ./watches
+import ./wish { Wish }
+
+const red: Item = ("coat", "M", "red")
+const blue: Item = ("coat", "M", "blue")
+
+// Connects a shopper who wants any coat.
+fn join(edit state: State, shopper: Name, max_price: Price = 100) {
+  sessions.open(edit state, shopper, 1)
+  _ = watches.start(edit state, shopper, "coat", Wish {
+    sizes: :anything,
+    colors: :anything,
+    max_price,
+  })
+}
+
+// The shoppers are s1, s2 and so on, in that order.
+fn line_of(count: Int) -> State {
+  var state = State.new()
+  for n in 1..=count { join(edit state, "s{n}") }
+  state
+}
+
+// Reviews whatever has asked for it, and returns the shoppers who are told, in order.
+fn told(edit state: State) -> Text {
+  known = Set.of(state.notices.all().values().map(notice => notice.id))
+  for item in state.to_review.all().keys() { review(edit state, item) }
+  rows = state.notices.all().to_list().filter(row => not known.has(row.1.id))
+  rows.sorted_by(row => row.1.id).map(row => row.0.0).join(" ")
+}
+
+fn restock(edit state: State, item: Item, quantity: Quantity, price: Price = 100) -> Text {
+  stock.publish(edit state, item, quantity, price)
+  told(edit state)
+}
+
+test "three items summon fifteen of three thousand shoppers" {
+  var state = line_of(3_000)
+  expect restock(edit state, red, 3) == List.filled_by(15, i => "s{i + 1}").join(" ")
+}
+
+test "those who are away or priced out keep their places" {
+  var state = State.new()
+  join(edit state, "thrifty", max_price: 99)
+  for n in 1..=7 { join(edit state, "s{n}") }
+  sessions.close(edit state, "s2", 1)
+  expect restock(edit state, red, 1) == "s1 s3 s4 s5 s6"
+
+  sessions.open(edit state, "s2", 2)
+  expect restock(edit state, red, 0) == ""
+  expect restock(edit state, red, 1, price: 99) == "thrifty s1 s2 s3 s4"
+}
+
+test "a shopper is connected until their last session closes" {
+  var state = line_of(1)
+  sessions.open(edit state, "s1", 2)
+  for _ in 0..2 { sessions.close(edit state, "s1", 1) }
+  expect restock(edit state, red, 1) == "s1"
+
+  sessions.close(edit state, "s1", 2)
+  expect restock(edit state, blue, 1) == ""
+}
+
+test "a shopper with two watches is told once, at the older one's turn" {
+  var state = line_of(2)
+  join(edit state, "s1", max_price: 200)
+  expect restock(edit state, red, 1) == "s1 s2"
+}
+
+test "a wave's spare room goes to those who come later" {
+  var state = line_of(4)
+  sessions.close(edit state, "s1", 1)
+  expect restock(edit state, red, 1) == "s2 s3 s4"
+
+  join(edit state, "s5")
+  expect told(edit state) == "s5"
+  sessions.open(edit state, "s1", 2)
+  expect told(edit state) == "s1"
+  join(edit state, "s6")
+  expect told(edit state) == ""
+}
+
+test "more stock widens a wave, but a count that goes down and up again doesn't" {
+  var state = line_of(20)
+  expect restock(edit state, red, 1) == "s1 s2 s3 s4 s5"
+  expect restock(edit state, red, 2) == "s6 s7 s8 s9 s10"
+  expect restock(edit state, red, 1) == ""
+  expect restock(edit state, red, 2) == ""
+}
+
+test "a price cut reaches those who were priced out" {
+  var state = line_of(1)
+  expect restock(edit state, red, 1, price: 101) == ""
+  expect restock(edit state, red, 1, price: 100) == "s1"
+}
+
+test "a purchase withdraws the buyer's notices of other variants" {
+  var state = line_of(2)
+  for item in [red, blue] { expect restock(edit state, item, 2) == "s1 s2" }
+
+  stock.record_sale(edit state, "s1", red, 1)
+  expect state.notices.all().keys() == [notice_key("s2", blue), notice_key("s2", red)]
+}
