@@ -1,4 +1,4 @@
-// broker --listen HOST:PORT [--data DIR]
+// broker --listen HOST:PORT [--data DIR] [--warm-up DURATION]
 //
 // Tells waiting shoppers about restocks, in waves that are sized to the stock. README.md describes
 // the protocol and the settings.
@@ -8,12 +8,14 @@ import system
 import tasks
 import server/listener
 import server/saved_state
+import ./dispatch
 import ./state { database }
 import ./talk
 
 data Options is cli.Cli {
-  listen: net.Address,  // where the shop and the shoppers connect
-  data: cli.File?,      // the folder for the broker's data (data by default)
+  listen: net.Address,      // where the shop and the shoppers connect
+  data: cli.File?,          // the folder for the broker's data (data by default)
+  warm_up: Duration = 10s,  // how long apps get to reconnect before the first wave
 }
 
 fn serve(options: Options, credentials: talk.Credentials) {
@@ -24,6 +26,7 @@ fn serve(options: Options, credentials: talk.Credentials) {
     port => Console.line("listening on {options.listen.line_with_port(port)}"),
     connection => talk.handle_connection(edit connection, credentials),
     talk.send_goodbye,
+    background: () => dispatch.run(options.warm_up),
   )
   if not has_listened { tasks.quit(1) }
 }

@@ -73,7 +73,12 @@ fn parse_price(word: Str) -> Price { Price.of(parse_number(word)) else fail Reje
 
 fn parse_quantity(word: Str) -> Quantity { Quantity.of(parse_number(word)) else fail Rejection.bad }
 
-// ## Replies
+// ## Replies and notices
+
+pub fn notice_line(id: Int, item: Item, price: Price) -> Text {
+  (product, size, color) = item
+  "NOTICE {id} {product} {size} {color} {price}\n"
+}
 
 pub fn watch_list(rows: [(Place, Watch)]) -> Text {
   var text = "OK {rows.size}"

@@ -1,11 +1,13 @@
 // Helpers for the tests that run the real main on a simulated network, disk and clock.
 import codec
 import sha256
-import server/scenarios { close, power_loss, start, write_bytes }
+import server/scenarios { close, power_loss, start, wait, write_bytes }
 import ./main
 
 pub const shop_token = "the-shop-s-secret-token"
 const shopper_key = "the-key-that-signs-shoppers"
+
+pub const warm_up = 10s  // main's default
 
 pub fn with_broker(scene: fn()) {
   scenarios.run(
@@ -18,6 +20,7 @@ pub fn with_broker(scene: fn()) {
     ],
     () => {
       connect_shop()
+      wait(warm_up)
       scene()
     },
   )
@@ -26,6 +29,10 @@ pub fn with_broker(scene: fn()) {
 // Sends a line on the named connection, which stays open, and returns what comes back.
 pub fn send(connection: Str, line: Str) -> Text {
   write_bytes(connection, "{line}\n", 5s).bytes().utf8_lossy().trim_end()
+}
+
+pub fn receive(connection: Str) -> Text {
+  write_bytes(connection, "", 300ms).bytes().utf8_lossy().trim_end()
 }
 
 fn connect_shop() { expect send("shop", "SHOP {shop_token}") == "OK" }
@@ -54,3 +61,18 @@ pub fn signature(shopper: Str) -> Text { codec.hex(sha256.hmac(shopper_key, shop
 
 // Opens a connection with the shopper's name, and returns what it's sent.
 pub fn sign_in(shopper: Str) -> Text { send(shopper, "SHOPPER {shopper} {signature(shopper)}") }
+
+pub fn join(shopper: Str, terms: Str) {
+  expect sign_in(shopper) == "OK"
+  expect send(shopper, "WATCH {terms}").starts_with("OK ")
+}
+
+// Returns those of the shoppers who have a new notice.
+pub fn told(shoppers: [Str]) -> Text {
+  var found = List<Text>()
+  for shopper in shoppers {
+    if receive(shopper).starts_with("NOTICE ") { found.push(shopper) }
+  }
+
+  found.join(" ")
+}

@@ -1,23 +1,83 @@
-// Serves a connection from a shopper's app.
+// Serves a connection from a shopper's app, which gets notices between its replies.
+//
+// There's no outbox, in which a notice could go stale. Each one is checked against the state just
+// before it's written.
 import server/listener
 import server/rules
-import ./catalog { Name }
+import ./catalog { Item, Name }
+import ./line
 import ./protocol
 import ./reply
-import ./state { database }
+import ./sessions
+import ./state { database, SessionId, State }
 import ./watches
 
+// However the connection ends, its Session is dropped, and that runs the cleanup.
+unique type Session { shopper: Name, id: SessionId } cleanup leave(shopper, id)
+
+// The id of the latest notice of each item that one connection has been sent.
+type Sent = Map<Item, Int>
+
 pub fn serve(edit connection: listener.Connection, shopper: Name) {
-  connection.send("OK\n")
+  session = Session { shopper, id: Random.bytes(8).be64(0) else panic("there are 8 bytes") }
+  var has_joined = false
+  _ = reply.send(edit connection, () => {
+    database.change(rules.no_caller(), (state, _) => sessions.open(edit state, shopper, session.id))
+    has_joined = true
+    "OK"
+  })
+
+  if not has_joined { return }
+
+  var sent = Sent()
   loop {
+    send_notices(edit connection, shopper, edit sent)
+    news = database.watch(state => not unsent_items(state, shopper, sent).is_empty()) catch _ {
+      fail listener.EndReason.aborted
+    }
+
     connection.mark_idle()
-    line = connection.read_line(protocol.max_line_size)
-    if not reply.send(edit connection, () => respond(shopper, line)) { return }
+    request =
+      connection.read_line_or(protocol.max_line_size, news.key, () => news.is_due()) else continue
+    if not reply.send(edit connection, () => respond(shopper, request)) { return }
   }
 }
 
-fn respond(shopper: Name, line: [u8]) -> Text {
-  match protocol.parse_shopper_request(line) {
+fn leave(shopper: Name, id: SessionId) {
+  database.change(rules.no_caller(), (state, tx) => {
+    tx.allow_when_full()
+    sessions.close(edit state, shopper, id)
+  }) catch e {
+    Log.line("can't end a session: {e}")
+  }
+}
+
+fn unsent_items(state: State, shopper: Name, sent: Sent) -> List<Item> {
+  items = state.notices.all().under(shopper).keys().map(key => (key.1, key.2, key.3))
+  items.filter(item => {
+    line.standing_notice(state, shopper, item) is some(notice) and sent.get(item) != notice.id
+  })
+}
+
+fn send_notices(edit connection: listener.Connection, shopper: Name, edit sent: Sent) {
+  for item in unsent_items(database.state(), shopper, sent) {
+    // Writing may wait for a slow app, so finish with the earlier output before the check.
+    connection.flush()
+    (id, text) = notice_to_send(database.state(), shopper, item) else continue
+    connection.send(text)
+    connection.flush()
+    sent[item] = id
+  }
+}
+
+fn notice_to_send(state: State, shopper: Name, item: Item) -> (Int, Text)? {
+  notice = try line.standing_notice(state, shopper, item)
+  offer = try state.offers.get(item)
+  (notice.id, protocol.notice_line(notice.id, item, offer.price))
+}
+
+fn respond(shopper: Name, request: [u8]) -> Text {
+  match protocol.parse_shopper_request(request) {
     :watch(product, wish) => database.change(rules.no_caller(), (state, _) => {
       "OK {watches.start(edit state, shopper, product, wish)}"
     })

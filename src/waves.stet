@@ -5,15 +5,31 @@ import ./state { notice_key, Notice, State, Wave }
 
 const notices_per_sale = 5
 
+// Other writers wait for a change, so one is kept to about this many rows.
+const batch_size = 10_000
+
+// Reviews as many items from the front of the list as suit one change, and returns how many.
+pub fn review_batch(edit state: State, items: [Item]) -> Size {
+  var rows = 0
+  for at, item in items {
+    if rows >= batch_size { return at }
+    rows += 1 + state.watches.count_under(item.0)
+    review(edit state, item)
+  }
+
+  items.size
+}
+
 // Tells as many shoppers as the item's wave has room for. A wave begins with its first notice, and
 // any room that's left goes to those who connect later.
-pub fn review(edit state: State, item: Item) {
+fn review(edit state: State, item: Item) {
   state.to_review.remove(item)
   offer = state.offers.get(item) else return
   wave = state.waves.get(item) else Wave {}
   room = offer.quantity * notices_per_sale - wave.notices
-  turns = line.first(state, item, offer, room)
+  turns = line.first(state, item, offer, min(room, batch_size))
   if turns.is_empty() { return }
+  if turns.size == batch_size { state.ask_for_review(item) }
 
   for turn in turns {
     notice = Notice { id: state.next_number(:notice), restock: offer.restock, ticket: turn.ticket }

@@ -105,3 +105,9 @@ test "a purchase withdraws the buyer's notices of other variants" {
   stock.record_sale(edit state, "s1", red, 1)
   expect state.notices.all().keys() == [notice_key("s2", blue), notice_key("s2", red)]
 }
+
+test "a wave that's too large for one change goes on in the next" {
+  var state = line_of(batch_size + 2)
+  expect restock(edit state, red, batch_size).ends_with(" s{batch_size}")
+  expect told(edit state) == "s{batch_size + 1} s{batch_size + 2}"
+}

@@ -1,0 +1,32 @@
+// The background task that sends waves. No other code gives out a notice.
+import tasks
+import server/rules
+import ./state { database }
+import ./waves
+
+// Whatever asks for a review within one tick shares a single pass over the item's line.
+const tick = 100ms
+const retry_delay = 2s
+
+// After a restart, apps get `warm_up` to reconnect, or the waves would go to the quickest.
+pub fn run(warm_up: Duration) {
+  var delay = warm_up
+  while tasks.sleep(delay) is :woke {
+    delay = tick
+    review_all() catch e {
+      if tasks.is_canceled() { return }
+      Log.line("can't save a wave: {e}")
+      delay = retry_delay
+    }
+  }
+}
+
+// Goes through a fixed list, so that items which keep asking for a review can't starve the rest.
+fn review_all() {
+  items = database.state().to_review.all().keys()
+  var done = 0
+  while done < items.size {
+    rest = items[done..]
+    done += database.change(rules.no_caller(), (state, _) => waves.review_batch(edit state, rest))
+  }
+}
