@@ -9,11 +9,11 @@ const tick = 100ms
 const retry_delay = 2s
 
 // After a restart, apps get `warm_up` to reconnect, or the waves would go to the quickest.
-pub fn run(warm_up: Duration) {
+pub fn run(warm_up: Duration, pause: Duration) {
   var delay = warm_up
   while tasks.sleep(delay) is :woke {
     delay = tick
-    review_all() catch e {
+    review_all(pause) catch e {
       if tasks.is_canceled() { return }
       Log.line("can't save a wave: {e}")
       delay = retry_delay
@@ -22,11 +22,13 @@ pub fn run(warm_up: Duration) {
 }
 
 // Goes through a fixed list, so that items which keep asking for a review can't starve the rest.
-fn review_all() {
-  items = database.state().to_review.all().keys()
+fn review_all(pause: Duration) {
+  items = waves.due_items(database.state(), Clock.now(), pause)
   var done = 0
   while done < items.size {
     rest = items[done..]
-    done += database.change(rules.no_caller(), (state, _) => waves.review_batch(edit state, rest))
+    done += database.change(rules.no_caller(), (state, tx) => {
+      waves.review_batch(edit state, rest, tx.now, pause)
+    })
   }
 }

@@ -1,4 +1,4 @@
-// broker --listen HOST:PORT [--data DIR] [--warm-up DURATION]
+// broker --listen HOST:PORT [--data DIR] [--pause DURATION] [--warm-up DURATION]
 //
 // Tells waiting shoppers about restocks, in waves that are sized to the stock. README.md describes
 // the protocol and the settings.
@@ -12,9 +12,12 @@ import ./dispatch
 import ./state { database }
 import ./talk
 
+type Pause = Duration where it > 0s
+
 data Options is cli.Cli {
   listen: net.Address,      // where the shop and the shoppers connect
   data: cli.File?,          // the folder for the broker's data (data by default)
+  pause: Pause = 10m,       // how long a wave has to buy before the next is sent
   warm_up: Duration = 10s,  // how long apps get to reconnect before the first wave
 }
 
@@ -26,7 +29,7 @@ fn serve(options: Options, credentials: talk.Credentials) {
     port => Console.line("listening on {options.listen.line_with_port(port)}"),
     connection => talk.handle_connection(edit connection, credentials),
     talk.send_goodbye,
-    background: () => dispatch.run(options.warm_up),
+    background: () => dispatch.run(options.warm_up, options.pause),
   )
   if not has_listened { tasks.quit(1) }
 }

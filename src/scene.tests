@@ -8,6 +8,7 @@ pub const shop_token = "the-shop-s-secret-token"
 const shopper_key = "the-key-that-signs-shoppers"
 
 pub const warm_up = 10s  // main's default
+pub const pause = 1m
 
 pub fn with_broker(scene: fn()) {
   scenarios.run(
@@ -15,6 +16,8 @@ pub fn with_broker(scene: fn()) {
     settings: [
       "--listen",
       "127.0.0.1:8090",
+      "--pause",
+      "{pause}",
       "SHOP_TOKENS=shop:{shop_token}",
       "SHOPPER_KEY={shopper_key}",
     ],

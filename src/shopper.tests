@@ -2,7 +2,7 @@
 import tasks
 import server/scenarios { close, wait }
 import ./scene {
-  join, publish, receive, restart, send, sign_in, signature, told, warm_up, with_broker,
+  join, pause, publish, receive, restart, send, sign_in, signature, told, warm_up, with_broker,
 }
 
 with scenarios
@@ -105,5 +105,22 @@ test "shoppers who ask at the same time are told in the order of their tickets" 
       notice = if at < 5 { "\nNOTICE {at + 1} coat M red 4500" } else { "" }
       expect text.trim_end() == "OK {at + 1}{notice}"
     }
+  })
+}
+
+test "a restart neither skips the pause nor loses the next wave" {
+  with_broker(() => {
+    shoppers = ["a", "b", "c", "d", "e", "f"]
+    for shopper in shoppers { join(shopper, "coat * * 5000") }
+    publish("STOCK coat M red 1 4500")
+    expect told(shoppers) == "a b c d e"
+
+    restart()
+    close("f")
+    expect sign_in("f") == "OK"
+    wait(pause - 10s)
+    expect receive("f") == ""
+    wait(10s)
+    expect receive("f") == "NOTICE 6 coat M red 4500"
   })
 }

@@ -27,7 +27,14 @@ pub type NoticeKey = (Name, Name, Name, Name)
 
 pub fn notice_key(shopper: Name, item: Item) -> NoticeKey { (shopper, item.0, item.1, item.2) }
 
-pub data Wave { notices: Size = 0 }
+// An item's current wave, from its first notice until the pause after its last one is over.
+pub data Wave { notices: Size = 0, last_notice_at: Moment }
+
+pub data WaveIndexes { last_notice_at: store.Index<Moment> }
+
+pub WaveIndexes is store.Indexes<Item, Wave> {
+  fn add_keys(edit self, _item: Item, wave: Wave) { @last_notice_at.add(wave.last_notice_at) }
+}
 
 pub type SessionId = u64
 
@@ -40,7 +47,7 @@ pub type State {
 
   pub watches: store.Table<Place, Watch, store.InMemory, WatchIndexes> = store.Table(),
   pub notices: store.Table<NoticeKey, Notice> = store.Table(),
-  pub waves: store.Table<Item, Wave> = store.Table(),
+  pub waves: store.Table<Item, Wave, store.InMemory, WaveIndexes> = store.Table(),
   last_numbers: store.Table<Text, Int> = store.Table(),
 
   // The connected shoppers. They're in the store so that a wave sees exactly who is there.

@@ -7,6 +7,8 @@ import ./wish { Wish }
 
 const red: Item = ("coat", "M", "red")
 const blue: Item = ("coat", "M", "blue")
+const pause = 10m
+const start = Moment.from_seconds(1_800_000_000)
 
 // Connects a shopper who wants any coat.
 fn join(edit state: State, shopper: Name, max_price: Price = 100) {
@@ -25,10 +27,11 @@ fn line_of(count: Int) -> State {
   state
 }
 
-// Reviews whatever has asked for it, and returns the shoppers who are told, in order.
-fn told(edit state: State) -> Text {
+// Reviews whatever is due at that time, and returns the shoppers who are told, in order.
+fn told(edit state: State, after: Duration = 0s) -> Text {
   known = Set.of(state.notices.all().values().map(notice => notice.id))
-  for item in state.to_review.all().keys() { review(edit state, item) }
+  now = start + after
+  for item in due_items(state, now, pause) { review(edit state, item, now, pause) }
   rows = state.notices.all().to_list().filter(row => not known.has(row.1.id))
   rows.sorted_by(row => row.1.id).map(row => row.0.0).join(" ")
 }
@@ -110,4 +113,49 @@ test "a wave that's too large for one change goes on in the next" {
   var state = line_of(batch_size + 2)
   expect restock(edit state, red, batch_size).ends_with(" s{batch_size}")
   expect told(edit state) == "s{batch_size + 1} s{batch_size + 2}"
+}
+
+// ## The pause
+
+test "after each pause, the stock that's left is offered to the next in line" {
+  var state = line_of(17)
+  expect restock(edit state, red, 2) == "s1 s2 s3 s4 s5 s6 s7 s8 s9 s10"
+  stock.record_sale(edit state, "s4", red, 1)
+  expect told(edit state, after: pause - 1ms) == ""
+  expect told(edit state, after: pause) == "s11 s12 s13 s14 s15"
+  expect told(edit state, after: pause * 2) == "s16 s17"
+  expect told(edit state, after: pause * 3) == ""
+  expect due_items(state, start + pause * 9, pause).is_empty()
+}
+
+test "no wave follows one that sold out" {
+  var state = line_of(9)
+  expect restock(edit state, red, 1) == "s1 s2 s3 s4 s5"
+  stock.record_sale(edit state, "s4", red, 0)
+  expect told(edit state, after: pause) == ""
+}
+
+test "a shopper who comes back during the pause leads the next wave" {
+  var state = line_of(7)
+  sessions.close(edit state, "s1", 1)
+  expect restock(edit state, red, 1) == "s2 s3 s4 s5 s6"
+  sessions.open(edit state, "s1", 2)
+  expect told(edit state, after: pause / 2) == ""
+  expect told(edit state, after: pause) == "s1 s7"
+}
+
+test "the pause counts from a wave's last notice" {
+  var state = line_of(4)
+  expect restock(edit state, red, 1) == "s1 s2 s3 s4"
+  for shopper in ["s5", "s6"] { join(edit state, shopper) }
+  expect told(edit state, after: 9m) == "s5"
+  expect told(edit state, after: 18m) == ""
+  expect told(edit state, after: 19m) == "s6"
+}
+
+test "a clock that's set back doesn't stall an item" {
+  var state = line_of(6)
+  expect restock(edit state, red, 1) == "s1 s2 s3 s4 s5"
+  expect told(edit state, after: -1s) == ""
+  expect told(edit state, after: -24h) == "s6"
 }
