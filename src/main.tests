@@ -1,6 +1,6 @@
 // Tests of the protocol, against the real main.
-import server/scenarios { checkpoint, close, send_sigterm, write_bytes }
-import ./scene { publish, restart, send, shop_token, sign_in, signature, status, with_broker }
+import server/scenarios { checkpoint, close, send_sigterm, wait, write_bytes }
+import ./scene { join, publish, restart, send, shop_token, sign_in, signature, status, with_broker }
 
 with scenarios
 
@@ -141,5 +141,18 @@ test "a sale that's repeated or late doesn't change the stock" {
       publish(line)
       expect status("coat M red", "stock") == "0"
     }
+  })
+}
+
+test "the shop can see the wave, and an estimate that survives a power failure" {
+  with_broker(() => {
+    for shopper in ["ann", "bo", "cy"] { join(shopper, "coat * * 5000") }
+    publish("STOCK coat M red 1 5000")
+    wait(1s)
+    expect send("shop", "STATUS coat M red") == "OK stock=1 wave=3 per_sale=5.0"
+    publish("SOLD bo coat M red 0")
+
+    restart()
+    expect send("shop", "STATUS coat M red") == "OK stock=0 wave=0 per_sale=3.8"
   })
 }

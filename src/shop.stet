@@ -32,4 +32,9 @@ fn respond(line: [u8]) -> Text {
   }
 }
 
-fn status(state: State, item: Item) -> Text { "OK stock={state.offers.get(item)?.quantity else 0}" }
+fn status(state: State, item: Item) -> Text {
+  quantity = state.offers.get(item)?.quantity else 0
+  notices = state.waves.get(item)?.notices else 0
+  tenths = state.history(item.0).per_sale()
+  "OK stock={quantity} wave={notices} per_sale={tenths / 10}.{tenths % 10}"
+}

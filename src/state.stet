@@ -2,6 +2,7 @@
 import server/saved_state
 import server/store
 import ./catalog { Item, Name, Price, Quantity }
+import ./estimate { History, PerSale }
 import ./wish { Wish }
 
 // An item that's in stock. `restock` is new each time that it comes back after selling out.
@@ -28,7 +29,8 @@ pub type NoticeKey = (Name, Name, Name, Name)
 pub fn notice_key(shopper: Name, item: Item) -> NoticeKey { (shopper, item.0, item.1, item.2) }
 
 // An item's current wave, from its first notice until the pause after its last one is over.
-pub data Wave { notices: Size = 0, last_notice_at: Moment }
+// `per_sale` is the estimate when it began, and `sales` are those to shoppers who had been told.
+pub data Wave { per_sale: PerSale, notices: Size = 0, sales: Size = 0, last_notice_at: Moment }
 
 pub data WaveIndexes { last_notice_at: store.Index<Moment> }
 
@@ -48,6 +50,7 @@ pub type State {
   pub watches: store.Table<Place, Watch, store.InMemory, WatchIndexes> = store.Table(),
   pub notices: store.Table<NoticeKey, Notice> = store.Table(),
   pub waves: store.Table<Item, Wave, store.InMemory, WaveIndexes> = store.Table(),
+  pub histories: store.Table<Name, History> = store.Table(),
   last_numbers: store.Table<Text, Int> = store.Table(),
 
   // The connected shoppers. They're in the store so that a wave sees exactly who is there.
@@ -69,6 +72,8 @@ pub fn State.next_number(edit self, series: Series) -> Int {
   @last_numbers.put(series.name, number)
   number
 }
+
+pub fn State.history(self, product: Name) -> History { @histories.get(product) else History {} }
 
 pub fn State.ask_for_review(edit self, item: Item) { @to_review.put(item, ()) }
 

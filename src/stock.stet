@@ -11,7 +11,7 @@ const max_offers_per_product = 1_000
 pub fn publish(edit state: State, item: Item, quantity: Quantity, price: Price) {
   if quantity == 0 {
     state.offers.remove(item)
-    return waves.end(edit state, item)
+    return waves.end_by_sellout(edit state, item)
   }
 
   before = state.offers.get(item)
@@ -26,6 +26,7 @@ pub fn publish(edit state: State, item: Item, quantity: Quantity, price: Price) 
 // The shop says how many are left, and not how many were sold, so that it can safely repeat this.
 // A sale that's reported late never puts stock back.
 pub fn record_sale(edit state: State, shopper: Name, item: Item, left: Quantity) {
+  waves.credit_sale(edit state, shopper, item)  // This needs the notice, which ends with the watch.
   watches.end_by_purchase(edit state, shopper, item)
   if state.offers.get(item) is some(offer) and left < offer.quantity {
     publish(edit state, item, left, offer.price)

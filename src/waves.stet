@@ -1,9 +1,8 @@
-// Gives out an item's notices, a wave at a time.
-import ./catalog { Item }
+// Gives out an item's notices, a wave at a time, and learns from how each wave went.
+import ./catalog { Item, Name }
+import ./estimate
 import ./line
 import ./state { notice_key, Notice, State, Wave }
-
-const notices_per_sale = 5
 
 // Other writers wait for a change, so one is kept to about this many rows.
 const batch_size = 10_000
@@ -37,11 +36,15 @@ pub fn review_batch(edit state: State, items: [Item], now: Moment, pause: Durati
 // any room that's left goes to those who connect later.
 fn review(edit state: State, item: Item, now: Moment, pause: Duration) {
   state.to_review.remove(item)
-  if state.waves.get(item) is some(last) and is_over(last, now, pause) { end(edit state, item) }
+  if state.waves.get(item) is some(last) and is_over(last, now, pause) {
+    state.waves.remove(item)
+    state.histories.put(item.0, state.history(item.0).after_wave(last.notices, last.sales))
+  }
 
   offer = state.offers.get(item) else return
-  wave = state.waves.get(item) else Wave { last_notice_at: now }
-  room = offer.quantity * notices_per_sale - wave.notices
+  wave = state.waves.get(item)
+    else Wave { per_sale: state.history(item.0).per_sale(), last_notice_at: now }
+  room = estimate.wave_size(offer.quantity, wave.per_sale) - wave.notices
   turns = line.first(state, item, offer, min(room, batch_size))
   if turns.is_empty() { return }
   if turns.size == batch_size { state.ask_for_review(item) }
@@ -51,7 +54,20 @@ fn review(edit state: State, item: Item, now: Moment, pause: Duration) {
     state.notices.put(notice_key(turn.shopper, item), notice)
   }
 
-  state.waves.put(item, Wave { notices: wave.notices + turns.size, last_notice_at: now })
+  state.waves.put(item, Wave { ..wave, notices: wave.notices + turns.size, last_notice_at: now })
 }
 
-pub fn end(edit state: State, item: Item) { state.waves.remove(item) }
+// Counts a purchase toward the estimate, if the buyer had been told about that item. The notice may
+// no longer stand, since the shop can report that an item is sold out before it says who bought it.
+pub fn credit_sale(edit state: State, shopper: Name, item: Item) {
+  if not state.notices.has(notice_key(shopper, item)) { return }
+  if state.waves.update(item, wave => { wave.sales += 1 }) { return }
+  state.histories.put(item.0, state.history(item.0).after_late_sale())
+}
+
+pub fn end_by_sellout(edit state: State, item: Item) {
+  wave = state.waves.get(item) else return
+  state.waves.remove(item)
+  history = state.history(item.0).after_sellout(wave.notices, wave.sales, wave.per_sale)
+  state.histories.put(item.0, history)
+}

@@ -118,12 +118,14 @@ test "a wave that's too large for one change goes on in the next" {
 // ## The pause
 
 test "after each pause, the stock that's left is offered to the next in line" {
-  var state = line_of(17)
+  var state = line_of(19)
   expect restock(edit state, red, 2) == "s1 s2 s3 s4 s5 s6 s7 s8 s9 s10"
   stock.record_sale(edit state, "s4", red, 1)
   expect told(edit state, after: pause - 1ms) == ""
-  expect told(edit state, after: pause) == "s11 s12 s13 s14 s15"
-  expect told(edit state, after: pause * 2) == "s16 s17"
+
+  // Ten notices made one sale, so the estimate has risen to 6.7.
+  expect told(edit state, after: pause) == "s11 s12 s13 s14 s15 s16 s17"
+  expect told(edit state, after: pause * 2) == "s18 s19"
   expect told(edit state, after: pause * 3) == ""
   expect due_items(state, start + pause * 9, pause).is_empty()
 }
@@ -158,4 +160,30 @@ test "a clock that's set back doesn't stall an item" {
   expect restock(edit state, red, 1) == "s1 s2 s3 s4 s5"
   expect told(edit state, after: -1s) == ""
   expect told(edit state, after: -24h) == "s6"
+}
+
+// ## The estimate
+
+test "a wave that sells out makes the product's next one smaller" {
+  var state = line_of(20)
+  expect restock(edit state, red, 2).words().count() == 10
+  stock.record_sale(edit state, "s1", red, 1)
+  stock.record_sale(edit state, "s2", red, 0)
+  expect restock(edit state, blue, 1) == "s3 s4 s5 s6"
+  expect state.history("hat").per_sale() == 50
+}
+
+test "only a sale to someone who was told counts, and only once" {
+  var state = line_of(20)
+  _ = restock(edit state, red, 3)
+  for buyer in ["s1", "s1", "s20", "guest"] { stock.record_sale(edit state, buyer, red, 1) }
+  expect state.waves.get(red)?.sales == 1
+}
+
+test "a sale counts even if it's reported after the stock ran out" {
+  var state = line_of(20)
+  _ = restock(edit state, red, 1)
+  _ = restock(edit state, red, 0)
+  stock.record_sale(edit state, "s1", red, 0)
+  expect state.history("coat").per_sale() == 33
 }

@@ -1,0 +1,45 @@
+// Estimates how many notices lead to one sale of a product, and sizes a wave by that.
+import ./catalog { Quantity }
+
+// Notices per sale, in tenths. The ceiling keeps a run of ignored waves from summoning everyone.
+pub type PerSale = Int where 10 <= it <= 500
+
+// A product starts as if two sales had taken five notices each. Real waves soon outweigh that.
+const assumed_sales = 2
+const assumed_notices = 10
+
+// A History counts in thousandths, so that small counts can fade gradually.
+const one = 1_000
+
+// What a product's earlier waves led to. Each new wave makes the older ones count for 1/8 less.
+pub data History { notices: Size = 0, sales: Size = 0 }
+
+pub fn History.per_sale(self) -> PerSale {
+  notices = @notices + assumed_notices * one
+  sales = @sales + assumed_sales * one
+  ((10 * notices + sales / 2) / sales).clamp(10, 500)
+}
+
+// Learns from a wave that still had stock at the end of its pause.
+pub fn History.after_wave(self, notices: Size, sales: Size) -> History {
+  @with_newest(notices * one, sales * one)
+}
+
+// Learns from a wave that sold out, which only shows that its notices were enough. Taken at face
+// value, such a wave could never lower the estimate, since it can't sell more than the stock. So
+// half of the notices count, and none that were sent for stock which other people bought.
+pub fn History.after_sellout(self, notices: Size, sales: Size, per_sale: PerSale) -> History {
+  if sales == 0 { return self }
+  @with_newest(min(notices * one, sales * per_sale * one / 10) / 2, sales * one)
+}
+
+// Counts a purchase by a shopper whose wave has already ended.
+pub fn History.after_late_sale(self) -> History { History { ..self, sales: @sales + one } }
+
+fn History.with_newest(self, notices: Size, sales: Size) -> History {
+  History { notices: @notices * 7 / 8 + notices, sales: @sales * 7 / 8 + sales }
+}
+
+pub fn wave_size(quantity: Quantity, per_sale: PerSale) -> Size {
+  (quantity * per_sale).ceil_div(10)
+}
