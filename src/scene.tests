@@ -8,7 +8,7 @@ pub const shop_token = "the-shop-s-secret-token"
 const shopper_key = "the-key-that-signs-shoppers"
 
 pub const warm_up = 10s  // main's default
-pub const pause = 1m
+pub const pause = 5m     // longer than the minute that a simulation gives the broker to recover
 
 pub fn with_broker(scene: fn()) {
   scenarios.run(

@@ -1,0 +1,102 @@
+// Tests of the real main with crashes, power failures and a bad disk.
+import server/scenarios { close, set_disk_fault, wait }
+import ./scene {
+  join, publish, receive, reconnect_shop, restart, send, sign_in, status, told, warm_up,
+  with_broker,
+}
+
+with scenarios
+
+const shoppers = ["a", "b", "c", "d", "e", "f"]
+
+// Reconnects everyone, and returns those who then have a notice.
+fn told_after_reconnecting() -> Text {
+  var greetings = List<Text>()
+  for shopper in shoppers.reversed() {
+    close(shopper)
+    greetings.insert(0, sign_in(shopper))
+  }
+
+  wait(warm_up)
+  var found = List<Text>()
+  for at, shopper in shoppers {
+    if "{greetings[at]}{receive(shopper)}".contains("NOTICE") { found.push(shopper) }
+  }
+
+  found.join(" ")
+}
+
+test "whatever fails, a confirmed restock reaches the first five in line, and only them" {
+  with_broker(() => {
+    for shopper in shoppers { join(shopper, "coat * * 5000") }
+    reply = simulate(() => {
+      sent = send("shop", "STOCK coat M red 1 4500")
+      wait(1s)
+      sent
+    })
+
+    restart()
+    was_saved = status("coat M red", "stock") == "1"
+    expect was_saved or reply != "OK"
+    expect told_after_reconnecting() == if was_saved { "a b c d e" } else { "" }
+  })
+}
+
+test "whatever fails, a sale changes the stock and the watch together" {
+  with_broker(() => {
+    join("ann", "coat * * 5000")
+    publish("STOCK coat M red 2 9000")
+    reply = simulate(() => send("shop", "SOLD ann coat M red 1"))
+
+    restart()
+    close("ann")
+    expect sign_in("ann") == "OK"
+    was_saved = status("coat M red", "stock") == "1"
+    expect was_saved or reply != "OK"
+    expect send("ann", "LIST") == if was_saved { "OK 0" } else { "OK 1\nWATCH 1 coat * * 5000" }
+  })
+}
+
+test "a wave that can't be saved goes out once the disk has room, to those who are still there" {
+  with_broker(() => {
+    for shopper in shoppers { join(shopper, "coat * * 5000") }
+    restart()
+    for shopper in shoppers {
+      close(shopper)
+      expect sign_in(shopper) == "OK"
+    }
+
+    publish("STOCK coat M red 1 4500")
+    set_disk_fault(:full)
+    wait(warm_up)
+    expect told(shoppers) == ""
+    expect send("shop", "STOCK hat M red 1 900") == "ERR down"
+    close("a")
+    wait(5s)
+
+    set_disk_fault(:ok)
+    wait(5s)
+    expect told(shoppers[1..]) == "b c d e f"
+    reconnect_shop()
+    expect status("hat M red", "stock") == "0"
+  })
+}
+
+test "connections that end while the disk is bad don't lock their shopper out" {
+  fault = each(scenarios.DiskFault.full, :slow(20s))
+  with_broker(() => {
+    devices = List.filled_by(32, i => "device-{i}")
+    hello = "SHOPPER ann {scene.signature("ann")}"
+    for device in devices { expect send(device, hello) == "OK" }
+    expect sign_in("ann") == "ERR full"
+    close("ann")
+
+    set_disk_fault(fault)
+    _ = send("shop", "STOCK coat M red 1 4500")
+    for device in devices { close(device) }
+    wait(1m)
+    set_disk_fault(:ok)
+    wait(1m)
+    for device in devices { expect send(device, hello) == "OK" }
+  })
+}
