@@ -1,0 +1,133 @@
+#!/usr/bin/env python3
+"""Runs the built broker with a crowd on real sockets, and at the limits of its quotas."""
+import hashlib
+import hmac
+import os
+import resource
+import selectors
+import socket
+import subprocess
+import time
+
+CROWD = int(os.environ.get("CROWD", 3000))
+PORT = int(os.environ["PORT"])
+SHOP_TOKEN = "the-shop-s-secret-token"
+SHOPPER_KEY = "the-key-that-signs-shoppers"
+
+
+class Client:
+    def __init__(self, sign_in):
+        self.socket = socket.create_connection(("127.0.0.1", PORT), timeout=60)
+        self.unread = b""
+        assert self.ask(sign_in) == "OK"
+
+    def line(self):
+        while b"\n" not in self.unread:
+            data = self.socket.recv(1 << 16)
+            assert data, "the broker hung up"
+            self.unread += data
+        line, self.unread = self.unread.split(b"\n", 1)
+        return line.decode()
+
+    def ask(self, request):
+        self.socket.sendall(f"{request}\n".encode())
+        return self.line()
+
+
+def shop():
+    return Client(f"SHOP {SHOP_TOKEN}")
+
+
+def shopper(name):
+    signature = hmac.new(SHOPPER_KEY.encode(), name.encode(), hashlib.sha256).hexdigest()
+    return Client(f"SHOPPER {name} {signature}")
+
+
+def start():
+    # The pause is never over during a run, however slow the machine is.
+    broker = subprocess.Popen(
+        [os.environ["PROGRAM"], "--listen", f"127.0.0.1:{PORT}", "--pause", "1h", "--warm-up", "0s"],
+        env={**os.environ, "SHOP_TOKENS": f"shop:{SHOP_TOKEN}", "SHOPPER_KEY": SHOPPER_KEY},
+        stdout=subprocess.PIPE,
+    )
+    assert broker.stdout.readline().startswith(b"listening on")
+    return broker
+
+
+def expect_wave(told, others, notice):
+    for client in told:
+        assert client.line().endswith(notice)
+    with selectors.DefaultSelector() as selector:
+        for client in told + others:
+            assert client.unread == b""
+            selector.register(client.socket, selectors.EVENT_READ)
+        assert selector.select(0.3) == [], "there were too many notices"
+
+
+def test_crowd():
+    seller = shop()
+    crowd = [shopper(f"s{n}") for n in range(CROWD)]
+    for client in crowd:
+        assert client.ask("WATCH coat M * 5000").startswith("OK ")
+
+    assert seller.ask("STOCK coat M red 3 4500") == "OK"
+    expect_wave(crowd[:15], crowd[15:], " coat M red 4500")
+
+    assert seller.ask("SOLD s0 coat M red 2") == "OK"
+    assert seller.ask("STOCK coat M blue 1000000000 5000") == "OK"
+    expect_wave(crowd[1:], crowd[:1], " coat M blue 5000")
+
+
+def test_largest_shopper():
+    """One shopper has the most watches, on lines of the greatest length, for the most variants."""
+    seller, app = shop(), shopper("x" * 64)
+    product = "p" * 64
+    colors = [f"{n:064}" for n in range(1000)]
+    for price in range(99):
+        watch = f"WATCH {product} * {','.join(colors[:61])} {price}"
+        assert app.ask(watch.ljust(4096)).startswith("OK ")
+    assert app.ask(f"WATCH {product} * * 100").startswith("OK ")
+    assert app.ask("WATCH hat * * 100") == "ERR full"
+
+    for color in colors:
+        assert seller.ask(f"STOCK {product} M {color} 1 100") == "OK"
+    assert seller.ask(f"STOCK {product} L red 1 100") == "ERR full"
+    assert sorted(app.line().split()[4] for _ in colors) == colors
+
+    again = shopper("x" * 64)
+    assert sorted(again.line().split()[4] for _ in colors) == colors
+    assert seller.ask(f"SOLD {'x' * 64} {product} M {colors[-1]} 0") == "OK"
+    assert app.ask("LIST") == "OK 99"
+
+
+def test_after_kill():
+    assert shop().ask("STATUS coat M red") == "OK stock=2 wave=15 per_sale=5.0"
+    assert shopper("s0").ask("LIST") == "OK 0"
+    assert shopper("s15").line().endswith(" coat M blue 5000")
+
+
+def timed(test):
+    began = time.monotonic()
+    test()
+    print(f"{test.__name__}: {time.monotonic() - began:.1f} s")
+
+
+def main():
+    _, most_files = resource.getrlimit(resource.RLIMIT_NOFILE)
+    resource.setrlimit(resource.RLIMIT_NOFILE, (min(most_files, CROWD + 1000), most_files))
+    broker = start()
+    try:
+        timed(test_crowd)
+        timed(test_largest_shopper)
+        broker.kill()
+        broker.wait()
+        broker = start()
+        timed(test_after_kill)
+        broker.terminate()
+        assert broker.wait(20) == 0
+    finally:
+        broker.kill()
+
+
+if __name__ == "__main__":
+    main()
