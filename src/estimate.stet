@@ -41,5 +41,11 @@ fn History.with_newest(self, notices: Size, sales: Size) -> History {
 }
 
 pub fn wave_size(quantity: Quantity, per_sale: PerSale) -> Size {
+  // It's the stock times the estimate, rounded up.
+  claim quantity * per_sale <= 10 * result < quantity * per_sale + 10
+
+  // Whatever the history, each item is offered to someone, and never to a crowd.
+  claim quantity <= result <= 50 * quantity
+
   (quantity * per_sale).ceil_div(10)
 }

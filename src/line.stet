@@ -5,10 +5,44 @@ import ./state { notice_key, Notice, Offer, State, Ticket, Watch }
 // A shopper who is to be told, and the watch that got them there.
 pub data Turn { shopper: Name, ticket: Ticket }
 
+// The shopper whose watch has this ticket, if they are connected, want the item at its price, and
+// have no notice of it that still stands.
+pub spec fn waiter(state: State, item: Item, offer: Offer, ticket: Ticket) -> Name? {
+  watch = try state.watches.row((item.0, ticket))
+  if state.sessions.row(watch.shopper) is none { return none }
+  if not watch.wish.accepts(item) or offer.price > watch.wish.max_price { return none }
+  if standing_notice(state, watch.shopper, item) is none { watch.shopper } else { none }
+}
+
 // Returns the first `count` shoppers in line for an item, or all of them if there are fewer.
 pub fn first(state: State, item: Item, offer: Offer, count: Int) -> List<Turn> {
+  claim result.size <= max(count, 0)
+  claim every turn in result { waiter(state, item, offer, turn.ticket) == turn.shopper }
+
+  // Whoever is left out asked after all who are chosen, and there was no room for them.
+  claim every ticket: Ticket {
+    if waiter(state, item, offer, ticket) is some(shopper) {
+      (any turn in result { turn.shopper == shopper })
+        or (result.size >= count and every turn in result { turn.ticket < ticket })
+    }
+  }
+
   var turns = List<Turn>(), shoppers = Set<Name>()
   for row in state.watches.all().under(item.0) {
+    invariant turns.size <= max(count, 0)
+    invariant every turn in turns { waiter(state, item, offer, turn.ticket) == turn.shopper }
+    invariant every name in shoppers {
+      any turn in turns { turn.shopper == name }
+    }
+
+    invariant every ticket: Ticket {
+      if _rest.rows_left().has((item.0, ticket)) {
+        every turn in turns { turn.ticket < ticket }
+      } else if waiter(state, item, offer, ticket) is some(shopper) {
+        shoppers.has(shopper)
+      }
+    }
+
     if turns.size >= count { break }
     watch = row.value()
     if is_waiting(state, watch, item, offer) and shoppers.add(watch.shopper) {
@@ -31,7 +65,9 @@ pub fn standing_notice(state: State, shopper: Name, item: Item) -> Notice? {
   notice = try state.notices.get(notice_key(shopper, item))
   offer = try state.offers.get(item)
   watch = try state.watches.get((item.0, notice.ticket))
-  if notice.restock == offer.restock and watch.wish.is_met_by(item, offer.price) {
+  if watch.shopper == shopper
+      and notice.restock == offer.restock
+      and watch.wish.is_met_by(item, offer.price) {
     notice
   } else {
     none

@@ -71,6 +71,22 @@ fn send_notices(edit connection: listener.Connection, shopper: Name, edit sent: 
 }
 
 fn notice_to_send(state: State, shopper: Name, item: Item) -> (Int, Text)? {
+  // **Notices.** The item is in stock, the line has its price, and the shopper has a watch that
+  // accepts its size, its color and that price.
+  claim if result is some((id, text)) {
+    state.offers.row(item) is some(offer)
+      and offer.quantity > 0
+      and text == protocol.notice_line(id, item, offer.price)
+      and any ticket: Int {
+        state.watches.row((item.0, ticket)) is some(watch)
+          and watch.shopper == shopper
+          and watch.wish.accepts(item)
+          and offer.price <= watch.wish.max_price
+      }
+  }
+
+  claim (result is none) == (line.standing_notice(state, shopper, item) is none)
+
   notice = try line.standing_notice(state, shopper, item)
   offer = try state.offers.get(item)
   (notice.id, protocol.notice_line(notice.id, item, offer.price))

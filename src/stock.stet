@@ -1,7 +1,7 @@
 // What the shop's news does to the state.
 import ./catalog { Item, Name, Price, Quantity }
 import ./rejection { Rejection }
-import ./state { Offer, State }
+import ./state { Offer, Place, State }
 import ./watches
 import ./waves
 
@@ -9,6 +9,13 @@ const max_offers = 1_000_000
 const max_offers_per_product = 1_000
 
 pub fn publish(edit state: State, item: Item, quantity: Quantity, price: Price) {
+  claim if quantity == 0 { succeeds and state.offers.row(item) is none }
+  claim if succeeds and quantity > 0 {
+    state.offers.row(item) is some(offer) and offer.quantity == quantity and offer.price == price
+  }
+
+  claim if (old state).offers.row(item) is not none { succeeds }
+
   if quantity == 0 {
     state.offers.remove(item)
     return waves.end_by_sellout(edit state, item)
@@ -26,6 +33,18 @@ pub fn publish(edit state: State, item: Item, quantity: Quantity, price: Price) 
 // The shop says how many are left, and not how many were sold, so that it can safely repeat this.
 // A sale that's reported late never puts stock back.
 pub fn record_sale(edit state: State, shopper: Name, item: Item, left: Quantity) {
+  claim succeeds
+
+  // **Purchases.** The buyer's watches that accept the item end, and every other watch stays.
+  claim every place: Place {
+    state.watches.row(place)
+      == watches.after_purchase((old state).watches.row(place), place, shopper, item)
+  }
+
+  // The broker never believes in more stock than is left, or than it did before.
+  claim (state.offers.row(item)?.quantity else 0)
+    == min(left, (old state).offers.row(item)?.quantity else 0)
+
   waves.credit_sale(edit state, shopper, item)  // This needs the notice, which ends with the watch.
   watches.end_by_purchase(edit state, shopper, item)
   if state.offers.get(item) is some(offer) and left < offer.quantity {

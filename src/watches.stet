@@ -11,6 +11,16 @@ const max_watches_per_shopper = 100
 
 // Returns a shopper's watches, by product and then oldest first.
 pub fn of_shopper(state: State, shopper: Name) -> List<(Place, Watch)> {
+  claim every (place, watch) in result {
+    state.watches.row(place) == watch and watch.shopper == shopper
+  }
+
+  claim every place: Place {
+    if state.watches.row(place)?.shopper == shopper {
+      any (own, _) in result { own == place }
+    }
+  }
+
   state.watches.all_with_key(it => it.shopper, shopper).to_list()
 }
 
@@ -34,23 +44,35 @@ pub fn start(edit state: State, shopper: Name, product: Name, wish: Wish) -> Tic
 pub fn cancel(edit state: State, shopper: Name, ticket: Ticket) {
   own = of_shopper(state, shopper)
   (place, _) = own.first_where(((key, _)) => key.1 == ticket) else fail Rejection.missing
-  end(edit state, shopper, place.0, [ticket])
+  end(edit state, shopper, place.0, [place])
+}
+
+pub spec fn after_purchase(row: Watch?, place: Place, buyer: Name, item: Item) -> Watch? {
+  watch = try row
+  if place.0 == item.0 and watch.shopper == buyer and watch.wish.accepts(item) { none } else { row }
 }
 
 // Ends each of the buyer's watches that accepts the item, whatever they paid for it.
 pub fn end_by_purchase(edit state: State, shopper: Name, item: Item) {
-  var tickets = List<Ticket>()
-  for ((product, ticket), watch) in of_shopper(state, shopper) {
-    if product == item.0 and watch.wish.accepts(item) { tickets.push(ticket) }
+  claim every place: Place {
+    state.watches.row(place) == after_purchase((old state).watches.row(place), place, shopper, item)
   }
 
-  end(edit state, shopper, item.0, tickets)
+  ended = of_shopper(state, shopper)
+    .filter(((place, watch)) => place.0 == item.0 and watch.wish.accepts(item))
+    .map(((place, _)) => place)
+  end(edit state, shopper, item.0, ended)
 }
 
-fn end(edit state: State, shopper: Name, product: Name, tickets: [Ticket]) {
-  for ticket in tickets { state.watches.remove((product, ticket)) }
+fn end(edit state: State, shopper: Name, product: Name, places: [Place]) {
+  claim every place: Place {
+    state.watches.row(place)
+      == if places.has(place) { none } else { (old state).watches.row(place) }
+  }
+
+  for place in places { state.watches.remove(place) }
   for (key, notice) in state.notices.all().under((shopper, product)).to_list() {
-    if tickets.has(notice.ticket) { state.notices.remove(key) }
+    if places.has((product, notice.ticket)) { state.notices.remove(key) }
   }
 
   // Without those notices, another of the shopper's watches may be waiting for the same items.

@@ -6,6 +6,10 @@ pub type Choice = anything | one_of(List<Name>)
 
 pub data Wish { sizes: Choice, colors: Choice, max_price: Price }
 
+spec fn is_chosen(choice: Choice, name: Name) -> Bool {
+  choice is :anything or (choice is :one_of(names) and any each in names { each == name })
+}
+
 fn Choice.allows(self, name: Name) -> Bool {
   match self {
     :anything => true
@@ -14,8 +18,14 @@ fn Choice.allows(self, name: Name) -> Bool {
 }
 
 // The caller has already matched the product.
-pub fn Wish.accepts(self, item: Item) -> Bool { @sizes.allows(item.1) and @colors.allows(item.2) }
+pub fn Wish.accepts(self, item: Item) -> Bool {
+  claim result == (is_chosen(@sizes, item.1) and is_chosen(@colors, item.2))
+
+  @sizes.allows(item.1) and @colors.allows(item.2)
+}
 
 pub fn Wish.is_met_by(self, item: Item, price: Price) -> Bool {
+  claim result == (@accepts(item) and not (price > @max_price))
+
   @accepts(item) and price <= @max_price
 }
