@@ -78,5 +78,16 @@ pub fn State.history(self, product: Name) -> History { @histories.get(product) e
 pub fn State.ask_for_review(edit self, item: Item) { @to_review.put(item, ()) }
 
 pub State is saved_state.Stored {
-  fn rules(_before: State, _after: State, edit _tx: saved_state.Tx) {}
+  // The proofs about waves take a lower ticket to mean a longer wait, and this rule makes it so.
+  fn rules(before: State, after: State, edit tx: saved_state.Tx) {
+    is_in_order = after.watches.all_changes(before.watches, (place, old_watch, new_watch) => {
+      new_watch is none or (old_watch is none and is_at_back(before, place))
+    })
+
+    tx.guard_rule("a watch joins at the back of its line, and is never edited", is_in_order)
+  }
+}
+
+fn is_at_back(state: State, place: Place) -> Bool {
+  state.watches.all().under(place.0).from(place).count() == 0
 }
