@@ -83,7 +83,7 @@ test "a wave that can't be saved goes out once the disk has room, to those who a
 }
 
 test "connections that end while the disk is bad don't lock their shopper out" {
-  fault = each(scenarios.DiskFault.full, :slow(20s))
+  fault = each(scenarios.DiskFault.full, :error, :slow(20s))
   with_broker(() => {
     devices = List.filled_by(32, i => "device-{i}")
     hello = "SHOPPER ann {scene.signature("ann")}"

@@ -58,6 +58,7 @@ test "a bad name or number is refused, and the connection stays open" {
 
 test "a shutdown doesn't wait for an idle client" {
   with_broker(() => {
+    join("ann", "coat * * 5000")
     since = checkpoint()
     send_sigterm()
     expect since.exit_codes() == [0]

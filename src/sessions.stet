@@ -22,3 +22,7 @@ pub fn close(edit state: State, shopper: Name, id: SessionId) {
   ids = (state.sessions.get(shopper) else return).filter(other => other != id)
   if ids.is_empty() { state.sessions.remove(shopper) } else { state.sessions.put(shopper, ids) }
 }
+
+pub fn is_open(state: State, shopper: Name, id: SessionId) -> Bool {
+  state.sessions.get(shopper) is some(ids) and ids.has(id)
+}

@@ -2,6 +2,7 @@
 //
 // There's no outbox, in which a notice could go stale. Each one is checked against the state just
 // before it's written.
+import tasks
 import server/listener
 import server/rules
 import ./catalog { Item, Name }
@@ -43,13 +44,23 @@ pub fn serve(edit connection: listener.Connection, shopper: Name) {
   }
 }
 
+// The store refuses changes while its disk is failing. A session that was left behind would use up
+// places in waves and its shopper's quota, so this keeps trying.
 fn leave(shopper: Name, id: SessionId) {
+  while not try_to_leave(shopper, id) and sessions.is_open(database.state(), shopper, id) {
+    if tasks.sleep(1s) is not :woke { return }
+  }
+}
+
+fn try_to_leave(shopper: Name, id: SessionId) -> Bool {
   database.change(rules.no_caller(), (state, tx) => {
     tx.allow_when_full()
     sessions.close(edit state, shopper, id)
-  }) catch e {
-    Log.line("can't end a session: {e}")
+  }) catch _ {
+    return false  // The store has logged its trouble.
   }
+
+  true
 }
 
 fn unsent_items(state: State, shopper: Name, sent: Sent) -> List<Item> {
