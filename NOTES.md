@@ -13,3 +13,13 @@
 5. If stock is left after the pause, the next people in line are told.
 6. I don't lose my place in line, or a notice that still stands, to a dropped connection or a restart.
 7. Only the shop can publish stock and purchases, and only I can see or change my watches.
+
+## Other rules
+- A watch can't be edited. Different terms make another watch at the back of the line, and the first keeps its place. A shopper with several matching watches is told once, at the oldest one's turn.
+- A watch lasts until a purchase or `UNWATCH`. Ignoring a notice, or being away, doesn't cost its place.
+- A wave that isn't full stays open for whoever connects or starts watching. More stock widens it at once. Its pause counts from its last notice.
+- An item that sells out and comes back starts a new wave at once, from the front of the line.
+- A shopper who disconnects after being given a notice still counts toward that wave.
+- `SOLD` can only lower the stock. Only `STOCK` raises it, and the latest `STOCK` to arrive wins, so the shop has to send one item's counts in order.
+- A signature doesn't expire. Changing `SHOPPER_KEY` withdraws all of them.
+- Quotas: a shopper may have 100 watches and 32 connections, and a product 1,000 items in stock. In all there may be a million watches and a million items in stock. A quantity is at most 10^9, and a price 10^12.
