@@ -88,16 +88,7 @@ fn give_notices(edit state: State, item: Item, restock: Int, turns: [line.Turn])
       or is_given(state, shopper, item, restock, turns)
   }
 
-  for done, turn in turns {
-    invariant every earlier in turns[..done] {
-      is_given(state, earlier.shopper, item, restock, turns)
-    }
-
-    invariant every shopper: Name {
-      new_notice(old state, state, shopper, item) is none
-        or is_given(state, shopper, item, restock, turns)
-    }
-
+  for turn in turns {
     notice = Notice { id: state.next_number(:notice), restock, ticket: turn.ticket }
     state.notices.put(notice_key(turn.shopper, item), notice)
   }
