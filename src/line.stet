@@ -62,6 +62,12 @@ fn is_waiting(state: State, watch: Watch, item: Item, offer: Offer) -> Bool {
 // Returns the shopper's notice of an item, if it's still true. It stops being true for good when
 // the item sells out or the watch ends, and for as long as the price is too high.
 pub fn standing_notice(state: State, shopper: Name, item: Item) -> Notice? {
+  // Only the shopper's own notice of this very restock can excuse a wave from telling them.
+  claim if result is some(found) {
+    state.notices.row((shopper, item.0, item.1, item.2)) == found
+      and state.offers.row(item)?.restock == found.restock
+  }
+
   notice = try state.notices.get(notice_key(shopper, item))
   offer = try state.offers.get(item)
   watch = try state.watches.get((item.0, notice.ticket))
