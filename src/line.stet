@@ -5,13 +5,25 @@ import ./state { notice_key, Notice, Offer, State, Ticket, Watch }
 // A shopper who is to be told, and the watch that got them there.
 pub data Turn { shopper: Name, ticket: Ticket }
 
+// Whether the shopper has a notice of the item that stands. It has to be of this very restock, and
+// for a watch that they still have, which accepts the item at today's price.
+pub spec fn knows(state: State, shopper: Name, item: Item) -> Bool {
+  state.notices.row((shopper, item.0, item.1, item.2)) is some(notice)
+    and state.offers.row(item) is some(offer)
+    and offer.restock == notice.restock
+    and state.watches.row((item.0, notice.ticket)) is some(watch)
+    and watch.shopper == shopper
+    and watch.wish.accepts(item)
+    and offer.price <= watch.wish.max_price
+}
+
 // The shopper whose watch has this ticket, if they are connected, want the item at its price, and
 // have no notice of it that still stands.
 pub spec fn waiter(state: State, item: Item, offer: Offer, ticket: Ticket) -> Name? {
   watch = try state.watches.row((item.0, ticket))
   if state.sessions.row(watch.shopper) is none { return none }
   if not watch.wish.accepts(item) or offer.price > watch.wish.max_price { return none }
-  if standing_notice(state, watch.shopper, item) is none { watch.shopper } else { none }
+  if knows(state, watch.shopper, item) { none } else { watch.shopper }
 }
 
 // Returns the first `count` shoppers in line for an item, or all of them if there are fewer.
@@ -62,10 +74,17 @@ fn is_waiting(state: State, watch: Watch, item: Item, offer: Offer) -> Bool {
 // Returns the shopper's notice of an item, if it's still true. It stops being true for good when
 // the item sells out or the watch ends, and for as long as the price is too high.
 pub fn standing_notice(state: State, shopper: Name, item: Item) -> Notice? {
-  // Only the shopper's own notice of this very restock can excuse a wave from telling them.
-  claim if result is some(found) {
-    state.notices.row((shopper, item.0, item.1, item.2)) == found
-      and state.offers.row(item)?.restock == found.restock
+  claim (result is not none) == knows(state, shopper, item)
+  claim result is none or result == state.notices.row((shopper, item.0, item.1, item.2))
+
+  // Whatever was saved, no notice stands for a shopper who no longer has a watch on the product, or
+  // none that goes as high as its price.
+  claim if result is not none {
+    state.offers.row(item) is some(offer) and any ticket: Ticket {
+      state.watches.row((item.0, ticket)) is some(watch)
+        and watch.shopper == shopper
+        and watch.wish.max_price >= offer.price
+    }
   }
 
   notice = try state.notices.get(notice_key(shopper, item))

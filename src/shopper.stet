@@ -64,7 +64,21 @@ fn try_to_leave(shopper: Name, id: SessionId) -> Bool {
 }
 
 fn unsent_items(state: State, shopper: Name, sent: Sent) -> List<Item> {
-  items = state.notices.all().under(shopper).keys().map(key => (key.1, key.2, key.3))
+  // **Delivery.** A connection is owed just those notices that stand and that it hasn't been sent.
+  claim every item: Item {
+    result.has(item)
+      == (line.knows(state, shopper, item)
+        and sent.get(item) != state.notices.row((shopper, item.0, item.1, item.2))?.id)
+  }
+
+  keys = state.notices.all().under(shopper).keys()
+  items = keys.map(key => (key.1, key.2, key.3))
+  prove every item: Item {
+    if line.knows(state, shopper, item) { items.has(item) }
+  } by {
+    prove keys.has((shopper, item.0, item.1, item.2))
+  }
+
   items.filter(item => {
     line.standing_notice(state, shopper, item) is some(notice) and sent.get(item) != notice.id
   })
@@ -96,7 +110,11 @@ fn notice_to_send(state: State, shopper: Name, item: Item) -> (Int, Text)? {
       }
   }
 
-  claim (result is none) == (line.standing_notice(state, shopper, item) is none)
+  // A notice that stands is never held back, and keeps its id.
+  claim (result is not none) == line.knows(state, shopper, item)
+  claim if result is some((id, _)) {
+    state.notices.row((shopper, item.0, item.1, item.2))?.id == id
+  }
 
   notice = try line.standing_notice(state, shopper, item)
   offer = try state.offers.get(item)
