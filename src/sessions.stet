@@ -2,12 +2,21 @@
 import ./catalog { Name }
 import ./line
 import ./rejection { Rejection }
-import ./state { SessionId, State }
+import ./state { only_affects, SessionId, State }
 import ./watches
 
 const max_sessions_per_shopper = 32
 
+spec fn ids_of(state: State, shopper: Name) -> [SessionId] { state.sessions.row(shopper) else [] }
+
 pub fn open(edit state: State, shopper: Name, id: SessionId) {
+  // **Connecting** changes nobody's watches or notices, and nobody else's connections.
+  claim only_affects(old state, state, shopper)
+  claim identical(state.watches, old state.watches) and identical(state.notices, old state.notices)
+
+  claim fails == (ids_of(old state, shopper).size >= 32)
+  claim if succeeds { ids_of(state, shopper) == ids_of(old state, shopper) + [id] }
+
   var ids = state.sessions.get(shopper) else []
   if ids.size >= max_sessions_per_shopper { fail Rejection.full }
   ids.push(id)
@@ -19,6 +28,14 @@ pub fn open(edit state: State, shopper: Name, id: SessionId) {
 
 // It's safe to repeat this, or to call it for a session that never opened.
 pub fn close(edit state: State, shopper: Name, id: SessionId) {
+  // **Disconnecting** costs nobody a place in line or a notice.
+  claim only_affects(old state, state, shopper)
+  claim identical(state.watches, old state.watches) and identical(state.notices, old state.notices)
+
+  // Just that session ends, and the shopper counts as connected only if they have another.
+  claim ids_of(state, shopper) == ids_of(old state, shopper).filter(other => other != id)
+  claim (state.sessions.row(shopper) is none) == ids_of(state, shopper).is_empty()
+
   ids = (state.sessions.get(shopper) else return).filter(other => other != id)
   if ids.is_empty() { state.sessions.remove(shopper) } else { state.sessions.put(shopper, ids) }
 }

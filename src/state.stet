@@ -77,6 +77,31 @@ pub fn State.history(self, product: Name) -> History { @histories.get(product) e
 
 pub fn State.ask_for_review(edit self, item: Item) { @to_review.put(item, ()) }
 
+// Whether every other shopper has the same watches, notices and connections after a change as
+// before it, and the stock, the waves and the estimates are untouched.
+pub spec fn only_affects(before: State, after: State, shopper: Name) -> Bool {
+  same_watches = every place: Place {
+    after.watches.row(place) == before.watches.row(place)
+      or (before.watches.row(place) is none and after.watches.row(place)?.shopper == shopper)
+      or (before.watches.row(place)?.shopper == shopper and after.watches.row(place) is none)
+  }
+
+  same_notices = every key: NoticeKey {
+    key.0 == shopper or after.notices.row(key) == before.notices.row(key)
+  }
+
+  same_sessions = every other: Name {
+    other == shopper or after.sessions.row(other) == before.sessions.row(other)
+  }
+
+  same_watches
+    and same_notices
+    and same_sessions
+    and identical(after.offers, before.offers)
+    and identical(after.waves, before.waves)
+    and identical(after.histories, before.histories)
+}
+
 pub State is saved_state.Stored {
   // The proofs about waves take a lower ticket to mean a longer wait, and this rule makes it so.
   fn rules(before: State, after: State, edit tx: saved_state.Tx) {

@@ -1,7 +1,7 @@
 // What the shop's news does to the state.
 import ./catalog { Item, Name, Price, Quantity }
 import ./rejection { Rejection }
-import ./state { Offer, Place, State }
+import ./state { NoticeKey, Offer, Place, State }
 import ./watches
 import ./waves
 
@@ -15,6 +15,17 @@ pub fn publish(edit state: State, item: Item, quantity: Quantity, price: Price) 
   }
 
   claim if (old state).offers.row(item) is not none { succeeds }
+
+  // Those who have been told stay told for as long as the item stays in stock.
+  claim if (old state).offers.row(item) is some(was) and quantity > 0 {
+    state.offers.row(item)?.restock == was.restock
+  }
+
+  claim every other: Item {
+    other == item or state.offers.row(other) == (old state).offers.row(other)
+  }
+
+  claim identical(state.watches, old state.watches) and identical(state.notices, old state.notices)
 
   if quantity == 0 {
     state.offers.remove(item)
@@ -39,6 +50,11 @@ pub fn record_sale(edit state: State, shopper: Name, item: Item, left: Quantity)
   claim every place: Place {
     state.watches.row(place)
       == watches.after_purchase((old state).watches.row(place), place, shopper, item)
+  }
+
+  // Nobody else loses a notice.
+  claim every key: NoticeKey {
+    key.0 == shopper or state.notices.row(key) == (old state).notices.row(key)
   }
 
   // The broker never believes in more stock than is left, or than it did before.

@@ -3,7 +3,7 @@
 import ./catalog { Item, Name }
 import ./line
 import ./rejection { Rejection }
-import ./state { Place, State, Ticket, Watch }
+import ./state { NoticeKey, only_affects, Place, State, Ticket, Watch }
 import ./wish { Wish }
 
 const max_watches = 1_000_000
@@ -27,6 +27,31 @@ pub fn of_shopper(state: State, shopper: Name) -> List<(Place, Watch)> {
 // Puts a watch at the back of a product's line. One that the shopper already has keeps its place,
 // so an app can safely send it again.
 pub fn start(edit state: State, shopper: Name, product: Name, wish: Wish) -> Ticket {
+  claim only_affects(old state, state, shopper)
+  claim identical(state.notices, old state.notices)
+
+  // The ticket is for just the watch that was asked for, and no other watch comes or goes.
+  claim if succeeds {
+    state.watches.row((product, result)) == Watch { shopper, wish }
+  }
+
+  claim every place: Place {
+    state.watches.row(place) == (old state).watches.row(place)
+      or (succeeds and place == (product, result) and (old state).watches.row(place) is none)
+  }
+
+  // A watch that's sent again keeps its place.
+  claim every ticket: Ticket {
+    if (old state).watches.row((product, ticket)) == Watch { shopper, wish } {
+      succeeds and identical(state.watches, old state.watches)
+    }
+  }
+
+  // Only a quota can refuse it.
+  claim if fails {
+    of_shopper(old state, shopper).size >= 100 or (old state).watches.size() >= 1_000_000
+  }
+
   own = of_shopper(state, shopper)
   for (place, watch) in own {
     if place.0 == product and watch.wish == wish { return place.1 }
@@ -42,6 +67,31 @@ pub fn start(edit state: State, shopper: Name, product: Name, wish: Wish) -> Tic
 }
 
 pub fn cancel(edit state: State, shopper: Name, ticket: Ticket) {
+  claim only_affects(old state, state, shopper)
+
+  // It ends the shopper's own watch with that ticket. Someone else's is refused just as a ticket
+  // that nobody has.
+  claim if any product: Name {
+    (old state).watches.row((product, ticket))?.shopper == shopper
+  } {
+    succeeds and any product: Name {
+      (old state).watches.row((product, ticket))?.shopper == shopper
+        and state.watches.row((product, ticket)) is none
+    }
+  } else {
+    fails :missing
+  }
+
+  // The shopper's other watches stay, and so do their notices.
+  claim every place: Place {
+    place.1 == ticket or state.watches.row(place) == (old state).watches.row(place)
+  }
+
+  claim every key: NoticeKey {
+    state.notices.row(key) == (old state).notices.row(key)
+      or (state.notices.row(key) is none and (old state).notices.row(key)?.ticket == ticket)
+  }
+
   own = of_shopper(state, shopper)
   (place, _) = own.first_where(((key, _)) => key.1 == ticket) else fail Rejection.missing
   end(edit state, shopper, place.0, [place])
@@ -54,6 +104,7 @@ pub spec fn after_purchase(row: Watch?, place: Place, buyer: Name, item: Item) -
 
 // Ends each of the buyer's watches that accepts the item, whatever they paid for it.
 pub fn end_by_purchase(edit state: State, shopper: Name, item: Item) {
+  claim only_affects(old state, state, shopper)
   claim every place: Place {
     state.watches.row(place) == after_purchase((old state).watches.row(place), place, shopper, item)
   }
@@ -64,14 +115,48 @@ pub fn end_by_purchase(edit state: State, shopper: Name, item: Item) {
   end(edit state, shopper, item.0, ended)
 }
 
+// Whether the notice under this key is for one of these watches.
+spec fn is_for(
+  state: State,
+  key: NoticeKey,
+  shopper: Name,
+  product: Name,
+  places: [Place],
+) -> Bool {
+  key.0 == shopper
+    and key.1 == product
+    and state.notices.row(key) is some(notice)
+    and places.has((product, notice.ticket))
+}
+
 fn end(edit state: State, shopper: Name, product: Name, places: [Place]) {
   claim every place: Place {
     state.watches.row(place)
       == if places.has(place) { none } else { (old state).watches.row(place) }
   }
 
+  claim every key: NoticeKey {
+    state.notices.row(key)
+      == if is_for(old state, key, shopper, product, places) {
+        none
+      } else {
+        (old state).notices.row(key)
+      }
+  }
+
   for place in places { state.watches.remove(place) }
-  for (key, notice) in state.notices.all().under((shopper, product)).to_list() {
+
+  notices = state.notices.all().under((shopper, product)).to_list()
+  for at, (key, notice) in notices {
+    invariant every other: NoticeKey {
+      state.notices.row(other) == (old state).notices.row(other)
+        or (state.notices.row(other) is none and is_for(old state, other, shopper, product, places))
+    }
+
+    invariant every (done, _) in notices[..at] {
+      if is_for(old state, done, shopper, product, places) { state.notices.row(done) is none }
+    }
+
     if places.has((product, notice.ticket)) { state.notices.remove(key) }
   }
 
