@@ -9,7 +9,7 @@ const tick = 100ms
 const retry_delay = 2s
 
 // After a restart, apps get `warm_up` to reconnect, or the waves would go to the quickest.
-pub fn run(warm_up: Duration, pause: Duration) {
+pub fn run(warm_up: Duration, pause: waves.Pause) {
   var delay = warm_up
   while tasks.sleep(delay) is :woke {
     delay = tick
@@ -22,7 +22,7 @@ pub fn run(warm_up: Duration, pause: Duration) {
 }
 
 // Goes through a fixed list, so that items which keep asking for a review can't starve the rest.
-fn review_all(pause: Duration) {
+fn review_all(pause: waves.Pause) {
   items = waves.due_items(database.state(), Clock.now(), pause)
   var done = 0
   while done < items.size {

@@ -26,9 +26,16 @@ pub spec fn waiter(state: State, item: Item, offer: Offer, ticket: Ticket) -> Na
   if knows(state, watch.shopper, item) { none } else { watch.shopper }
 }
 
+pub spec fn are_distinct(turns: [Turn]) -> Bool {
+  every j in 0..turns.size {
+    every i in 0..j { turns[i].shopper != turns[j].shopper }
+  }
+}
+
 // Returns the first `count` shoppers in line for an item, or all of them if there are fewer.
 pub fn first(state: State, item: Item, offer: Offer, count: Int) -> List<Turn> {
   claim result.size <= max(count, 0)
+  claim are_distinct(result)
   claim every turn in result { waiter(state, item, offer, turn.ticket) == turn.shopper }
 
   // Whoever is left out asked after all who are chosen, and there was no room for them.
@@ -43,6 +50,7 @@ pub fn first(state: State, item: Item, offer: Offer, count: Int) -> List<Turn> {
   for row in state.watches.all().under(item.0) {
     invariant turns.size <= max(count, 0)
     invariant every turn in turns { waiter(state, item, offer, turn.ticket) == turn.shopper }
+    invariant are_distinct(turns) and every turn in turns { shoppers.has(turn.shopper) }
     invariant every name in shoppers {
       any turn in turns { turn.shopper == name }
     }

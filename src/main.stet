@@ -11,8 +11,7 @@ import server/saved_state
 import ./dispatch
 import ./state { database }
 import ./talk
-
-type Pause = Duration where it > 0s
+import ./waves { Pause }
 
 data Options is cli.Cli {
   listen: net.Address,      // where the shop and the shoppers connect

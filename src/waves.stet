@@ -2,13 +2,20 @@
 import ./catalog { Item, Name }
 import ./estimate
 import ./line
-import ./state { notice_key, Notice, State, Ticket, Wave }
+import ./state { notice_key, Notice, NoticeKey, Offer, State, Wave }
+import ./wave_rules {
+  audience, counts_notices, current_wave, is_due, is_fair, is_paused, is_told, notice_of,
+  stops_at_size, tells_only_waiters,
+}
+
+// How long a wave has to buy before the next is sent.
+pub type Pause = Duration where it > 0s
 
 // Other writers wait for a change, so one is kept to about this many rows.
 const batch_size = 10_000
 
 // Returns the items that have asked for a review, or whose pause is over.
-pub fn due_items(state: State, now: Moment, pause: Duration) -> List<Item> {
+pub fn due_items(state: State, now: Moment, pause: Pause) -> List<Item> {
   state.to_review.all().keys()
     + state.waves.all_by(it => it.last_notice_at).through(now - pause).keys()
     + state.waves.all_by(it => it.last_notice_at).from(now + pause).keys()
@@ -16,12 +23,12 @@ pub fn due_items(state: State, now: Moment, pause: Duration) -> List<Item> {
 
 // A wave that seems to be in the future is over too, or a clock that was wrong could stall an item
 // for years.
-fn is_over(wave: Wave, now: Moment, pause: Duration) -> Bool {
+fn is_over(wave: Wave, now: Moment, pause: Pause) -> Bool {
   now - wave.last_notice_at >= pause or wave.last_notice_at - now >= pause
 }
 
 // Reviews as many items from the front of the list as suit one change, and returns how many.
-pub fn review_batch(edit state: State, items: [Item], now: Moment, pause: Duration) -> Size {
+pub fn review_batch(edit state: State, items: [Item], now: Moment, pause: Pause) -> Size {
   var rows = 0
   for at, item in items {
     if rows >= batch_size { return at }
@@ -34,33 +41,30 @@ pub fn review_batch(edit state: State, items: [Item], now: Moment, pause: Durati
 
 // Tells as many shoppers as the item's wave has room for. A wave begins with its first notice, and
 // any room that's left goes to those who connect later.
-fn review(edit state: State, item: Item, now: Moment, pause: Duration) {
-  // Notices are given only for stock that's there, and only to those who are waiting for it.
-  claim every shopper: Name {
-    if new_notice(old state, state, shopper, item) is some(notice) {
-      (old state).offers.row(item) is some(offer)
-        and notice.restock == offer.restock
-        and line.waiter(old state, item, offer, notice.ticket) == shopper
-    }
+fn review(edit state: State, item: Item, now: Moment, pause: Pause) {
+  claim tells_only_waiters(old state, state, item)
+  claim is_fair(old state, state, item)
+  claim counts_notices(old state, state, item, now, pause)
+  claim stops_at_size(old state, state, item, now, pause)
+
+  // Nobody is told while a full wave's pause lasts.
+  claim if is_paused(old state, item, now, pause) { identical(state.notices, old state.notices) }
+
+  // If anyone is due a notice, it tells shoppers until the wave is full or nobody is waiting. Or
+  // else it tells 10,000, and asks for another review.
+  claim if is_due(old state, item, now, pause) {
+    any shopper: Name { is_told(old state, state, shopper, item) }
   }
 
-  // **Fairness.** If anyone is given a notice, so is everyone waiting who asked before them.
-  claim every later: Name, ticket: Ticket {
-    if new_notice(old state, state, later, item) is some(notice)
-        and ticket < notice.ticket
-        and (old state).offers.row(item) is some(offer)
-        and line.waiter(old state, item, offer, ticket) is some(earlier) {
-      new_notice(old state, state, earlier, item) is not none
-    }
+  claim if is_due(state, item, now, pause) {
+    audience(state, item) - audience(old state, item) == 10_000
+      and state.to_review.row(item) is not none
   }
 
-  // If stock is left after the pause, and anyone is waiting for it, someone is told.
-  claim every ticket: Ticket {
-    if not ((old state).waves.row(item) is some(last) and now - last.last_notice_at < pause)
-        and (old state).offers.row(item) is some(offer)
-        and line.waiter(old state, item, offer, ticket) is not none {
-      any shopper: Name { new_notice(old state, state, shopper, item) is not none }
-    }
+  // A new wave takes the product's latest estimate.
+  claim if current_wave(old state, item, now, pause) is none
+      and state.waves.row(item) is some(wave) {
+    wave.per_sale == state.history(item.0).per_sale()
   }
 
   state.to_review.remove(item)
@@ -77,38 +81,47 @@ fn review(edit state: State, item: Item, now: Moment, pause: Duration) {
   if turns.is_empty() { return }
   if turns.size == batch_size { state.ask_for_review(item) }
 
-  give_notices(edit state, item, offer.restock, turns)
+  give_notices(edit state, item, offer, turns)
   state.waves.put(item, Wave { ..wave, notices: wave.notices + turns.size, last_notice_at: now })
 }
 
-fn give_notices(edit state: State, item: Item, restock: Int, turns: [line.Turn]) {
-  claim every turn in turns { is_given(state, turn.shopper, item, restock, turns) }
-  claim every shopper: Name {
-    new_notice(old state, state, shopper, item) is none
-      or is_given(state, shopper, item, restock, turns)
+fn give_notices(edit state: State, item: Item, offer: Offer, turns: [line.Turn]) {
+  proved require state.offers.row(item) == offer and line.are_distinct(turns)
+  proved require every turn in turns {
+    line.waiter(state, item, offer, turn.ticket) == turn.shopper
   }
 
-  for turn in turns {
-    notice = Notice { id: state.next_number(:notice), restock, ticket: turn.ticket }
+  claim are_given(old state, state, item, offer, turns)
+  claim audience(state, item) == audience(old state, item) + turns.size
+
+  for at, turn in turns {
+    invariant are_given(old state, state, item, offer, turns[..at])
+    invariant audience(state, item) == audience(old state, item) + at
+
+    spec earlier = state
+    notice = Notice { id: state.next_number(:notice), restock: offer.restock, ticket: turn.ticket }
     state.notices.put(notice_key(turn.shopper, item), notice)
+    proof wave_rules.audience_grows(earlier, state, item, turn.shopper)
   }
 }
 
-spec fn is_given(
-  state: State,
-  shopper: Name,
+// Whether each of these turns has its notice, and no other notice has changed.
+spec fn are_given(
+  before: State,
+  after: State,
   item: Item,
-  restock: Int,
+  offer: Offer,
   turns: [line.Turn],
 ) -> Bool {
-  state.notices.row(notice_key(shopper, item)) is some(notice)
-    and notice.restock == restock
-    and any turn in turns { turn.shopper == shopper and turn.ticket == notice.ticket }
-}
-
-spec fn new_notice(before: State, after: State, shopper: Name, item: Item) -> Notice? {
-  key = notice_key(shopper, item)
-  if after.notices.row(key) == before.notices.row(key) { none } else { after.notices.row(key) }
+  (every turn in turns {
+    notice_of(after, turn.shopper, item) is some(notice)
+      and notice.restock == offer.restock
+      and notice.ticket == turn.ticket
+  })
+    and every key: NoticeKey {
+      after.notices.row(key) == before.notices.row(key)
+        or ((key.1, key.2, key.3) == item and any turn in turns { turn.shopper == key.0 })
+    }
 }
 
 // Counts a purchase toward the estimate, if the buyer had been told about that item. The notice may

@@ -1,0 +1,133 @@
+// What reviewing an item may do, and what it has to, in terms of the states before and after. The
+// claims in waves.stet are made of these. They call none of the code that they judge.
+import ./catalog { Item, Name }
+import ./line
+import ./state { Notice, State, Ticket, Wave }
+
+// ## Who is told
+
+pub spec fn notice_of(state: State, shopper: Name, item: Item) -> Notice? {
+  state.notices.row((shopper, item.0, item.1, item.2))
+}
+
+pub spec fn is_told(before: State, after: State, shopper: Name, item: Item) -> Bool {
+  notice_of(after, shopper, item) != notice_of(before, shopper, item)
+}
+
+// Notices are given only for stock that's there, and only to those who are waiting for it.
+pub spec fn tells_only_waiters(before: State, after: State, item: Item) -> Bool {
+  every shopper: Name {
+    if is_told(before, after, shopper, item) {
+      notice_of(after, shopper, item) is some(notice)
+        and before.offers.row(item) is some(offer)
+        and notice.restock == offer.restock
+        and line.waiter(before, item, offer, notice.ticket) == shopper
+    }
+  }
+}
+
+// If anyone is given a notice, so is everyone waiting who asked before them.
+pub spec fn is_fair(before: State, after: State, item: Item) -> Bool {
+  every later: Name, ticket: Ticket {
+    if is_told(before, after, later, item)
+        and notice_of(after, later, item) is some(notice)
+        and ticket < notice.ticket
+        and before.offers.row(item) is some(offer)
+        and line.waiter(before, item, offer, ticket) is some(earlier) {
+      is_told(before, after, earlier, item)
+    }
+  }
+}
+
+// ## How many are told, and when
+
+// The number of connected shoppers who have a notice of the item that stands.
+pub spec fn audience(state: State, item: Item) -> Int {
+  state.sessions.entries().count(entry => line.knows(state, entry.0, item))
+}
+
+// The item's wave, unless a whole pause lies between its last notice and now.
+pub spec fn current_wave(state: State, item: Item, now: Moment, pause: Duration) -> Wave? {
+  wave = try state.waves.row(item)
+  if now - wave.last_notice_at < pause and wave.last_notice_at - now < pause { wave } else { none }
+}
+
+pub spec fn wave_notices(state: State, item: Item, now: Moment, pause: Duration) -> Int {
+  current_wave(state, item, now, pause)?.notices else 0
+}
+
+// Whether that many notices should sell all of the stock, at the wave's estimate.
+pub spec fn are_enough(notices: Int, quantity: Int, tenths_per_sale: Int) -> Bool {
+  10 * notices >= quantity * tenths_per_sale
+}
+
+pub spec fn is_paused(state: State, item: Item, now: Moment, pause: Duration) -> Bool {
+  current_wave(state, item, now, pause) is some(wave)
+    and state.offers.row(item) is some(offer)
+    and are_enough(wave.notices, offer.quantity, wave.per_sale)
+}
+
+pub spec fn has_waiter(state: State, item: Item) -> Bool {
+  state.offers.row(item) is some(offer)
+    and any ticket: Ticket { line.waiter(state, item, offer, ticket) is not none }
+}
+
+// Whether someone should be told about the item now.
+pub spec fn is_due(state: State, item: Item, now: Moment, pause: Duration) -> Bool {
+  has_waiter(state, item) and not is_paused(state, item, now, pause)
+}
+
+// The wave's count goes up by just the number of shoppers who are told.
+pub spec fn counts_notices(
+  before: State,
+  after: State,
+  item: Item,
+  now: Moment,
+  pause: Duration,
+) -> Bool {
+  wave_notices(after, item, now, pause) - wave_notices(before, item, now, pause)
+    == audience(after, item) - audience(before, item)
+}
+
+// A wave stays as it is, or it grows and its pause starts again. It keeps its estimate, and it
+// never grows by a notice that the stock didn't need.
+pub spec fn stops_at_size(
+  before: State,
+  after: State,
+  item: Item,
+  now: Moment,
+  pause: Duration,
+) -> Bool {
+  earlier = current_wave(before, item, now, pause)
+  later = current_wave(after, item, now, pause)
+  later == earlier
+    or (later is some(wave)
+      and wave.notices > (earlier?.notices else 0)
+      and wave.last_notice_at == now
+      and wave.sales == (earlier?.sales else 0)
+      and (earlier is none or earlier?.per_sale == wave.per_sale)
+      and before.offers.row(item) is some(offer)
+      and not are_enough(wave.notices - 1, offer.quantity, wave.per_sale))
+}
+
+// ## Lemmas
+
+pub proof fn audience_grows(before: State, after: State, item: Item, shopper: Name) {
+  require identical(after.sessions, before.sessions) and before.sessions.row(shopper) is not none
+  require line.knows(after, shopper, item) and not line.knows(before, shopper, item)
+  require every other: Name {
+    other == shopper or line.knows(after, other, item) == line.knows(before, other, item)
+  }
+
+  claim audience(after, item) == audience(before, item) + 1
+
+  entries = before.sessions.entries()
+  if entries.find_where(entry => entry.0 == shopper) is some(at) {
+    count_differs_at(
+      entries,
+      at,
+      entry => line.knows(after, entry.0, item),
+      entry => line.knows(before, entry.0, item),
+    )
+  }
+}
