@@ -110,7 +110,22 @@ pub spec fn stops_at_size(
       and not are_enough(wave.notices - 1, offer.quantity, wave.per_sale))
 }
 
+pub spec fn is_untouched(before: State, after: State, item: Item) -> Bool {
+  after.waves.row(item) == before.waves.row(item)
+    and after.to_review.row(item) == before.to_review.row(item)
+    and every shopper: Name { not is_told(before, after, shopper, item) }
+}
+
 // ## Lemmas
+
+pub proof fn audience_stays(before: State, after: State, item: Item) {
+  require identical(after.sessions, before.sessions)
+  require every shopper: Name {
+    line.knows(after, shopper, item) == line.knows(before, shopper, item)
+  }
+
+  claim audience(after, item) == audience(before, item)
+}
 
 pub proof fn audience_grows(before: State, after: State, item: Item, shopper: Name) {
   require identical(after.sessions, before.sessions) and before.sessions.row(shopper) is not none

@@ -4,8 +4,8 @@ import ./estimate
 import ./line
 import ./state { notice_key, Notice, NoticeKey, Offer, State, Wave }
 import ./wave_rules {
-  audience, counts_notices, current_wave, is_due, is_fair, is_paused, is_told, notice_of,
-  stops_at_size, tells_only_waiters,
+  audience, counts_notices, current_wave, is_due, is_fair, is_paused, is_told, is_untouched,
+  notice_of, stops_at_size, tells_only_waiters,
 }
 
 // How long a wave has to buy before the next is sent.
@@ -14,8 +14,23 @@ pub type Pause = Duration where it > 0s
 // Other writers wait for a change, so one is kept to about this many rows.
 const batch_size = 10_000
 
+spec fn needs_review(state: State, item: Item, now: Moment, pause: Pause) -> Bool {
+  state.to_review.row(item) is not none
+    or (state.waves.row(item) is not none and current_wave(state, item, now, pause) is none)
+}
+
 // Returns the items that have asked for a review, or whose pause is over.
 pub fn due_items(state: State, now: Moment, pause: Pause) -> List<Item> {
+  claim every item: Item {
+    if needs_review(state, item, now, pause) { result.has(item) }
+  }
+
+  // It lists no others, so an idle broker makes no changes. The condition only leaves out a pause
+  // that reaches past the range of a Moment, which is 18,000 years each way.
+  claim if now - (now - pause) == pause and (now + pause) - now == pause {
+    every item in result { needs_review(state, item, now, pause) }
+  }
+
   state.to_review.all().keys()
     + state.waves.all_by(it => it.last_notice_at).through(now - pause).keys()
     + state.waves.all_by(it => it.last_notice_at).from(now + pause).keys()
@@ -29,8 +44,48 @@ fn is_over(wave: Wave, now: Moment, pause: Pause) -> Bool {
 
 // Reviews as many items from the front of the list as suit one change, and returns how many.
 pub fn review_batch(edit state: State, items: [Item], now: Moment, pause: Pause) -> Size {
+  claim min(items.size, 1) <= result <= items.size
+
+  // **Waves.** These hold for every item, whatever is in the list and however often.
+  claim every item: Item { tells_only_waiters(old state, state, item) }
+  claim every item: Item { is_fair(old state, state, item) }
+  claim every item: Item { counts_notices(old state, state, item, now, pause) }
+  claim every item: Item { stops_at_size(old state, state, item, now, pause) }
+
+  // Nobody is told while a full wave's pause lasts.
+  claim every item: Item, shopper: Name {
+    if is_paused(old state, item, now, pause) { not is_told(old state, state, shopper, item) }
+  }
+
+  // Whatever was saved, and whatever the time is, a few items never summon a crowd at once.
+  claim every item: Item {
+    audience(state, item) - audience(old state, item)
+      <= 50 * (state.offers.row(item)?.quantity else 0)
+  }
+
+  // Each item that it gets to has its wave filled, or has nobody left waiting, unless that would
+  // take more than 10,000 notices.
+  claim every item in items[..result] {
+    not is_due(state, item, now, pause)
+      or audience(state, item) - audience(old state, item) >= 10_000
+  }
+
   var rows = 0
   for at, item in items {
+    invariant at > 0 or rows == 0
+    invariant every each: Item { tells_only_waiters(old state, state, each) }
+    invariant every each: Item { is_fair(old state, state, each) }
+    invariant every each: Item { counts_notices(old state, state, each, now, pause) }
+    invariant every each: Item { stops_at_size(old state, state, each, now, pause) }
+    invariant every each: Item, shopper: Name {
+      if is_paused(old state, each, now, pause) { not is_told(old state, state, shopper, each) }
+    }
+
+    invariant every each in items[..at] {
+      not is_due(state, each, now, pause)
+        or audience(state, each) - audience(old state, each) >= 10_000
+    }
+
     if rows >= batch_size { return at }
     rows += 1 + state.watches.count_under(item.0)
     review(edit state, item, now, pause)
@@ -65,6 +120,13 @@ fn review(edit state: State, item: Item, now: Moment, pause: Pause) {
   claim if current_wave(old state, item, now, pause) is none
       and state.waves.row(item) is some(wave) {
     wave.per_sale == state.history(item.0).per_sale()
+  }
+
+  claim every other: Item { other == item or is_untouched(old state, state, other) }
+  claim every other: Item {
+    if other != item { audience(state, other) == audience(old state, other) }
+  } by {
+    wave_rules.audience_stays(old state, state, other)
   }
 
   state.to_review.remove(item)

@@ -115,6 +115,13 @@ test "a wave that's too large for one change goes on in the next" {
   expect told(edit state) == "s{batch_size + 1} s{batch_size + 2}"
 }
 
+test "a batch ends after a long line, and the items that it left are still due" {
+  var state = line_of(batch_size)
+  for item in [red, blue] { stock.publish(edit state, item, 1, 100) }
+  expect review_batch(edit state, due_items(state, start, pause), start, pause) == 1
+  expect due_items(state, start, pause) == [red]
+}
+
 // ## The pause
 
 test "after each pause, the stock that's left is offered to the next in line" {
