@@ -109,6 +109,19 @@ pub fn standing_notice(state: State, shopper: Name, item: Item) -> Notice? {
 
 // Asks for a look at each item in stock that this watch is waiting for.
 pub fn announce(edit state: State, product: Name, watch: Watch) {
+  claim every item: Item, ticket: Ticket {
+    if item.0 == product
+        and state.watches.row((product, ticket)) == watch
+        and state.offers.row(item) is some(offer)
+        and waiter(state, item, offer, ticket) is not none {
+      state.to_review.row(item) is not none
+    }
+  }
+
+  claim every item: Item {
+    if (old state).to_review.row(item) is not none { state.to_review.row(item) is not none }
+  }
+
   for (item, offer) in state.offers.all().under(product).to_list() {
     if is_waiting(state, watch, item, offer) { state.ask_for_review(item) }
   }

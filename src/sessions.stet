@@ -4,6 +4,7 @@ import ./line
 import ./rejection { Rejection }
 import ./state { only_affects, SessionId, State }
 import ./watches
+import ./wave_rules { forgets_nobody }
 
 const max_sessions_per_shopper = 32
 
@@ -16,6 +17,7 @@ pub fn open(edit state: State, shopper: Name, id: SessionId) {
 
   claim fails == (ids_of(old state, shopper).size >= 32)
   claim if succeeds { ids_of(state, shopper) == ids_of(old state, shopper) + [id] }
+  claim if forgets_nobody(old state) { forgets_nobody(state) }
 
   var ids = state.sessions.get(shopper) else []
   if ids.size >= max_sessions_per_shopper { fail Rejection.full }

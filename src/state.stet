@@ -3,6 +3,7 @@ import server/saved_state
 import server/store
 import ./catalog { Item, Name, Price, Quantity }
 import ./estimate { History, PerSale }
+import ./wave_rules { forgets_nobody }
 import ./wish { Wish }
 
 // An item that's in stock. `restock` is new each time that it comes back after selling out.
@@ -110,6 +111,11 @@ pub State is saved_state.Stored {
     })
 
     tx.guard_rule("a watch joins at the back of its line, and is never edited", is_in_order)
+
+    // Whatever a change does, an item that someone is waiting for is going to be reviewed.
+    if not tx.skips_proof {
+      proved require if forgets_nobody(before) { forgets_nobody(after) }
+    }
   }
 }
 

@@ -4,6 +4,7 @@ import ./catalog { Item, Name }
 import ./line
 import ./rejection { Rejection }
 import ./state { NoticeKey, only_affects, Place, State, Ticket, Watch }
+import ./wave_rules { forgets_nobody, is_scheduled }
 import ./wish { Wish }
 
 const max_watches = 1_000_000
@@ -29,6 +30,7 @@ pub fn of_shopper(state: State, shopper: Name) -> List<(Place, Watch)> {
 pub fn start(edit state: State, shopper: Name, product: Name, wish: Wish) -> Ticket {
   claim only_affects(old state, state, shopper)
   claim identical(state.notices, old state.notices)
+  claim if forgets_nobody(old state) { forgets_nobody(state) }
 
   // The ticket is for just the watch that was asked for, and no other watch comes or goes.
   claim if succeeds {
@@ -130,6 +132,11 @@ spec fn is_for(
 }
 
 fn end(edit state: State, shopper: Name, product: Name, places: [Place]) {
+  proved require every place in places {
+    place.0 == product and state.watches.row(place)?.shopper == shopper
+  }
+
+  claim if forgets_nobody(old state) { forgets_nobody(state) }
   claim every place: Place {
     state.watches.row(place)
       == if places.has(place) { none } else { (old state).watches.row(place) }
@@ -161,7 +168,20 @@ fn end(edit state: State, shopper: Name, product: Name, places: [Place]) {
   }
 
   // Without those notices, another of the shopper's watches may be waiting for the same items.
-  for (place, watch) in of_shopper(state, shopper) {
+  own = of_shopper(state, shopper)
+  for at, (place, watch) in own {
+    invariant if forgets_nobody(old state) {
+      every item: Item, ticket: Ticket {
+        if state.offers.row(item) is some(offer)
+            and line.waiter(state, item, offer, ticket) is some(name)
+            and not is_scheduled(state, item) {
+          name == shopper
+            and item.0 == product
+            and every (done, _) in own[..at] { done != (product, ticket) }
+        }
+      }
+    }
+
     if place.0 == product { line.announce(edit state, product, watch) }
   }
 }

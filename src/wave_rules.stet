@@ -116,6 +116,28 @@ pub spec fn is_untouched(before: State, after: State, item: Item) -> Bool {
     and every shopper: Name { not is_told(before, after, shopper, item) }
 }
 
+// ## Nobody is forgotten
+
+// Whether the item has asked for a review, or has a full wave whose pause will bring one.
+pub spec fn is_scheduled(state: State, item: Item) -> Bool {
+  state.to_review.row(item) is not none
+    or (state.waves.row(item) is some(wave)
+      and state.offers.row(item) is some(offer)
+      and are_enough(wave.notices, offer.quantity, wave.per_sale))
+}
+
+pub spec fn forgets_nobody(state: State) -> Bool {
+  every item: Item {
+    if has_waiter(state, item) { is_scheduled(state, item) }
+  }
+}
+
+// Nobody is connected when the broker starts, so this holds then, whatever was saved.
+pub proof fn forgets_nobody_at_start(state: State) {
+  require every shopper: Name { state.sessions.row(shopper) is none }
+  claim forgets_nobody(state)
+}
+
 // ## Lemmas
 
 pub proof fn audience_stays(before: State, after: State, item: Item) {

@@ -4,8 +4,8 @@ import ./estimate
 import ./line
 import ./state { notice_key, Notice, NoticeKey, Offer, State, Wave }
 import ./wave_rules {
-  audience, counts_notices, current_wave, is_due, is_fair, is_paused, is_told, is_untouched,
-  notice_of, stops_at_size, tells_only_waiters,
+  audience, counts_notices, current_wave, forgets_nobody, is_due, is_fair, is_paused, is_told,
+  is_untouched, notice_of, stops_at_size, tells_only_waiters,
 }
 
 // How long a wave has to buy before the next is sent.
@@ -23,6 +23,11 @@ spec fn needs_review(state: State, item: Item, now: Moment, pause: Pause) -> Boo
 pub fn due_items(state: State, now: Moment, pause: Pause) -> List<Item> {
   claim every item: Item {
     if needs_review(state, item, now, pause) { result.has(item) }
+  }
+
+  // An item is listed whenever someone is due a notice of it. `State.rules` has the condition.
+  claim every item: Item {
+    if forgets_nobody(state) and is_due(state, item, now, pause) { result.has(item) }
   }
 
   // It lists no others, so an idle broker makes no changes. The condition only leaves out a pause
@@ -45,6 +50,7 @@ fn is_over(wave: Wave, now: Moment, pause: Pause) -> Bool {
 // Reviews as many items from the front of the list as suit one change, and returns how many.
 pub fn review_batch(edit state: State, items: [Item], now: Moment, pause: Pause) -> Size {
   claim min(items.size, 1) <= result <= items.size
+  claim if forgets_nobody(old state) { forgets_nobody(state) }
 
   // **Waves.** These hold for every item, whatever is in the list and however often.
   claim every item: Item { tells_only_waiters(old state, state, item) }
@@ -101,6 +107,7 @@ fn review(edit state: State, item: Item, now: Moment, pause: Pause) {
   claim is_fair(old state, state, item)
   claim counts_notices(old state, state, item, now, pause)
   claim stops_at_size(old state, state, item, now, pause)
+  claim if forgets_nobody(old state) { forgets_nobody(state) }
 
   // Nobody is told while a full wave's pause lasts.
   claim if is_paused(old state, item, now, pause) { identical(state.notices, old state.notices) }
