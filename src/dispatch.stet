@@ -10,6 +10,9 @@ const retry_delay = 2s
 
 // After a restart, apps get `warm_up` to reconnect, or the waves would go to the quickest.
 pub fn run(warm_up: Duration, pause: waves.Pause) {
+  claim before waves.review_batch(pause: used) { used == pause }
+  claim before waves.due_items(pause: used) { used == pause }
+
   var delay = warm_up
   while tasks.sleep(delay) is :woke {
     delay = tick

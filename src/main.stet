@@ -13,6 +13,9 @@ import ./state { database }
 import ./talk
 import ./waves { Pause }
 
+// Only the background task sends waves.
+claim never uses waves.review_batch except [dispatch.run]
+
 data Options is cli.Cli {
   listen: net.Address,      // where the shop and the shoppers connect
   data: cli.File?,          // the folder for the broker's data (data by default)

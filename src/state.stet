@@ -3,7 +3,7 @@ import server/saved_state
 import server/store
 import ./catalog { Item, Name, Price, Quantity }
 import ./estimate { History, PerSale }
-import ./wave_rules { forgets_nobody }
+import ./wave_rules { forgets_nobody, is_review, keeps_waves, tells_nobody }
 import ./wish { Wish }
 
 // An item that's in stock. `restock` is new each time that it comes back after selling out.
@@ -112,9 +112,15 @@ pub State is saved_state.Stored {
 
     tx.guard_rule("a watch joins at the back of its line, and is never edited", is_in_order)
 
-    // Whatever a change does, an item that someone is waiting for is going to be reviewed.
+    // These are proved for every change, and never run.
     if not tx.skips_proof {
+      // An item that someone is waiting for is going to be reviewed.
       proved require if forgets_nobody(before) { forgets_nobody(after) }
+
+      // Only a review gives a notice or makes way for a new wave. The pause is a setting, which
+      // these rules can't see, so dispatch.stet claims that it's the right one.
+      proved require (tells_nobody(before, after) and keeps_waves(before, after))
+        or any pause: Duration { pause > 0s and is_review(before, after, tx.now, pause) }
     }
   }
 }

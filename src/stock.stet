@@ -3,7 +3,7 @@ import ./catalog { Item, Name, Price, Quantity }
 import ./rejection { Rejection }
 import ./state { NoticeKey, Offer, Place, State }
 import ./watches
-import ./wave_rules { forgets_nobody }
+import ./wave_rules { forgets_nobody, keeps_waves }
 import ./waves
 
 const max_offers = 1_000_000
@@ -28,6 +28,7 @@ pub fn publish(edit state: State, item: Item, quantity: Quantity, price: Price) 
 
   claim identical(state.watches, old state.watches) and identical(state.notices, old state.notices)
   claim if forgets_nobody(old state) { forgets_nobody(state) }
+  claim keeps_waves(old state, state)
 
   if quantity == 0 {
     state.offers.remove(item)
@@ -48,6 +49,7 @@ pub fn publish(edit state: State, item: Item, quantity: Quantity, price: Price) 
 pub fn record_sale(edit state: State, shopper: Name, item: Item, left: Quantity) {
   claim succeeds
   claim if forgets_nobody(old state) { forgets_nobody(state) }
+  claim keeps_waves(old state, state)
 
   // **Purchases.** The buyer's watches that accept the item end, and every other watch stays.
   claim every place: Place {

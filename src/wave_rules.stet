@@ -2,7 +2,7 @@
 // claims in waves.stet are made of these. They call none of the code that they judge.
 import ./catalog { Item, Name }
 import ./line
-import ./state { Notice, State, Ticket, Wave }
+import ./state { Notice, NoticeKey, State, Ticket, Wave }
 
 // ## Who is told
 
@@ -114,6 +114,37 @@ pub spec fn is_untouched(before: State, after: State, item: Item) -> Bool {
   after.waves.row(item) == before.waves.row(item)
     and after.to_review.row(item) == before.to_review.row(item)
     and every shopper: Name { not is_told(before, after, shopper, item) }
+}
+
+// ## Other changes
+
+pub spec fn tells_nobody(before: State, after: State) -> Bool {
+  every key: NoticeKey {
+    after.notices.row(key) is none or after.notices.row(key) == before.notices.row(key)
+  }
+}
+
+// Each wave has the same count, estimate and pause as before, unless its item has sold out.
+pub spec fn keeps_waves(before: State, after: State) -> Bool {
+  every item: Item {
+    (was, wave) = (before.waves.row(item), after.waves.row(item))
+    (wave is none and after.offers.row(item) is none)
+      or (wave?.notices == was?.notices
+        and wave?.per_sale == was?.per_sale
+        and wave?.last_notice_at == was?.last_notice_at)
+  }
+}
+
+pub spec fn is_review(before: State, after: State, now: Moment, pause: Duration) -> Bool {
+  identical(after.offers, before.offers)
+    and identical(after.watches, before.watches)
+    and identical(after.sessions, before.sessions)
+    and every item: Item {
+      tells_only_waiters(before, after, item)
+        and is_fair(before, after, item)
+        and counts_notices(before, after, item, now, pause)
+        and stops_at_size(before, after, item, now, pause)
+    }
 }
 
 // ## Nobody is forgotten

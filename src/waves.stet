@@ -4,8 +4,8 @@ import ./estimate
 import ./line
 import ./state { notice_key, Notice, NoticeKey, Offer, State, Wave }
 import ./wave_rules {
-  audience, counts_notices, current_wave, forgets_nobody, is_due, is_fair, is_paused, is_told,
-  is_untouched, notice_of, stops_at_size, tells_only_waiters,
+  audience, counts_notices, current_wave, forgets_nobody, is_due, is_fair, is_paused, is_review,
+  is_told, is_untouched, notice_of, stops_at_size, tells_only_waiters,
 }
 
 // How long a wave has to buy before the next is sent.
@@ -52,11 +52,9 @@ pub fn review_batch(edit state: State, items: [Item], now: Moment, pause: Pause)
   claim min(items.size, 1) <= result <= items.size
   claim if forgets_nobody(old state) { forgets_nobody(state) }
 
-  // **Waves.** These hold for every item, whatever is in the list and however often.
-  claim every item: Item { tells_only_waiters(old state, state, item) }
-  claim every item: Item { is_fair(old state, state, item) }
-  claim every item: Item { counts_notices(old state, state, item, now, pause) }
-  claim every item: Item { stops_at_size(old state, state, item, now, pause) }
+  // **Waves.** Every item's notices go to those who are waiting, in order, and stop at the wave's
+  // size, whatever is in the list and however often.
+  claim is_review(old state, state, now, pause)
 
   // Nobody is told while a full wave's pause lasts.
   claim every item: Item, shopper: Name {
@@ -79,10 +77,7 @@ pub fn review_batch(edit state: State, items: [Item], now: Moment, pause: Pause)
   var rows = 0
   for at, item in items {
     invariant at > 0 or rows == 0
-    invariant every each: Item { tells_only_waiters(old state, state, each) }
-    invariant every each: Item { is_fair(old state, state, each) }
-    invariant every each: Item { counts_notices(old state, state, each, now, pause) }
-    invariant every each: Item { stops_at_size(old state, state, each, now, pause) }
+    invariant is_review(old state, state, now, pause)
     invariant every each: Item, shopper: Name {
       if is_paused(old state, each, now, pause) { not is_told(old state, state, shopper, each) }
     }
