@@ -3,7 +3,7 @@ import ./catalog { Item, Name, Price, Quantity }
 import ./rejection { Rejection }
 import ./state { NoticeKey, Offer, Place, State }
 import ./watches
-import ./wave_rules { forgets_nobody, keeps_waves }
+import ./wave_rules { forgets_nobody, keeps_waves, notice_of }
 import ./waves
 
 const max_offers = 1_000_000
@@ -16,6 +16,13 @@ pub fn publish(edit state: State, item: Item, quantity: Quantity, price: Price) 
   }
 
   claim if (old state).offers.row(item) is not none { succeeds }
+
+  // Selling out ends the wave, and the product learns from it.
+  claim if quantity == 0 and (old state).waves.row(item) is some(wave) {
+    state.waves.row(item) is none
+      and state.history(item.0)
+        == (old state).history(item.0).after_sellout(wave.notices, wave.sales, wave.per_sale)
+  }
 
   // Those who have been told stay told for as long as the item stays in stock.
   claim if (old state).offers.row(item) is some(was) and quantity > 0 {
@@ -55,6 +62,12 @@ pub fn record_sale(edit state: State, shopper: Name, item: Item, left: Quantity)
   claim every place: Place {
     state.watches.row(place)
       == watches.after_purchase((old state).watches.row(place), place, shopper, item)
+  }
+
+  // The wave counts the sale only if the buyer had been told about this item.
+  claim if (old state).waves.row(item) is some(was) and left > 0 {
+    state.waves.row(item)?.sales
+      == was.sales + if notice_of(old state, shopper, item) is none { 0 } else { 1 }
   }
 
   // Nobody else loses a notice.

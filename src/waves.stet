@@ -118,6 +118,15 @@ fn review(edit state: State, item: Item, now: Moment, pause: Pause) {
       and state.to_review.row(item) is not none
   }
 
+  // The product learns from a wave once, when its pause is over.
+  claim if (old state).waves.row(item) is some(ended)
+      and current_wave(old state, item, now, pause) is none {
+    state.history(item.0) == (old state).history(item.0).after_wave(ended.notices, ended.sales)
+      and state.waves.row(item) != ended
+  } else {
+    identical(state.histories, old state.histories)
+  }
+
   // A new wave takes the product's latest estimate.
   claim if current_wave(old state, item, now, pause) is none
       and state.waves.row(item) is some(wave) {
