@@ -68,7 +68,33 @@ pub const database = saved_state.Database<State>.new()
 
 pub fn State.new() -> State { State {} }
 
+pub spec fn State.last_number(self, series: Series) -> Int { @last_numbers.row(series.name) else 0 }
+
+// Whether the next ticket and the next restock will be higher than any that's in use.
+pub spec fn State.has_fresh_numbers(self) -> Bool {
+  tickets = every place: Place {
+    @watches.row(place) is none or place.1 <= @last_number(:ticket)
+  }
+
+  offers = every item: Item {
+    if @offers.row(item) is some(offer) { offer.restock <= @last_number(:restock) }
+  }
+
+  notices = every key: NoticeKey {
+    if @notices.row(key) is some(notice) { notice.restock <= @last_number(:restock) }
+  }
+
+  tickets and offers and notices
+}
+
+pub proof fn has_fresh_numbers_at_first() { claim State {}.has_fresh_numbers() }
+
 pub fn State.next_number(edit self, series: Series) -> Int {
+  claim result == (old self).last_number(series) + 1
+  claim every each: Series {
+    @last_number(each) == if each == series { result } else { (old self).last_number(each) }
+  }
+
   number = (@last_numbers.get(series.name) else 0) + 1
   @last_numbers.put(series.name, number)
   number
@@ -114,6 +140,10 @@ pub State is saved_state.Stored {
 
     // These are proved for every change, and never run.
     if not tx.skips_proof {
+      // The check above never refuses a request, since each ticket is higher than all before it.
+      proved require if before.has_fresh_numbers() { after.has_fresh_numbers() }
+      proved require if before.has_fresh_numbers() { is_in_order }
+
       // An item that someone is waiting for is going to be reviewed.
       proved require if forgets_nobody(before) { forgets_nobody(after) }
 
@@ -126,5 +156,14 @@ pub State is saved_state.Stored {
 }
 
 fn is_at_back(state: State, place: Place) -> Bool {
-  state.watches.all().under(place.0).from(place).count() == 0
+  claim result == every ticket: Ticket {
+    ticket < place.1 or state.watches.row((place.0, ticket)) is none
+  }
+
+  behind = state.watches.all().under(place.0).from(place)
+  prove if behind.plan.rows.keys().first() is some(other) {
+    other.1 >= place.1 and state.watches.row((place.0, other.1)) is not none
+  }
+
+  behind.count() == 0
 }

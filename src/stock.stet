@@ -1,5 +1,6 @@
 // What the shop's news does to the state.
 import ./catalog { Item, Name, Price, Quantity }
+import ./line
 import ./rejection { Rejection }
 import ./state { NoticeKey, Offer, Place, State }
 import ./watches
@@ -22,6 +23,11 @@ pub fn publish(edit state: State, item: Item, quantity: Quantity, price: Price) 
     state.waves.row(item) is none
       and state.history(item.0)
         == (old state).history(item.0).after_sellout(wave.notices, wave.sales, wave.per_sale)
+  }
+
+  // When an item comes back, nobody counts as having been told, so its line starts from the front.
+  claim if (old state).has_fresh_numbers() and (old state).offers.row(item) is none {
+    every shopper: Name { not line.knows(state, shopper, item) }
   }
 
   // Those who have been told stay told for as long as the item stays in stock.
