@@ -1,152 +1,246 @@
-// Compares the broker with a plain model of SPEC.md, over long runs of random events. The model
-// takes only the estimate from the real code, and estimate.tests covers that.
+// A plain model of SPEC.md, README.md and NOTES.md, and random events to run it on. It imports none
+// of the broker's code, so that a slip there can't be here too. agreement.tests compares the two.
 import random
-import ./catalog { Item }
-import ./estimate
-import ./line
-import ./sessions
-import ./state { State }
-import ./stock
-import ./watches
-import ./waves
-import ./wish { Wish }
 
-const pause = 10m
-const shoppers: List<Text> = ["a", "b", "c", "d", "e", "f", "g", "h"]
+pub const pause = 10h
+pub const shoppers: List<Text> = ["a", "b", "c", "d", "e", "f", "g", "h"]
 
-const items: List<Item> = [
-  ("coat", "M", "red"),
-  ("coat", "M", "blue"),
+// They're sorted, which is the order in which waves that end together are followed up.
+pub const items: List<(Text, Text, Text)> = [
   ("coat", "L", "red"),
+  ("coat", "M", "blue"),
+  ("coat", "M", "red"),
   ("hat", "M", "red"),
 ]
 
-// An empty size or color stands for any.
-data Terms { product: Text, size: Text, color: Text, max_price: Int }
-data Request { ticket: Int, shopper: Text, terms: Terms }
+pub data Device { shopper: Text, number: u8 }
 
-// `told` has the ticket by which each shopper last heard of the item, since it was last sold out.
-data Shelf {
+// An empty list stands for any size or color. A list may be in any order, and have repeats.
+pub data Terms { product: Text, sizes: List<Text>, colors: List<Text>, max_price: Int }
+
+// `at` is a position in `items`.
+pub type Event =
+  | connect(Device)
+  | hang_up(Device)
+  | watch(Device, Terms)
+  | unwatch(device: Device, ticket: Int)
+  | stock(at: Int, quantity: Int, price: Int)
+  | sold(shopper: Text, at: Int, left: Int)
+  | half_pause
+  | restart(returning: List<Device>)
+
+pub data Request { ticket: Int, shopper: Text, terms: Terms }
+pub data Notice { number: Int, ticket: Int, has_sold_out: Bool = false }
+pub data Wave { tenths: Int, notices: Int = 0, sales: Int = 0, ends: Moment, last_tick: Int = 0 }
+
+// `told` has each shopper's latest notice, for as long as its watch lasts.
+pub data Shelf {
   quantity: Int = 0,
   price: Int = 0,
-  told: Map<Text, Int> = Map(),
-  wave_notices: Int = 0,
-  wave_tenths: Int = 0,
-  wave_ends: Moment = Moment.epoch(),
+  told: Map<Text, Notice> = Map(),
+  wave: Wave? = none,
 }
 
-data Model {
+// A product's earlier notices and sales, in thousandths.
+pub data Tally { notices: Int = 0, sales: Int = 0 }
+
+pub data Model {
   now: Moment = Moment.from_seconds(1_800_000_000),
+  ticks: Int = 0,
+  last_ticket: Int = 0,
+  last_notice: Int = 0,
   requests: List<Request> = [],  // oldest first
-  connected: Set<Text> = Set(),
+  devices: List<Device> = [],
   shelves: List<Shelf> = List.filled(4, Shelf {}),
+  tallies: Map<Text, Tally> = Map.of_pairs([("coat", Tally {}), ("hat", Tally {})]),
 }
 
-fn Terms.fit(self, item: Item) -> Bool {
-  @product == item.0 and (@size == "" or @size == item.1) and (@color == "" or @color == item.2)
+// ## The estimate
+
+// Notices per sale, to the nearest tenth, as if ten more notices had made two more sales.
+pub fn Tally.tenths(self) -> Int {
+  tenths = (@notices + 10_000).mul_div(10, @sales + 2_000, :half_up) else panic("a run is short")
+  tenths.clamp(10, 500)
+}
+
+fn Tally.learn(edit self, notices: Int, sales: Int) {
+  @notices += notices - @notices.ceil_div(8)
+  @sales += sales - @sales.ceil_div(8)
+}
+
+// ## Waves
+
+fn Terms.fit(self, at: Int) -> Bool {
+  (product, size, color) = items[at]
+  @product == product
+    and (@sizes.is_empty() or @sizes.has(size))
+    and (@colors.is_empty() or @colors.has(color))
 }
 
 fn Model.matches(self, at: Int) -> List<Request> {
   shelf = @shelves[at]
   @requests.filter(request => {
-    shelf.quantity > 0 and request.terms.fit(items[at]) and shelf.price <= request.terms.max_price
+    shelf.quantity > 0 and request.terms.fit(at) and shelf.price <= request.terms.max_price
   })
 }
 
-fn Model.knows(self, shopper: Str, at: Int) -> Bool {
-  @matches(at).any(request => @shelves[at].told.get(shopper) == request.ticket)
+pub fn Model.standing(self, shopper: Str, at: Int) -> Notice? {
+  notice = try @shelves[at].told.get(shopper)
+  is_true = not notice.has_sold_out and @matches(at).any(request => request.ticket == notice.ticket)
+  if is_true { notice } else { none }
 }
 
-fn Model.send_wave(edit self, at: Int, tenths: Int) {
-  if @now >= @shelves[at].wave_ends {
-    @shelves[at].wave_notices = 0
-    @shelves[at].wave_tenths = tenths
+// The items, from the one whose wave has been quiet the longest. The order matters, since a new
+// wave learns from those of the same product that were ended before it.
+pub fn Model.order(self) -> List<Int> {
+  List.filled_by(items.size, at => Int(at)).sorted_by(at => @shelves[at].wave?.last_tick else 0)
+}
+
+// Looks at every item, where the broker looks only at those that it thinks are due.
+pub fn Model.tick(edit self) {
+  @ticks += 1
+  for at in @order() { @send_wave(at) }
+}
+
+fn Model.send_wave(edit self, at: Int) {
+  product = items[at].0
+  if @shelves[at].wave is some(ended) and @now >= ended.ends {
+    @tallies[product].learn(1_000 * ended.notices, 1_000 * ended.sales)
+    @shelves[at].wave = none
   }
 
   for request in @matches(at) {
-    if not @connected.has(request.shopper) or @knows(request.shopper, at) { continue }
-    edit shelf = @shelves[at]
-    if shelf.wave_notices * 10 >= shelf.quantity * shelf.wave_tenths { return }
-    shelf.told[request.shopper] = request.ticket
-    shelf.wave_notices += 1
-    shelf.wave_ends = @now + pause
+    if not @devices.any(device => device.shopper == request.shopper) { continue }
+    if @standing(request.shopper, at) is not none { continue }
+    wave = @shelves[at].wave else Wave { tenths: @tallies[product].tenths(), ends: @now }
+    if wave.notices * 10 >= @shelves[at].quantity * wave.tenths { return }
+
+    @last_notice += 1
+    @shelves[at].told[request.shopper] = Notice { number: @last_notice, ticket: request.ticket }
+    @shelves[at].wave = Wave {
+      ..wave,
+      notices: wave.notices + 1,
+      ends: @now + pause,
+      last_tick: @ticks,
+    }
+  }
+}
+
+// ## Events
+
+// Returns the reply, or "OK" for an event that has none.
+pub fn Model.apply(edit self, event: Event) -> Text {
+  match event {
+    :connect(device) => @devices.push(device)
+    :hang_up(device) => @devices.retain(other => other != device)
+    :watch(device, terms) => return "OK {@watch(device.shopper, terms)}"
+    :unwatch(device, ticket) => {
+      if not @requests.any(it => it.ticket == ticket and it.shopper == device.shopper) {
+        return "ERR missing"
+      }
+
+      @end_watches(request => request.ticket == ticket)
+    }
+    :stock(at, quantity, price) => {
+      @shelves[at].price = price
+      @set_quantity(at, quantity)
+    }
+    :sold(shopper, at, left) => {
+      if @shelves[at].told.has(shopper) { @count_sale(at) }
+      @end_watches(request => request.shopper == shopper and request.terms.fit(at))
+      @set_quantity(at, min(left, @shelves[at].quantity))
+    }
+    :half_pause => @now += pause / 2
+    :restart(returning) => @devices = returning
+  }
+
+  "OK"
+}
+
+fn Terms.mean_the_same(self, other: Terms) -> Bool {
+  @product == other.product
+    and @max_price == other.max_price
+    and Set.of(@sizes) == Set.of(other.sizes)
+    and Set.of(@colors) == Set.of(other.colors)
+}
+
+fn Model.watch(edit self, shopper: Str, terms: Terms) -> Int {
+  for request in @requests {
+    if request.shopper == shopper and request.terms.mean_the_same(terms) { return request.ticket }
+  }
+
+  @last_ticket += 1
+  @requests.push(Request { ticket: @last_ticket, shopper, terms })
+  @last_ticket
+}
+
+fn Model.end_watches(edit self, is_ended: fn(Request) -> Bool) {
+  tickets = @requests.filter(request => is_ended(request)).map(request => request.ticket)
+  @requests.retain(request => not tickets.has(request.ticket))
+  for edit shelf in @shelves {
+    shelf.told.retain((_, notice) => not tickets.has(notice.ticket))
+  }
+}
+
+fn Model.count_sale(edit self, at: Int) {
+  if edit @shelves[at].wave is some(wave) {
+    wave.sales += 1
+  } else {
+    @tallies[items[at].0].sales += 1_000
   }
 }
 
 fn Model.set_quantity(edit self, at: Int, quantity: Int) {
-  if quantity == 0 { @shelves[at] = Shelf {} } else { @shelves[at].quantity = quantity }
-}
+  edit shelf = @shelves[at]
+  shelf.quantity = quantity
+  if quantity > 0 { return }
+  for _, edit notice in shelf.told { notice.has_sold_out = true }
 
-fn choice(word: Str) -> wish.Choice {
-  if word == "" { :anything } else { :one_of([word]) }
-}
-
-fn random_event(edit rng: random.Rng, edit state: State, edit model: Model) {
-  shopper = shoppers[rng.below(shoppers.size)]
-  at = rng.below(items.size)
-  (product, size, color) = items[at]
-  price = 1 + rng.below(3)
-  quantity = rng.below(3)
-  match rng.below(14) {
-    0..=2 => if model.connected.add(shopper) { sessions.open(edit state, shopper, 1) }
-    3 => {
-      model.connected.swap_remove(shopper)
-      sessions.close(edit state, shopper, 1)
-    }
-    4..=7 => {
-      terms = Terms {
-        product,
-        size: if rng.below(2) == 0 { "" } else { size },
-        color: if rng.below(2) == 0 { "" } else { color },
-        max_price: price,
-      }
-
-      wanted = Wish { sizes: choice(terms.size), colors: choice(terms.color), max_price: price }
-      ticket = watches.start(edit state, shopper, product, wanted)
-      if not model.requests.any(request => request.shopper == shopper and request.terms == terms) {
-        model.requests.push(Request { ticket, shopper, terms })
-      }
-    }
-    8 => if model.requests.first_where(request => request.shopper == shopper)?.ticket
-        is some(ticket) {
-      watches.cancel(edit state, shopper, ticket)
-      model.requests.retain(request => request.ticket != ticket)
-    }
-    9..=10 => {
-      stock.publish(edit state, items[at], quantity, price)
-      model.shelves[at].price = price
-      model.set_quantity(at, quantity)
-    }
-    11..=12 => {
-      stock.record_sale(edit state, shopper, items[at], quantity)
-      model.requests.retain(
-        request => request.shopper != shopper or not request.terms.fit(items[at])
-      )
-      model.set_quantity(at, min(quantity, model.shelves[at].quantity))
-    }
-    else => model.now += pause / 2
+  // Half of the notices count, up to as many as its sales were expected to take.
+  if shelf.wave.take() is some(wave) and wave.sales > 0 {
+    notices = min(500 * wave.notices, 50 * wave.sales * wave.tenths)
+    @tallies[items[at].0].learn(notices, 1_000 * wave.sales)
   }
 }
 
-test "the broker tells the same shoppers as a plain model" (seed: u32) {
-  var rng = random.new(seed), state = State.new(), model = Model {}
+fn pick(edit rng: random.Rng, names: [Text]) -> Text { names[rng.below(names.size)] }
 
-  // Earlier waves have sold well, so that eight shoppers are more than a wave holds.
-  state.histories.put("coat", estimate.History { notices: 30_000, sales: 30_000 })
-  for _ in 0..80 {
-    for _ in 0..=rng.below(3) { random_event(edit rng, edit state, edit model) }
+fn random_list(edit rng: random.Rng, names: [Text]) -> List<Text> {
+  var list = List<Text>()
+  if rng.below(2) == 0 {
+    for _ in 0..=rng.below(3) { list.push(pick(edit rng, names)) }
+  }
 
-    // The model looks at every item, and the broker only at those that it thinks are due.
-    due = waves.due_items(state, model.now, pause)
-    for at, item in items {
-      if due.has(item) { _ = waves.review_batch(edit state, [item], model.now, pause) }
-      model.send_wave(at, state.history(item.0).per_sale())
-      for shopper in shoppers {
-        expect (line.standing_notice(state, shopper, item) is not none) == model.knows(shopper, at)
-      }
-    }
+  list
+}
 
-    expect state.watches.all().keys().map(place => place.1).sorted()
-      == model.requests.map(request => request.ticket)
+pub fn Model.random_event(self, edit rng: random.Rng) -> Event {
+  shopper = pick(edit rng, shoppers)
+  device = Device { shopper, number: u8(rng.below(2)) }
+  at = rng.below(items.size)
+  (quantity, price) = (rng.below(3), 1 + rng.below(3))
+  kind = rng.below(30)
+  match kind {
+    0..=4 => return :stock(at, quantity, price)
+    5..=8 => return :sold(shopper, at, quantity)
+    9..=11 => return :half_pause
+    12 => return :restart(rng.sample(@devices, @devices.size * 3 / 4))
+    13..=18 => return if @devices.has(device) { :hang_up(device) } else { :connect(device) }
+    else => {}
+  }
+
+  sender = @devices.first_where(open => open.shopper == shopper) else return :connect(device)
+  own = rng.choice(@requests.filter(request => request.shopper == shopper))
+  match (kind, own) {
+    (19, _) => :unwatch(sender, rng.below(@last_ticket + 2))  // most often someone else's
+    (20..=21, some(request)) => :unwatch(sender, request.ticket)
+    (22, some(request)) =>
+      :watch(sender, Terms { ..request.terms, sizes: request.terms.sizes.reversed() })
+    else => :watch(sender, Terms {
+      product: items[at].0,
+      sizes: random_list(edit rng, ["S", "M", "L"]),
+      colors: random_list(edit rng, ["red", "green", "blue"]),
+      max_price: price,
+    })
   }
 }
