@@ -1,11 +1,13 @@
 // Compares the broker with the plain model in model.tests, over long runs of random events.
 import random
+import server/scenarios { close, move_clock, wait }
 import server/store
 import ./catalog { Item, Name }
 import ./estimate { History }
 import ./line
-import ./model { Event, items, Model, pause, shoppers, Tally, Terms }
+import ./model { Device, Event, items, Model, pause, shoppers, Tally, Terms }
 import ./protocol
+import ./scene { receive, send }
 import ./sessions
 import ./state { State }
 import ./stock
@@ -88,4 +90,107 @@ test "the broker tells the same shoppers as a plain model, and learns the same" 
     model.tick()
     expect_same(state, model)
   }
+}
+
+// ## Through the real main
+
+// What one connection has been sent since the last check, and the model's notices that it has had.
+data Inbox { lines: List<Text> = [], numbers: Set<Int> = Set() }
+type Inboxes = Map<Text, Inbox>
+
+fn connection(device: Device) -> Text { "{device.shopper}{device.number}" }
+
+// Puts the notices in the inbox, without their ids, and returns the other lines.
+fn sort_out(edit inbox: Inbox, text: Str) -> Text {
+  var reply = List<Text>()
+  for each in text.lines() {
+    words = each.words().list()
+    if words[0] == "NOTICE" { inbox.lines.push(words[2..].join(" ")) } else { reply.push(each) }
+  }
+
+  reply.join("\n")
+}
+
+fn ask(edit inboxes: Inboxes, device: Device, request: Str) -> Text {
+  name = connection(device)
+  sort_out(edit inboxes[name], send(name, request))
+}
+
+fn connect(edit inboxes: Inboxes, device: Device) {
+  inboxes[connection(device)] = Inbox {}
+  expect ask(edit inboxes, device, "SHOPPER {device.shopper} {scene.signature(device.shopper)}")
+    == "OK"
+}
+
+fn item_words(at: Int) -> Text { "{items[at].0} {items[at].1} {items[at].2}" }
+
+fn act_out(edit inboxes: Inboxes, event: Event) -> Text {
+  match event {
+    :connect(device) => connect(edit inboxes, device)
+    :hang_up(device) => {
+      close(connection(device))
+      inboxes.swap_remove(connection(device))
+    }
+    :watch(device, terms) => return ask(edit inboxes, device, watch_line(terms))
+    :unwatch(device, ticket) => return ask(edit inboxes, device, "UNWATCH {ticket}")
+    :stock(at, quantity, price) => return send("shop", "STOCK {item_words(at)} {quantity} {price}")
+    :sold(shopper, at, left) => return send("shop", "SOLD {shopper} {item_words(at)} {left}")
+    :half_pause => move_clock(pause / 2)  // A whole run's other waits add up to far less.
+    :restart(returning) => {
+      scene.restart()
+      for name, _ in inboxes { close(name) }
+      inboxes.clear()
+      for device in returning { connect(edit inboxes, device) }
+      wait(scene.warm_up)
+    }
+  }
+
+  "OK"
+}
+
+fn expect_same_output(edit inboxes: Inboxes, model: Model) {
+  for device in model.devices {
+    edit inbox = inboxes[connection(device)]
+    expect sort_out(edit inbox, receive(connection(device))) == ""
+
+    var owed = List<Text>()
+    for at, shelf in model.shelves {
+      if model.standing(device.shopper, at) is some(notice) and inbox.numbers.add(notice.number) {
+        owed.push("{item_words(at)} {shelf.price}")
+      }
+    }
+
+    expect inbox.lines.sorted() == owed
+    inbox.lines.clear()
+  }
+
+  for at, shelf in model.shelves {
+    (notices, tenths) = (shelf.wave?.notices else 0, model.tallies[items[at].0].tenths())
+    expect send("shop", "STATUS {item_words(at)}")
+      == "OK stock={shelf.quantity} wave={notices} per_sale={(F64(tenths) / 10.0).to_fixed(1)}"
+  }
+}
+
+test "each connection is sent just what the model says, across power failures" (seed: u32)
+    with scenarios {
+  scene.with_broker_pausing(pause, () => {
+    var rng = random.new(seed), model = Model {}, inboxes = Inboxes()
+
+    // Everyone starts out wanting any coat, so that they are more than a wave holds.
+    any_coat = Terms { product: "coat", sizes: [], colors: [], max_price: 3 }
+    for shopper in shoppers {
+      device = Device { shopper, number: 0 }
+      for event in [Event.connect(device), :watch(device, any_coat)] {
+        expect act_out(edit inboxes, event) == model.apply(event)
+      }
+    }
+
+    for _ in 0..50 {
+      event = model.random_event(edit rng)
+      expect act_out(edit inboxes, event) == model.apply(event)
+      wait(300ms)
+      model.tick()
+      expect_same_output(edit inboxes, model)
+    }
+  })
 }

@@ -10,14 +10,16 @@ const shopper_key = "the-key-that-signs-shoppers"
 pub const warm_up = 10s  // main's default
 pub const pause = 5m     // longer than the minute that a simulation gives the broker to recover
 
-pub fn with_broker(scene: fn()) {
+pub fn with_broker(scene: fn()) { with_broker_pausing(pause, scene) }
+
+pub fn with_broker_pausing(length: Duration, scene: fn()) {
   scenarios.run(
     main.main,
     settings: [
       "--listen",
       "127.0.0.1:8090",
       "--pause",
-      "{pause}",
+      "{length}",
       "SHOP_TOKENS=shop:{shop_token}",
       "SHOPPER_KEY={shopper_key}",
     ],
