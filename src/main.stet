@@ -12,9 +12,15 @@ import ./dispatch
 import ./state { database }
 import ./talk
 import ./waves { Pause }
+import ./stock
+import ./shop
 
 // Only the background task sends waves.
 claim never uses waves.review_batch except [dispatch.run]
+
+// Only the shop's connections change the stock or report a purchase.
+claim never uses stock.publish except [shop.serve]
+claim never uses stock.record_sale except [shop.serve]
 
 data Options is cli.Cli {
   listen: net.Address,      // where the shop and the shoppers connect

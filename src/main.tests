@@ -96,6 +96,28 @@ test "only its owner can see or cancel a watch" {
   })
 }
 
+test "Bo gets the same replies whatever Ann is watching, and whether or not she still is" {
+  terms = each("coat M red 5000", "coat * * 1", "hat M,L * 900")
+  has_ended = each(false, true)
+  with_broker(() => {
+    join("ann", terms)
+    if has_ended { expect send("ann", "UNWATCH 1") == "OK" }
+
+    expect sign_in("bo") == "OK"
+    for (request, reply) in [
+      ("LIST", "OK 0"),
+      ("UNWATCH 1", "ERR missing"),
+      ("UNWATCH 9", "ERR missing"),
+      ("WATCH coat M red 5000", "OK 2"),
+      ("LIST", "OK 1\nWATCH 2 coat M red 5000"),
+      ("UNWATCH 2", "OK"),
+      ("STATUS coat M red", "ERR unknown"),
+    ] {
+      expect send("bo", request) == reply
+    }
+  })
+}
+
 test "a shopper can't speak for the shop" {
   with_broker(() => {
     expect sign_in("ann") == "OK"

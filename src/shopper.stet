@@ -20,6 +20,14 @@ unique type Session { shopper: Name, id: SessionId } cleanup leave(shopper, id)
 type Sent = Map<Item, Int>
 
 pub fn serve(edit connection: listener.Connection, shopper: Name) {
+  // A connection acts only for the shopper who signed in on it, and is shown only what's theirs.
+  claim before watches.start(shopper: who) { who == shopper }
+  claim before watches.cancel(shopper: who) { who == shopper }
+  claim before notice_to_send(shopper: who) { who == shopper }
+  claim before protocol.watch_list(rows) {
+    every (_, watch) in rows { watch.shopper == shopper }
+  }
+
   session = Session { shopper, id: Random.bytes(8).be64(0) else panic("there are 8 bytes") }
   var has_joined = false
   _ = reply.send(edit connection, () => {

@@ -32,6 +32,13 @@ pub fn Credentials.from_env() -> Credentials {
 type Client = shop | shopper(Name)
 
 pub fn handle_connection(edit connection: listener.Connection, credentials: Credentials) {
+  // The shop is served only once its token is accepted, and a shopper only under the name that
+  // signed in.
+  claim before shop.serve(_) { auth_throttle.verify_token_text returned :valid(_) }
+  claim before shopper.serve(_, name) {
+    any identify(_, _, _) returned client { client == :shopper(name) }
+  }
+
   connection.mark_idle()
   line = connection.read_line(protocol.max_line_size)
   client = identify(connection.socket, line, credentials) catch reason {
