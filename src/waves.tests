@@ -74,6 +74,28 @@ test "a shopper with two watches is told once, at the older one's turn" {
   expect restock(edit state, red, 1) == "s1 s2"
 }
 
+test "a shopper is told again if the price rises past one watch, but not past another" {
+  var state = line_of(2)
+  join(edit state, "s1", max_price: 200)
+  expect restock(edit state, red, 1) == "s1 s2"
+  expect restock(edit state, red, 1, price: 101) == "s1"
+  expect restock(edit state, red, 1, price: 100) == ""
+}
+
+test "watching anew uses up a wave's spare room, but delays others by only one pause" {
+  var state = State.new()
+  _ = restock(edit state, red, 1)
+  for ticket in 1..=6 {
+    join(edit state, "fickle")
+    expect told(edit state) == if ticket <= 5 { "fickle" } else { "" }
+    watches.cancel(edit state, "fickle", ticket)
+  }
+
+  for shopper in ["ann", "fickle"] { join(edit state, shopper) }
+  expect told(edit state, after: pause - 1ms) == ""
+  expect told(edit state, after: pause) == "ann fickle"
+}
+
 test "a wave's spare room goes to those who come later" {
   var state = line_of(4)
   sessions.close(edit state, "s1", 1)
