@@ -83,8 +83,6 @@ fn unsent_items(state: State, shopper: Name, sent: Sent) -> List<Item> {
   items = keys.map(key => (key.1, key.2, key.3))
   prove every item: Item {
     if line.knows(state, shopper, item) { items.has(item) }
-  } by {
-    prove keys.has((shopper, item.0, item.1, item.2))
   }
 
   items.filter(item => {

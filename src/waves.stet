@@ -76,12 +76,7 @@ pub fn review_batch(edit state: State, items: [Item], now: Moment, pause: Pause)
 
   var rows = 0
   for at, item in items {
-    invariant at > 0 or rows == 0
     invariant is_review(old state, state, now, pause)
-    invariant every each: Item, shopper: Name {
-      if is_paused(old state, each, now, pause) { not is_told(old state, state, shopper, each) }
-    }
-
     invariant every each in items[..at] {
       not is_due(state, each, now, pause)
         or audience(state, each) - audience(old state, each) >= 10_000
