@@ -1,23 +1,27 @@
 # Notes
 
 ## Open questions about the spec
-- **Does being told once count as not being passed over?** Taken as yes, for as long as the item stays in stock, even if its price moves. Otherwise every wave would go to the same people. Once it has sold out and come back, they are first again.
+- **Does being told once count as not being passed over?** Taken as yes, for as long as the item stays in stock, even if its price moves within what their watch accepts. Otherwise every wave would go to the same people. Once it has sold out and come back, they are first again.
 - **Does a purchase above the shopper's price end the watch?** Taken as yes. A variant is a size and a color, and someone who has bought one doesn't want to hear about the others.
 - **Is "the same item" a product or a variant?** Taken as a variant. Each has its own waves, so a shopper who accepts red and blue is told about both.
+- **Should watching anew earn another notice?** Taken as yes, at the back of the line. So a shopper who repeats `UNWATCH` and `WATCH` can use up a wave's spare room. Latecomers then wait out the pause, and those notices raise the product's estimate.
+- **May a shopper learn how busy the broker is?** Taken as yes. Tickets and notice ids count up across all shoppers, so their gaps show how many others were given out, but not to whom or for what.
 
 ## Rules that must always hold
 1. While I'm connected, nobody who asked after me is told about an item before I am.
 2. I'm never told about something that's sold out, above my price, or in a size or color that I didn't ask for.
 3. Once I buy any variant that my watch accepts, that watch is over for all of them.
-4. A few items never summon a crowd: a wave is no larger than the stock times the notices that one sale takes.
-5. If stock is left after the pause, the next people in line are told.
+4. A few items never summon a crowd: a wave is no larger than the stock times the notices that one sale takes, and the next doesn't start until the pause is over.
+5. If stock is left after the pause, a whole wave of the next people in line are told, or all of them if there are fewer.
 6. I don't lose my place in line, or a notice that still stands, to a dropped connection or a restart.
 7. Only the shop can publish stock and purchases, and only I can see or change my watches.
 
 ## Other rules
-- A watch can't be edited. Different terms make another watch at the back of the line, and the first keeps its place. A shopper with several matching watches is told once, at the oldest one's turn.
+- A watch can't be edited. Different terms make another watch at the back of the line, and the first keeps its place. A shopper with several matching watches is told once, at the oldest one's turn. If that watch ends, or the price rises above it, they are told again at the turn of another that still matches.
 - A watch lasts until a purchase or `UNWATCH`. Ignoring a notice, or being away, doesn't cost its place.
 - A wave that isn't full stays open for whoever connects or starts watching. More stock widens it at once. Its pause counts from its last notice.
+- The pause goes by the machine's date. Setting that forward shortens it, and setting it back to a whole pause before a wave's last notice ends that wave.
+- A purchase counts toward the estimate if the buyer was told about that variant, even in an earlier restock, for a watch that they still have.
 - An item that sells out and comes back starts a new wave at once, from the front of the line.
 - A shopper who disconnects after being given a notice still counts toward that wave.
 - `SOLD` can only lower the stock. Only `STOCK` raises it, and the latest `STOCK` to arrive wins, so the shop has to send one item's counts in order.

@@ -30,7 +30,7 @@ pub fn publish(edit state: State, item: Item, quantity: Quantity, price: Price) 
     every shopper: Name { not line.knows(state, shopper, item) }
   }
 
-  // Those who have been told stay told for as long as the item stays in stock.
+  // It's the same restock for as long as the item stays in stock.
   claim if (old state).offers.row(item) is some(was) and quantity > 0 {
     state.offers.row(item)?.restock == was.restock
   }

@@ -25,7 +25,8 @@ pub fn due_items(state: State, now: Moment, pause: Pause) -> List<Item> {
     if needs_review(state, item, now, pause) { result.has(item) }
   }
 
-  // An item is listed whenever someone is due a notice of it. `State.rules` has the condition.
+  // An item is listed whenever someone is due a notice of it. `forgets_nobody` is true at each
+  // start, and `State.rules` proves that every change keeps it so.
   claim every item: Item {
     if forgets_nobody(state) and is_due(state, item, now, pause) { result.has(item) }
   }
