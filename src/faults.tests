@@ -1,7 +1,8 @@
-// Tests of the real main with crashes, power failures and a bad disk.
-import server/scenarios { close, set_disk_fault, wait }
+// Tests of the real main with shutdowns, crashes, power failures and a bad disk.
+import tasks
+import server/scenarios { close, send_sigterm, set_disk_fault, wait, write_bytes }
 import ./scene {
-  join, publish, receive, reconnect_shop, restart, send, sign_in, status, told, warm_up,
+  join, pause, publish, receive, reconnect_shop, restart, send, sign_in, status, told, warm_up,
   with_broker,
 }
 
@@ -9,17 +10,14 @@ with scenarios
 
 const shoppers = ["a", "b", "c", "d", "e", "f"]
 
-// Reconnects everyone, and returns those who then have a notice.
-fn told_after_reconnecting() -> Text {
+// Connects these shoppers, and returns those who then have a notice.
+fn told_after_connecting(names: [Str]) -> Text {
   var greetings = List<Text>()
-  for shopper in shoppers.reversed() {
-    close(shopper)
-    greetings.insert(0, sign_in(shopper))
-  }
+  for shopper in names.reversed() { greetings.insert(0, sign_in(shopper)) }
 
   wait(warm_up)
   var found = List<Text>()
-  for at, shopper in shoppers {
+  for at, shopper in names {
     if "{greetings[at]}{receive(shopper)}".contains("NOTICE") { found.push(shopper) }
   }
 
@@ -38,7 +36,44 @@ test "whatever fails, a confirmed restock reaches the first five in line, and on
     restart()
     was_saved = status("coat M red", "stock") == "1"
     expect was_saved or reply != "OK"
-    expect told_after_reconnecting() == if was_saved { "a b c d e" } else { "" }
+    for shopper in shoppers { close(shopper) }
+    expect told_after_connecting(shoppers) == if was_saved { "a b c d e" } else { "" }
+  })
+}
+
+type Cause = pause_ends | stock_rises
+
+test "whoever holds up a shutdown, a wave that falls due meanwhile goes to the next in line" {
+  slow = each("f", "k", "n")
+  cause = each(Cause.all)
+  lead = each(500ms, 2s)  // from the signal until the wave is due
+  with_broker(() => {
+    waiting = ["f", "g", "h", "i", "j", "k", "l", "m", "n"]
+    for shopper in shoppers[..5] { join(shopper, "coat * * 5000") }
+    for shopper in waiting { join(shopper, "coat * * 5000") }
+    publish("STOCK coat M red 1 4500")
+    if cause is :pause_ends { wait(pause - lead - 200ms) }
+
+    // A shutdown waits for the rest of a line.
+    _ = write_bytes(slow, "LI", 100ms)
+    _ = write_bytes("shop", "STOCK coat M red 2 4500", 100ms)
+    _ = tasks.all(
+      () => send_sigterm(),
+      () => {
+        wait(100ms)
+        for shopper in waiting {
+          if shopper != slow { close(shopper) }
+        }
+
+        wait(lead - 100ms)
+        if cause is :stock_rises { publish("") }
+      },
+    )
+
+    restart()
+    close(slow)
+    expect told_after_connecting(waiting)
+      == if cause is :pause_ends { "f g h i j k l m" } else { "f g h i j" }
   })
 }
 
