@@ -24,6 +24,7 @@
 - A purchase counts toward the estimate if the buyer was told about that variant, even in an earlier restock, for a watch that they still have.
 - An item that sells out and comes back starts a new wave at once, from the front of the line.
 - A shopper who disconnects after being given a notice still counts toward that wave.
+- No wave goes out during a shutdown. One that falls due then is sent after the next start's warm-up.
 - `SOLD` can only lower the stock. Only `STOCK` raises it, and the latest `STOCK` to arrive wins, so the shop has to send one item's counts in order.
 - A signature doesn't expire. Changing `SHOPPER_KEY` withdraws all of them.
 - Quotas: a shopper may have 100 watches and 32 connections, and a product 1,000 items in stock. In all there may be a million watches and a million items in stock. A quantity is at most 10^9, and a price 10^12.

@@ -1,5 +1,6 @@
 // The background task that sends waves. No other code gives out a notice.
 import tasks
+import server/listener
 import server/rules
 import ./state { database }
 import ./waves
@@ -28,7 +29,9 @@ pub fn run(warm_up: Duration, pause: waves.Pause) {
 fn review_all(pause: waves.Pause) {
   items = waves.due_items(database.state(), Clock.now(), pause)
   var done = 0
-  while done < items.size {
+
+  // A shutdown hangs up on idle apps first, so a wave would go to the slowest.
+  while done < items.size and not listener.is_stopping() {
     rest = items[done..]
     done += database.change(rules.no_caller(), (state, tx) => {
       waves.review_batch(edit state, rest, tx.now, pause)
