@@ -1,4 +1,5 @@
-// Tests of the real main with shutdowns, crashes, power failures and a bad disk.
+// Tests of the real main with shutdowns, crashes, power failures, a bad disk and little memory.
+import runtime
 import tasks
 import server/scenarios { close, send_sigterm, set_disk_fault, wait, write_bytes }
 import ./scene {
@@ -133,5 +134,23 @@ test "connections that end while the disk is bad don't lock their shopper out" {
     set_disk_fault(:ok)
     wait(1m)
     for device in devices { expect send(device, hello) == "OK" }
+  })
+}
+
+test "when memory is full, a new watch is refused, and the shopper can still do all else" {
+  with_broker(() => {
+    join("ann", "coat * * 5000")
+    runtime.simulate_memory_shortage(true)
+    for (request, reply) in [
+      ("WATCH hat * * 900", "ERR full"),
+      ("WATCH coat * * 5000", "OK 1"),
+      ("UNWATCH 1", "OK"),
+      ("LIST", "OK 0"),
+    ] {
+      expect send("ann", request) == reply
+    }
+
+    runtime.simulate_memory_shortage(false)
+    expect send("ann", "WATCH hat * * 900") == "OK 2"
   })
 }

@@ -29,13 +29,24 @@ def main():
             assert app.ask("WATCH coat * * 5000").startswith("OK ")
 
         hoarders = [shopper(f"h{n}") for n in range(100)]
-        assert fill(hoarders).startswith("ERR ")
+        assert fill(hoarders) == "ERR full"
 
         for color in range(100):
             assert seller.ask(f"STOCK coat M {color} 200 4500") == "OK"
         for app in crowd:
             assert sorted(int(app.line().split()[4]) for _ in range(100)) == list(range(100))
-        assert shopper("newcomer").ask("LIST") == "OK 0"
+
+        newcomer = shopper("newcomer")
+        for client, request, reply in [
+            (newcomer, "WATCH coat * * 5000", "ERR full"),
+            (newcomer, "LIST", "OK 0"),
+            (crowd[0], "WATCH coat * * 5000", "OK 1"),
+            (crowd[0], "UNWATCH 1", "OK"),
+            (seller, "STOCK cap M red 2 900", "OK"),
+            (seller, "SOLD s1 coat M 0 199", "OK"),
+            (seller, "STATUS coat M 0", "OK stock=199 wave=200 per_sale=5.0"),
+        ]:
+            assert client.ask(request) == reply, request
     finally:
         broker.kill()
 
