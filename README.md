@@ -10,6 +10,7 @@ A broker that tells waiting shoppers about restocks in waves sized to the stock,
 |-|-|
 | `SHOP_TOKENS` | The shop's tokens, as `name:token` pairs with commas between |
 | `SHOPPER_KEY` | A secret of at least 16 bytes, with which the shop signs its shoppers' names |
+| `STET_MEMORY` | The most memory to use, such as `2G`. By default it's the container's or the machine's |
 | `--listen HOST:PORT` | Where to listen |
 | `--data DIR` | The folder for its data (`data`) |
 | `--pause 10m` | How long a wave has to buy before the next is sent |

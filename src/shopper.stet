@@ -2,6 +2,7 @@
 //
 // There's no outbox, in which a notice could go stale. Each one is checked against the state just
 // before it's written.
+import serving
 import tasks
 import server/listener
 import server/rules
@@ -12,6 +13,9 @@ import ./reply
 import ./sessions
 import ./state { database, SessionId, State }
 import ./watches
+
+// The store refuses waves once 75% of memory is in use, so new watches stop well short of that.
+const watch_memory_percent = 50
 
 // However the connection ends, its Session is dropped, and that runs the cleanup.
 unique type Session { shopper: Name, id: SessionId } cleanup leave(shopper, id)
@@ -31,7 +35,11 @@ pub fn serve(edit connection: listener.Connection, shopper: Name) {
   session = Session { shopper, id: Random.bytes(8).be64(0) else panic("there are 8 bytes") }
   var has_joined = false
   _ = reply.send(edit connection, () => {
-    database.change(rules.no_caller(), (state, _) => sessions.open(edit state, shopper, session.id))
+    database.change(rules.no_caller(), (state, tx) => {
+      tx.allow_when_full()
+      sessions.open(edit state, shopper, session.id)
+    })
+
     has_joined = true
     "OK"
   })
@@ -129,9 +137,12 @@ fn notice_to_send(state: State, shopper: Name, item: Item) -> (Int, Text)? {
 
 fn respond(shopper: Name, request: [u8]) -> Text {
   match protocol.parse_shopper_request(request) {
-    :watch(product, wish) => database.change(rules.no_caller(), (state, _) => {
-      "OK {watches.start(edit state, shopper, product, wish)}"
-    })
+    :watch(product, wish) => {
+      has_memory = not serving.lasts_past(watch_memory_percent, 0)
+      database.change(rules.no_caller(), (state, _) => {
+        "OK {watches.start(edit state, shopper, product, wish, has_memory)}"
+      })
+    }
     :unwatch(ticket) => database.change(rules.no_caller(), (state, _) => {
       watches.cancel(edit state, shopper, ticket)
       "OK"

@@ -27,7 +27,13 @@ pub fn of_shopper(state: State, shopper: Name) -> List<(Place, Watch)> {
 
 // Puts a watch at the back of a product's line. One that the shopper already has keeps its place,
 // so an app can safely send it again.
-pub fn start(edit state: State, shopper: Name, product: Name, wish: Wish) -> Ticket {
+pub fn start(
+  edit state: State,
+  shopper: Name,
+  product: Name,
+  wish: Wish,
+  has_memory: Bool = true,
+) -> Ticket {
   claim only_affects(old state, state, shopper)
   claim identical(state.notices, old state.notices)
   claim if forgets_nobody(old state) { forgets_nobody(state) }
@@ -49,9 +55,12 @@ pub fn start(edit state: State, shopper: Name, product: Name, wish: Wish) -> Tic
     }
   }
 
-  // Only a quota can refuse it.
+  // Only a quota or a lack of memory can refuse it.
+  claim has_memory or identical(state.watches, old state.watches)
   claim if fails {
-    of_shopper(old state, shopper).size >= 100 or (old state).watches.size() >= 1_000_000
+    not has_memory
+      or of_shopper(old state, shopper).size >= 100
+      or (old state).watches.size() >= 1_000_000
   }
 
   own = of_shopper(state, shopper)
@@ -60,7 +69,7 @@ pub fn start(edit state: State, shopper: Name, product: Name, wish: Wish) -> Tic
   }
 
   if own.size >= max_watches_per_shopper { fail Rejection.full }
-  if state.watches.size() >= max_watches { fail Rejection.full }
+  if state.watches.size() >= max_watches or not has_memory { fail Rejection.full }
   ticket = state.next_number(:ticket)
   watch = Watch { shopper, wish }
   state.watches.insert((product, ticket), watch)
