@@ -6,8 +6,10 @@ import os
 import resource
 import selectors
 import socket
+import string
 import subprocess
 import time
+import timeit
 
 CROWD = int(os.environ.get("CROWD", 3000))
 PORT = int(os.environ["PORT"])
@@ -100,6 +102,28 @@ def test_largest_shopper():
     assert app.ask("LIST") == "OK 99"
 
 
+def best_time(action):
+    """The least of ten timings, which a busy machine barely affects."""
+    return min(timeit.repeat(action, repeat=10, number=1))
+
+
+def test_long_lists():
+    """Other writers wait for a sign-in, so no watches may make one much slower than plain ones."""
+    seller, plain, picky = shop(), shopper("plain"), shopper("picky")
+    sizes = [a + b for a in string.ascii_letters for b in string.ascii_letters]
+    for price in range(100):
+        assert plain.ask(f"WATCH sock * * {price}").startswith("OK ")
+        assert any(
+            picky.ask(f"WATCH sock {','.join(sizes[:count])} * {price}").startswith("OK ")
+            for count in [1350, 400, 100]
+        )
+
+    for color in range(1000):
+        assert seller.ask(f"STOCK sock 42 {color} 1 100") == "OK"
+    ratio = best_time(lambda: shopper("picky")) / best_time(lambda: shopper("plain"))
+    assert ratio < 10, ratio
+
+
 def test_after_kill():
     assert shop().ask("STATUS coat M red") == "OK stock=2 wave=15 per_sale=5.0"
     assert shopper("s0").ask("LIST") == "OK 0"
@@ -119,6 +143,7 @@ def main():
     try:
         timed(test_crowd)
         timed(test_largest_shopper)
+        timed(test_long_lists)
         broker.kill()
         broker.wait()
         broker = start()
