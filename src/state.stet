@@ -144,6 +144,13 @@ pub State is saved_state.Stored {
       proved require if before.has_fresh_numbers() { after.has_fresh_numbers() }
       proved require if before.has_fresh_numbers() { is_in_order }
 
+      // No new watch has a list that's costly to keep or to match.
+      proved require every place: Place {
+        if before.watches.row(place) is none and after.watches.row(place) is some(watch) {
+          watch.wish.sizes.is_short() and watch.wish.colors.is_short()
+        }
+      }
+
       // An item that someone is waiting for is going to be reviewed.
       proved require if forgets_nobody(before) { forgets_nobody(after) }
 

@@ -6,6 +6,14 @@ pub type Choice = anything | one_of(List<Name>)
 
 pub data Wish { sizes: Choice, colors: Choice, max_price: Price }
 
+// Each name takes memory, and is compared with every variant in stock while other writers wait.
+// This isn't a `where`, since saved watches may have more.
+pub const max_names = 100
+
+pub spec fn Choice.is_short(self) -> Bool {
+  if self is :one_of(names) { names.size <= max_names } else { true }
+}
+
 spec fn is_chosen(choice: Choice, name: Name) -> Bool {
   choice is :anything or (choice is :one_of(names) and any each in names { each == name })
 }
