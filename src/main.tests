@@ -135,6 +135,16 @@ test "a shopper may have 100 watches" {
   })
 }
 
+test "a watch may list 100 sizes and 100 colors, not counting repeats" {
+  with_broker(() => {
+    names = List.filled_by(100, i => "{i}").join(",")
+    expect sign_in("ann") == "OK"
+    expect send("ann", "WATCH coat {names},0 {names} 1") == "OK 1"
+    expect send("ann", "WATCH coat {names},M red 1") == "ERR full"
+    expect send("ann", "WATCH coat M {names},red 1") == "ERR full"
+  })
+}
+
 // ## Purchases
 
 test "a purchase ends the buyer's watches that accept it, and no others" {

@@ -59,6 +59,8 @@ pub fn start(
   claim has_memory or identical(state.watches, old state.watches)
   claim if fails {
     not has_memory
+      or (wish.sizes is :one_of(sizes) and sizes.size > 100)
+      or (wish.colors is :one_of(colors) and colors.size > 100)
       or of_shopper(old state, shopper).size >= 100
       or (old state).watches.size() >= 1_000_000
   }
@@ -68,6 +70,7 @@ pub fn start(
     if place.0 == product and watch.wish == wish { return place.1 }
   }
 
+  if not wish.sizes.is_short() or not wish.colors.is_short() { fail Rejection.full }
   if own.size >= max_watches_per_shopper { fail Rejection.full }
   if state.watches.size() >= max_watches or not has_memory { fail Rejection.full }
   ticket = state.next_number(:ticket)

@@ -10,7 +10,7 @@ pub data Wish { sizes: Choice, colors: Choice, max_price: Price }
 // This isn't a `where`, since saved watches may have more.
 pub const max_names = 100
 
-pub spec fn Choice.is_short(self) -> Bool {
+pub fn Choice.is_short(self) -> Bool {
   if self is :one_of(names) { names.size <= max_names } else { true }
 }
 
