@@ -2,6 +2,7 @@
 """Runs the built broker with a crowd on real sockets, and at the limits of its quotas."""
 import hashlib
 import hmac
+import itertools
 import os
 import resource
 import selectors
@@ -124,6 +125,28 @@ def test_long_lists():
     assert ratio < 10, ratio
 
 
+def test_quiet_changes():
+    """A sale costs about the same, however many were told about the item."""
+    seller = shop()
+    for color in range(50):
+        assert seller.ask(f"STOCK vest M {color} 1000 100") == "OK"
+    assert seller.ask("STOCK unwatched M 0 1000 100") == "OK"
+    crowd = [shopper(f"v{n}") for n in range(200)]
+    for client in crowd:
+        assert client.ask("WATCH vest * * 100").startswith("OK ")
+    for client in crowd:
+        assert all(client.line().startswith("NOTICE ") for _ in range(50))
+
+    left = itertools.count(999, -1)
+
+    def sell(product):
+        for _ in range(5):
+            assert seller.ask(f"SOLD guest {product} M 0 {next(left)}") == "OK"
+
+    ratio = best_time(lambda: sell("vest")) / best_time(lambda: sell("unwatched"))
+    assert ratio < 10, ratio
+
+
 def test_after_kill():
     assert shop().ask("STATUS coat M red") == "OK stock=2 wave=15 per_sale=5.0"
     assert shopper("s0").ask("LIST") == "OK 0"
@@ -144,6 +167,7 @@ def main():
         timed(test_crowd)
         timed(test_largest_shopper)
         timed(test_long_lists)
+        timed(test_quiet_changes)
         broker.kill()
         broker.wait()
         broker = start()
