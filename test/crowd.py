@@ -126,7 +126,7 @@ def test_long_lists():
 
 
 def test_quiet_changes():
-    """A sale costs about the same, however many were told about the item."""
+    """A change that's news to nobody costs about the same, however many were told about the item."""
     seller = shop()
     for color in range(50):
         assert seller.ask(f"STOCK vest M {color} 1000 100") == "OK"
@@ -137,14 +137,30 @@ def test_quiet_changes():
     for client in crowd:
         assert all(client.line().startswith("NOTICE ") for _ in range(50))
 
-    left = itertools.count(999, -1)
+    falling = itertools.count(999, -1)
 
-    def sell(product):
-        for _ in range(5):
-            assert seller.ask(f"SOLD guest {product} M 0 {next(left)}") == "OK"
+    def cost(request, product):
+        def repeat():
+            for _ in range(5):
+                assert seller.ask(request.format(product, next(falling))) == "OK"
 
-    ratio = best_time(lambda: sell("vest")) / best_time(lambda: sell("unwatched"))
-    assert ratio < 10, ratio
+        return best_time(repeat)
+
+    def expect_quiet(*requests):
+        for request in ["SOLD guest {} M 0 {}", *requests]:
+            ratio = cost(request, "vest") / cost(request, "unwatched")
+            assert ratio < 10, (request, ratio)
+
+    expect_quiet("STOCK {} M 0 {} 100")
+
+    # New connections aren't sent a notice that's priced out, or one from an earlier restock.
+    for quantities in [[1000], [0, 1000]]:
+        for quantity in quantities:
+            assert seller.ask(f"STOCK vest M 0 {quantity} 1000") == "OK"
+        crowd = [shopper(f"v{n}") for n in range(200)]
+        for client in crowd:
+            assert all(client.line().startswith("NOTICE ") for _ in range(49))
+        expect_quiet("STOCK {} M 0 {} 1000", "STOCK {} M 0 1000 {}")
 
 
 def test_after_kill():
