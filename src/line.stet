@@ -1,5 +1,5 @@
 // Who is waiting for an item, and in what order.
-import ./catalog { Item, Name }
+import ./catalog { Item, Name, Price }
 import ./state { notice_key, Notice, Offer, State, Ticket, Watch }
 
 // A shopper who is to be told, and the watch that got them there.
@@ -105,6 +105,41 @@ pub fn standing_notice(state: State, shopper: Name, item: Item) -> Notice? {
   } else {
     none
   }
+}
+
+spec fn is_back_in(state: State, shopper: Name, item: Item, old_price: Price) -> Bool {
+  state.sessions.row(shopper) is not none
+    and knows(state, shopper, item)
+    and state.notices.row((shopper, item.0, item.1, item.2)) is some(notice)
+    and state.watches.row((item.0, notice.ticket)) is some(watch)
+    and watch.wish.max_price < old_price
+}
+
+// Returns the connected shoppers whose notice of an item stands now, but didn't at its old price.
+pub fn priced_back_in(state: State, item: Item, old_price: Price) -> List<Name> {
+  claim every shopper: Name {
+    result.has(shopper) == is_back_in(state, shopper, item, old_price)
+  }
+
+  var shoppers = List<Name>()
+  for row in state.watches.all().under(item.0) {
+    invariant every shopper in shoppers { is_back_in(state, shopper, item, old_price) }
+    invariant every shopper: Name {
+      if is_back_in(state, shopper, item, old_price)
+          and state.notices.row((shopper, item.0, item.1, item.2)) is some(notice) {
+        shoppers.has(shopper) or _rest.rows_left().has((item.0, notice.ticket))
+      }
+    }
+
+    watch = row.value()
+    if watch.wish.max_price < old_price
+        and state.sessions.has(watch.shopper)
+        and standing_notice(state, watch.shopper, item)?.ticket == row.key().1 {
+      shoppers.push(watch.shopper)
+    }
+  }
+
+  shoppers
 }
 
 // Asks for a look at each item in stock that this watch is waiting for.

@@ -39,7 +39,9 @@ pub fn close(edit state: State, shopper: Name, id: SessionId) {
   claim (state.sessions.row(shopper) is none) == ids_of(state, shopper).is_empty()
 
   ids = (state.sessions.get(shopper) else return).filter(other => other != id)
-  if ids.is_empty() { state.sessions.remove(shopper) } else { state.sessions.put(shopper, ids) }
+  if not ids.is_empty() { return state.sessions.put(shopper, ids) }
+  state.sessions.remove(shopper)
+  state.news.remove(shopper)
 }
 
 pub fn is_open(state: State, shopper: Name, id: SessionId) -> Bool {

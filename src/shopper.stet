@@ -46,10 +46,12 @@ pub fn serve(edit connection: listener.Connection, shopper: Name) {
 
   if not has_joined { return }
 
-  var sent = Sent()
+  var sent = Sent(), handled: Int? = none
   loop {
-    send_notices(edit connection, shopper, edit sent)
-    news = database.watch(state => not unsent_items(state, shopper, sent).is_empty()) catch _ {
+    count = database.state().news_count(shopper)
+    if handled != count { send_notices(edit connection, shopper, edit sent) }
+    handled = count
+    news = database.watch(state => state.news_count(shopper) != count) catch _ {
       fail listener.EndReason.aborted
     }
 
@@ -79,23 +81,31 @@ fn try_to_leave(shopper: Name, id: SessionId) -> Bool {
   true
 }
 
+spec fn is_owed(state: State, shopper: Name, sent: Sent, item: Item) -> Bool {
+  line.knows(state, shopper, item)
+    and sent.get(item) != state.notices.row((shopper, item.0, item.1, item.2))?.id
+}
+
 fn unsent_items(state: State, shopper: Name, sent: Sent) -> List<Item> {
   // **Delivery.** A connection is owed just those notices that stand and that it hasn't been sent.
-  claim every item: Item {
-    result.has(item)
-      == (line.knows(state, shopper, item)
-        and sent.get(item) != state.notices.row((shopper, item.0, item.1, item.2))?.id)
+  claim every item: Item { result.has(item) == is_owed(state, shopper, sent, item) }
+
+  var items = List<Item>()
+  for row in state.notices.all().under(shopper) {
+    invariant every each: Item {
+      items.has(each)
+        == (is_owed(state, shopper, sent, each)
+          and not _rest.rows_left().has((shopper, each.0, each.1, each.2)))
+    }
+
+    (_, product, size, color) = row.key()
+    item = (product, size, color)
+    if sent.get(item) != row.value().id and line.standing_notice(state, shopper, item) is not none {
+      items.push(item)
+    }
   }
 
-  keys = state.notices.all().under(shopper).keys()
-  items = keys.map(key => (key.1, key.2, key.3))
-  prove every item: Item {
-    if line.knows(state, shopper, item) { items.has(item) }
-  }
-
-  items.filter(item => {
-    line.standing_notice(state, shopper, item) is some(notice) and sent.get(item) != notice.id
-  })
+  items
 }
 
 fn send_notices(edit connection: listener.Connection, shopper: Name, edit sent: Sent) {

@@ -3,7 +3,7 @@ import server/saved_state
 import server/store
 import ./catalog { Item, Name, Price, Quantity }
 import ./estimate { History, PerSale }
-import ./wave_rules { forgets_nobody, is_review, keeps_waves, tells_nobody }
+import ./wave_rules { counts_news, forgets_nobody, is_review, keeps_waves, tells_nobody }
 import ./wish { Wish }
 
 // An item that's in stock. `restock` is new each time that it comes back after selling out.
@@ -57,6 +57,10 @@ pub type State {
   // The connected shoppers. They're in the store so that a wave sees exactly who is there.
   pub sessions: store.Table<Name, List<SessionId>, store.Unsaved> = store.Table(),
 
+  // How often a notice has come to stand for each connected shopper. It's all that their
+  // connections watch, so other changes don't wake them.
+  pub news: store.Table<Name, Int, store.Unsaved> = store.Table(),
+
   // The items that someone may be due a notice of. A restart loses nothing, since shoppers ask
   // again as they reconnect.
   pub to_review: store.Table<Item, (), store.Unsaved> = store.Table(),
@@ -81,7 +85,9 @@ pub spec fn State.has_fresh_numbers(self) -> Bool {
   }
 
   notices = every key: NoticeKey {
-    if @notices.row(key) is some(notice) { notice.restock <= @last_number(:restock) }
+    if @notices.row(key) is some(notice) {
+      notice.restock <= @last_number(:restock) and notice.ticket <= @last_number(:ticket)
+    }
   }
 
   tickets and offers and notices
@@ -101,6 +107,10 @@ pub fn State.next_number(edit self, series: Series) -> Int {
 }
 
 pub fn State.history(self, product: Name) -> History { @histories.get(product) else History {} }
+
+pub fn State.news_count(self, shopper: Name) -> Int { @news.get(shopper) else 0 }
+
+pub fn State.add_news(edit self, shopper: Name) { @news.put(shopper, @news_count(shopper) + 1) }
 
 pub fn State.ask_for_review(edit self, item: Item) { @to_review.put(item, ()) }
 
@@ -153,6 +163,9 @@ pub State is saved_state.Stored {
 
       // An item that someone is waiting for is going to be reviewed.
       proved require if forgets_nobody(before) { forgets_nobody(after) }
+
+      // A connection is woken whenever it has a notice to send.
+      proved require if before.has_fresh_numbers() { counts_news(before, after) }
 
       // Only a review gives a notice or makes way for a new wave. The pause is a setting, which
       // these rules can't see, so dispatch.stet claims that it's the right one.

@@ -4,7 +4,7 @@ import ./line
 import ./rejection { Rejection }
 import ./state { NoticeKey, Offer, Place, State }
 import ./watches
-import ./wave_rules { forgets_nobody, keeps_waves, notice_of }
+import ./wave_rules { counts_news, forgets_nobody, keeps_waves, notice_of }
 import ./waves
 
 const max_offers = 1_000_000
@@ -30,6 +30,10 @@ pub fn publish(edit state: State, item: Item, quantity: Quantity, price: Price) 
     every shopper: Name { not line.knows(state, shopper, item) }
   }
 
+  // Only a price cut wakes a connection.
+  claim price < ((old state).offers.row(item)?.price else 0)
+    or identical(state.news, old state.news)
+
   // It's the same restock for as long as the item stays in stock.
   claim if (old state).offers.row(item) is some(was) and quantity > 0 {
     state.offers.row(item)?.restock == was.restock
@@ -42,6 +46,7 @@ pub fn publish(edit state: State, item: Item, quantity: Quantity, price: Price) 
   claim identical(state.watches, old state.watches) and identical(state.notices, old state.notices)
   claim if forgets_nobody(old state) { forgets_nobody(state) }
   claim keeps_waves(old state, state)
+  claim if (old state).has_fresh_numbers() { counts_news(old state, state) }
 
   if quantity == 0 {
     state.offers.remove(item)
@@ -51,6 +56,9 @@ pub fn publish(edit state: State, item: Item, quantity: Quantity, price: Price) 
   before = state.offers.get(item)
   restock = before?.restock else begin_restock(edit state, item)
   state.offers.put(item, Offer { quantity, price, restock })
+  if before is some(was) and price < was.price {
+    wake(edit state, line.priced_back_in(state, item, was.price))
+  }
 
   // A review may read the whole line, so don't ask for one at every sale.
   if before is some(offer) and quantity <= offer.quantity and price == offer.price { return }
@@ -76,6 +84,9 @@ pub fn record_sale(edit state: State, shopper: Name, item: Item, left: Quantity)
       == was.sales + if notice_of(old state, shopper, item) is none { 0 } else { 1 }
   }
 
+  // A sale wakes no connection.
+  claim identical(state.news, old state.news)
+
   // Nobody else loses a notice.
   claim every key: NoticeKey {
     key.0 == shopper or state.notices.row(key) == (old state).notices.row(key)
@@ -89,6 +100,21 @@ pub fn record_sale(edit state: State, shopper: Name, item: Item, left: Quantity)
   watches.end_by_purchase(edit state, shopper, item)
   if state.offers.get(item) is some(offer) and left < offer.quantity {
     publish(edit state, item, left, offer.price)
+  }
+}
+
+fn wake(edit state: State, shoppers: [Name]) {
+  claim every each: Name {
+    state.news_count(each) >= (old state).news_count(each) + if shoppers.has(each) { 1 } else { 0 }
+  }
+
+  for at, shopper in shoppers {
+    invariant every each: Name {
+      state.news_count(each)
+        >= (old state).news_count(each) + if shoppers[..at].has(each) { 1 } else { 0 }
+    }
+
+    state.add_news(shopper)
   }
 }
 

@@ -169,6 +169,19 @@ pub proof fn forgets_nobody_at_start(state: State) {
   claim forgets_nobody(state)
 }
 
+// A connected shopper's count of news rises whenever a notice comes to stand for them, and never
+// falls.
+pub spec fn counts_news(before: State, after: State) -> Bool {
+  every shopper: Name, item: Item {
+    if after.sessions.row(shopper) is not none {
+      is_news = line.knows(after, shopper, item)
+        and (is_told(before, after, shopper, item) or not line.knows(before, shopper, item))
+      (after.news.row(shopper) else 0) - (before.news.row(shopper) else 0)
+        >= if is_news { 1 } else { 0 }
+    }
+  }
+}
+
 // ## Lemmas
 
 pub proof fn audience_stays(before: State, after: State, item: Item) {

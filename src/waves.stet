@@ -4,8 +4,8 @@ import ./estimate
 import ./line
 import ./state { notice_key, Notice, NoticeKey, Offer, State, Wave }
 import ./wave_rules {
-  audience, counts_notices, current_wave, forgets_nobody, is_due, is_fair, is_paused, is_review,
-  is_told, is_untouched, notice_of, stops_at_size, tells_only_waiters,
+  audience, counts_news, counts_notices, current_wave, forgets_nobody, is_due, is_fair, is_paused,
+  is_review, is_told, is_untouched, notice_of, stops_at_size, tells_only_waiters,
 }
 
 // How long a wave has to buy before the next is sent.
@@ -51,6 +51,7 @@ fn is_over(wave: Wave, now: Moment, pause: Pause) -> Bool {
 // Reviews as many items from the front of the list as suit one change, and returns how many.
 pub fn review_batch(edit state: State, items: [Item], now: Moment, pause: Pause) -> Size {
   claim min(items.size, 1) <= result <= items.size
+  claim counts_news(old state, state)
   claim if forgets_nobody(old state) { forgets_nobody(state) }
 
   // **Waves.** Every item's notices go to those who are waiting, in order, and stop at the wave's
@@ -78,6 +79,7 @@ pub fn review_batch(edit state: State, items: [Item], now: Moment, pause: Pause)
   var rows = 0
   for at, item in items {
     invariant is_review(old state, state, now, pause)
+    invariant counts_news(old state, state)
     invariant every each in items[..at] {
       not is_due(state, each, now, pause)
         or audience(state, each) - audience(old state, each) >= 10_000
@@ -98,6 +100,7 @@ fn review(edit state: State, item: Item, now: Moment, pause: Pause) {
   claim is_fair(old state, state, item)
   claim counts_notices(old state, state, item, now, pause)
   claim stops_at_size(old state, state, item, now, pause)
+  claim counts_news(old state, state)
   claim if forgets_nobody(old state) { forgets_nobody(state) }
 
   // Nobody is told while a full wave's pause lasts.
@@ -161,15 +164,18 @@ fn give_notices(edit state: State, item: Item, offer: Offer, turns: [line.Turn])
   }
 
   claim are_given(old state, state, item, offer, turns)
+  claim counts_news(old state, state)
   claim audience(state, item) == audience(old state, item) + turns.size
 
   for at, turn in turns {
     invariant are_given(old state, state, item, offer, turns[..at])
+    invariant counts_news(old state, state)
     invariant audience(state, item) == audience(old state, item) + at
 
     spec earlier = state
     notice = Notice { id: state.next_number(:notice), restock: offer.restock, ticket: turn.ticket }
     state.notices.put(notice_key(turn.shopper, item), notice)
+    state.add_news(turn.shopper)
     proof wave_rules.audience_grows(earlier, state, item, turn.shopper)
   }
 }
