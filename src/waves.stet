@@ -52,6 +52,7 @@ fn is_over(wave: Wave, now: Moment, pause: Pause) -> Bool {
 pub fn review_batch(edit state: State, items: [Item], now: Moment, pause: Pause) -> Size {
   claim min(items.size, 1) <= result <= items.size
   claim counts_news(old state, state)
+  claim if (old state).has_fresh_numbers() { state.has_fresh_numbers() }
   claim if forgets_nobody(old state) { forgets_nobody(state) }
 
   // **Waves.** Every item's notices go to those who are waiting, in order, and stop at the wave's
@@ -80,6 +81,7 @@ pub fn review_batch(edit state: State, items: [Item], now: Moment, pause: Pause)
   for at, item in items {
     invariant is_review(old state, state, now, pause)
     invariant counts_news(old state, state)
+    invariant if (old state).has_fresh_numbers() { state.has_fresh_numbers() }
     invariant every each in items[..at] {
       not is_due(state, each, now, pause)
         or audience(state, each) - audience(old state, each) >= 10_000
@@ -101,6 +103,7 @@ fn review(edit state: State, item: Item, now: Moment, pause: Pause) {
   claim counts_notices(old state, state, item, now, pause)
   claim stops_at_size(old state, state, item, now, pause)
   claim counts_news(old state, state)
+  claim if (old state).has_fresh_numbers() { state.has_fresh_numbers() }
   claim if forgets_nobody(old state) { forgets_nobody(state) }
 
   // Nobody is told while a full wave's pause lasts.
@@ -165,11 +168,13 @@ fn give_notices(edit state: State, item: Item, offer: Offer, turns: [line.Turn])
 
   claim are_given(old state, state, item, offer, turns)
   claim counts_news(old state, state)
+  claim if (old state).has_fresh_numbers() { state.has_fresh_numbers() }
   claim audience(state, item) == audience(old state, item) + turns.size
 
   for at, turn in turns {
     invariant are_given(old state, state, item, offer, turns[..at])
     invariant counts_news(old state, state)
+    invariant if (old state).has_fresh_numbers() { state.has_fresh_numbers() }
     invariant audience(state, item) == audience(old state, item) + at
 
     spec earlier = state
