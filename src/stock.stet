@@ -108,14 +108,7 @@ fn wake(edit state: State, shoppers: [Name]) {
     state.news_count(each) >= (old state).news_count(each) + if shoppers.has(each) { 1 } else { 0 }
   }
 
-  for at, shopper in shoppers {
-    invariant every each: Name {
-      state.news_count(each)
-        >= (old state).news_count(each) + if shoppers[..at].has(each) { 1 } else { 0 }
-    }
-
-    state.add_news(shopper)
-  }
+  for shopper in shoppers { state.add_news(shopper) }
 }
 
 fn begin_restock(edit state: State, item: Item) -> Int {

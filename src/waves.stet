@@ -80,8 +80,6 @@ pub fn review_batch(edit state: State, items: [Item], now: Moment, pause: Pause)
   var rows = 0
   for at, item in items {
     invariant is_review(old state, state, now, pause)
-    invariant counts_news(old state, state)
-    invariant if (old state).has_fresh_numbers() { state.has_fresh_numbers() }
     invariant every each in items[..at] {
       not is_due(state, each, now, pause)
         or audience(state, each) - audience(old state, each) >= 10_000
@@ -173,8 +171,6 @@ fn give_notices(edit state: State, item: Item, offer: Offer, turns: [line.Turn])
 
   for at, turn in turns {
     invariant are_given(old state, state, item, offer, turns[..at])
-    invariant counts_news(old state, state)
-    invariant if (old state).has_fresh_numbers() { state.has_fresh_numbers() }
     invariant audience(state, item) == audience(old state, item) + at
 
     spec earlier = state
