@@ -59,26 +59,27 @@ A reply is `OK …`, or `ERR` and one of these words. A write is on disk before 
 A wave holds the item's stock times the product's notices per sale, rounded up. That estimate starts at 5, and stays between 1 and 50. It's the notices of earlier waves divided by the purchases of those who were told, with recent waves counting most. A wave that sells out counts for at most half of its notices, since it can't show how few would have been enough.
 
 ## What's proved
-The proofs take the store library's word for how its tables work, and are about calls that don't panic. Here a shopper is *waiting* for an item if they are connected, have a watch that accepts it at its price, and have no notice of it that stands.
+The proofs take the store library's word for how its tables work, and are about calls that don't panic. They don't say that a change gets saved, and waves wait while the disk or the memory is full. Here a shopper is *connected* until the broker learns that their last connection has ended. They are *waiting* for an item if they are connected, have a watch that accepts it at its price, and have no notice of it that stands.
 
 - **Nobody is passed over.** Only those who are waiting are given a notice, and when anyone is, so is everyone waiting with an earlier ticket. A watch joins at the back of its line and is never edited, which is also checked as each change is saved.
 - **A wave stops at its size.** It counts exactly the shoppers that it tells, and never grows past the stock times its estimate, rounded up. That estimate is the product's when the wave began, from 1 to 50.
 - **The pause is kept.** Once a wave is full, nobody else is told about its item until the clock is a whole pause from its last notice, unless the stock rises, or sells out and comes back. That `--pause` and `--warm-up` take effect is only tested.
 - **A wave is filled.** When an item is looked at, shoppers are told until its wave is full or nobody is waiting. A look may stop early only after 10,000 notices, and the item then stays due.
 - **Nobody is forgotten.** Whenever someone is waiting for an item, and no full wave's pause is running, the item is on the list of those that are due. That the background task works through that list every 100 ms is only tested.
-- **Notices are true.** A notice stands exactly when its item has stayed in stock since it was given, and its watch still exists and accepts the item's size, color and current price. A notice's line is made if and only if it stands, and a connection's list to send has just the standing notices whose ids it hasn't had. That each id is new, and that the line is written promptly and made just before, are only tested. One that's already on the network can't be called back.
+- **Notices are true.** A notice stands exactly when its item has stayed in stock since it was given, and its watch still exists and accepts the item's size, color and current price. A notice's line is made if and only if it stands, and a connection's list to send has just the standing notices whose ids it hasn't had. Whenever a notice comes to stand, its shopper's connections are signaled. That they act on the signal, that each id is new, and that the line is written promptly and made just before, are only tested. One that's already on the network can't be called back.
 - **A purchase ends the watch.** It ends each of the buyer's watches that accepts the item, and no others. It never raises the stock.
 - **Shoppers don't disturb each other.** `WATCH`, `UNWATCH` and a connection that opens or closes change nobody else's watches, notices or connections, and no stock, wave or estimate. Connecting and disconnecting leave the shopper's own watches and notices alone too. That a connection's start and end are both recorded is only tested.
-- **Watches are their owner's.** `WATCH` saves the terms that it's given, unless a quota is reached, and adds nothing for a repeat. It and `UNWATCH` act for the shopper who signed in, and `LIST` lists nobody else's watches. Someone else's ticket is refused just as one that doesn't exist. Only a connection whose shop token was accepted can send `STOCK` or `SOLD`. Checking a shopper's signature, and that replies give away nothing more about others' watches, are only tested.
+- **Watches are their owner's.** `WATCH` saves the terms that it's given, unless a quota is reached or memory is short, and adds nothing for a repeat. It and `UNWATCH` act for the shopper who signed in, and `LIST` lists nobody else's watches. Someone else's ticket is refused just as one that doesn't exist. Only a connection whose shop token was accepted can send `STOCK` or `SOLD`. Checking a shopper's signature, and that replies give away nothing more about others' watches, are only tested.
 - **What the estimate learns from.** A purchase that leaves stock counts toward the item's wave just if the buyer had been told about that item, for a watch that they still had. When a pause ends, or `STOCK` sells an item out, the wave's counts go to the product's history. The estimate's arithmetic, and counting a sale that sells an item out or is reported late, are only tested.
 
-Some of these are proved for every change to the data, including any that's added later: who may be told and in what order, a wave's limit, that nothing but a look at an item or a sellout ends its wave, and that nobody is forgotten. The rest are proved of the functions that do the job today.
+Some of these are proved for every change to the data, including any that's added later: who may be told and in what order, a wave's limit, that nothing but a look at an item or a sellout ends its wave, that nobody is forgotten, and that connections are signaled. The rest are proved of the functions that do the job today.
 
 ## What's only tested
-Beside those named above, parsing, the wording of replies, and recovery from crashes and a bad disk are only tested.
+Beside those named above, parsing, the wording of replies, that no wave goes out during a shutdown, and recovery from crashes and a bad disk are only tested.
 - src/model.tests is a plain model of the broker, with its own estimate. src/agreement.tests runs both on random events, which include lists of sizes and colors, second connections and restarts. It compares their state, and what the real `main` sends on each connection.
 - The estimate is tried against simulated buyers.
-- test/crowd.py runs the built broker with 3,000 connected shoppers.
+- test/crowd.py runs the built broker with 3,000 connected shoppers, and checks that sales and sign-ins stay cheap.
+- test/full_memory.py checks that waves and sign-ins go on after shoppers have added all the watches that they can.
 
 ## The code
 - **main, talk, shop, shopper, reply** and **protocol** start the server and handle connections. **dispatch** is the background task that sends waves.
