@@ -2,14 +2,8 @@
 
 ## Open questions about the spec
 - **Should watching anew earn another notice?** Taken as yes, at the back of the line. So a shopper who repeats `UNWATCH` and `WATCH` can use up a wave's spare room, and latecomers then wait out the pause. Ten seconds of that on a well-stocked variant takes the product's estimate from 5 to 50, so that three items summon 150 people. The alternative is to remember who was told after their watch ends, and count each once a restock.
-- **Should one account's pace be limited?** Taken as no. Once an account has 100 watches of a product with 1,000 variants in stock, it can delay the shop's writes by most of a second by reconnecting. Some 400 accounts can use up the room for watches in 1 GB, and then nobody can add one. The alternative is a limit on requests, and a way to ban one shopper.
 - **Should the estimate weigh waves by their size?** Taken as no: each wave that ends, however small, fades the earlier ones by an eighth. So if 50 variants come back together and 33 sell out, the 17 that don't, which end last, put the estimate at 17 where the totals give 7.6. The alternative is to fade by time or by notices.
 - **Does the shop report a sale before the sellout that it caused?** Taken as yes. If `STOCK … 0` comes first, the sale counts but its share of the notices doesn't, and waves for single items come out a quarter to two fifths smaller. The alternative is to keep a sold-out wave for its late sales.
-- **Can a sale be reported again after a restock?** Taken as no. `SOLD` has no order id, so a repeat of `SOLD … 0` wipes out a later `STOCK`, and ends any watch for that item that the buyer has made since.
-- **Does being told once count as not being passed over?** Taken as yes, for as long as the item stays in stock, even if its price moves within what their watch accepts. Otherwise every wave would go to the same people. Once it has sold out and come back, they are first again.
-- **Does a purchase above the shopper's price end the watch?** Taken as yes. A variant is a size and a color, and someone who has bought one doesn't want to hear about the others.
-- **Is "the same item" a product or a variant?** Taken as a variant. Each has its own waves, so a shopper who accepts red and blue is told about both.
-- **May a shopper learn how busy the broker is?** Taken as yes. Tickets and notice ids count up across all shoppers, so their gaps show how many others were given out, but not to whom or for what.
 
 ## Rules that must always hold
 1. While I'm connected, nobody who asked after me is told about an item before I am.
@@ -21,6 +15,10 @@
 7. Only the shop can publish stock and purchases, and only I can see or change my watches.
 
 ## Other rules
+- Being told once in a restock is not being passed over. Once the item has sold out and come back, the shopper's watch has its turn again.
+- A purchase at any price ends the watch, even one above the watch's own.
+- Each variant has its own waves, so a shopper who accepts red and blue is told about both.
+- Tickets and notice ids count up across all shoppers, so their gaps may show how busy the broker is.
 - A watch can't be edited. Different terms make another watch at the back of the line, and the first keeps its place. A shopper with several matching watches is told once, at the oldest one's turn. If that watch ends, or the price rises above it, they are told again at the turn of another that still matches.
 - A watch lasts until a purchase or `UNWATCH`. Ignoring a notice, or being away, doesn't cost its place.
 - A wave that isn't full stays open for whoever connects or starts watching. More stock widens it at once, but its notices so far all count against the new stock. So if a wave was sent for ten, and nine sell and are replaced, the next shoppers wait out the pause. Its pause counts from its last notice.
@@ -29,7 +27,7 @@
 - An item that sells out and comes back starts a new wave at once, from the front of the line.
 - A shopper who disconnects after being given a notice still counts toward that wave.
 - No wave goes out during a shutdown. One that falls due then is sent after the next start's warm-up.
-- `SOLD` can only lower the stock. Only `STOCK` raises it, and the latest `STOCK` to arrive wins, so the shop has to send one item's counts in order.
+- `SOLD` can only lower the stock. Only `STOCK` raises it, and the latest `STOCK` to arrive wins.
 - A signature doesn't expire. Changing `SHOPPER_KEY` withdraws all of them.
 - Quotas: a shopper may have 100 watches and 32 connections, a watch may list 100 sizes and 100 colors, and a product may have 1,000 items in stock. In all there may be a million watches and a million items in stock. A quantity is at most 10^9, and a price 10^12.
 - Once half of the broker's memory is in use, a new watch gets `ERR full`, to leave room for notices and connections. At three quarters, waves wait until there's room.

@@ -38,6 +38,8 @@ A request is one line of words, of up to 4,096 bytes. A name is 1 to 64 printabl
 | `SOLD shopper product size color left` | The shopper bought the item, and this many are left |
 | `STATUS product size color` | Replies like `OK stock=3 wave=15 per_sale=5.0`, with the notices in the current wave and the product's estimate |
 
+The shop must send one item's `STOCK` and `SOLD` in order, and finish any repeat before its next report. **An old `SOLD … 0` wipes out a later restock,** since the broker can't tell it from a new sale. It also ends any watch for that item that the buyer has made since.
+
 | An app sends | Meaning |
 |-|-|
 | `SHOPPER name signature` | Its first line. The shop gives it the signature, which is the name's HMAC-SHA-256 in hex |
@@ -57,6 +59,11 @@ A reply is `OK …`, or `ERR` and one of these words. A write is on disk before 
 
 ## How a wave is sized
 A wave holds the item's stock times the product's notices per sale, rounded up. That estimate starts at 5, and stays between 1 and 50. It's the notices of earlier waves divided by the purchases of those who were told, with recent waves counting most. A wave that sells out counts for at most half of its notices, since it can't show how few would have been enough.
+
+## What one account can cost the others
+An account's pace isn't limited, so limit it in your proxy if you need to.
+- With 100 watches of a product that has 1,000 variants in stock, one account can delay the shop's writes by most of a second by reconnecting.
+- Some 400 accounts can use up the room for watches in 1 GB, and then nobody can add one.
 
 ## What's proved
 The proofs take the store library's word for how its tables work, and are about calls that don't panic. They don't say that a change gets saved, and waves wait while the disk or the memory is full. Here a shopper is *connected* until the broker learns that their last connection has ended. They are *waiting* for an item if they are connected, have a watch that accepts it at its price, and have no notice of it that stands.
