@@ -72,6 +72,13 @@ pub fn join(shopper: Str, terms: Str) {
   expect send(shopper, "WATCH {terms}").starts_with("OK ")
 }
 
+// Lines up that many shoppers, each with the terms for their position, and returns their names.
+pub fn join_crowd(count: Size, terms: fn(Int) -> Text) -> List<Text> {
+  crowd = List.filled_by(count, at => "s{at}")
+  for at, shopper in crowd { join(shopper, terms(at)) }
+  crowd
+}
+
 // Returns those of the shoppers who have a new notice.
 pub fn told(shoppers: [Str]) -> Text {
   var found = List<Text>()
