@@ -56,8 +56,7 @@ fn expect_same(state: State, model: Model) {
   for at, shelf in model.shelves {
     item = item_at(at)
     for shopper in shoppers {
-      expect line.standing_notice(state, shopper, item)?.ticket
-        == model.standing(shopper, at)?.ticket
+      expect line.standing_notice(state, shopper, item)?.id == model.standing(shopper, at)?.number
     }
 
     expect state.waves.get(item)

@@ -5,6 +5,19 @@ import ./state { notice_key, Notice, Offer, State, Ticket, Watch }
 // A shopper who is to be told, and the watch that got them there.
 pub data Turn { shopper: Name, ticket: Ticket }
 
+// The id of the notice that the shopper has been given since the item came into stock.
+pub spec fn given_id(state: State, shopper: Name, item: Item) -> Int? {
+  notice = try state.notices.row((shopper, item.0, item.1, item.2))
+  if state.offers.row(item)?.restock == notice.restock { notice.id } else { none }
+}
+
+// Whether this is one of the shopper's watches, and accepts the item's size and color.
+pub spec fn wants(state: State, shopper: Name, item: Item, ticket: Ticket) -> Bool {
+  state.watches.row((item.0, ticket)) is some(watch)
+    and watch.shopper == shopper
+    and watch.wish.accepts(item)
+}
+
 // Whether the shopper has a notice of the item that stands. It has to be of this very restock, and
 // for a watch that they still have, which accepts the item at today's price.
 pub spec fn knows(state: State, shopper: Name, item: Item) -> Bool {

@@ -30,10 +30,11 @@ pub type Event =
   | restart(returning: List<Device>)
 
 pub data Request { ticket: Int, shopper: Text, terms: Terms }
-pub data Notice { number: Int, ticket: Int, has_sold_out: Bool = false }
+pub data Notice { number: Int, has_sold_out: Bool = false }
 pub data Wave { tenths: Int, notices: Int = 0, sales: Int = 0, ends: Moment, last_tick: Int = 0 }
 
-// `told` has each shopper's latest notice, for as long as its watch lasts.
+// `told` has each shopper's latest notice until they buy the item. Once it has sold out, that's only
+// for as long as they have a watch that fits.
 pub data Shelf {
   quantity: Int = 0,
   price: Int = 0,
@@ -84,9 +85,13 @@ fn Model.matches(self, at: Int) -> List<Request> {
   })
 }
 
+fn Model.is_watching(self, shopper: Str, at: Int) -> Bool {
+  @requests.any(request => request.shopper == shopper and request.terms.fit(at))
+}
+
 pub fn Model.standing(self, shopper: Str, at: Int) -> Notice? {
   notice = try @shelves[at].told.get(shopper)
-  is_true = not notice.has_sold_out and @matches(at).any(request => request.ticket == notice.ticket)
+  is_true = not notice.has_sold_out and @matches(at).any(request => request.shopper == shopper)
   if is_true { notice } else { none }
 }
 
@@ -116,7 +121,7 @@ fn Model.send_wave(edit self, at: Int) {
     if wave.notices * 10 >= @shelves[at].quantity * wave.tenths { return }
 
     @last_notice += 1
-    @shelves[at].told[request.shopper] = Notice { number: @last_notice, ticket: request.ticket }
+    @shelves[at].told[request.shopper] = Notice { number: @last_notice }
     @shelves[at].wave = Wave {
       ..wave,
       notices: wave.notices + 1,
@@ -139,21 +144,23 @@ pub fn Model.apply(edit self, event: Event) -> Text {
         return "ERR missing"
       }
 
-      @end_watches(request => request.ticket == ticket)
+      @requests.retain(request => request.ticket != ticket)
     }
     :stock(at, quantity, price) => {
       @shelves[at].price = price
       @set_quantity(at, quantity)
     }
     :sold(shopper, at, left) => {
-      if @shelves[at].told.has(shopper) { @count_sale(at) }
-      @end_watches(request => request.shopper == shopper and request.terms.fit(at))
+      was_told = @shelves[at].told.swap_remove(shopper) is not none
+      if was_told and @is_watching(shopper, at) { @count_sale(at) }
+      @requests.retain(request => request.shopper != shopper or not request.terms.fit(at))
       @set_quantity(at, min(left, @shelves[at].quantity))
     }
     :half_pause => @now += pause / 2
     :restart(returning) => @devices = returning
   }
 
+  @forget_notices()
   "OK"
 }
 
@@ -174,11 +181,10 @@ fn Model.watch(edit self, shopper: Str, terms: Terms) -> Int {
   @last_ticket
 }
 
-fn Model.end_watches(edit self, is_ended: fn(Request) -> Bool) {
-  tickets = @requests.filter(request => is_ended(request)).map(request => request.ticket)
-  @requests.retain(request => not tickets.has(request.ticket))
-  for edit shelf in @shelves {
-    shelf.told.retain((_, notice) => not tickets.has(notice.ticket))
+fn Model.forget_notices(edit self) {
+  for at in 0..items.size {
+    watching = shoppers.filter(shopper => @is_watching(shopper, at))
+    @shelves[at].told.retain((shopper, notice) => not notice.has_sold_out or watching.has(shopper))
   }
 }
 

@@ -3,7 +3,7 @@ import server/saved_state
 import server/store
 import ./catalog { Item, Name, Price, Quantity }
 import ./estimate { History, PerSale }
-import ./wave_rules { counts_news, forgets_nobody, is_review, keeps_waves, tells_nobody }
+import ./wave_rules { counts_news, forgets_nobody, is_newcomer, is_review, keeps_notice, keeps_waves, tells_nobody }
 import ./wish { Wish }
 
 // An item that's in stock. `restock` is new each time that it comes back after selling out.
@@ -166,6 +166,12 @@ pub State is saved_state.Stored {
 
       // A connection is woken whenever it has a notice to send.
       proved require if before.has_fresh_numbers() { counts_news(before, after) }
+
+      // No notice is replaced while its item stays in stock. These rules can't tell a purchase from
+      // an UNWATCH, so the functions that end watches claim which notices they keep.
+      proved require every shopper: Name, item: Item {
+        keeps_notice(before, after, shopper, item) or is_newcomer(after, shopper, item)
+      }
 
       // Only a review gives a notice or makes way for a new wave. The pause is a setting, which
       // these rules can't see, so dispatch.stet claims that it's the right one.

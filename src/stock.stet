@@ -4,7 +4,7 @@ import ./line
 import ./rejection { Rejection }
 import ./state { NoticeKey, Offer, Place, State }
 import ./watches
-import ./wave_rules { counts_news, forgets_nobody, keeps_waves, notice_of }
+import ./wave_rules { counts_news, forgets_nobody, is_newcomer, keeps_notice, keeps_waves, notice_of }
 import ./waves
 
 const max_offers = 1_000_000
@@ -86,6 +86,10 @@ pub fn record_sale(edit state: State, shopper: Name, item: Item, left: Quantity)
 
   // A sale wakes no connection.
   claim identical(state.news, old state.news)
+
+  // The buyer can be told about this item again, but not about any other.
+  claim is_newcomer(state, shopper, item)
+  claim every other: Item { other == item or keeps_notice(old state, state, shopper, other) }
 
   // Nobody else loses a notice.
   claim every key: NoticeKey {

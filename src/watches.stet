@@ -4,7 +4,7 @@ import ./catalog { Item, Name }
 import ./line
 import ./rejection { Rejection }
 import ./state { NoticeKey, only_affects, Place, State, Ticket, Watch }
-import ./wave_rules { forgets_nobody, is_scheduled }
+import ./wave_rules { forgets_nobody, is_scheduled, keeps_notices }
 import ./wish { Wish }
 
 const max_watches = 1_000_000
@@ -82,6 +82,7 @@ pub fn start(
 
 pub fn cancel(edit state: State, shopper: Name, ticket: Ticket) {
   claim only_affects(old state, state, shopper)
+  claim keeps_notices(old state, state)
 
   // It ends the shopper's own watch with that ticket. Someone else's is refused just as a ticket
   // that nobody has.

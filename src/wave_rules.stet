@@ -39,6 +39,25 @@ pub spec fn is_fair(before: State, after: State, item: Item) -> Bool {
   }
 }
 
+// ## Each shopper counts once
+
+// A shopper who has been told still has that same notice, unless the item has sold out.
+pub spec fn keeps_notice(before: State, after: State, shopper: Name, item: Item) -> Bool {
+  if line.given_id(before, shopper, item) is some(id) and after.offers.row(item) is not none {
+    line.given_id(after, shopper, item) == id
+  }
+}
+
+pub spec fn keeps_notices(before: State, after: State) -> Bool {
+  every shopper: Name, item: Item { keeps_notice(before, after, shopper, item) }
+}
+
+// Whether the shopper has neither a notice of the item nor a place in its line, as after buying it.
+pub spec fn is_newcomer(state: State, shopper: Name, item: Item) -> Bool {
+  notice_of(state, shopper, item) is none
+    and every ticket: Ticket { not line.wants(state, shopper, item, ticket) }
+}
+
 // ## How many are told, and when
 
 // The number of connected shoppers who have a notice of the item that stands.
