@@ -1,29 +1,32 @@
 # Notes
 
 ## Open questions about the spec
-- **Should watching anew earn another notice?** Taken as yes, at the back of the line. So a shopper who repeats `UNWATCH` and `WATCH` can use up a wave's spare room, and latecomers then wait out the pause. Ten seconds of that on a well-stocked variant takes the product's estimate from 5 to 50, so that three items summon 150 people. The alternative is to remember who was told after their watch ends, and count each once a restock.
+- **Should a purchase count toward the estimate if the buyer was told, but has since ended their watch?** Taken as no, as it has always been, though the broker now remembers their notice. So an app that sends `UNWATCH` before the shop sends `SOLD` makes the estimate read high. The alternative is to count it, and keep such notices for a pause after the sellout.
 - **Should the estimate weigh waves by their size?** Taken as no: each wave that ends, however small, fades the earlier ones by an eighth. So if 50 variants come back together and 33 sell out, the 17 that don't, which end last, put the estimate at 17 where the totals give 7.6. The alternative is to fade by time or by notices.
 - **Does the shop report a sale before the sellout that it caused?** Taken as yes. If `STOCK … 0` comes first, the sale counts but its share of the notices doesn't, and waves for single items come out a quarter to two fifths smaller. The alternative is to keep a sold-out wave for its late sales.
 
 ## Rules that must always hold
-1. While I'm connected, nobody who asked after me is told about an item before I am.
-2. I'm never told about something that's sold out, above my price, or in a size or color that I didn't ask for.
+1. While I'm connected, nobody who asked after me is given a new notice of an item before I've had mine.
+2. I'm sent a notice only while the item is in stock, and a watch of mine accepts its size, its color and its current price.
 3. Once I buy any variant that my watch accepts, that watch is over for all of them.
 4. A few items never summon a crowd: a wave is no larger than the stock times the notices that one sale takes, and the next doesn't start until the pause is over.
 5. If stock is left after the pause, a whole wave of the next people in line are told, or all of them if there are fewer.
 6. I don't lose my place in line, or a notice that still stands, to a dropped connection or a restart.
 7. Only the shop can publish stock and purchases, and only I can see or change my watches.
+8. Whatever I do with my watches, I count once toward an item's waves and estimate, until it sells out or I buy it.
 
 ## Other rules
 - Being told once in a restock is not being passed over. Once the item has sold out and come back, the shopper's watch has its turn again.
 - A purchase at any price ends the watch, even one above the watch's own.
 - Each variant has its own waves, so a shopper who accepts red and blue is told about both.
 - Tickets and notice ids count up across all shoppers, so their gaps may show how busy the broker is.
-- A watch can't be edited. Different terms make another watch at the back of the line, and the first keeps its place. A shopper with several matching watches is told once, at the oldest one's turn. If that watch ends, or the price rises above it, they are told again at the turn of another that still matches.
+- A watch can't be edited. Different terms make another watch at the back of the line, and the first keeps its place. A shopper with several matching watches is told once, at the oldest one's turn.
+- A notice stands, with the same id, whenever any watch of its shopper's accepts the item at its current price, until it sells out. Standing again takes no room in a wave, doesn't lengthen the pause, adds nothing to the estimate, and passes nobody over.
+- A shopper who buys an item and watches it again queues for a new notice like a newcomer. Their notices of the other variants just stand again.
 - A watch lasts until a purchase or `UNWATCH`. Ignoring a notice, or being away, doesn't cost its place.
 - A wave that isn't full stays open for whoever connects or starts watching. More stock widens it at once, but its notices so far all count against the new stock. So if a wave was sent for ten, and nine sell and are replaced, the next shoppers wait out the pause. Its pause counts from its last notice.
 - The pause goes by the machine's date. Setting that forward shortens it, and setting it back to a whole pause before a wave's last notice ends that wave.
-- A purchase counts toward the estimate if the buyer was told about that variant, even in an earlier restock, for a watch that they still have.
+- A purchase counts toward the estimate if the buyer was told about that variant, even in an earlier restock, and has a watch that accepts its size and color. Once the item has sold out, a notice is forgotten as soon as its shopper has no such watch.
 - An item that sells out and comes back starts a new wave at once, from the front of the line.
 - A shopper who disconnects after being given a notice still counts toward that wave.
 - No wave goes out during a shutdown. One that falls due then is sent after the next start's warm-up.

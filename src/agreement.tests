@@ -56,7 +56,9 @@ fn expect_same(state: State, model: Model) {
   for at, shelf in model.shelves {
     item = item_at(at)
     for shopper in shoppers {
-      expect line.standing_notice(state, shopper, item)?.id == model.standing(shopper, at)?.number
+      own = watches.of_shopper(state, shopper)
+      expect line.standing_notice(state, shopper, item, own)?.id
+        == model.standing(shopper, at)?.number
     }
 
     expect state.waves.get(item)

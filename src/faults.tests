@@ -140,6 +140,8 @@ test "connections that end while the disk is bad don't lock their shopper out" {
 test "when memory is full, a new watch is refused, and the shopper can still do all else" {
   with_broker(() => {
     join("ann", "coat * * 5000")
+    publish("STOCK coat M red 1 4500")
+    expect told(["ann"]) == "ann"
     runtime.simulate_memory_shortage(true)
     for (request, reply) in [
       ("WATCH hat * * 900", "ERR full"),

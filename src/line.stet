@@ -1,6 +1,6 @@
 // Who is waiting for an item, and in what order.
 import ./catalog { Item, Name, Price }
-import ./state { notice_key, Notice, Offer, State, Ticket, Watch }
+import ./state { notice_key, Notice, Offer, Place, State, Ticket, Watch }
 
 // A shopper who is to be told, and the watch that got them there.
 pub data Turn { shopper: Name, ticket: Ticket }
@@ -18,25 +18,28 @@ pub spec fn wants(state: State, shopper: Name, item: Item, ticket: Ticket) -> Bo
     and watch.wish.accepts(item)
 }
 
-// Whether the shopper has a notice of the item that stands. It has to be of this very restock, and
-// for a watch that they still have, which accepts the item at today's price.
-pub spec fn knows(state: State, shopper: Name, item: Item) -> Bool {
-  state.notices.row((shopper, item.0, item.1, item.2)) is some(notice)
+// Whether the shopper has a notice of this very restock, and this watch of theirs accepts the item
+// at today's price.
+pub spec fn stands_for(state: State, shopper: Name, item: Item, ticket: Ticket) -> Bool {
+  given_id(state, shopper, item) is not none
+    and wants(state, shopper, item, ticket)
     and state.offers.row(item) is some(offer)
-    and offer.restock == notice.restock
-    and state.watches.row((item.0, notice.ticket)) is some(watch)
-    and watch.shopper == shopper
-    and watch.wish.accepts(item)
+    and state.watches.row((item.0, ticket)) is some(watch)
     and offer.price <= watch.wish.max_price
 }
 
+// Whether the shopper has a notice of the item that stands.
+pub spec fn knows(state: State, shopper: Name, item: Item) -> Bool {
+  any ticket: Ticket { stands_for(state, shopper, item, ticket) }
+}
+
 // The shopper whose watch has this ticket, if they are connected, want the item at its price, and
-// have no notice of it that still stands.
+// haven't been given a notice of this restock.
 pub spec fn waiter(state: State, item: Item, offer: Offer, ticket: Ticket) -> Name? {
   watch = try state.watches.row((item.0, ticket))
   if state.sessions.row(watch.shopper) is none { return none }
   if not watch.wish.accepts(item) or offer.price > watch.wish.max_price { return none }
-  if knows(state, watch.shopper, item) { none } else { watch.shopper }
+  if given_id(state, watch.shopper, item) is none { watch.shopper } else { none }
 }
 
 pub spec fn are_distinct(turns: [Turn]) -> Bool {
@@ -89,13 +92,27 @@ pub fn first(state: State, item: Item, offer: Offer, count: Int) -> List<Turn> {
 fn is_waiting(state: State, watch: Watch, item: Item, offer: Offer) -> Bool {
   state.sessions.has(watch.shopper)
     and watch.wish.is_met_by(item, offer.price)
-    and standing_notice(state, watch.shopper, item) is none
+    and given_notice(state, watch.shopper, item) is none
 }
 
-// Returns the shopper's notice of an item, if it's still true. It stops being true for good when
-// the item sells out or the watch ends, and for as long as the price is too high.
-pub fn standing_notice(state: State, shopper: Name, item: Item) -> Notice? {
-  claim (result is not none) == knows(state, shopper, item)
+// Returns the shopper's notice of this restock of an item, whether or not it stands.
+pub fn given_notice(state: State, shopper: Name, item: Item) -> Notice? {
+  claim result?.id == given_id(state, shopper, item)
+
+  notice = try state.notices.get(notice_key(shopper, item))
+  if state.offers.get(item)?.restock == notice.restock { notice } else { none }
+}
+
+// Returns the shopper's notice of an item, if it stands for one of the watches in `own`. Reading
+// all of a shopper's watches for each item would be slow, so the caller reads them once. Any that
+// have ended since then are ignored.
+pub fn standing_notice(state: State, shopper: Name, item: Item, own: [(Place, Watch)]) -> Notice? {
+  claim (result is not none) == any (place, watch) in own {
+    place.0 == item.0
+      and state.watches.row(place) == watch
+      and stands_for(state, shopper, item, place.1)
+  }
+
   claim result is none or result == state.notices.row((shopper, item.0, item.1, item.2))
 
   // Whatever was saved, no notice stands for a shopper who no longer has a watch on the product, or
@@ -108,46 +125,59 @@ pub fn standing_notice(state: State, shopper: Name, item: Item) -> Notice? {
     }
   }
 
-  notice = try state.notices.get(notice_key(shopper, item))
+  notice = try given_notice(state, shopper, item)
   offer = try state.offers.get(item)
-  watch = try state.watches.get((item.0, notice.ticket))
-  if watch.shopper == shopper
-      and notice.restock == offer.restock
-      and watch.wish.is_met_by(item, offer.price) {
-    notice
-  } else {
-    none
+  for (place, watch) in own {
+    if place.0 == item.0
+        and watch.wish.is_met_by(item, offer.price)
+        and watch.shopper == shopper
+        and state.watches.get(place) == watch {
+      return notice
+    }
   }
+
+  none
 }
 
-spec fn is_back_in(state: State, shopper: Name, item: Item, old_price: Price) -> Bool {
+spec fn is_back_in(
+  state: State,
+  shopper: Name,
+  item: Item,
+  ticket: Ticket,
+  old_price: Price,
+) -> Bool {
   state.sessions.row(shopper) is not none
-    and knows(state, shopper, item)
-    and state.notices.row((shopper, item.0, item.1, item.2)) is some(notice)
-    and state.watches.row((item.0, notice.ticket)) is some(watch)
+    and stands_for(state, shopper, item, ticket)
+    and state.watches.row((item.0, ticket)) is some(watch)
     and watch.wish.max_price < old_price
 }
 
-// Returns the connected shoppers whose notice of an item stands now, but didn't at its old price.
-pub fn priced_back_in(state: State, item: Item, old_price: Price) -> List<Name> {
+// Returns the connected shoppers whose notice of an item stands for a watch that its old price was
+// too high for.
+pub fn priced_back_in(state: State, item: Item, price: Price, old_price: Price) -> List<Name> {
+  proved require state.offers.row(item)?.price == price
   claim every shopper: Name {
-    result.has(shopper) == is_back_in(state, shopper, item, old_price)
+    result.has(shopper)
+      == any ticket: Ticket { is_back_in(state, shopper, item, ticket, old_price) }
   }
 
   var shoppers = List<Name>()
   for row in state.watches.all().under(item.0) {
-    invariant every shopper in shoppers { is_back_in(state, shopper, item, old_price) }
-    invariant every shopper: Name {
-      if is_back_in(state, shopper, item, old_price)
-          and state.notices.row((shopper, item.0, item.1, item.2)) is some(notice) {
-        shoppers.has(shopper) or _rest.rows_left().has((item.0, notice.ticket))
+    invariant every shopper in shoppers {
+      any ticket: Ticket { is_back_in(state, shopper, item, ticket, old_price) }
+    }
+
+    invariant every shopper: Name, ticket: Ticket {
+      if is_back_in(state, shopper, item, ticket, old_price) {
+        shoppers.has(shopper) or _rest.rows_left().has((item.0, ticket))
       }
     }
 
     watch = row.value()
     if watch.wish.max_price < old_price
         and state.sessions.has(watch.shopper)
-        and standing_notice(state, watch.shopper, item)?.ticket == row.key().1 {
+        and watch.wish.is_met_by(item, price)
+        and given_notice(state, watch.shopper, item) is not none {
       shoppers.push(watch.shopper)
     }
   }

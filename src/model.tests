@@ -33,8 +33,8 @@ pub data Request { ticket: Int, shopper: Text, terms: Terms }
 pub data Notice { number: Int, has_sold_out: Bool = false }
 pub data Wave { tenths: Int, notices: Int = 0, sales: Int = 0, ends: Moment, last_tick: Int = 0 }
 
-// `told` has each shopper's latest notice until they buy the item. Once it has sold out, that's only
-// for as long as they have a watch that fits.
+// `told` has each shopper's latest notice until they buy the item. Once it has sold out, that's
+// only for as long as they have a watch that fits.
 pub data Shelf {
   quantity: Int = 0,
   price: Int = 0,

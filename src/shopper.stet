@@ -11,7 +11,7 @@ import ./line
 import ./protocol
 import ./reply
 import ./sessions
-import ./state { database, SessionId, State }
+import ./state { database, item_of, Place, SessionId, State, Watch }
 import ./watches
 
 // The store refuses waves once 75% of memory is in use, so new watches stop well short of that.
@@ -86,40 +86,48 @@ spec fn is_owed(state: State, shopper: Name, sent: Sent, item: Item) -> Bool {
     and sent.get(item) != state.notices.row((shopper, item.0, item.1, item.2))?.id
 }
 
-fn unsent_items(state: State, shopper: Name, sent: Sent) -> List<Item> {
+fn unsent_items(state: State, shopper: Name, own: [(Place, Watch)], sent: Sent) -> List<Item> {
+  proved require watches.are_all_of(state, shopper, own)
+
   // **Delivery.** A connection is owed just those notices that stand and that it hasn't been sent.
   claim every item: Item { result.has(item) == is_owed(state, shopper, sent, item) }
 
-  var items = List<Item>()
-  for row in state.notices.all().under(shopper) {
-    invariant every each: Item {
-      items.has(each)
-        == (is_owed(state, shopper, sent, each)
-          and not _rest.rows_left().has((shopper, each.0, each.1, each.2)))
-    }
-
-    (_, product, size, color) = row.key()
-    item = (product, size, color)
-    if sent.get(item) != row.value().id and line.standing_notice(state, shopper, item) is not none {
-      items.push(item)
+  // A shopper may have notices of any number of products that they no longer watch.
+  var items = List<Item>(), products = Set<Name>()
+  for ((product, _), _) in own {
+    if not products.add(product) { continue }
+    for row in state.notices.all().under((shopper, product)) {
+      item = item_of(row.key())
+      if sent.get(item) != row.value().id
+          and line.standing_notice(state, shopper, item, own) is not none {
+        items.push(item)
+      }
     }
   }
 
   items
 }
 
+// A watch that starts meanwhile counts as news, so this is then called again.
 fn send_notices(edit connection: listener.Connection, shopper: Name, edit sent: Sent) {
-  for item in unsent_items(database.state(), shopper, sent) {
+  (own, items) = {
+    state = database.state()
+    current = watches.of_shopper(state, shopper)
+    unsent = unsent_items(state, shopper, current, sent)
+    (current, unsent)
+  }
+
+  for item in items {
     // Writing may wait for a slow app, so finish with the earlier output before the check.
     connection.flush()
-    (id, text) = notice_to_send(database.state(), shopper, item) else continue
+    (id, text) = notice_to_send(database.state(), shopper, item, own) else continue
     connection.send(text)
     connection.flush()
     sent[item] = id
   }
 }
 
-fn notice_to_send(state: State, shopper: Name, item: Item) -> (Int, Text)? {
+fn notice_to_send(state: State, shopper: Name, item: Item, own: [(Place, Watch)]) -> (Int, Text)? {
   // **Notices.** The item is in stock, the line has its price, and the shopper has a watch that
   // accepts its size, its color and that price.
   claim if result is some((id, text)) {
@@ -134,13 +142,21 @@ fn notice_to_send(state: State, shopper: Name, item: Item) -> (Int, Text)? {
       }
   }
 
-  // A notice that stands is never held back, and keeps its id.
-  claim (result is not none) == line.knows(state, shopper, item)
+  // A notice that stands for one of those watches is never held back, and keeps its id.
+  claim if result is not none { line.knows(state, shopper, item) }
+  claim every (place, watch) in own {
+    if place.0 == item.0
+        and state.watches.row(place) == watch
+        and line.stands_for(state, shopper, item, place.1) {
+      result is not none
+    }
+  }
+
   claim if result is some((id, _)) {
     state.notices.row((shopper, item.0, item.1, item.2))?.id == id
   }
 
-  notice = try line.standing_notice(state, shopper, item)
+  notice = try line.standing_notice(state, shopper, item, own)
   offer = try state.offers.get(item)
   (notice.id, protocol.notice_line(notice.id, item, offer.price))
 }
@@ -153,7 +169,8 @@ fn respond(shopper: Name, request: [u8]) -> Text {
         "OK {watches.start(edit state, shopper, product, wish, has_memory)}"
       })
     }
-    :unwatch(ticket) => database.change(rules.no_caller(), (state, _) => {
+    :unwatch(ticket) => database.change(rules.no_caller(), (state, tx) => {
+      tx.allow_when_full()
       watches.cancel(edit state, shopper, ticket)
       "OK"
     })

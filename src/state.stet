@@ -3,7 +3,9 @@ import server/saved_state
 import server/store
 import ./catalog { Item, Name, Price, Quantity }
 import ./estimate { History, PerSale }
-import ./wave_rules { counts_news, forgets_nobody, is_newcomer, is_review, keeps_notice, keeps_waves, tells_nobody }
+import ./wave_rules {
+  counts_news, forgets_nobody, is_newcomer, is_review, keeps_notice, keeps_waves, tells_nobody,
+}
 import ./wish { Wish }
 
 // An item that's in stock. `restock` is new each time that it comes back after selling out.
@@ -20,14 +22,17 @@ pub WatchIndexes is store.Indexes<Place, Watch> {
   fn add_keys(edit self, _place: Place, watch: Watch) { @shopper.add(watch.shopper) }
 }
 
-// A shopper's latest notice of an item, and the watch that it was for. It's saved so that it can be
-// sent again if the connection drops.
-pub data Notice { id: Int, restock: Int, ticket: Ticket }
+// A shopper's latest notice of an item. It's saved so that it can be sent again, and so that they
+// get no other in the same restock. `ticket` is the watch whose turn it was. When that ends, it's
+// another of theirs that accepts the size and color, or none.
+pub data Notice { id: Int, restock: Int, ticket: Ticket? }
 
 // The shopper and then the item, since a table's key can't have a tuple inside it.
 pub type NoticeKey = (Name, Name, Name, Name)
 
 pub fn notice_key(shopper: Name, item: Item) -> NoticeKey { (shopper, item.0, item.1, item.2) }
+
+pub fn item_of(key: NoticeKey) -> Item { (key.1, key.2, key.3) }
 
 // An item's current wave, from its first notice until the pause after its last one is over.
 // `per_sale` is the estimate when it began, and `sales` are those to shoppers who had been told.
@@ -86,7 +91,8 @@ pub spec fn State.has_fresh_numbers(self) -> Bool {
 
   notices = every key: NoticeKey {
     if @notices.row(key) is some(notice) {
-      notice.restock <= @last_number(:restock) and notice.ticket <= @last_number(:ticket)
+      notice.restock <= @last_number(:restock)
+        and if notice.ticket is some(ticket) { ticket <= @last_number(:ticket) }
     }
   }
 

@@ -4,7 +4,9 @@ import ./line
 import ./rejection { Rejection }
 import ./state { NoticeKey, Offer, Place, State }
 import ./watches
-import ./wave_rules { counts_news, forgets_nobody, is_newcomer, keeps_notice, keeps_waves, notice_of }
+import ./wave_rules {
+  counts_news, forgets_nobody, is_newcomer, keeps_notice, keeps_waves, notice_of,
+}
 import ./waves
 
 const max_offers = 1_000_000
@@ -27,7 +29,7 @@ pub fn publish(edit state: State, item: Item, quantity: Quantity, price: Price) 
 
   // When an item comes back, nobody counts as having been told, so its line starts from the front.
   claim if (old state).has_fresh_numbers() and (old state).offers.row(item) is none {
-    every shopper: Name { not line.knows(state, shopper, item) }
+    every shopper: Name { line.given_id(state, shopper, item) is none }
   }
 
   // Only a price cut wakes a connection.
@@ -57,7 +59,7 @@ pub fn publish(edit state: State, item: Item, quantity: Quantity, price: Price) 
   restock = before?.restock else begin_restock(edit state, item)
   state.offers.put(item, Offer { quantity, price, restock })
   if before is some(was) and price < was.price {
-    wake(edit state, line.priced_back_in(state, item, was.price))
+    wake(edit state, line.priced_back_in(state, item, price, was.price))
   }
 
   // A review may read the whole line, so don't ask for one at every sale.
@@ -78,10 +80,11 @@ pub fn record_sale(edit state: State, shopper: Name, item: Item, left: Quantity)
       == watches.after_purchase((old state).watches.row(place), place, shopper, item)
   }
 
-  // The wave counts the sale only if the buyer had been told about this item.
+  // The wave counts the sale only if the buyer had been told about this item, and still had a
+  // watch for it.
   claim if (old state).waves.row(item) is some(was) and left > 0 {
     state.waves.row(item)?.sales
-      == was.sales + if notice_of(old state, shopper, item) is none { 0 } else { 1 }
+      == was.sales + if notice_of(old state, shopper, item)?.ticket is none { 0 } else { 1 }
   }
 
   // A sale wakes no connection.
@@ -89,7 +92,9 @@ pub fn record_sale(edit state: State, shopper: Name, item: Item, left: Quantity)
 
   // The buyer can be told about this item again, but not about any other.
   claim is_newcomer(state, shopper, item)
-  claim every other: Item { other == item or keeps_notice(old state, state, shopper, other) }
+  claim every other: Item {
+    other == item or keeps_notice(old state, state, shopper, other)
+  }
 
   // Nobody else loses a notice.
   claim every key: NoticeKey {
@@ -100,7 +105,7 @@ pub fn record_sale(edit state: State, shopper: Name, item: Item, left: Quantity)
   claim (state.offers.row(item)?.quantity else 0)
     == min(left, (old state).offers.row(item)?.quantity else 0)
 
-  waves.credit_sale(edit state, shopper, item)  // This needs the notice, which ends with the watch.
+  waves.credit_sale(edit state, shopper, item)  // This needs the notice, which the purchase ends.
   watches.end_by_purchase(edit state, shopper, item)
   if state.offers.get(item) is some(offer) and left < offer.quantity {
     publish(edit state, item, left, offer.price)

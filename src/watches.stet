@@ -2,25 +2,30 @@
 // had its place in line.
 import ./catalog { Item, Name }
 import ./line
+import ./notices
 import ./rejection { Rejection }
-import ./state { NoticeKey, only_affects, Place, State, Ticket, Watch }
-import ./wave_rules { forgets_nobody, is_scheduled, keeps_notices }
+import ./state { notice_key, NoticeKey, only_affects, Place, State, Ticket, Watch }
+import ./wave_rules { forgets_nobody, is_same_notice, keeps_notices }
 import ./wish { Wish }
 
 const max_watches = 1_000_000
 const max_watches_per_shopper = 100
 
+// Whether the list has all of the shopper's watches, and nothing else.
+pub spec fn are_all_of(state: State, shopper: Name, own: [(Place, Watch)]) -> Bool {
+  (every (place, watch) in own {
+    state.watches.row(place) == watch and watch.shopper == shopper
+  })
+    and every place: Place {
+      if state.watches.row(place)?.shopper == shopper {
+        any (each, _) in own { each == place }
+      }
+    }
+}
+
 // Returns a shopper's watches, by product and then oldest first.
 pub fn of_shopper(state: State, shopper: Name) -> List<(Place, Watch)> {
-  claim every (place, watch) in result {
-    state.watches.row(place) == watch and watch.shopper == shopper
-  }
-
-  claim every place: Place {
-    if state.watches.row(place)?.shopper == shopper {
-      any (own, _) in result { own == place }
-    }
-  }
+  claim are_all_of(state, shopper, result)
 
   state.watches.all_with_key(it => it.shopper, shopper).to_list()
 }
@@ -35,7 +40,7 @@ pub fn start(
   has_memory: Bool = true,
 ) -> Ticket {
   claim only_affects(old state, state, shopper)
-  claim identical(state.notices, old state.notices)
+  claim every key: NoticeKey { is_same_notice(old state, state, key) }
   claim if forgets_nobody(old state) { forgets_nobody(state) }
 
   // The ticket is for just the watch that was asked for, and no other watch comes or goes.
@@ -76,6 +81,7 @@ pub fn start(
   ticket = state.next_number(:ticket)
   watch = Watch { shopper, wish }
   state.watches.insert((product, ticket), watch)
+  notices.take_up(edit state, (product, ticket), watch)
   line.announce(edit state, product, watch)
   ticket
 }
@@ -104,7 +110,7 @@ pub fn cancel(edit state: State, shopper: Name, ticket: Ticket) {
 
   claim every key: NoticeKey {
     state.notices.row(key) == (old state).notices.row(key)
-      or (state.notices.row(key) is none and (old state).notices.row(key)?.ticket == ticket)
+      or (old state).notices.row(key)?.ticket == ticket
   }
 
   own = of_shopper(state, shopper)
@@ -117,7 +123,8 @@ pub spec fn after_purchase(row: Watch?, place: Place, buyer: Name, item: Item) -
   if place.0 == item.0 and watch.shopper == buyer and watch.wish.accepts(item) { none } else { row }
 }
 
-// Ends each of the buyer's watches that accepts the item, whatever they paid for it.
+// Ends each of the buyer's watches that accepts the item, whatever they paid for it. Their notice
+// of it goes too, so that they can queue for another.
 pub fn end_by_purchase(edit state: State, shopper: Name, item: Item) {
   claim only_affects(old state, state, shopper)
   claim every place: Place {
@@ -128,20 +135,7 @@ pub fn end_by_purchase(edit state: State, shopper: Name, item: Item) {
     .filter(((place, watch)) => place.0 == item.0 and watch.wish.accepts(item))
     .map(((place, _)) => place)
   end(edit state, shopper, item.0, ended)
-}
-
-// Whether the notice under this key is for one of these watches.
-spec fn is_for(
-  state: State,
-  key: NoticeKey,
-  shopper: Name,
-  product: Name,
-  places: [Place],
-) -> Bool {
-  key.0 == shopper
-    and key.1 == product
-    and state.notices.row(key) is some(notice)
-    and places.has((product, notice.ticket))
+  state.notices.remove(notice_key(shopper, item))
 }
 
 fn end(edit state: State, shopper: Name, product: Name, places: [Place]) {
@@ -155,46 +149,6 @@ fn end(edit state: State, shopper: Name, product: Name, places: [Place]) {
       == if places.has(place) { none } else { (old state).watches.row(place) }
   }
 
-  claim every key: NoticeKey {
-    state.notices.row(key)
-      == if is_for(old state, key, shopper, product, places) {
-        none
-      } else {
-        (old state).notices.row(key)
-      }
-  }
-
   for place in places { state.watches.remove(place) }
-
-  notices = state.notices.all().under((shopper, product)).to_list()
-  for at, (key, notice) in notices {
-    invariant every other: NoticeKey {
-      state.notices.row(other) == (old state).notices.row(other)
-        or (state.notices.row(other) is none and is_for(old state, other, shopper, product, places))
-    }
-
-    invariant every (done, _) in notices[..at] {
-      if is_for(old state, done, shopper, product, places) { state.notices.row(done) is none }
-    }
-
-    if places.has((product, notice.ticket)) { state.notices.remove(key) }
-  }
-
-  // Without those notices, another of the shopper's watches may be waiting for the same items.
-  own = of_shopper(state, shopper)
-  for at, (place, watch) in own {
-    invariant if forgets_nobody(old state) {
-      every item: Item, ticket: Ticket {
-        if state.offers.row(item) is some(offer)
-            and line.waiter(state, item, offer, ticket) is some(name)
-            and not is_scheduled(state, item) {
-          name == shopper
-            and item.0 == product
-            and every (done, _) in own[..at] { done != (product, ticket) }
-        }
-      }
-    }
-
-    if place.0 == product { line.announce(edit state, product, watch) }
-  }
+  notices.hand_over(edit state, shopper, product, places, of_shopper(state, shopper))
 }

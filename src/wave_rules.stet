@@ -21,7 +21,8 @@ pub spec fn tells_only_waiters(before: State, after: State, item: Item) -> Bool 
       notice_of(after, shopper, item) is some(notice)
         and before.offers.row(item) is some(offer)
         and notice.restock == offer.restock
-        and line.waiter(before, item, offer, notice.ticket) == shopper
+        and notice.ticket is some(ticket)
+        and line.waiter(before, item, offer, ticket) == shopper
     }
   }
 }
@@ -30,8 +31,8 @@ pub spec fn tells_only_waiters(before: State, after: State, item: Item) -> Bool 
 pub spec fn is_fair(before: State, after: State, item: Item) -> Bool {
   every later: Name, ticket: Ticket {
     if is_told(before, after, later, item)
-        and notice_of(after, later, item) is some(notice)
-        and ticket < notice.ticket
+        and notice_of(after, later, item)?.ticket is some(turn)
+        and ticket < turn
         and before.offers.row(item) is some(offer)
         and line.waiter(before, item, offer, ticket) is some(earlier) {
       is_told(before, after, earlier, item)
@@ -60,9 +61,13 @@ pub spec fn is_newcomer(state: State, shopper: Name, item: Item) -> Bool {
 
 // ## How many are told, and when
 
-// The number of connected shoppers who have a notice of the item that stands.
+pub spec fn has_heard(state: State, shopper: Name, item: Item) -> Bool {
+  line.given_id(state, shopper, item) is not none
+}
+
+// The number of connected shoppers who have been given a notice of this restock.
 pub spec fn audience(state: State, item: Item) -> Int {
-  state.sessions.entries().count(entry => line.knows(state, entry.0, item))
+  state.sessions.entries().count(entry => has_heard(state, entry.0, item))
 }
 
 // The item's wave, unless a whole pause lies between its last notice and now.
@@ -137,9 +142,15 @@ pub spec fn is_untouched(before: State, after: State, item: Item) -> Bool {
 
 // ## Other changes
 
+// A notice is still the same one when it passes to another watch.
+pub spec fn is_same_notice(before: State, after: State, key: NoticeKey) -> Bool {
+  (was, notice) = (before.notices.row(key), after.notices.row(key))
+  notice?.id == was?.id and notice?.restock == was?.restock
+}
+
 pub spec fn tells_nobody(before: State, after: State) -> Bool {
   every key: NoticeKey {
-    after.notices.row(key) is none or after.notices.row(key) == before.notices.row(key)
+    after.notices.row(key) is none or is_same_notice(before, after, key)
   }
 }
 
@@ -188,13 +199,14 @@ pub proof fn forgets_nobody_at_start(state: State) {
   claim forgets_nobody(state)
 }
 
-// A connected shopper's count of news rises whenever a notice comes to stand for them, and never
-// falls.
+// A connected shopper's count of news rises whenever a notice comes to stand for a watch of theirs,
+// and never falls.
 pub spec fn counts_news(before: State, after: State) -> Bool {
-  every shopper: Name, item: Item {
+  every shopper: Name, item: Item, ticket: Ticket {
     if after.sessions.row(shopper) is not none {
-      is_news = line.knows(after, shopper, item)
-        and (is_told(before, after, shopper, item) or not line.knows(before, shopper, item))
+      is_news = line.stands_for(after, shopper, item, ticket)
+        and not (line.stands_for(before, shopper, item, ticket)
+          and is_same_notice(before, after, (shopper, item.0, item.1, item.2)))
       (after.news.row(shopper) else 0) - (before.news.row(shopper) else 0)
         >= if is_news { 1 } else { 0 }
     }
@@ -206,7 +218,7 @@ pub spec fn counts_news(before: State, after: State) -> Bool {
 pub proof fn audience_stays(before: State, after: State, item: Item) {
   require identical(after.sessions, before.sessions)
   require every shopper: Name {
-    line.knows(after, shopper, item) == line.knows(before, shopper, item)
+    has_heard(after, shopper, item) == has_heard(before, shopper, item)
   }
 
   claim audience(after, item) == audience(before, item)
@@ -214,9 +226,9 @@ pub proof fn audience_stays(before: State, after: State, item: Item) {
 
 pub proof fn audience_grows(before: State, after: State, item: Item, shopper: Name) {
   require identical(after.sessions, before.sessions) and before.sessions.row(shopper) is not none
-  require line.knows(after, shopper, item) and not line.knows(before, shopper, item)
+  require has_heard(after, shopper, item) and not has_heard(before, shopper, item)
   require every other: Name {
-    other == shopper or line.knows(after, other, item) == line.knows(before, other, item)
+    other == shopper or has_heard(after, other, item) == has_heard(before, other, item)
   }
 
   claim audience(after, item) == audience(before, item) + 1
@@ -226,8 +238,8 @@ pub proof fn audience_grows(before: State, after: State, item: Item, shopper: Na
     count_differs_at(
       entries,
       at,
-      entry => line.knows(after, entry.0, item),
-      entry => line.knows(before, entry.0, item),
+      entry => has_heard(after, entry.0, item),
+      entry => has_heard(before, entry.0, item),
     )
   }
 }

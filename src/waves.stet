@@ -200,10 +200,11 @@ spec fn are_given(
     }
 }
 
-// Counts a purchase toward the estimate, if the buyer had been told about that item. The notice may
-// no longer stand, since the shop can report that an item is sold out before it says who bought it.
+// Counts a purchase toward the estimate, if the buyer had been told about that item and still has a
+// watch for it. The notice may no longer stand, since the shop can report that an item is sold out
+// before it says who bought it.
 pub fn credit_sale(edit state: State, shopper: Name, item: Item) {
-  if not state.notices.has(notice_key(shopper, item)) { return }
+  if state.notices.get(notice_key(shopper, item))?.ticket is none { return }
   if state.waves.update(item, wave => { wave.sales += 1 }) { return }
   state.histories.put(item.0, state.history(item.0).after_late_sale())
 }

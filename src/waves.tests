@@ -41,6 +41,10 @@ fn restock(edit state: State, item: Item, quantity: Quantity, price: Price = 100
   told(edit state)
 }
 
+fn stands(state: State, shopper: Name, item: Item) -> Bool {
+  line.standing_notice(state, shopper, item, watches.of_shopper(state, shopper)) is not none
+}
+
 test "three items summon fifteen of three thousand shoppers" {
   var state = line_of(3_000)
   expect restock(edit state, red, 3) == List.filled_by(15, i => "s{i + 1}").join(" ")
@@ -74,26 +78,35 @@ test "a shopper with two watches is told once, at the older one's turn" {
   expect restock(edit state, red, 1) == "s1 s2"
 }
 
-test "a shopper is told again if the price rises past one watch, but not past another" {
+test "a shopper isn't told again if the price rises past one watch, but not past another" {
   var state = line_of(2)
   join(edit state, "s1", max_price: 200)
   expect restock(edit state, red, 1) == "s1 s2"
-  expect restock(edit state, red, 1, price: 101) == "s1"
+  expect restock(edit state, red, 1, price: 101) == ""
   expect restock(edit state, red, 1, price: 100) == ""
 }
 
-test "watching anew uses up a wave's spare room, but delays others by only one pause" {
+test "watching anew takes no more room in this wave, or in the next" {
   var state = State.new()
   _ = restock(edit state, red, 1)
   for ticket in 1..=6 {
     join(edit state, "fickle")
-    expect told(edit state) == if ticket <= 5 { "fickle" } else { "" }
+    expect told(edit state) == if ticket == 1 { "fickle" } else { "" }
     watches.cancel(edit state, "fickle", ticket)
   }
 
   for shopper in ["ann", "fickle"] { join(edit state, shopper) }
+  expect told(edit state, after: pause - 1ms) == "ann"
+  expect told(edit state, after: pause * 2) == ""
+}
+
+test "a notice that stands again doesn't lengthen the pause" {
+  var state = line_of(6)
+  expect restock(edit state, red, 1) == "s1 s2 s3 s4 s5"
+  watches.cancel(edit state, "s1", 1)
+  join(edit state, "s1")
   expect told(edit state, after: pause - 1ms) == ""
-  expect told(edit state, after: pause) == "ann fickle"
+  expect told(edit state, after: pause) == "s6"
 }
 
 test "a wave's spare room goes to those who come later" {
@@ -128,7 +141,12 @@ test "a purchase withdraws the buyer's notices of other variants" {
   for item in [red, blue] { expect restock(edit state, item, 2) == "s1 s2" }
 
   stock.record_sale(edit state, "s1", red, 1)
-  expect state.notices.all().keys() == [notice_key("s2", blue), notice_key("s2", red)]
+  for item in [red, blue] {
+    expect not stands(state, "s1", item) and stands(state, "s2", item)
+  }
+
+  expect state.notices.all().keys()
+    == [notice_key("s1", blue), notice_key("s2", blue), notice_key("s2", red)]
 }
 
 test "a wave that's too large for one change goes on in the next" {
@@ -206,6 +224,18 @@ test "only a sale to someone who was told counts, and only once" {
   var state = line_of(20)
   _ = restock(edit state, red, 3)
   for buyer in ["s1", "s1", "s20", "guest"] { stock.record_sale(edit state, buyer, red, 1) }
+  expect state.waves.get(red)?.sales == 1
+}
+
+test "a sale counts only if the buyer has a watch for the item, though it may be a new one" {
+  var state = line_of(2)
+  _ = restock(edit state, red, 3)
+  for ticket in 1..=2 { watches.cancel(edit state, "s{ticket}", ticket) }
+  stock.record_sale(edit state, "s1", red, 2)
+  expect state.waves.get(red)?.sales == 0
+
+  join(edit state, "s2")
+  stock.record_sale(edit state, "s2", red, 1)
   expect state.waves.get(red)?.sales == 1
 }
 
