@@ -6,10 +6,11 @@ import ./catalog { Item, Name }
 import ./estimate { History }
 import ./line
 import ./model { Device, Event, items, Model, pause, shoppers, Tally, Terms }
+import ./notices
 import ./protocol
 import ./scene { receive, send }
 import ./sessions
-import ./state { State }
+import ./state { notice_key, State }
 import ./stock
 import ./watches
 import ./waves
@@ -56,6 +57,7 @@ fn expect_same(state: State, model: Model) {
   for at, shelf in model.shelves {
     item = item_at(at)
     for shopper in shoppers {
+      expect state.notices.has(notice_key(shopper, item)) == shelf.told.has(shopper)
       own = watches.of_shopper(state, shopper)
       expect line.standing_notice(state, shopper, item, own)?.id
         == model.standing(shopper, at)?.number
@@ -84,6 +86,7 @@ test "the broker tells the same shoppers as a plain model, and learns the same" 
       expect reply == model.apply(event)
     }
 
+    notices.sweep(edit state)
     order = model.order().map(at => item_at(at))
     due = waves.due_items(state, model.now, pause)
       .sorted_by(item => order.find(item) else panic("it's one of the items"))

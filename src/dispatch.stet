@@ -1,7 +1,9 @@
-// The background task that sends waves. No other code gives out a notice.
+// The background task that sends waves, and clears up after sellouts. No other code gives out a
+// notice.
 import tasks
 import server/listener
 import server/rules
+import ./notices
 import ./state { database }
 import ./waves
 
@@ -17,12 +19,24 @@ pub fn run(warm_up: Duration, pause: waves.Pause) {
   var delay = warm_up
   while tasks.sleep(delay) is :woke {
     delay = tick
-    review_all(pause) catch e {
+    {
+      sweep()
+      review_all(pause)
+    } catch e {
       if tasks.is_canceled() { return }
       Log.line("can't save a wave: {e}")
       delay = retry_delay
     }
   }
+}
+
+// This comes before the waves, which may be waiting for the memory that it frees.
+fn sweep() {
+  if database.state().to_sweep.size() == 0 { return }
+  database.change(rules.no_caller(), (state, tx) => {
+    tx.allow_when_full()
+    notices.sweep(edit state)
+  })
 }
 
 // Goes through a fixed list, so that items which keep asking for a review can't starve the rest.

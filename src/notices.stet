@@ -3,7 +3,7 @@
 // for it, so that a late purchase still counts.
 import ./catalog { Item, Name }
 import ./line
-import ./state { Notice, item_of, NoticeKey, only_affects, Place, State, Ticket, Watch }
+import ./state { batch_size, item_of, Notice, NoticeKey, only_affects, Place, State, Ticket, Watch }
 import ./wave_rules { is_same_notice }
 
 // Gives a new watch the notices that its shopper already has of the items that it accepts.
@@ -43,4 +43,26 @@ fn first_to_accept(watches: [(Place, Watch)], item: Item) -> Ticket? {
   }
 
   none
+}
+
+// A sellout leaves its unwatched notices to `sweep`, since there may be more of them than one
+// change can remove. They count for nothing meanwhile.
+pub fn end_restock(edit state: State, restock: Int) {
+  if has_unwatched(state, restock) { state.to_sweep.put(restock, ()) }
+}
+
+// Removes as many of those as suit one change.
+pub fn sweep(edit state: State) {
+  var rows = 0
+  for restock in state.to_sweep.all().limit(batch_size).keys() {
+    if rows >= batch_size { return }
+    keys = state.notices.all_with_key(it => it.unwatched, restock).limit(batch_size).keys()
+    for key in keys { state.notices.remove(key) }
+    if not has_unwatched(state, restock) { state.to_sweep.remove(restock) }
+    rows += 1 + keys.size
+  }
+}
+
+fn has_unwatched(state: State, restock: Int) -> Bool {
+  state.notices.count_by(it => it.unwatched, restock) > 0
 }

@@ -11,7 +11,7 @@ import ./line
 import ./protocol
 import ./reply
 import ./sessions
-import ./state { database, item_of, Place, SessionId, State, Watch }
+import ./state { database, item_of, notice_key, Place, SessionId, State, Watch }
 import ./watches
 
 // The store refuses waves once 75% of memory is in use, so new watches stop well short of that.
@@ -81,6 +81,16 @@ fn try_to_leave(shopper: Name, id: SessionId) -> Bool {
   true
 }
 
+// Drops the notices that no longer exist, once they're the greater part.
+fn forget_ended(edit sent: Sent, state: State, shopper: Name) {
+  claim every item: Item {
+    is_owed(state, shopper, sent, item) == is_owed(state, shopper, old sent, item)
+  }
+
+  if sent.size <= 2 * state.notices.count_under(shopper) { return }
+  sent.retain((item, _) => state.notices.has(notice_key(shopper, item)))
+}
+
 spec fn is_owed(state: State, shopper: Name, sent: Sent, item: Item) -> Bool {
   line.knows(state, shopper, item)
     and sent.get(item) != state.notices.row((shopper, item.0, item.1, item.2))?.id
@@ -113,6 +123,7 @@ fn send_notices(edit connection: listener.Connection, shopper: Name, edit sent: 
   (own, items) = {
     state = database.state()
     current = watches.of_shopper(state, shopper)
+    forget_ended(edit sent, state, shopper)
     unsent = unsent_items(state, shopper, current, sent)
     (current, unsent)
   }

@@ -27,6 +27,15 @@ pub WatchIndexes is store.Indexes<Place, Watch> {
 // another of theirs that accepts the size and color, or none.
 pub data Notice { id: Int, restock: Int, ticket: Ticket? }
 
+// `unwatched` finds the notices that have no ticket, by their restock.
+pub data NoticeIndexes { unwatched: store.Index<Int> }
+
+pub NoticeIndexes is store.Indexes<NoticeKey, Notice> {
+  fn add_keys(edit self, _key: NoticeKey, notice: Notice) {
+    if notice.ticket is none { @unwatched.add(notice.restock) }
+  }
+}
+
 // The shopper and then the item, since a table's key can't have a tuple inside it.
 pub type NoticeKey = (Name, Name, Name, Name)
 
@@ -54,10 +63,13 @@ pub type State {
   pub offers: store.Table<Item, Offer> = store.Table(),
 
   pub watches: store.Table<Place, Watch, store.InMemory, WatchIndexes> = store.Table(),
-  pub notices: store.Table<NoticeKey, Notice> = store.Table(),
+  pub notices: store.Table<NoticeKey, Notice, store.InMemory, NoticeIndexes> = store.Table(),
   pub waves: store.Table<Item, Wave, store.InMemory, WaveIndexes> = store.Table(),
   pub histories: store.Table<Name, History> = store.Table(),
   last_numbers: store.Table<Text, Int> = store.Table(),
+
+  // The restocks that have sold out, and still have unwatched notices to remove.
+  pub to_sweep: store.Table<Int, ()> = store.Table(),
 
   // The connected shoppers. They're in the store so that a wave sees exactly who is there.
   pub sessions: store.Table<Name, List<SessionId>, store.Unsaved> = store.Table(),
@@ -74,6 +86,9 @@ pub type State {
 pub State is store.Tables
 
 pub const database = saved_state.Database<State>.new()
+
+// Other writers wait for a change, so one is kept to about this many rows.
+pub const batch_size = 10_000
 
 pub fn State.new() -> State { State {} }
 

@@ -1,6 +1,7 @@
 // What the shop's news does to the state.
 import ./catalog { Item, Name, Price, Quantity }
 import ./line
+import ./notices
 import ./rejection { Rejection }
 import ./state { NoticeKey, Offer, Place, State }
 import ./watches
@@ -51,6 +52,7 @@ pub fn publish(edit state: State, item: Item, quantity: Quantity, price: Price) 
   claim if (old state).has_fresh_numbers() { counts_news(old state, state) }
 
   if quantity == 0 {
+    if state.offers.get(item) is some(last) { notices.end_restock(edit state, last.restock) }
     state.offers.remove(item)
     return waves.end_by_sellout(edit state, item)
   }

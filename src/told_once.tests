@@ -145,3 +145,27 @@ test "buying one variant earns no new notice of another" {
     expect status(coat, "wave") == "1"
   })
 }
+
+test "nothing is left of a notice once its watch has ended and its item has sold out" {
+  is_sellout_first = each(false, true)
+  has_restart = each(false, true)
+  with_broker(() => {
+    publish("STOCK {coat} 3 4500")
+    expect sign_in("eve") == "OK"
+    expect watch("eve") == first_notice
+    if is_sellout_first { publish("STOCK {coat} 0 4500") } else { unwatch("eve", 1) }
+    expect scenarios.stored_rows("notices").size == 1
+
+    // Nothing is swept during the warm-up, so the second restart comes before the sweep.
+    if has_restart {
+      restart()
+      close("eve")
+      expect sign_in("eve") == "OK"
+    }
+
+    if is_sellout_first { unwatch("eve", 1) } else { publish("STOCK {coat} 0 4500") }
+    if has_restart { restart() }
+    wait(warm_up + 1s)
+    for name in ["notices", "to_sweep"] { expect scenarios.stored_rows(name).size == 0 }
+  })
+}

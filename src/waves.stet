@@ -2,7 +2,7 @@
 import ./catalog { Item, Name }
 import ./estimate
 import ./line
-import ./state { notice_key, Notice, NoticeKey, Offer, State, Wave }
+import ./state { batch_size, notice_key, Notice, NoticeKey, Offer, State, Wave }
 import ./wave_rules {
   audience, counts_news, counts_notices, current_wave, forgets_nobody, is_due, is_fair, is_paused,
   is_review, is_told, is_untouched, notice_of, stops_at_size, tells_only_waiters,
@@ -10,9 +10,6 @@ import ./wave_rules {
 
 // How long a wave has to buy before the next is sent.
 pub type Pause = Duration where it > 0s
-
-// Other writers wait for a change, so one is kept to about this many rows.
-const batch_size = 10_000
 
 spec fn needs_review(state: State, item: Item, now: Moment, pause: Pause) -> Bool {
   state.to_review.row(item) is not none

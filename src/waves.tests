@@ -1,5 +1,6 @@
 // Tests of who gets a notice, on a plain State.
 import ./catalog { Name, Price, Quantity }
+import ./notices
 import ./sessions
 import ./stock
 import ./watches
@@ -160,6 +161,23 @@ test "a batch ends after a long line, and the items that it left are still due" 
   for item in [red, blue] { stock.publish(edit state, item, 1, 100) }
   expect review_batch(edit state, due_items(state, start, pause), start, pause) == 1
   expect due_items(state, start, pause) == [red]
+}
+
+test "a sellout's unwatched notices are removed in batches, and a later restock's are kept" {
+  count = batch_size + 3
+  var state = line_of(count)
+  for _ in 0..2 { _ = restock(edit state, red, batch_size) }
+  for ticket in 1..=count { watches.cancel(edit state, "s{ticket}", ticket) }
+  _ = restock(edit state, red, 0)
+
+  join(edit state, "s1")
+  expect restock(edit state, red, 1) == "s1"
+  watches.cancel(edit state, "s1", count + 1)
+
+  notices.sweep(edit state)
+  expect state.notices.size() == 3
+  notices.sweep(edit state)
+  expect state.notices.all().keys() == [notice_key("s1", red)] and state.to_sweep.size() == 0
 }
 
 // ## The pause
