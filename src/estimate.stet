@@ -20,8 +20,15 @@ pub fn History.per_sale(self) -> PerSale {
   ((10 * notices + sales / 2) / sales).clamp(10, 500)
 }
 
+// What's left of an earlier count after a wave that gave this many notices, rounded down. It loses
+// 1/400 for each of them, and an eighth at most.
+spec fn faded(count: Int, notices: Int) -> Int { max(count * (400 - notices) / 400, count * 7 / 8) }
+
 // Learns from a wave that still had stock at the end of its pause.
 pub fn History.after_wave(self, notices: Size, sales: Size) -> History {
+  claim result.notices == faded(@notices, notices) + 1_000 * notices
+  claim result.sales == faded(@sales, notices) + 1_000 * sales
+
   @with_newest(notices * one, sales * one)
 }
 
@@ -29,6 +36,13 @@ pub fn History.after_wave(self, notices: Size, sales: Size) -> History {
 // value, such a wave could never lower the estimate, since it can't sell more than the stock. So
 // half of the notices count, and none that were sent for stock which other people bought.
 pub fn History.after_sellout(self, notices: Size, sales: Size, per_sale: PerSale) -> History {
+  claim if sales == 0 {
+    result == self
+  } else {
+    0 <= result.notices - faded(@notices, notices) <= 500 * notices
+      and result.sales == faded(@sales, notices) + 1_000 * sales
+  }
+
   if sales == 0 { return self }
   @with_newest(min(notices * one, sales * per_sale * one / 10) / 2, sales * one)
 }

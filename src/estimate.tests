@@ -21,6 +21,17 @@ test "the estimate stays between 1 and 50 notices a sale" {
   expect History {}.after_sellout(1_000_000, 1_000_000, 10).per_sale() == 10
 }
 
+test "fifty small waves give much the same estimate, whichever of them end last" {
+  selling = each(0..=50)
+  var early = History {}, late = History {}
+  for wave in 0..50 {
+    early = early.after_wave(5, if wave < selling { 1 } else { 0 })
+    late = late.after_wave(5, if wave >= 50 - selling { 1 } else { 0 })
+  }
+
+  expect late.per_sale() <= early.per_sale() <= late.per_sale() * 8 / 5
+}
+
 // Sends 200 waves to shoppers who each buy with a chance of one in `odds`. Returns the mean
 // estimate over the last 150.
 fn settle(edit history: History, quantity: Quantity, odds: Int) -> Int {

@@ -64,9 +64,13 @@ pub fn Tally.tenths(self) -> Int {
   tenths.clamp(10, 500)
 }
 
-fn Tally.learn(edit self, notices: Int, sales: Int) {
-  @notices += notices - @notices.ceil_div(8)
-  @sales += sales - @sales.ceil_div(8)
+fn Tally.learn(edit self, wave: Wave, counted_notices: Int) {
+  @notices += counted_notices - fading(@notices, wave)
+  @sales += 1_000 * wave.sales - fading(@sales, wave)
+}
+
+fn fading(count: Int, wave: Wave) -> Int {
+  min((count * wave.notices).ceil_div(400), count.ceil_div(8))
 }
 
 // ## Waves
@@ -110,7 +114,7 @@ pub fn Model.tick(edit self) {
 fn Model.send_wave(edit self, at: Int) {
   product = items[at].0
   if @shelves[at].wave is some(ended) and @now >= ended.ends {
-    @tallies[product].learn(1_000 * ended.notices, 1_000 * ended.sales)
+    @tallies[product].learn(ended, 1_000 * ended.notices)
     @shelves[at].wave = none
   }
 
@@ -205,7 +209,7 @@ fn Model.set_quantity(edit self, at: Int, quantity: Int) {
   // Half of the notices count, up to as many as its sales were expected to take.
   if shelf.wave.take() is some(wave) and wave.sales > 0 {
     notices = min(500 * wave.notices, 50 * wave.sales * wave.tenths)
-    @tallies[items[at].0].learn(notices, 1_000 * wave.sales)
+    @tallies[items[at].0].learn(wave, notices)
   }
 }
 
