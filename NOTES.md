@@ -2,7 +2,6 @@
 
 ## Open questions about the spec
 - **Should a purchase count toward the estimate if the buyer was told, but has since ended their watch?** Taken as no, as it has always been, though the broker now remembers their notice. So an app that sends `UNWATCH` before the shop sends `SOLD` makes the estimate read high. The alternative is to count it, and keep such notices for a pause after the sellout.
-- **Should the estimate weigh waves by their size?** Taken as no: each wave that ends, however small, fades the earlier ones by an eighth. So if 50 variants come back together and 33 sell out, the 17 that don't, which end last, put the estimate at 17 where the totals give 7.6. The alternative is to fade by time or by notices.
 - **Does the shop report a sale before the sellout that it caused?** Taken as yes. If `STOCK … 0` comes first, the sale counts but its share of the notices doesn't, and waves for single items come out a quarter to two fifths smaller. The alternative is to keep a sold-out wave for its late sales.
 
 ## Rules that must always hold

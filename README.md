@@ -58,7 +58,7 @@ A reply is `OK …`, or `ERR` and one of these words. A write is on disk before 
 | `down` | The broker can't save now, and the write may or may not have happened. The connection closes, so reconnect and send it again |
 
 ## How a wave is sized
-A wave holds the item's stock times the product's notices per sale, rounded up. That estimate starts at 5, and stays between 1 and 50. It's the notices of earlier waves divided by the purchases of those who were told, with recent waves counting most. A wave that sells out counts for at most half of its notices, since it can't show how few would have been enough.
+A wave holds the item's stock times the product's notices per sale, rounded up. That estimate starts at 5, and stays between 1 and 50. It's the notices of earlier waves divided by the purchases of those who were told, with recent waves counting most: a wave that ends fades the earlier ones by 1/400 for each notice that it gave, and by an eighth at most. A wave that sells out adds at most half of its notices, since it can't show how few would have been enough. If it has no counted sale, it changes nothing.
 
 ## What one account can cost the others
 An account's pace isn't limited, so limit it in your proxy if you need to.

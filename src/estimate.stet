@@ -11,7 +11,11 @@ const assumed_notices = 10
 // A History counts in thousandths, so that small counts can fade gradually.
 const one = 1_000
 
-// What a product's earlier waves led to. Each new wave makes the older ones count for 1/8 less.
+// A wave fades the earlier ones by one part in this many for each notice that it gave, and by an
+// eighth at most. So many small waves that end together don't erase each other.
+const fade_parts = 400
+
+// What a product's earlier waves led to, with the recent ones counting most.
 pub data History { notices: Size = 0, sales: Size = 0 }
 
 pub fn History.per_sale(self) -> PerSale {
@@ -29,7 +33,7 @@ pub fn History.after_wave(self, notices: Size, sales: Size) -> History {
   claim result.notices == faded(@notices, notices) + 1_000 * notices
   claim result.sales == faded(@sales, notices) + 1_000 * sales
 
-  @with_newest(notices * one, sales * one)
+  @faded_by(notices).plus(notices * one, sales * one)
 }
 
 // Learns from a wave that sold out, which only shows that its notices were enough. Taken at face
@@ -44,14 +48,19 @@ pub fn History.after_sellout(self, notices: Size, sales: Size, per_sale: PerSale
   }
 
   if sales == 0 { return self }
-  @with_newest(min(notices * one, sales * per_sale * one / 10) / 2, sales * one)
+  @faded_by(notices).plus(min(notices * one, sales * per_sale * one / 10) / 2, sales * one)
 }
 
 // Counts a purchase by a shopper whose wave has already ended.
-pub fn History.after_late_sale(self) -> History { History { ..self, sales: @sales + one } }
+pub fn History.after_late_sale(self) -> History { @plus(0, one) }
 
-fn History.with_newest(self, notices: Size, sales: Size) -> History {
-  History { notices: @notices * 7 / 8 + notices, sales: @sales * 7 / 8 + sales }
+fn History.faded_by(self, notices: Size) -> History {
+  kept = fade_parts - min(notices, fade_parts / 8)
+  History { notices: @notices * kept / fade_parts, sales: @sales * kept / fade_parts }
+}
+
+fn History.plus(self, notices: Size, sales: Size) -> History {
+  History { notices: @notices + notices, sales: @sales + sales }
 }
 
 pub fn wave_size(quantity: Quantity, per_sale: PerSale) -> Size {

@@ -32,15 +32,19 @@ test "fifty small waves give much the same estimate, whichever of them end last"
   expect late.per_sale() <= early.per_sale() <= late.per_sale() * 8 / 5
 }
 
-// Sends 200 waves to shoppers who each buy with a chance of one in `odds`. Returns the mean
-// estimate over the last 150.
+// Sends waves to shoppers who each buy with a chance of one in `odds`, until they've faded the past
+// as much as 50 large waves do. Returns the mean estimate over the next 150.
 fn settle(edit history: History, quantity: Quantity, odds: Int) -> Int {
-  var rng = random.new(7), total = 0
-  for wave in 0..200 {
+  var rng = random.new(7), total = 0, fading = 0, measured = 0
+  while measured < 150 {
     per_sale = history.per_sale()
-    if wave >= 50 { total += per_sale }
+    if fading >= 50 * 50 {
+      total += per_sale
+      measured += 1
+    }
 
     notices = wave_size(quantity, per_sale)
+    fading += min(notices, 50)
     var buyers = 0
     for _ in 0..notices {
       if rng.below(odds) == 0 { buyers += 1 }
