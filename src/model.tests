@@ -40,6 +40,7 @@ pub data Shelf {
   price: Int = 0,
   told: Map<Text, Notice> = Map(),
   wave: Wave? = none,
+  sold_out_wave: Wave? = none,  // It ends a pause after the sellout.
 }
 
 // A product's earlier notices and sales, in thousandths.
@@ -192,25 +193,36 @@ fn Model.forget_notices(edit self) {
   }
 }
 
+// Half of the notices count, up to as many as its sales were expected to take.
+fn Wave.counted_at_sellout(self) -> Int { min(500 * @notices, 50 * @sales * @tenths) }
+
 fn Model.count_sale(edit self, at: Int) {
+  edit tally = @tallies[items[at].0]
   if edit @shelves[at].wave is some(wave) {
     wave.sales += 1
+  } else if edit @shelves[at].sold_out_wave is some(wave) and @now < wave.ends {
+    counted = wave.counted_at_sellout()
+    wave.sales += 1
+    if wave.sales == 1 { return tally.learn(wave, wave.counted_at_sellout()) }
+    tally.notices += wave.counted_at_sellout() - counted
+    tally.sales += 1_000
   } else {
-    @tallies[items[at].0].sales += 1_000
+    tally.sales += 1_000
   }
 }
 
 fn Model.set_quantity(edit self, at: Int, quantity: Int) {
   edit shelf = @shelves[at]
   shelf.quantity = quantity
-  if quantity > 0 { return }
-  for _, edit notice in shelf.told { notice.has_sold_out = true }
-
-  // Half of the notices count, up to as many as its sales were expected to take.
-  if shelf.wave.take() is some(wave) and wave.sales > 0 {
-    notices = min(500 * wave.notices, 50 * wave.sales * wave.tenths)
-    @tallies[items[at].0].learn(wave, notices)
+  if quantity > 0 {
+    shelf.sold_out_wave = none
+    return
   }
+
+  for _, edit notice in shelf.told { notice.has_sold_out = true }
+  wave = shelf.wave.take() else return
+  shelf.sold_out_wave = Wave { ..wave, ends: @now + pause }
+  if wave.sales > 0 { @tallies[items[at].0].learn(wave, wave.counted_at_sellout()) }
 }
 
 fn pick(edit rng: random.Rng, names: [Text]) -> Text { names[rng.below(names.size)] }

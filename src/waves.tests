@@ -1,5 +1,7 @@
 // Tests of who gets a notice, on a plain State.
+import random
 import ./catalog { Name, Price, Quantity }
+import ./estimate { History }
 import ./notices
 import ./sessions
 import ./stock
@@ -263,4 +265,27 @@ test "a sale counts even if it's reported after the stock ran out" {
   _ = restock(edit state, red, 0)
   stock.record_sale(edit state, "s1", red, 0)
   expect state.history("coat").per_sale() == 33
+}
+
+test "wherever the sellout comes among its sales, the product learns the same" (seed: u32) {
+  var rng = random.new(seed), before = line_of(1 + rng.below(12))
+  before.histories.put("coat", History { notices: rng.below(90_000), sales: rng.below(30_000) })
+  quantity = 1 + rng.below(4)
+  _ = restock(edit before, red, quantity)
+  _ = told(edit before, after: pause * rng.below(2))
+
+  // Some buyers weren't told, and some buy twice.
+  buyers = List.filled_by(quantity, _ => "s{rng.below(8)}")
+  learned = List.filled_by(quantity + 1, early => {
+    var state = copy before
+    for at, buyer in buyers[..early] {
+      stock.record_sale(edit state, buyer, red, quantity - 1 - at)
+    }
+
+    stock.publish(edit state, red, 0, 100)
+    for buyer in buyers[early..] { stock.record_sale(edit state, buyer, red, 0) }
+    state.history("coat")
+  })
+
+  for history in learned { expect history == learned[quantity] }
 }
