@@ -2,7 +2,6 @@
 
 ## Open questions about the spec
 - **Should a purchase count toward the estimate if the buyer was told, but has since ended their watch?** Taken as no, as it has always been, though the broker now remembers their notice. So an app that sends `UNWATCH` before the shop sends `SOLD` makes the estimate read high. The alternative is to count it, and keep such notices for a pause after the sellout.
-- **Does the shop report a sale before the sellout that it caused?** Taken as yes. If `STOCK … 0` comes first, the sale counts but its share of the notices doesn't, and waves for single items come out a quarter to two fifths smaller. The alternative is to keep a sold-out wave for its late sales.
 
 ## Rules that must always hold
 1. While I'm connected, nobody who asked after me is given a new notice of an item before I've had mine.
@@ -26,6 +25,8 @@
 - A wave that isn't full stays open for whoever connects or starts watching. More stock widens it at once, but its notices so far all count against the new stock. So if a wave was sent for ten, and nine sell and are replaced, the next shoppers wait out the pause. Its pause counts from its last notice.
 - The pause goes by the machine's date. Setting that forward shortens it, and setting it back to a whole pause before a wave's last notice ends that wave.
 - A purchase counts toward the estimate if the buyer was told about that variant, even in an earlier restock, and has a watch that accepts its size and color. Once the item has sold out, a notice is forgotten as soon as its shopper has no such watch.
+- A counted sale that's reported less than one pause after the sellout, and before the item is back, is part of the wave that sold out, also across a restart. If nothing else happened to the product in between, the estimate is what `SOLD` first would give. Otherwise its share is added when it's reported. Repeating `STOCK … 0` doesn't extend that time.
+- A counted sale that belongs to no wave adds one sale to the estimate, and no notices.
 - An item that sells out and comes back starts a new wave at once, from the front of the line.
 - A shopper who disconnects after being given a notice still counts toward that wave.
 - No wave goes out during a shutdown. One that falls due then is sent after the next start's warm-up.

@@ -27,7 +27,7 @@ fn watch_line(terms: Terms) -> Text {
 
 fn item_at(at: Int) -> Item { (Name(items[at].0), Name(items[at].1), Name(items[at].2)) }
 
-fn apply(edit state: State, event: Event) -> Text {
+fn apply(edit state: State, event: Event, now: Moment) -> Text {
   match event {
     :connect(device) => sessions.open(edit state, device.shopper, device.number)
     :hang_up(device) => sessions.close(edit state, device.shopper, device.number)
@@ -37,8 +37,9 @@ fn apply(edit state: State, event: Event) -> Text {
       return "OK {watches.start(edit state, device.shopper, product, wish)}"
     }
     :unwatch(device, ticket) => watches.cancel(edit state, device.shopper, ticket)
-    :stock(at, quantity, price) => stock.publish(edit state, item_at(at), quantity, price)
-    :sold(shopper, at, left) => stock.record_sale(edit state, shopper, item_at(at), left)
+    :stock(at, quantity, price) => stock.publish(edit state, item_at(at), quantity, price, now)
+    :sold(shopper, at, left) =>
+      stock.record_sale(edit state, shopper, item_at(at), left, now, pause)
     :half_pause => {}
     :restart(returning) => {
       state.sessions = store.Table()
@@ -82,11 +83,12 @@ test "the broker tells the same shoppers as a plain model, and learns the same" 
   for _ in 0..100 {
     for _ in 0..=rng.below(3) {
       event = model.random_event(edit rng)
-      reply = apply(edit state, event) catch reason { "ERR {reason.name}" }
+      reply = apply(edit state, event, model.now) catch reason { "ERR {reason.name}" }
       expect reply == model.apply(event)
     }
 
     notices.sweep(edit state)
+    waves.remove_old_sellouts(edit state, model.now, pause)
     order = model.order().map(at => item_at(at))
     due = waves.due_items(state, model.now, pause)
       .sorted_by(item => order.find(item) else panic("it's one of the items"))

@@ -15,12 +15,13 @@ const retry_delay = 2s
 pub fn run(warm_up: Duration, pause: waves.Pause) {
   claim before waves.review_batch(pause: used) { used == pause }
   claim before waves.due_items(pause: used) { used == pause }
+  claim before waves.remove_old_sellouts(pause: used) { used == pause }
 
   var delay = warm_up
   while tasks.sleep(delay) is :woke {
     delay = tick
     {
-      sweep()
+      sweep(pause)
       review_all(pause)
     } catch e {
       if tasks.is_canceled() { return }
@@ -31,11 +32,16 @@ pub fn run(warm_up: Duration, pause: waves.Pause) {
 }
 
 // This comes before the waves, which may be waiting for the memory that it frees.
-fn sweep() {
-  if database.state().to_sweep.size() == 0 { return }
+fn sweep(pause: waves.Pause) {
+  if database.state().to_sweep.size() == 0
+      and waves.old_sellouts(database.state(), Clock.now(), pause).is_empty() {
+    return
+  }
+
   database.change(rules.no_caller(), (state, tx) => {
     tx.allow_when_full()
     notices.sweep(edit state)
+    waves.remove_old_sellouts(edit state, tx.now, pause)
   })
 }
 

@@ -48,7 +48,24 @@ pub fn History.after_sellout(self, notices: Size, sales: Size, per_sale: PerSale
   }
 
   if sales == 0 { return self }
-  @faded_by(notices).plus(min(notices * one, sales * per_sale * one / 10) / 2, sales * one)
+  @faded_by(notices).plus(sellout_share(notices, sales, per_sale), sales * one)
+}
+
+fn sellout_share(notices: Size, sales: Size, per_sale: PerSale) -> Size {
+  min(notices * one, sales * per_sale * one / 10) / 2
+}
+
+// Adds one more sale to a sold-out wave that `after_sellout` has learned from, with these counts.
+pub fn History.after_sellout_sale(self, notices: Size, sales: Size, per_sale: PerSale) -> History {
+  if sales == 0 { return @after_sellout(notices, 1, per_sale) }
+  @plus(sellout_share(notices, sales + 1, per_sale) - sellout_share(notices, sales, per_sale), one)
+}
+
+// **Order.** A sale teaches the same just after the sellout as just before it.
+pub proof fn order_is_ignored(history: History, notices: Size, sales: Size, per_sale: PerSale) {
+  require sales < 1 << 56  // One more is still a Size.
+  claim history.after_sellout(notices, sales, per_sale).after_sellout_sale(notices, sales, per_sale)
+    == history.after_sellout(notices, sales + 1, per_sale)
 }
 
 // Counts a purchase by a shopper whose wave has already ended.

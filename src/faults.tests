@@ -156,3 +156,22 @@ test "when memory is full, a new watch is refused, and the shopper can still do 
     expect send("ann", "WATCH hat * * 900") == "OK 2"
   })
 }
+
+test "whatever fails, a sale that's repeated after its sellout joins the wave once" {
+  scene.with_broker_pausing(10h, () => {
+    for shopper in ["ann", "bo", "cy"] { join(shopper, "coat * * 5000") }
+    publish("STOCK coat M red 1 4500")
+    wait(1s)
+    faulty = each(0, 1)
+    for at, report in ["STOCK coat M red 0 4500", "SOLD bo coat M red 0"] {
+      if at == faulty {
+        _ = simulate(() => send("shop", report))
+        restart()
+      }
+
+      publish(report)
+    }
+
+    expect status("coat M red", "per_sale") == "3.8"
+  })
+}

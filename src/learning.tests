@@ -59,6 +59,9 @@ test "a sold-out wave takes sales for one pause from the sellout, even if that's
     wait(pause / 2 + if is_in_time { -2s } else { 0s })
     publish("SOLD s0 {coat} 0")
     expect status(coat, "per_sale") == if is_in_time { "4.2" } else { "3.3" }
+
+    wait(3s)
+    expect scenarios.stored_rows("sellouts").size == 0
   })
 }
 

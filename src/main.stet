@@ -35,7 +35,7 @@ fn serve(options: Options, credentials: talk.Credentials) {
     options.listen.port,
     talk.options,
     port => Console.line("listening on {options.listen.line_with_port(port)}"),
-    connection => talk.handle_connection(edit connection, credentials),
+    connection => talk.handle_connection(edit connection, credentials, options.pause),
     talk.send_goodbye,
     background: () => dispatch.run(options.warm_up, options.pause),
   )

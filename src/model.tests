@@ -244,7 +244,8 @@ pub fn Model.random_event(self, edit rng: random.Rng) -> Event {
   kind = rng.below(30)
   match kind {
     0..=4 => return :stock(at, quantity, price)
-    5..=8 => return :sold(shopper, at, quantity)
+    5..=6 => return :sold(shopper, at, quantity)
+    7..=8 => return :sold(rng.choice(@shelves[at].told.keys()) else shopper, at, quantity)
     9..=11 => return :half_pause
     12 => return :restart(rng.sample(@devices, @devices.size * 3 / 4))
     13..=18 => return if @devices.has(device) { :hang_up(device) } else { :connect(device) }

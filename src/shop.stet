@@ -6,26 +6,27 @@ import ./protocol
 import ./reply
 import ./state { database, State }
 import ./stock
+import ./waves { Pause }
 
-pub fn serve(edit connection: listener.Connection) {
+pub fn serve(edit connection: listener.Connection, pause: Pause) {
   connection.send("OK\n")
   loop {
     connection.mark_idle()
     line = connection.read_line(protocol.max_line_size)
-    if not reply.send(edit connection, () => respond(line)) { return }
+    if not reply.send(edit connection, () => respond(line, pause)) { return }
   }
 }
 
-fn respond(line: [u8]) -> Text {
+fn respond(line: [u8], pause: Pause) -> Text {
   match protocol.parse_shop_request(line) {
     :stock(item, quantity, price) => database.change(rules.no_caller(), (state, tx) => {
       tx.allow_when_full()  // Shoppers who fill the memory mustn't keep the stock out of date.
-      stock.publish(edit state, item, quantity, price)
+      stock.publish(edit state, item, quantity, price, tx.now)
       "OK"
     })
     :sold(shopper, item, left) => database.change(rules.no_caller(), (state, tx) => {
       tx.allow_when_full()
-      stock.record_sale(edit state, shopper, item, left)
+      stock.record_sale(edit state, shopper, item, left, tx.now, pause)
       "OK"
     })
     :status(item) => status(database.state(), item)

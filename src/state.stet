@@ -53,6 +53,16 @@ pub WaveIndexes is store.Indexes<Item, Wave> {
   fn add_keys(edit self, _item: Item, wave: Wave) { @last_notice_at.add(wave.last_notice_at) }
 }
 
+// A wave that has sold out. It's kept for one pause, or until its item is back, since the shop may
+// name the buyers later.
+pub data Sellout { wave: Wave, at: Moment }
+
+pub data SelloutIndexes { at: store.Index<Moment> }
+
+pub SelloutIndexes is store.Indexes<Item, Sellout> {
+  fn add_keys(edit self, _item: Item, sellout: Sellout) { @at.add(sellout.at) }
+}
+
 pub type SessionId = u64
 
 // Each series counts up from 1, and never gives a number twice.
@@ -65,6 +75,7 @@ pub type State {
   pub watches: store.Table<Place, Watch, store.InMemory, WatchIndexes> = store.Table(),
   pub notices: store.Table<NoticeKey, Notice, store.InMemory, NoticeIndexes> = store.Table(),
   pub waves: store.Table<Item, Wave, store.InMemory, WaveIndexes> = store.Table(),
+  pub sellouts: store.Table<Item, Sellout, store.InMemory, SelloutIndexes> = store.Table(),
   pub histories: store.Table<Name, History> = store.Table(),
   last_numbers: store.Table<Text, Int> = store.Table(),
 

@@ -13,7 +13,7 @@ import ./waves
 const max_offers = 1_000_000
 const max_offers_per_product = 1_000
 
-pub fn publish(edit state: State, item: Item, quantity: Quantity, price: Price) {
+pub fn publish(edit state: State, item: Item, quantity: Quantity, price: Price, now: Moment) {
   claim if quantity == 0 { succeeds and state.offers.row(item) is none }
   claim if succeeds and quantity > 0 {
     state.offers.row(item) is some(offer) and offer.quantity == quantity and offer.price == price
@@ -54,7 +54,7 @@ pub fn publish(edit state: State, item: Item, quantity: Quantity, price: Price) 
   if quantity == 0 {
     if state.offers.get(item) is some(last) { notices.end_restock(edit state, last.restock) }
     state.offers.remove(item)
-    return waves.end_by_sellout(edit state, item)
+    return waves.end_by_sellout(edit state, item, now)
   }
 
   before = state.offers.get(item)
@@ -71,7 +71,14 @@ pub fn publish(edit state: State, item: Item, quantity: Quantity, price: Price) 
 
 // The shop says how many are left, and not how many were sold, so that it can safely repeat this.
 // A sale that's reported late never puts stock back.
-pub fn record_sale(edit state: State, shopper: Name, item: Item, left: Quantity) {
+pub fn record_sale(
+  edit state: State,
+  shopper: Name,
+  item: Item,
+  left: Quantity,
+  now: Moment,
+  pause: waves.Pause,
+) {
   claim succeeds
   claim if forgets_nobody(old state) { forgets_nobody(state) }
   claim keeps_waves(old state, state)
@@ -107,10 +114,11 @@ pub fn record_sale(edit state: State, shopper: Name, item: Item, left: Quantity)
   claim (state.offers.row(item)?.quantity else 0)
     == min(left, (old state).offers.row(item)?.quantity else 0)
 
-  waves.credit_sale(edit state, shopper, item)  // This needs the notice, which the purchase ends.
+  // This needs the notice, which the purchase ends.
+  waves.credit_sale(edit state, shopper, item, now, pause)
   watches.end_by_purchase(edit state, shopper, item)
   if state.offers.get(item) is some(offer) and left < offer.quantity {
-    publish(edit state, item, left, offer.price)
+    publish(edit state, item, left, offer.price, now)
   }
 }
 
@@ -125,5 +133,6 @@ fn wake(edit state: State, shoppers: [Name]) {
 fn begin_restock(edit state: State, item: Item) -> Int {
   if state.offers.size() >= max_offers { fail Rejection.full }
   if state.offers.count_under(item.0) >= max_offers_per_product { fail Rejection.full }
+  state.sellouts.remove(item)
   state.next_number(:restock)
 }

@@ -10,6 +10,7 @@ import ./protocol
 import ./rejection { Rejection }
 import ./shop
 import ./shopper
+import ./waves { Pause }
 
 pub const options: listener.Options = listener.Options {
   request_read_timeout: 30s,
@@ -31,10 +32,14 @@ pub fn Credentials.from_env() -> Credentials {
 
 type Client = shop | shopper(Name)
 
-pub fn handle_connection(edit connection: listener.Connection, credentials: Credentials) {
+pub fn handle_connection(
+  edit connection: listener.Connection,
+  credentials: Credentials,
+  pause: Pause,
+) {
   // The shop is served only once its token is accepted, and a shopper only under the name that
   // signed in.
-  claim before shop.serve(_) { auth_throttle.verify_token_text returned :valid(_) }
+  claim before shop.serve(_, _) { auth_throttle.verify_token_text returned :valid(_) }
   claim before shopper.serve(_, name) {
     any identify(_, _, _) returned client { client == :shopper(name) }
   }
@@ -48,7 +53,7 @@ pub fn handle_connection(edit connection: listener.Connection, credentials: Cred
   // A client may be silent for weeks. TCP keepalive drops a dead one.
   connection.idle_timeout = forever
   match client {
-    :shop => shop.serve(edit connection)
+    :shop => shop.serve(edit connection, pause)
     :shopper(name) => shopper.serve(edit connection, name)
   }
 }

@@ -2,7 +2,7 @@
 import ./catalog { Item, Name }
 import ./estimate
 import ./line
-import ./state { batch_size, notice_key, Notice, NoticeKey, Offer, State, Wave }
+import ./state { batch_size, notice_key, Notice, NoticeKey, Offer, Sellout, State, Wave }
 import ./wave_rules {
   audience, counts_news, counts_notices, current_wave, forgets_nobody, is_due, is_fair, is_paused,
   is_review, is_told, is_untouched, notice_of, stops_at_size, tells_only_waiters,
@@ -39,10 +39,10 @@ pub fn due_items(state: State, now: Moment, pause: Pause) -> List<Item> {
     + state.waves.all_by(it => it.last_notice_at).from(now + pause).keys()
 }
 
-// A wave that seems to be in the future is over too, or a clock that was wrong could stall an item
-// for years.
-fn is_over(wave: Wave, now: Moment, pause: Pause) -> Bool {
-  now - wave.last_notice_at >= pause or wave.last_notice_at - now >= pause
+// A pause that seems to begin in the future is over too, or a clock that was wrong could stall an
+// item for years.
+fn is_over(since: Moment, now: Moment, pause: Pause) -> Bool {
+  now - since >= pause or since - now >= pause
 }
 
 // Reviews as many items from the front of the list as suit one change, and returns how many.
@@ -138,7 +138,7 @@ fn review(edit state: State, item: Item, now: Moment, pause: Pause) {
   }
 
   state.to_review.remove(item)
-  if state.waves.get(item) is some(last) and is_over(last, now, pause) {
+  if state.waves.get(item) is some(last) and is_over(last.last_notice_at, now, pause) {
     state.waves.remove(item)
     state.histories.put(item.0, state.history(item.0).after_wave(last.notices, last.sales))
   }
@@ -200,15 +200,34 @@ spec fn are_given(
 // Counts a purchase toward the estimate, if the buyer had been told about that item and still has a
 // watch for it. The notice may no longer stand, since the shop can report that an item is sold out
 // before it says who bought it.
-pub fn credit_sale(edit state: State, shopper: Name, item: Item) {
+pub fn credit_sale(edit state: State, shopper: Name, item: Item, now: Moment, pause: Pause) {
   if state.notices.get(notice_key(shopper, item))?.ticket is none { return }
   if state.waves.update(item, wave => { wave.sales += 1 }) { return }
-  state.histories.put(item.0, state.history(item.0).after_late_sale())
+
+  history = state.history(item.0)
+  if state.sellouts.get(item) is some(sellout) and not is_over(sellout.at, now, pause) {
+    wave = sellout.wave
+    state.histories.put(item.0, history.after_sellout_sale(wave.notices, wave.sales, wave.per_sale))
+    state.sellouts.put(item, Sellout { ..sellout, wave: Wave { ..wave, sales: wave.sales + 1 } })
+  } else {
+    state.histories.put(item.0, history.after_late_sale())
+  }
 }
 
-pub fn end_by_sellout(edit state: State, item: Item) {
+pub fn end_by_sellout(edit state: State, item: Item, now: Moment) {
   wave = state.waves.get(item) else return
   state.waves.remove(item)
+  state.sellouts.put(item, Sellout { wave, at: now })
   history = state.history(item.0).after_sellout(wave.notices, wave.sales, wave.per_sale)
   state.histories.put(item.0, history)
+}
+
+// Returns a batch of the items whose sold-out wave takes no more sales.
+pub fn old_sellouts(state: State, now: Moment, pause: Pause) -> List<Item> {
+  state.sellouts.all_by(it => it.at).through(now - pause).limit(batch_size).keys()
+    + state.sellouts.all_by(it => it.at).from(now + pause).limit(batch_size).keys()
+}
+
+pub fn remove_old_sellouts(edit state: State, now: Moment, pause: Pause) {
+  for item in old_sellouts(state, now, pause) { state.sellouts.remove(item) }
 }

@@ -40,8 +40,12 @@ fn told(edit state: State, after: Duration = 0s) -> Text {
 }
 
 fn restock(edit state: State, item: Item, quantity: Quantity, price: Price = 100) -> Text {
-  stock.publish(edit state, item, quantity, price)
+  stock.publish(edit state, item, quantity, price, start)
   told(edit state)
+}
+
+fn sell(edit state: State, buyer: Name, item: Item, left: Quantity, after: Duration = 0s) {
+  stock.record_sale(edit state, buyer, item, left, start + after, pause)
 }
 
 fn stands(state: State, shopper: Name, item: Item) -> Bool {
@@ -143,7 +147,7 @@ test "a purchase withdraws the buyer's notices of other variants" {
   var state = line_of(2)
   for item in [red, blue] { expect restock(edit state, item, 2) == "s1 s2" }
 
-  stock.record_sale(edit state, "s1", red, 1)
+  sell(edit state, "s1", red, 1)
   for item in [red, blue] {
     expect not stands(state, "s1", item) and stands(state, "s2", item)
   }
@@ -160,7 +164,7 @@ test "a wave that's too large for one change goes on in the next" {
 
 test "a batch ends after a long line, and the items that it left are still due" {
   var state = line_of(batch_size)
-  for item in [red, blue] { stock.publish(edit state, item, 1, 100) }
+  for item in [red, blue] { stock.publish(edit state, item, 1, 100, start) }
   expect review_batch(edit state, due_items(state, start, pause), start, pause) == 1
   expect due_items(state, start, pause) == [red]
 }
@@ -187,7 +191,7 @@ test "a sellout's unwatched notices are removed in batches, and a later restock'
 test "after each pause, the stock that's left is offered to the next in line" {
   var state = line_of(19)
   expect restock(edit state, red, 2) == "s1 s2 s3 s4 s5 s6 s7 s8 s9 s10"
-  stock.record_sale(edit state, "s4", red, 1)
+  sell(edit state, "s4", red, 1)
   expect told(edit state, after: pause - 1ms) == ""
 
   // Ten notices made one sale, so the estimate has risen to 6.7.
@@ -200,7 +204,7 @@ test "after each pause, the stock that's left is offered to the next in line" {
 test "no wave follows one that sold out" {
   var state = line_of(9)
   expect restock(edit state, red, 1) == "s1 s2 s3 s4 s5"
-  stock.record_sale(edit state, "s4", red, 0)
+  sell(edit state, "s4", red, 0)
   expect told(edit state, after: pause) == ""
 }
 
@@ -234,8 +238,8 @@ test "a clock that's set back doesn't stall an item" {
 test "a wave that sells out makes the product's next one smaller" {
   var state = line_of(20)
   expect restock(edit state, red, 2).words().count() == 10
-  stock.record_sale(edit state, "s1", red, 1)
-  stock.record_sale(edit state, "s2", red, 0)
+  sell(edit state, "s1", red, 1)
+  sell(edit state, "s2", red, 0)
   expect restock(edit state, blue, 1) == "s3 s4 s5 s6"
   expect state.history("hat").per_sale() == 50
 }
@@ -243,7 +247,7 @@ test "a wave that sells out makes the product's next one smaller" {
 test "only a sale to someone who was told counts, and only once" {
   var state = line_of(20)
   _ = restock(edit state, red, 3)
-  for buyer in ["s1", "s1", "s20", "guest"] { stock.record_sale(edit state, buyer, red, 1) }
+  for buyer in ["s1", "s1", "s20", "guest"] { sell(edit state, buyer, red, 1) }
   expect state.waves.get(red)?.sales == 1
 }
 
@@ -251,20 +255,35 @@ test "a sale counts only if the buyer has a watch for the item, though it may be
   var state = line_of(2)
   _ = restock(edit state, red, 3)
   for ticket in 1..=2 { watches.cancel(edit state, "s{ticket}", ticket) }
-  stock.record_sale(edit state, "s1", red, 2)
+  sell(edit state, "s1", red, 2)
   expect state.waves.get(red)?.sales == 0
 
   join(edit state, "s2")
-  stock.record_sale(edit state, "s2", red, 1)
+  sell(edit state, "s2", red, 1)
   expect state.waves.get(red)?.sales == 1
 }
 
-test "a sale counts even if it's reported after the stock ran out" {
+test "a sale after the stock ran out counts with its wave for one pause, and then by itself" {
+  (after, per_sale) = each((0s, 42), (pause - 1ms, 42), (pause, 33), (-1s, 42), (-24h, 33))
   var state = line_of(20)
   _ = restock(edit state, red, 1)
   _ = restock(edit state, red, 0)
-  stock.record_sale(edit state, "s1", red, 0)
-  expect state.history("coat").per_sale() == 33
+  if each(false, true) {
+    remove_old_sellouts(edit state, start + after, pause)
+    expect state.sellouts.has(red) == (per_sale == 42)
+  }
+
+  sell(edit state, "s1", red, 0, after)
+  expect state.history("coat").per_sale() == per_sale
+}
+
+test "a sale that joins a sold-out wave keeps what other variants have taught meanwhile" {
+  var state = line_of(20)
+  for item in [red, blue] { _ = restock(edit state, item, 2) }
+  sell(edit state, "s1", red, 0)
+  sell(edit state, "s2", blue, 0)
+  sell(edit state, "s3", red, 0)
+  expect state.history("coat") == History { notices: 2_437 + 2 * 2_500, sales: 975 + 2 * 1_000 }
 }
 
 test "wherever the sellout comes among its sales, the product learns the same" (seed: u32) {
@@ -278,12 +297,10 @@ test "wherever the sellout comes among its sales, the product learns the same" (
   buyers = List.filled_by(quantity, _ => "s{rng.below(8)}")
   learned = List.filled_by(quantity + 1, early => {
     var state = copy before
-    for at, buyer in buyers[..early] {
-      stock.record_sale(edit state, buyer, red, quantity - 1 - at)
-    }
+    for at, buyer in buyers[..early] { sell(edit state, buyer, red, quantity - 1 - at) }
 
-    stock.publish(edit state, red, 0, 100)
-    for buyer in buyers[early..] { stock.record_sale(edit state, buyer, red, 0) }
+    stock.publish(edit state, red, 0, 100, start)
+    for buyer in buyers[early..] { sell(edit state, buyer, red, 0) }
     state.history("coat")
   })
 
