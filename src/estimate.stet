@@ -63,7 +63,9 @@ pub fn History.after_sellout_sale(self, notices: Size, sales: Size, per_sale: Pe
 
 // **Order.** A sale teaches the same just after the sellout as just before it.
 pub proof fn order_is_ignored(history: History, notices: Size, sales: Size, per_sale: PerSale) {
-  require sales < 1 << 56  // One more is still a Size.
+  // Far larger counts would overflow.
+  require max(notices, sales) <= 1 << 40 and max(history.notices, history.sales) <= 1 << 54
+
   claim history.after_sellout(notices, sales, per_sale).after_sellout_sale(notices, sales, per_sale)
     == history.after_sellout(notices, sales + 1, per_sale)
 }

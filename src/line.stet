@@ -125,8 +125,9 @@ pub fn standing_notice(state: State, shopper: Name, item: Item, own: [(Place, Wa
     }
   }
 
-  notice = try given_notice(state, shopper, item)
+  notice = try state.notices.get(notice_key(shopper, item))
   offer = try state.offers.get(item)
+  if notice.restock != offer.restock { return none }
   for (place, watch) in own {
     if place.0 == item.0
         and watch.wish.is_met_by(item, offer.price)

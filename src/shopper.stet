@@ -104,9 +104,21 @@ fn unsent_items(state: State, shopper: Name, own: [(Place, Watch)], sent: Sent) 
 
   // A shopper may have notices of any number of products that they no longer watch.
   var items = List<Item>(), products = Set<Name>()
-  for ((product, _), _) in own {
+  for at, ((product, _), _) in own {
+    invariant every (done, _) in own[..at] { products.has(done.0) }
+    invariant every item: Item {
+      items.has(item) == (is_owed(state, shopper, sent, item) and products.has(item.0))
+    }
+
     if not products.add(product) { continue }
     for row in state.notices.all().under((shopper, product)) {
+      invariant every each: Item {
+        items.has(each)
+          == (is_owed(state, shopper, sent, each)
+            and products.has(each.0)
+            and not _rest.rows_left().has((shopper, each.0, each.1, each.2)))
+      }
+
       item = item_of(row.key())
       if sent.get(item) != row.value().id
           and line.standing_notice(state, shopper, item, own) is not none {
