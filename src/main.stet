@@ -11,6 +11,7 @@ import server/saved_state
 import ./dispatch
 import ./state { database }
 import ./talk
+import ./watches
 import ./waves { Pause }
 import ./stock
 import ./shop
@@ -21,6 +22,9 @@ claim never uses waves.review_batch except [dispatch.run]
 // Only the shop's connections change the stock or report a purchase.
 claim never uses stock.publish except [shop.serve]
 claim never uses stock.record_sale except [shop.serve]
+
+// Nothing but a purchase lets a shopper be told again in the same restock.
+claim never uses watches.end_by_purchase except [stock.record_sale]
 
 data Options is cli.Cli {
   listen: net.Address,      // where the shop and the shoppers connect

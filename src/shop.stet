@@ -9,6 +9,8 @@ import ./stock
 import ./waves { Pause }
 
 pub fn serve(edit connection: listener.Connection, pause: Pause) {
+  claim before stock.record_sale(pause: used) { used == pause }
+
   connection.send("OK\n")
   loop {
     connection.mark_idle()

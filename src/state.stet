@@ -4,7 +4,8 @@ import server/store
 import ./catalog { Item, Name, Price, Quantity }
 import ./estimate { History, PerSale }
 import ./wave_rules {
-  counts_news, forgets_nobody, is_newcomer, is_review, keeps_notice, keeps_waves, tells_nobody,
+  counts_news, forgets_nobody, has_no_strays, is_newcomer, is_review, keeps_notice, keeps_waves,
+  tells_nobody,
 }
 import ./wish { Wish }
 
@@ -203,6 +204,18 @@ pub State is saved_state.Stored {
       // an UNWATCH, so the functions that end watches claim which notices they keep.
       proved require every shopper: Name, item: Item {
         keeps_notice(before, after, shopper, item) or is_newcomer(after, shopper, item)
+      }
+
+      // No notice outlasts both its shopper's watches and its restock.
+      proved require if before.has_fresh_numbers() and has_no_strays(before) {
+        has_no_strays(after)
+      }
+
+      // A sold-out wave takes no sales once its item is back.
+      proved require every item: Item {
+        if after.sellouts.row(item) is not none and after.offers.row(item) is not none {
+          before.sellouts.row(item) is not none and before.offers.row(item) is not none
+        }
       }
 
       // Only a review gives a notice or makes way for a new wave. The pause is a setting, which

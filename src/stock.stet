@@ -3,10 +3,11 @@ import ./catalog { Item, Name, Price, Quantity }
 import ./line
 import ./notices
 import ./rejection { Rejection }
-import ./state { NoticeKey, Offer, Place, State }
+import ./state { NoticeKey, Offer, Place, Sellout, State }
 import ./watches
 import ./wave_rules {
-  counts_news, forgets_nobody, is_newcomer, keeps_notice, keeps_waves, notice_of,
+  counts_news, forgets_nobody, has_no_strays, is_newcomer, keeps_notice, keeps_notices, keeps_waves,
+  notice_of,
 }
 import ./waves
 
@@ -24,6 +25,7 @@ pub fn publish(edit state: State, item: Item, quantity: Quantity, price: Price, 
   // Selling out ends the wave, and the product learns from it.
   claim if quantity == 0 and (old state).waves.row(item) is some(wave) {
     state.waves.row(item) is none
+      and state.sellouts.row(item) == Sellout { wave, at: now }
       and state.history(item.0)
         == (old state).history(item.0).after_sellout(wave.notices, wave.sales, wave.per_sale)
   }
@@ -48,7 +50,9 @@ pub fn publish(edit state: State, item: Item, quantity: Quantity, price: Price, 
 
   claim identical(state.watches, old state.watches) and identical(state.notices, old state.notices)
   claim if forgets_nobody(old state) { forgets_nobody(state) }
+  claim if (old state).has_fresh_numbers() and has_no_strays(old state) { has_no_strays(state) }
   claim keeps_waves(old state, state)
+  claim keeps_notices(old state, state)
   claim if (old state).has_fresh_numbers() { counts_news(old state, state) }
 
   if quantity == 0 {
@@ -81,6 +85,7 @@ pub fn record_sale(
 ) {
   claim succeeds
   claim if forgets_nobody(old state) { forgets_nobody(state) }
+  claim if (old state).has_fresh_numbers() and has_no_strays(old state) { has_no_strays(state) }
   claim keeps_waves(old state, state)
 
   // **Purchases.** The buyer's watches that accept the item end, and every other watch stays.

@@ -5,7 +5,7 @@ import ./line
 import ./notices
 import ./rejection { Rejection }
 import ./state { notice_key, NoticeKey, only_affects, Place, State, Ticket, Watch }
-import ./wave_rules { forgets_nobody, is_same_notice, keeps_notices }
+import ./wave_rules { forgets_nobody, has_no_strays, is_same_notice, keeps_notices }
 import ./wish { Wish }
 
 const max_watches = 1_000_000
@@ -42,6 +42,7 @@ pub fn start(
   claim only_affects(old state, state, shopper)
   claim every key: NoticeKey { is_same_notice(old state, state, key) }
   claim if forgets_nobody(old state) { forgets_nobody(state) }
+  claim if has_no_strays(old state) { has_no_strays(state) }
 
   // The ticket is for just the watch that was asked for, and no other watch comes or goes.
   claim if succeeds {
@@ -127,6 +128,8 @@ pub spec fn after_purchase(row: Watch?, place: Place, buyer: Name, item: Item) -
 // of it goes too, so that they can queue for another.
 pub fn end_by_purchase(edit state: State, shopper: Name, item: Item) {
   claim only_affects(old state, state, shopper)
+  claim if has_no_strays(old state) { has_no_strays(state) }
+  claim if (old state).has_fresh_numbers() { state.has_fresh_numbers() }
   claim every place: Place {
     state.watches.row(place) == after_purchase((old state).watches.row(place), place, shopper, item)
   }
@@ -144,11 +147,20 @@ fn end(edit state: State, shopper: Name, product: Name, places: [Place]) {
   }
 
   claim if forgets_nobody(old state) { forgets_nobody(state) }
+  claim if has_no_strays(old state) { has_no_strays(state) }
   claim every place: Place {
     state.watches.row(place)
       == if places.has(place) { none } else { (old state).watches.row(place) }
   }
 
-  for place in places { state.watches.remove(place) }
+  for at, place in places {
+    invariant every each: Place {
+      state.watches.row(each)
+        == if places[..at].has(each) { none } else { (old state).watches.row(each) }
+    }
+
+    state.watches.remove(place)
+  }
+
   notices.hand_over(edit state, shopper, product, places, of_shopper(state, shopper))
 }

@@ -59,6 +59,26 @@ pub spec fn is_newcomer(state: State, shopper: Name, item: Item) -> Bool {
     and every ticket: Ticket { not line.wants(state, shopper, item, ticket) }
 }
 
+// ## Nothing piles up
+
+// Each notice is for a watch that accepts its item. Or else the item is still in stock and its
+// shopper has no such watch, or it's about to be swept.
+pub spec fn has_no_strays(state: State) -> Bool {
+  every shopper: Name, item: Item {
+    if notice_of(state, shopper, item) is some(notice) {
+      if notice.ticket is some(ticket) {
+        line.wants(state, shopper, item, ticket)
+      } else if has_heard(state, shopper, item) {
+        every ticket: Ticket { not line.wants(state, shopper, item, ticket) }
+      } else {
+        state.to_sweep.row(notice.restock) is not none
+      }
+    }
+  }
+}
+
+pub proof fn has_no_strays_at_first() { claim has_no_strays(State.new()) }
+
 // ## How many are told, and when
 
 pub spec fn has_heard(state: State, shopper: Name, item: Item) -> Bool {

@@ -4,8 +4,9 @@ import ./estimate
 import ./line
 import ./state { batch_size, notice_key, Notice, NoticeKey, Offer, Sellout, State, Wave }
 import ./wave_rules {
-  audience, counts_news, counts_notices, current_wave, forgets_nobody, is_due, is_fair, is_paused,
-  is_review, is_told, is_untouched, notice_of, stops_at_size, tells_only_waiters,
+  audience, counts_news, counts_notices, current_wave, forgets_nobody, has_no_strays, is_due,
+  is_fair, is_paused, is_review, is_told, is_untouched, keeps_notices, notice_of, stops_at_size,
+  tells_only_waiters,
 }
 
 // How long a wave has to buy before the next is sent.
@@ -51,6 +52,8 @@ pub fn review_batch(edit state: State, items: [Item], now: Moment, pause: Pause)
   claim counts_news(old state, state)
   claim if (old state).has_fresh_numbers() { state.has_fresh_numbers() }
   claim if forgets_nobody(old state) { forgets_nobody(state) }
+  claim if has_no_strays(old state) { has_no_strays(state) }
+  claim keeps_notices(old state, state)
 
   // **Waves.** Every item's notices go to those who are waiting, in order, and stop at the wave's
   // size, whatever is in the list and however often.
@@ -100,6 +103,8 @@ fn review(edit state: State, item: Item, now: Moment, pause: Pause) {
   claim counts_news(old state, state)
   claim if (old state).has_fresh_numbers() { state.has_fresh_numbers() }
   claim if forgets_nobody(old state) { forgets_nobody(state) }
+  claim if has_no_strays(old state) { has_no_strays(state) }
+  claim keeps_notices(old state, state)
 
   // Nobody is told while a full wave's pause lasts.
   claim if is_paused(old state, item, now, pause) { identical(state.notices, old state.notices) }
@@ -201,6 +206,22 @@ spec fn are_given(
 // watch for it. The notice may no longer stand, since the shop can report that an item is sold out
 // before it says who bought it.
 pub fn credit_sale(edit state: State, shopper: Name, item: Item, now: Moment, pause: Pause) {
+  // A sale that has no running wave joins the one that sold out less than a pause ago, if any.
+  claim if notice_of(old state, shopper, item)?.ticket is none
+      or (old state).waves.row(item) is not none {
+    identical(state.histories, old state.histories)
+      and identical(state.sellouts, old state.sellouts)
+  } else if (old state).sellouts.row(item) is some(Sellout { wave, at })
+      and now - at < pause
+      and at - now < pause {
+    state.history(item.0)
+        == (old state).history(item.0).after_sellout_sale(wave.notices, wave.sales, wave.per_sale)
+      and state.sellouts.row(item)?.wave.sales == wave.sales + 1
+      and state.sellouts.row(item)?.at == at
+  } else {
+    state.history(item.0) == (old state).history(item.0).after_late_sale()
+  }
+
   if state.notices.get(notice_key(shopper, item))?.ticket is none { return }
   if state.waves.update(item, wave => { wave.sales += 1 }) { return }
 
