@@ -128,16 +128,19 @@ pub fn standing_notice(state: State, shopper: Name, item: Item, own: [(Place, Wa
   notice = try state.notices.get(notice_key(shopper, item))
   offer = try state.offers.get(item)
   if notice.restock != offer.restock { return none }
-  for (place, watch) in own {
-    if place.0 == item.0
-        and watch.wish.is_met_by(item, offer.price)
-        and watch.shopper == shopper
-        and state.watches.get(place) == watch {
-      return notice
-    }
-  }
 
-  none
+  // The notice's own watch nearly always meets it, and matching all the others can be slow.
+  is_met = own.any(row => row.0.1 == notice.ticket and meets(state, shopper, item, offer, row))
+    or own.any(row => meets(state, shopper, item, offer, row))
+  if is_met { notice } else { none }
+}
+
+fn meets(state: State, shopper: Name, item: Item, offer: Offer, row: (Place, Watch)) -> Bool {
+  (place, watch) = row
+  place.0 == item.0
+    and watch.wish.is_met_by(item, offer.price)
+    and watch.shopper == shopper
+    and state.watches.get(place) == watch
 }
 
 spec fn is_back_in(

@@ -35,5 +35,5 @@ pub fn Wish.accepts(self, item: Item) -> Bool {
 pub fn Wish.is_met_by(self, item: Item, price: Price) -> Bool {
   claim result == (@accepts(item) and not (price > @max_price))
 
-  @accepts(item) and price <= @max_price
+  price <= @max_price and @accepts(item)
 }
