@@ -10,6 +10,7 @@ import ./waves
 // Whatever asks for a review within one tick shares a single pass over the item's line.
 const tick = 100ms
 const retry_delay = 2s
+const sweeps_per_tick = 20
 
 // After a restart, apps get `warm_up` to reconnect, or the waves would go to the quickest.
 pub fn run(warm_up: Duration, pause: waves.Pause) {
@@ -31,18 +32,21 @@ pub fn run(warm_up: Duration, pause: waves.Pause) {
   }
 }
 
+fn has_leftovers(pause: waves.Pause) -> Bool {
+  state = database.state()
+  state.to_sweep.size() > 0 or not waves.old_sellouts(state, Clock.now(), pause).is_empty()
+}
+
 // This comes before the waves, which may be waiting for the memory that it frees.
 fn sweep(pause: waves.Pause) {
-  if database.state().to_sweep.size() == 0
-      and waves.old_sellouts(database.state(), Clock.now(), pause).is_empty() {
-    return
+  for _ in 0..sweeps_per_tick {
+    if not has_leftovers(pause) { return }
+    database.change(rules.no_caller(), (state, tx) => {
+      tx.allow_when_full()
+      notices.sweep(edit state)
+      waves.remove_old_sellouts(edit state, tx.now, pause)
+    })
   }
-
-  database.change(rules.no_caller(), (state, tx) => {
-    tx.allow_when_full()
-    notices.sweep(edit state)
-    waves.remove_old_sellouts(edit state, tx.now, pause)
-  })
 }
 
 // Goes through a fixed list, so that items which keep asking for a review can't starve the rest.

@@ -3,7 +3,7 @@
 // for it, so that a late purchase still counts.
 import ./catalog { Item, Name }
 import ./line
-import ./state { batch_size, item_of, Notice, NoticeKey, only_affects, Place, State, Ticket, Watch }
+import ./state { item_of, Notice, NoticeKey, only_affects, Place, State, sweep_size, Ticket, Watch }
 import ./watches { are_all_of }
 import ./wave_rules { has_heard, keeps_notices }
 
@@ -168,9 +168,9 @@ pub fn sweep(edit state: State) {
   }
 
   var rows = 0
-  for restock in state.to_sweep.all().limit(batch_size).keys() {
-    if rows >= batch_size { return }
-    keys = state.notices.all_with_key(it => it.unwatched, restock).limit(batch_size).keys()
+  for restock in state.to_sweep.all().limit(sweep_size).keys() {
+    if rows >= sweep_size { return }
+    keys = state.notices.all_with_key(it => it.unwatched, restock).limit(sweep_size).keys()
     for key in keys {
       if line.given_notice(state, key.0, item_of(key)) is none { state.notices.remove(key) }
     }

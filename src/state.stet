@@ -99,8 +99,9 @@ pub State is store.Tables
 
 pub const database = saved_state.Database<State>.new()
 
-// Other writers wait for a change, so one is kept to about this many rows.
-pub const batch_size = 10_000
+// How many old rows one change removes. The store refuses a large change when memory is full, which
+// is when that's needed most.
+pub const sweep_size = 200
 
 pub fn State.new() -> State { State {} }
 

@@ -2,7 +2,7 @@
 import ./catalog { Item, Name }
 import ./estimate
 import ./line
-import ./state { batch_size, notice_key, Notice, NoticeKey, Offer, Sellout, State, Wave }
+import ./state { notice_key, Notice, NoticeKey, Offer, Sellout, State, sweep_size, Wave }
 import ./wave_rules {
   audience, counts_news, counts_notices, current_wave, forgets_nobody, has_no_strays, is_due,
   is_fair, is_paused, is_review, is_told, is_untouched, keeps_notices, notice_of, stops_at_size,
@@ -11,6 +11,9 @@ import ./wave_rules {
 
 // How long a wave has to buy before the next is sent.
 pub type Pause = Duration where it > 0s
+
+// Other writers wait for a change, so one is kept to about this many rows.
+const batch_size = 10_000
 
 spec fn needs_review(state: State, item: Item, now: Moment, pause: Pause) -> Bool {
   state.to_review.row(item) is not none
@@ -245,8 +248,8 @@ pub fn end_by_sellout(edit state: State, item: Item, now: Moment) {
 
 // Returns a batch of the items whose sold-out wave takes no more sales.
 pub fn old_sellouts(state: State, now: Moment, pause: Pause) -> List<Item> {
-  state.sellouts.all_by(it => it.at).through(now - pause).limit(batch_size).keys()
-    + state.sellouts.all_by(it => it.at).from(now + pause).limit(batch_size).keys()
+  state.sellouts.all_by(it => it.at).through(now - pause).limit(sweep_size).keys()
+    + state.sellouts.all_by(it => it.at).from(now + pause).limit(sweep_size).keys()
 }
 
 pub fn remove_old_sellouts(edit state: State, now: Moment, pause: Pause) {

@@ -170,9 +170,9 @@ test "a batch ends after a long line, and the items that it left are still due" 
 }
 
 test "a sellout's unwatched notices are removed in batches, and a later restock's are kept" {
-  count = batch_size + 3
+  count = sweep_size + 3
   var state = line_of(count)
-  for _ in 0..2 { _ = restock(edit state, red, batch_size) }
+  _ = restock(edit state, red, count)
   for ticket in 1..=count { watches.cancel(edit state, "s{ticket}", ticket) }
   _ = restock(edit state, red, 0)
 

@@ -1,6 +1,8 @@
 #!/usr/bin/env python3
 """Runs the built broker with little memory, which some shoppers then try to fill."""
+import contextlib
 import os
+import shutil
 import time
 
 from crowd import shop, shopper, start
@@ -19,36 +21,76 @@ def fill(hoarders):
     return reply
 
 
+def test_full_of_watches():
+    seller = shop()
+    crowd = [shopper(f"s{n}") for n in range(200)]
+    for app in crowd:
+        assert app.ask("WATCH coat * * 5000").startswith("OK ")
+
+    hoarders = [shopper(f"h{n}") for n in range(100)]
+    assert fill(hoarders) == "ERR full"
+
+    for color in range(100):
+        assert seller.ask(f"STOCK coat M {color} 200 4500") == "OK"
+    for app in crowd:
+        assert sorted(int(app.line().split()[4]) for _ in range(100)) == list(range(100))
+
+    newcomer = shopper("newcomer")
+    for client, request, reply in [
+        (newcomer, "WATCH coat * * 5000", "ERR full"),
+        (newcomer, "LIST", "OK 0"),
+        (crowd[0], "WATCH coat * * 5000", "OK 1"),
+        (crowd[0], "UNWATCH 1", "OK"),
+        (seller, "STOCK cap M red 2 900", "OK"),
+        (seller, "SOLD s1 coat M 0 199", "OK"),
+        (seller, "STATUS coat M 0", "OK stock=199 wave=200 per_sale=5.0"),
+    ]:
+        assert client.ask(request) == reply, request
+
+
+def test_full_of_notices():
+    """The notices of ended watches fill the memory, and selling out gives it back."""
+    seller, newcomer = shop(), shopper("newcomer")
+    product = "p" * 64
+    items = [f"{product} {'s' * 64} {color:064}" for color in range(200)]
+    tickets = {}
+    for n in range(1000):
+        name = f"{n:064}"
+        tickets[name] = shopper(name).ask(f"WATCH {product} * * 1").removeprefix("OK ")
+    for item in items:
+        assert seller.ask(f"STOCK {item} 1000 1") == "OK"
+
+    # They connect a few at a time, until waves wait for memory or a connection is dropped for it.
+    with contextlib.suppress(TimeoutError, ConnectionResetError):
+        while True:
+            group = [tickets.popitem() for _ in range(10)]
+            apps = [shopper(name) for name, _ in group]
+            for app, (_, ticket) in zip(apps, group):
+                app.socket.settimeout(10)
+                assert all(app.line().startswith("NOTICE ") for _ in items)
+                assert app.ask(f"UNWATCH {ticket}") == "OK"
+    assert newcomer.ask("WATCH hat * * 1") == "ERR full"
+
+    for item in items:
+        assert seller.ask(f"STOCK {item} 0 1") == "OK"
+    deadline = time.monotonic() + 40
+    while newcomer.ask("WATCH hat * * 1") == "ERR full":
+        assert time.monotonic() < deadline, "the memory wasn't given back"
+        time.sleep(0.2)
+    assert seller.ask("STOCK hat M red 1 1") == "OK"
+    assert newcomer.line().endswith(" hat M red 1")
+
+
 def main():
     os.environ["STET_MEMORY"] = "64M"
-    broker = start()
-    try:
-        seller = shop()
-        crowd = [shopper(f"s{n}") for n in range(200)]
-        for app in crowd:
-            assert app.ask("WATCH coat * * 5000").startswith("OK ")
-
-        hoarders = [shopper(f"h{n}") for n in range(100)]
-        assert fill(hoarders) == "ERR full"
-
-        for color in range(100):
-            assert seller.ask(f"STOCK coat M {color} 200 4500") == "OK"
-        for app in crowd:
-            assert sorted(int(app.line().split()[4]) for _ in range(100)) == list(range(100))
-
-        newcomer = shopper("newcomer")
-        for client, request, reply in [
-            (newcomer, "WATCH coat * * 5000", "ERR full"),
-            (newcomer, "LIST", "OK 0"),
-            (crowd[0], "WATCH coat * * 5000", "OK 1"),
-            (crowd[0], "UNWATCH 1", "OK"),
-            (seller, "STOCK cap M red 2 900", "OK"),
-            (seller, "SOLD s1 coat M 0 199", "OK"),
-            (seller, "STATUS coat M 0", "OK stock=199 wave=200 per_sale=5.0"),
-        ]:
-            assert client.ask(request) == reply, request
-    finally:
-        broker.kill()
+    for test in [test_full_of_watches, test_full_of_notices]:
+        broker = start()
+        try:
+            test()
+        finally:
+            broker.kill()
+            broker.wait()
+        shutil.rmtree("data")
 
 
 if __name__ == "__main__":
