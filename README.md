@@ -47,7 +47,7 @@ The shop must send one item's `STOCK` and `SOLD` in order, and finish any repeat
 | `UNWATCH ticket` | Leaves the line |
 | `LIST` | Replies `OK n`, and then n lines of `WATCH ticket product sizes colors max_price` |
 
-Between replies, an app is sent `NOTICE id product size color price`. Each new connection is sent the shopper's notices that are still true, so use the id to skip a repeat. A notice doesn't reserve anything.
+Between replies, an app is sent `NOTICE id product size color price`. A shopper is given one notice of an item for as long as it stays in stock, unless they buy it and watch again. The notice *stands* whenever a watch of theirs accepts the item at its current price. Each connection is sent the standing notices that it hasn't had, so use the id to skip a repeat. A notice doesn't reserve anything.
 
 A reply is `OK …`, or `ERR` and one of these words. A write is on disk before its `OK`.
 
@@ -62,34 +62,37 @@ A wave holds the item's stock times the product's notices per sale, rounded up. 
 
 ## What one account can cost the others
 An account's pace isn't limited, so limit it in your proxy if you need to.
-- With 100 watches of a product that has 1,000 variants in stock, one account can delay the shop's writes by most of a second by reconnecting.
+- With 100 watches of a product that has 1,000 variants in stock, one account can delay the shop's writes by most of a second by reconnecting. With the longest lists and 32 connections it's up to 5 seconds, or about 2 by watching anew, and it can do that again and again.
+- By watching each product in turn, it can take one place in one wave of every item in each restock, and add that one notice to the estimate. Those notices take memory until their items sell out.
 - Some 400 accounts can use up the room for watches in 1 GB, and then nobody can add one.
 
 ## What's proved
-The proofs take the store library's word for how its tables work, and are about calls that don't panic. They don't say that a change gets saved, and waves wait while the disk or the memory is full. Here a shopper is *connected* until the broker learns that their last connection has ended. They are *waiting* for an item if they are connected, have a watch that accepts it at its price, and have no notice of it that stands.
+The proofs take the store library's word for how its tables work, and are about calls that don't panic. They don't say that a change gets saved, and waves wait while the disk or the memory is full. Here a shopper is *connected* until the broker learns that their last connection has ended. They are *waiting* for an item if they are connected, have a watch that accepts it at its price, and haven't been given a notice of it since it came into stock or they last bought it.
 
 - **Nobody is passed over.** Only those who are waiting are given a notice, and when anyone is, so is everyone waiting with an earlier ticket. A watch joins at the back of its line and is never edited, which is also checked as each change is saved.
+- **A shopper counts once.** While an item stays in stock, a shopper's notice of it keeps its id, so they aren't waiting and no wave counts them again. Ending a watch or buying another variant doesn't remove it. Buying that item does, along with their places in its line.
+- **Notices don't pile up.** Every notice is for a watch that accepts its size and color, or is of the item's current restock, or is marked to be removed. That's proved from empty data onward. That the background task removes those, and the waves that sold out a pause ago, is only tested.
 - **A wave stops at its size.** It counts exactly the shoppers that it tells, and never grows past the stock times its estimate, rounded up. That estimate is the product's when the wave began, from 1 to 50.
 - **The pause is kept.** Once a wave is full, nobody else is told about its item until the clock is a whole pause from its last notice, unless the stock rises, or sells out and comes back. That `--pause` and `--warm-up` take effect is only tested.
 - **A wave is filled.** When an item is looked at, shoppers are told until its wave is full or nobody is waiting. A look may stop early only after 10,000 notices, and the item then stays due.
 - **Nobody is forgotten.** Whenever someone is waiting for an item, and no full wave's pause is running, the item is on the list of those that are due. That the background task works through that list every 100 ms is only tested.
-- **Notices are true.** A notice stands exactly when its item has stayed in stock since it was given, and its watch still exists and accepts the item's size, color and current price. A notice's line is made if and only if it stands, and a connection's list to send has just the standing notices whose ids it hasn't had. Whenever a notice comes to stand, its shopper's connections are signaled. That they act on the signal, that each id is new, and that the line is written promptly and made just before, are only tested. One that's already on the network can't be called back.
+- **Notices are true.** A notice stands exactly when its item has stayed in stock since it was given, and a watch of its shopper's accepts the item's size, color and current price. A connection's list to send has just the standing notices whose ids it hasn't had. A notice's line is made only if it stands, and always if it stands for a watch that the shopper had when that list was made. Whenever a notice comes to stand for a watch, its shopper's connections are signaled. That they act on the signal, that each id is new, and that the line is written promptly and made just before, are only tested. One that's already on the network can't be called back.
 - **A purchase ends the watch.** It ends each of the buyer's watches that accepts the item, and no others. It never raises the stock.
 - **Shoppers don't disturb each other.** `WATCH`, `UNWATCH` and a connection that opens or closes change nobody else's watches, notices or connections, and no stock, wave or estimate. Connecting and disconnecting leave the shopper's own watches and notices alone too. That a connection's start and end are both recorded is only tested.
 - **Watches are their owner's.** `WATCH` saves the terms that it's given, unless a quota is reached or memory is short, and adds nothing for a repeat. It and `UNWATCH` act for the shopper who signed in, and `LIST` lists nobody else's watches. Someone else's ticket is refused just as one that doesn't exist. Only a connection whose shop token was accepted can send `STOCK` or `SOLD`. Checking a shopper's signature, and that replies give away nothing more about others' watches, are only tested.
-- **What the estimate learns from.** A purchase that leaves stock counts toward the item's wave just if the buyer had been told about that item, for a watch that they still had. When a pause ends, or `STOCK` sells an item out, the wave's counts go to the product's history. The estimate's arithmetic, and counting a sale that sells an item out or is reported late, are only tested.
+- **What the estimate learns from.** A purchase that leaves stock counts toward the item's wave just if the buyer had been told about that item, and the notice was for a watch that they still had. When a pause ends, or `STOCK` sells an item out, the wave's counts go to the product's history, and fade the earlier ones as described above. A sold-out wave adds at most half of its notices, and nothing without a sale. While that wave is kept, a counted sale less than a pause after the sellout joins it, and a later one counts by itself. It isn't kept once the item is back. Adding a sale to it just after the sellout gives exactly the history that one more sale before would have. That the wave is kept for the whole pause, that whole runs of reports agree in either order, and the rest of the estimate's arithmetic, are only tested.
 
-Some of these are proved for every change to the data, including any that's added later: who may be told and in what order, a wave's limit, that nothing but a look at an item or a sellout ends its wave, that nobody is forgotten, and that connections are signaled. The rest are proved of the functions that do the job today.
+Some of these are proved for every change to the data, including any that's added later: who may be told and in what order, that no notice is replaced while its item stays in stock, that notices don't pile up, a wave's limit, that nothing but a look at an item or a sellout ends its wave, that nobody is forgotten, and that connections are signaled. The rest are proved of the functions that do the job today.
 
 ## What's only tested
 Beside those named above, parsing, the wording of replies, that no wave goes out during a shutdown, and recovery from crashes and a bad disk are only tested.
 - src/model.tests is a plain model of the broker, with its own estimate. src/agreement.tests runs both on random events, which include lists of sizes and colors, second connections and restarts. It compares their state, and what the real `main` sends on each connection.
-- The estimate is tried against simulated buyers.
+- The estimate is tried against simulated buyers, and with a sellout at every place among its sales.
 - test/crowd.py runs the built broker with 3,000 connected shoppers, and checks that sales and sign-ins stay cheap.
-- test/full_memory.py checks that waves and sign-ins go on after shoppers have added all the watches that they can.
+- test/full_memory.py checks that waves and sign-ins go on after shoppers have added all the watches that they can, and that selling out gives back the memory that ended watches' notices had filled.
 
 ## The code
-- **main, talk, shop, shopper, reply** and **protocol** start the server and handle connections. **dispatch** is the background task that sends waves.
-- **stock, watches, sessions, line** and **waves** are the rules, as functions on the tables in **state**. Nothing in them waits.
+- **main, talk, shop, shopper, reply** and **protocol** start the server and handle connections. **dispatch** is the background task that sends waves and clears up after sellouts.
+- **stock, watches, notices, sessions, line** and **waves** are the rules, as functions on the tables in **state**. Nothing in them waits.
 - **wave_rules** defines the terms that the claims about waves use. None of it runs.
 - **catalog, wish** and **estimate** are the plain values that those use.

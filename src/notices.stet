@@ -172,6 +172,7 @@ pub fn sweep(edit state: State) {
     if rows >= sweep_size { return }
     keys = state.notices.all_with_key(it => it.unwatched, restock).limit(sweep_size).keys()
     for key in keys {
+      // A restock's number is never reused, but this way the rules hold whatever was saved.
       if line.given_notice(state, key.0, item_of(key)) is none { state.notices.remove(key) }
     }
 
