@@ -1,17 +1,19 @@
 # Notes
 
 ## Open questions about the spec
-- **Should a purchase count toward the estimate if the buyer was told, but has since ended their watch?** Taken as no, as it has always been, though the broker now remembers their notice. So an app that sends `UNWATCH` before the shop sends `SOLD` makes the estimate read high. The alternative is to count it, and keep such notices for a pause after the sellout.
+None.
 
 ## Rules that must always hold
 1. While I'm connected, nobody who asked after me is given a new notice of an item before I've had mine.
 2. I'm sent a notice only while the item is in stock, and a watch of mine accepts its size, its color and its current price.
 3. Once I buy any variant that my watch accepts, that watch is over for all of them.
-4. A few items never summon a crowd: a wave is no larger than the stock times the notices that one sale takes, and the next doesn't start until the pause is over.
+4. A few items never summon a crowd: however shoppers pass, a wave's count is no larger than the stock times the notices that one sale takes, and the next doesn't start until the pause is over.
 5. If stock is left after the pause, a whole wave of the next people in line are told, or all of them if there are fewer.
 6. I don't lose my place in line, or a notice that still stands, to a dropped connection or a restart.
-7. Only the shop can publish stock and purchases, and only I can see or change my watches.
+7. Only the shop can publish stock and purchases, and only I can see or change my watches, or answer for them and my notices.
 8. Whatever I do with my watches, I count once toward an item's waves and estimate, until it sells out or I buy it.
+9. Unless I end it or buy, I lose a watch only after three unanswered turns and a question that stayed open for its whole time, and never while I'm away.
+10. My pass frees one place at most, and only in the wave that told me.
 
 ## Other rules
 - Being told once in a restock is not being passed over. Once the item has sold out and come back, the shopper's watch has its turn again.
@@ -19,12 +21,17 @@
 - Each variant has its own waves, so a shopper who accepts red and blue is told about both.
 - Tickets and notice ids count up across all shoppers, so their gaps may show how busy the broker is.
 - A watch can't be edited. Different terms make another watch at the back of the line, and the first keeps its place. A shopper with several matching watches is told once, at the oldest one's turn.
-- A notice stands, with the same id, whenever any watch of its shopper's accepts the item at its current price, until it sells out. Standing again takes no room in a wave, doesn't lengthen the pause, adds nothing to the estimate, and passes nobody over.
+- A notice stands, with the same id, whenever any watch of its shopper's accepts the item at its current price, until it sells out or is passed. Standing again takes no room in a wave, doesn't lengthen the pause, adds nothing to the estimate, and passes nobody over.
 - A shopper who buys an item and watches it again queues for a new notice like a newcomer. Their notices of the other variants just stand again.
-- A watch lasts until a purchase or `UNWATCH`. Ignoring a notice, or being away, doesn't cost its place.
+- A notice can be passed while it doesn't stand, as when its price has risen or its watch has ended.
+- A wave has ended once its pause is over, even if the next hasn't gone out yet, as during the warm-up. A pass then makes no room.
+- Buying after passing adds the sale, and doesn't put the notice back in its wave's count.
+- The first new notice after an answer is a turn, however soon it comes.
+- A question's time runs while its shopper is away, and while the broker is down. Watches lapse during the warm-up too, but not during a shutdown.
 - A wave that isn't full stays open for whoever connects or starts watching. More stock widens it at once, but its notices so far all count against the new stock. So if a wave was sent for ten, and nine sell and are replaced, the next shoppers wait out the pause. Its pause counts from its last notice.
-- The pause goes by the machine's date. Setting that forward shortens it, and setting it back to a whole pause before a wave's last notice ends that wave.
-- A purchase counts toward the estimate if the buyer was told about that variant, even in an earlier restock, and has a watch that accepts its size and color. Once the item has sold out, a notice is forgotten as soon as its shopper has no such watch.
+- The pause goes by the machine's date. Setting that forward shortens it, and setting it back to a whole pause before a wave's last notice ends that wave. The pause between a watch's turns works the same way.
+- A question's time and a shopper's time connected go by that date too. Setting it forward shortens them, and setting it back only delays a lapse.
+- A purchase counts toward the estimate if the buyer was told about that variant, even in an earlier restock, and has a watch that accepts its size and color. One that has ended or lapsed won't do. Once the item has sold out, a notice is forgotten as soon as its shopper has no such watch.
 - A counted sale that's reported less than one pause after the sellout, and before the item is back, is part of the wave that sold out, also across a restart. If nothing else happened to the product in between, the estimate is what `SOLD` first would give. Otherwise its share is added when it's reported. Repeating `STOCK … 0` doesn't extend that time.
 - A counted sale that belongs to no wave adds one sale to the estimate, and no notices.
 - An item that sells out and comes back starts a new wave at once, from the front of the line.
