@@ -175,3 +175,19 @@ test "whatever fails, a sale that's repeated after its sellout joins the wave on
     expect status("coat M red", "per_sale") == "3.8"
   })
 }
+
+test "whatever fails, a pass that's repeated frees one place" {
+  scene.with_broker_pausing(10h, () => {
+    for shopper in shoppers[..2] { join(shopper, "coat * * 5000") }
+    publish("STOCK coat M red 1 4500")
+    expect told(["a"]) == "a"
+    reply = simulate(() => send("a", "PASS 1"))
+
+    restart()
+    was_saved = scene.reconnect("a") == "OK"
+    expect was_saved or reply != "OK"
+    expect status("coat M red", "wave") == if was_saved { "1" } else { "2" }
+    expect send("a", "PASS 1") == "OK"
+    expect status("coat M red", "wave") == "1"
+  })
+}

@@ -18,10 +18,11 @@ pub spec fn wants(state: State, shopper: Name, item: Item, ticket: Ticket) -> Bo
     and watch.wish.accepts(item)
 }
 
-// Whether the shopper has a notice of this very restock, and this watch of theirs accepts the item
-// at today's price.
+// Whether the shopper has a notice of this very restock that they haven't passed, and this watch of
+// theirs accepts the item at today's price.
 pub spec fn stands_for(state: State, shopper: Name, item: Item, ticket: Ticket) -> Bool {
   given_id(state, shopper, item) is not none
+    and state.notices.row((shopper, item.0, item.1, item.2))?.is_passed == false
     and wants(state, shopper, item, ticket)
     and state.offers.row(item) is some(offer)
     and state.watches.row((item.0, ticket)) is some(watch)
@@ -127,7 +128,7 @@ pub fn standing_notice(state: State, shopper: Name, item: Item, own: [(Place, Wa
 
   notice = try state.notices.get(notice_key(shopper, item))
   offer = try state.offers.get(item)
-  if notice.restock != offer.restock { return none }
+  if notice.restock != offer.restock or notice.is_passed { return none }
 
   // The notice's own watch nearly always meets it, and matching all the others can be slow.
   is_met = own.any(row => row.0.1 == notice.ticket and meets(state, shopper, item, offer, row))
@@ -181,7 +182,7 @@ pub fn priced_back_in(state: State, item: Item, price: Price, old_price: Price) 
     if watch.wish.max_price < old_price
         and state.sessions.has(watch.shopper)
         and watch.wish.is_met_by(item, price)
-        and given_notice(state, watch.shopper, item) is not none {
+        and given_notice(state, watch.shopper, item)?.is_passed == false {
       shoppers.push(watch.shopper)
     }
   }

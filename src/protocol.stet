@@ -15,7 +15,11 @@ pub type ShopRequest =
   | sold(shopper: Name, item: Item, left: Quantity)
   | status(item: Item)
 
-pub type ShopperRequest = watch(product: Name, wish: Wish) | unwatch(ticket: Ticket) | list
+pub type ShopperRequest =
+  | watch(product: Name, wish: Wish)
+  | unwatch(ticket: Ticket)
+  | list
+  | pass(id: Int)
 
 // ## Requests
 
@@ -48,6 +52,7 @@ pub fn parse_shopper_request(line: [u8]) -> ShopperRequest {
     })
     ["UNWATCH", ticket] => :unwatch(parse_number(ticket))
     ["LIST"] => :list
+    ["PASS", id] => :pass(parse_number(id))
     else => fail Rejection.unknown
   }
 }

@@ -10,6 +10,8 @@ const shopper_key = "the-key-that-signs-shoppers"
 pub const warm_up = 10s  // main's default
 pub const pause = 5m     // longer than the minute that a simulation gives the broker to recover
 
+pub const coat = "coat M red"
+
 pub fn with_broker(scene: fn()) { with_broker_pausing(pause, scene) }
 
 pub fn with_broker_pausing(length: Duration, scene: fn()) {
@@ -64,8 +66,17 @@ pub fn status(item: Str, field: Str) -> Text {
 
 pub fn signature(shopper: Str) -> Text { codec.hex(sha256.hmac(shopper_key, shopper).to_send()) }
 
+pub fn connect(connection: Str, shopper: Str) -> Text {
+  send(connection, "SHOPPER {shopper} {signature(shopper)}")
+}
+
 // Opens a connection with the shopper's name, and returns what it's sent.
-pub fn sign_in(shopper: Str) -> Text { send(shopper, "SHOPPER {shopper} {signature(shopper)}") }
+pub fn sign_in(shopper: Str) -> Text { connect(shopper, shopper) }
+
+pub fn reconnect(shopper: Str) -> Text {
+  close(shopper)
+  sign_in(shopper)
+}
 
 pub fn join(shopper: Str, terms: Str) {
   expect sign_in(shopper) == "OK"
@@ -76,6 +87,13 @@ pub fn join(shopper: Str, terms: Str) {
 pub fn join_crowd(count: Size, terms: fn(Int) -> Text) -> List<Text> {
   crowd = List.filled_by(count, at => "s{at}")
   for at, shopper in crowd { join(shopper, terms(at)) }
+  crowd
+}
+
+// Has s1, s2 and so on watch the coat, so that each has their own number as a ticket.
+pub fn line_up(count: Size) -> List<Text> {
+  crowd = List.filled_by(count, at => "s{at + 1}")
+  for shopper in crowd { join(shopper, "{coat} 5000") }
   crowd
 }
 

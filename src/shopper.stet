@@ -6,6 +6,7 @@ import serving
 import tasks
 import server/listener
 import server/rules
+import ./answers
 import ./catalog { Item, Name }
 import ./line
 import ./protocol
@@ -13,6 +14,7 @@ import ./reply
 import ./sessions
 import ./state { database, item_of, notice_key, Place, SessionId, State, Watch }
 import ./watches
+import ./waves { Pause }
 
 // The store refuses waves once 75% of memory is in use, so new watches stop well short of that.
 const watch_memory_percent = 50
@@ -23,10 +25,11 @@ unique type Session { shopper: Name, id: SessionId } cleanup leave(shopper, id)
 // The id of the latest notice of each item that one connection has been sent.
 type Sent = Map<Item, Int>
 
-pub fn serve(edit connection: listener.Connection, shopper: Name) {
+pub fn serve(edit connection: listener.Connection, shopper: Name, pause: Pause) {
   // A connection acts only for the shopper who signed in on it, and is shown only what's theirs.
   claim before watches.start(shopper: who) { who == shopper }
   claim before watches.cancel(shopper: who) { who == shopper }
+  claim before answers.pass(shopper: who, pause: used) { who == shopper and used == pause }
   claim before notice_to_send(shopper: who) { who == shopper }
   claim before protocol.watch_list(rows) {
     every (_, watch) in rows { watch.shopper == shopper }
@@ -58,7 +61,7 @@ pub fn serve(edit connection: listener.Connection, shopper: Name) {
     connection.mark_idle()
     request =
       connection.read_line_or(protocol.max_line_size, news.key, () => news.is_due()) else continue
-    if not reply.send(edit connection, () => respond(shopper, request)) { return }
+    if not reply.send(edit connection, () => respond(shopper, request, pause)) { return }
   }
 }
 
@@ -184,7 +187,7 @@ fn notice_to_send(state: State, shopper: Name, item: Item, own: [(Place, Watch)]
   (notice.id, protocol.notice_line(notice.id, item, offer.price))
 }
 
-fn respond(shopper: Name, request: [u8]) -> Text {
+fn respond(shopper: Name, request: [u8], pause: Pause) -> Text {
   match protocol.parse_shopper_request(request) {
     :watch(product, wish) => {
       has_memory = not serving.lasts_past(watch_memory_percent, 0)
@@ -198,5 +201,10 @@ fn respond(shopper: Name, request: [u8]) -> Text {
       "OK"
     })
     :list => protocol.watch_list(watches.of_shopper(database.state(), shopper))
+    :pass(id) => database.change(rules.no_caller(), (state, tx) => {
+      tx.allow_when_full()
+      answers.pass(edit state, shopper, id, tx.now, pause)
+      "OK"
+    })
   }
 }

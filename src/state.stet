@@ -25,8 +25,8 @@ pub WatchIndexes is store.Indexes<Place, Watch> {
 
 // A shopper's latest notice of an item. It's saved so that it can be sent again, and so that they
 // get no other in the same restock. `ticket` is the watch whose turn it was. When that ends, it's
-// another of theirs that accepts the size and color, or none.
-pub data Notice { id: Int, restock: Int, ticket: Ticket? }
+// another of theirs that accepts the size and color, or none. `is_passed` is set by their PASS.
+pub data Notice { id: Int, restock: Int, ticket: Ticket?, is_passed: Bool = false }
 
 // `unwatched` finds the notices that have no ticket, by their restock.
 pub data NoticeIndexes { unwatched: store.Index<Int> }
@@ -46,7 +46,16 @@ pub fn item_of(key: NoticeKey) -> Item { (key.1, key.2, key.3) }
 
 // An item's current wave, from its first notice until the pause after its last one is over.
 // `per_sale` is the estimate when it began, and `sales` are those to shoppers who had been told.
-pub data Wave { per_sale: PerSale, notices: Size = 0, sales: Size = 0, last_notice_at: Moment }
+pub data Wave {
+  per_sale: PerSale,
+  notices: Size = 0,  // less those that were passed while it ran
+  sales: Size = 0,
+  last_notice_at: Moment,
+
+  // The item's notices from this id on are this wave's. One that was saved before there were passes
+  // has none until its next notice.
+  first_id: Int? = none,
+}
 
 pub data WaveIndexes { last_notice_at: store.Index<Moment> }
 
@@ -135,9 +144,14 @@ pub fn State.next_number(edit self, series: Series) -> Int {
     @last_number(each) == if each == series { result } else { (old self).last_number(each) }
   }
 
-  number = (@last_numbers.get(series.name) else 0) + 1
+  number = @peek_number(series)
   @last_numbers.put(series.name, number)
   number
+}
+
+// Returns what `next_number` will.
+pub fn State.peek_number(self, series: Series) -> Int {
+  (@last_numbers.get(series.name) else 0) + 1
 }
 
 pub fn State.history(self, product: Name) -> History { @histories.get(product) else History {} }

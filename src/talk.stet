@@ -40,7 +40,7 @@ pub fn handle_connection(
   // The shop is served only once its token is accepted, and a shopper only under the name that
   // signed in.
   claim before shop.serve(_, _) { auth_throttle.verify_token_text returned :valid(_) }
-  claim before shopper.serve(_, name) {
+  claim before shopper.serve(_, name, _) {
     any identify(_, _, _) returned client { client == :shopper(name) }
   }
 
@@ -54,7 +54,7 @@ pub fn handle_connection(
   connection.idle_timeout = forever
   match client {
     :shop => shop.serve(edit connection, pause)
-    :shopper(name) => shopper.serve(edit connection, name)
+    :shopper(name) => shopper.serve(edit connection, name, pause)
   }
 }
 

@@ -1,7 +1,7 @@
 // Tests that a shopper counts once in a restock, whatever they do, against the real main.
 import server/scenarios { close, wait }
 import ./scene {
-  join, join_crowd, pause, publish, receive, restart, send, sign_in, signature, status, warm_up,
+  connect, join, join_crowd, pause, publish, receive, restart, send, sign_in, status, warm_up,
   with_broker,
 }
 
@@ -18,10 +18,6 @@ fn watch(connection: Str, terms: Str = "coat M red 5000") -> Text {
 }
 
 fn unwatch(connection: Str, ticket: Int) { expect send(connection, "UNWATCH {ticket}") == "OK" }
-
-fn connect(connection: Str, shopper: Str) -> Text {
-  send(connection, "SHOPPER {shopper} {signature(shopper)}")
-}
 
 test "watching five times earns one notice, and leaves room for the next shopper" {
   with_broker(() => {

@@ -159,8 +159,10 @@ fn review(edit state: State, item: Item, now: Moment, pause: Pause) {
   if turns.is_empty() { return }
   if turns.size == batch_size { state.ask_for_review(item) }
 
+  first_id = wave.first_id else state.peek_number(:notice)
+  notices = wave.notices + turns.size
   give_notices(edit state, item, offer, turns)
-  state.waves.put(item, Wave { ..wave, notices: wave.notices + turns.size, last_notice_at: now })
+  state.waves.put(item, Wave { ..wave, notices, last_notice_at: now, first_id })
 }
 
 fn give_notices(edit state: State, item: Item, offer: Offer, turns: [line.Turn]) {
@@ -203,6 +205,20 @@ spec fn are_given(
       after.notices.row(key) == before.notices.row(key)
         or ((key.1, key.2, key.3) == item and any turn in turns { turn.shopper == key.0 })
     }
+}
+
+// Takes a notice that's been passed out of its wave's count, if that wave is still running.
+pub fn free_place(edit state: State, item: Item, id: Int, now: Moment, pause: Pause) {
+  wave = state.waves.get(item) else return
+  first_id = wave.first_id else return
+  if id < first_id or is_over(wave.last_notice_at, now, pause) { return }
+  state.waves.put(item, Wave { ..wave, notices: wave.notices - 1 })
+
+  // A review may read the whole line, so only ask for one if the wave was just full.
+  if state.offers.get(item) is some(offer)
+      and wave.notices == estimate.wave_size(offer.quantity, wave.per_sale) {
+    state.ask_for_review(item)
+  }
 }
 
 // Counts a purchase toward the estimate, if the buyer had been told about that item and still has a

@@ -1,5 +1,6 @@
 // Tests of who gets a notice, on a plain State.
 import random
+import ./answers
 import ./catalog { Name, Price, Quantity }
 import ./estimate { History }
 import ./notices
@@ -231,6 +232,36 @@ test "a clock that's set back doesn't stall an item" {
   expect restock(edit state, red, 1) == "s1 s2 s3 s4 s5"
   expect told(edit state, after: -1s) == ""
   expect told(edit state, after: -24h) == "s6"
+}
+
+// ## Passes
+
+test "a pass makes room until the pause is over, even if the next wave hasn't gone out" {
+  after = each(pause - 1ms, pause)
+  var state = line_of(5)
+  _ = restock(edit state, red, 1)
+  answers.pass(edit state, "s1", 1, start + after, pause)
+  _ = told(edit state, after: pause)
+  expect state.history("coat").notices == if after < pause { 4_000 } else { 5_000 }
+}
+
+test "in a wave that was saved before there were passes, only newer notices make room" {
+  var state = line_of(4)
+  _ = restock(edit state, red, 1)
+  state.waves.put(red, Wave { per_sale: 50, notices: 4, last_notice_at: start })
+  for shopper in ["s5", "s6", "s7"] { join(edit state, shopper) }
+  for (id, next) in [(1, "s5"), (2, ""), (5, "s6")] {
+    answers.pass(edit state, "s{id}", id, start, pause)
+    expect told(edit state) == next
+  }
+}
+
+test "buying after passing counts as a sale" {
+  var state = line_of(1)
+  _ = restock(edit state, red, 1)
+  answers.pass(edit state, "s1", 1, start, pause)
+  sell(edit state, "s1", red, 0)
+  expect state.history("coat") == History { notices: 0, sales: 1_000 }
 }
 
 // ## The estimate
