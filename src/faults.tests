@@ -191,3 +191,17 @@ test "whatever fails, a pass that's repeated frees one place" {
     expect status("coat M red", "wave") == "1"
   })
 }
+
+test "when memory is full, a shopper can still answer" {
+  (request, greeting) = each(("PASS 4", "OK"), ("KEEP 1", "OK\nNOTICE 4 coat M red 4500"))
+  with_broker(() => {
+    scene.ask_ann()
+    publish("STOCK coat M red 1 4500")
+    expect told(["ann"]) == "ann"
+    runtime.simulate_memory_shortage(true)
+    expect send("ann", request) == "OK"
+
+    runtime.simulate_memory_shortage(false)
+    expect scene.reconnect("ann") == greeting
+  })
+}

@@ -26,7 +26,7 @@ test "a pass makes room for the next in line, and keeps its shopper's place for 
     }
 
     pass(2)
-    for request in ["PASS 1", "PASS 99"] { expect send("s7", request) == "ERR missing" }
+    for request in ["PASS 1", "PASS 99", "KEEP 1"] { expect send("s7", request) == "ERR missing" }
     expect send("s7", "PASS x") == "ERR bad"
     wait(warm_up)
     expect told(crowd) == ""

@@ -20,6 +20,7 @@ pub type ShopperRequest =
   | unwatch(ticket: Ticket)
   | list
   | pass(id: Int)
+  | keep(ticket: Ticket)
 
 // ## Requests
 
@@ -53,6 +54,7 @@ pub fn parse_shopper_request(line: [u8]) -> ShopperRequest {
     ["UNWATCH", ticket] => :unwatch(parse_number(ticket))
     ["LIST"] => :list
     ["PASS", id] => :pass(parse_number(id))
+    ["KEEP", ticket] => :keep(parse_number(ticket))
     else => fail Rejection.unknown
   }
 }
@@ -84,6 +86,8 @@ pub fn notice_line(id: Int, item: Item, price: Price) -> Text {
   (product, size, color) = item
   "NOTICE {id} {product} {size} {color} {price}\n"
 }
+
+pub fn question_line(place: Place) -> Text { "CONFIRM {place.1} {place.0}\n" }
 
 pub fn watch_list(rows: [(Place, Watch)]) -> Text {
   var text = "OK {rows.size}"

@@ -106,3 +106,48 @@ pub fn told(shoppers: [Str]) -> Text {
 
   found.join(" ")
 }
+
+// One coat comes in, and sells out as soon as its wave has gone. Returns what each connection is
+// sent, as in "s1: NOTICE 1 coat M red 4500", and leaves out those that get nothing.
+pub fn return_coat(connections: [Str]) -> List<Text> {
+  publish("STOCK {coat} 1 4500")
+  wait(300ms)
+  publish("STOCK {coat} 0 4500")
+  heard(connections)
+}
+
+pub fn heard(connections: [Str]) -> List<Text> {
+  var lines = List<Text>()
+  for name in connections {
+    for line in receive(name).lines() { lines.push("{name}: {line}") }
+  }
+
+  lines
+}
+
+// Moves the date on, which is much quicker than waiting through each tick.
+pub fn skip(time: Duration) {
+  scenarios.move_clock(time)
+  wait(300ms)
+}
+
+// Makes this many returns, each after a pause. Each must tell all of these connections, and only
+// the last may bring anything else, which is returned.
+pub fn give_turns(count: Int, connections: [Str]) -> List<Text> {
+  var others = List<Text>()
+  for _ in 0..count {
+    expect others == []
+    skip(pause)
+    lines = return_coat(connections)
+    others = lines.filter(line => not line.contains("NOTICE"))
+    expect lines.size - others.size == connections.size
+  }
+
+  others
+}
+
+// Ann watches, and ignores three turns.
+pub fn ask_ann() {
+  join("ann", "{coat} 5000")
+  expect give_turns(3, ["ann"]) == ["ann: CONFIRM 1 coat"]
+}

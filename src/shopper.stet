@@ -1,4 +1,4 @@
-// Serves a connection from a shopper's app, which gets notices between its replies.
+// Serves a connection from a shopper's app, which gets notices and questions between its replies.
 //
 // There's no outbox, in which a notice could go stale. Each one is checked against the state just
 // before it's written.
@@ -10,6 +10,7 @@ import ./answers
 import ./catalog { Item, Name }
 import ./line
 import ./protocol
+import ./questions
 import ./reply
 import ./sessions
 import ./state { database, item_of, notice_key, Place, SessionId, State, Watch }
@@ -25,11 +26,15 @@ unique type Session { shopper: Name, id: SessionId } cleanup leave(shopper, id)
 // The id of the latest notice of each item that one connection has been sent.
 type Sent = Map<Item, Int>
 
+// When each question that it has been sent was opened.
+type Asked = Map<Place, Moment>
+
 pub fn serve(edit connection: listener.Connection, shopper: Name, pause: Pause) {
   // A connection acts only for the shopper who signed in on it, and is shown only what's theirs.
   claim before watches.start(shopper: who) { who == shopper }
   claim before watches.cancel(shopper: who) { who == shopper }
   claim before answers.pass(shopper: who, pause: used) { who == shopper and used == pause }
+  claim before answers.keep(shopper: who) { who == shopper }
   claim before notice_to_send(shopper: who) { who == shopper }
   claim before protocol.watch_list(rows) {
     every (_, watch) in rows { watch.shopper == shopper }
@@ -49,10 +54,10 @@ pub fn serve(edit connection: listener.Connection, shopper: Name, pause: Pause) 
 
   if not has_joined { return }
 
-  var sent = Sent(), handled: Int? = none
+  var sent = Sent(), asked = Asked(), handled: Int? = none
   loop {
     count = database.state().news_count(shopper)
-    if handled != count { send_notices(edit connection, shopper, edit sent) }
+    if handled != count { send_news(edit connection, shopper, edit sent, edit asked) }
     handled = count
     news = database.watch(state => state.news_count(shopper) != count) catch _ {
       fail listener.EndReason.aborted
@@ -133,14 +138,28 @@ fn unsent_items(state: State, shopper: Name, own: [(Place, Watch)], sent: Sent) 
   items
 }
 
+fn unsent_questions(state: State, own: [(Place, Watch)], asked: Asked) -> List<Place> {
+  own
+    .map(((place, _)) => place)
+    .filter(place => questions.asked_at(state, place) is some(at) and asked.get(place) != at)
+}
+
 // A watch that starts meanwhile counts as news, so this is then called again.
-fn send_notices(edit connection: listener.Connection, shopper: Name, edit sent: Sent) {
-  (own, items) = {
+fn send_news(
+  edit connection: listener.Connection,
+  shopper: Name,
+  edit sent: Sent,
+  edit asked: Asked,
+) {
+  // Both lists come from one state, so that no question overtakes the notice that opened it.
+  (own, items, places) = {
     state = database.state()
     current = watches.of_shopper(state, shopper)
     forget_ended(edit sent, state, shopper)
+    asked.retain((place, at) => questions.asked_at(state, place) == at)
     unsent = unsent_items(state, shopper, current, sent)
-    (current, unsent)
+    unasked = unsent_questions(state, current, asked)
+    (current, unsent, unasked)
   }
 
   for item in items {
@@ -150,6 +169,14 @@ fn send_notices(edit connection: listener.Connection, shopper: Name, edit sent: 
     connection.send(text)
     connection.flush()
     sent[item] = id
+  }
+
+  for place in places {
+    connection.flush()
+    at = questions.asked_at(database.state(), place) else continue
+    connection.send(protocol.question_line(place))
+    connection.flush()
+    asked[place] = at
   }
 }
 
@@ -204,6 +231,11 @@ fn respond(shopper: Name, request: [u8], pause: Pause) -> Text {
     :pass(id) => database.change(rules.no_caller(), (state, tx) => {
       tx.allow_when_full()
       answers.pass(edit state, shopper, id, tx.now, pause)
+      "OK"
+    })
+    :keep(ticket) => database.change(rules.no_caller(), (state, tx) => {
+      tx.allow_when_full()
+      answers.keep(edit state, shopper, ticket)
       "OK"
     })
   }

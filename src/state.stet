@@ -23,6 +23,10 @@ pub WatchIndexes is store.Indexes<Place, Watch> {
   fn add_keys(edit self, _place: Place, watch: Watch) { @shopper.add(watch.shopper) }
 }
 
+// A watch's unanswered turns, and when the last was counted. Counting stops at the third, so that's
+// also when its question opened.
+pub data Turns { count: Int, last_at: Moment } where 1 <= count <= 3
+
 // A shopper's latest notice of an item. It's saved so that it can be sent again, and so that they
 // get no other in the same restock. `ticket` is the watch whose turn it was. When that ends, it's
 // another of theirs that accepts the size and color, or none. `is_passed` is set by their PASS.
@@ -88,6 +92,9 @@ pub type State {
   pub sellouts: store.Table<Item, Sellout, store.InMemory, SelloutIndexes> = store.Table(),
   pub histories: store.Table<Name, History> = store.Table(),
   last_numbers: store.Table<Text, Int> = store.Table(),
+
+  // A watch has a row here from its first turn until it's answered for, or ends.
+  pub unanswered: store.Table<Place, Turns> = store.Table(),
 
   // The restocks that have sold out, and still have unwatched notices to remove.
   pub to_sweep: store.Table<Int, ()> = store.Table(),

@@ -3,6 +3,7 @@
 import ./catalog { Item, Name }
 import ./line
 import ./notices
+import ./questions
 import ./rejection { Rejection }
 import ./state { notice_key, NoticeKey, only_affects, Place, State, Ticket, Watch }
 import ./wave_rules { forgets_nobody, has_no_strays, is_same_notice, keeps_notices }
@@ -28,6 +29,13 @@ pub fn of_shopper(state: State, shopper: Name) -> List<(Place, Watch)> {
   claim are_all_of(state, shopper, result)
 
   state.watches.all_with_key(it => it.shopper, shopper).to_list()
+}
+
+// Finds one of the shopper's own watches.
+pub fn place_of(state: State, shopper: Name, ticket: Ticket) -> Place {
+  own = of_shopper(state, shopper)
+  (place, _) = own.first_where(((key, _)) => key.1 == ticket) else fail Rejection.missing
+  place
 }
 
 // Puts a watch at the back of a product's line. One that the shopper already has keeps its place,
@@ -114,8 +122,7 @@ pub fn cancel(edit state: State, shopper: Name, ticket: Ticket) {
       or (old state).notices.row(key)?.ticket == ticket
   }
 
-  own = of_shopper(state, shopper)
-  (place, _) = own.first_where(((key, _)) => key.1 == ticket) else fail Rejection.missing
+  place = place_of(state, shopper, ticket)
   end(edit state, shopper, place.0, [place])
 }
 
@@ -160,6 +167,7 @@ fn end(edit state: State, shopper: Name, product: Name, places: [Place]) {
     }
 
     state.watches.remove(place)
+    questions.forget(edit state, place)
   }
 
   notices.hand_over(edit state, shopper, product, places, of_shopper(state, shopper))

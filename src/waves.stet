@@ -2,6 +2,7 @@
 import ./catalog { Item, Name }
 import ./estimate
 import ./line
+import ./questions
 import ./state { notice_key, Notice, NoticeKey, Offer, Sellout, State, sweep_size, Wave }
 import ./wave_rules {
   audience, counts_news, counts_notices, current_wave, forgets_nobody, has_no_strays, is_due,
@@ -45,7 +46,7 @@ pub fn due_items(state: State, now: Moment, pause: Pause) -> List<Item> {
 
 // A pause that seems to begin in the future is over too, or a clock that was wrong could stall an
 // item for years.
-fn is_over(since: Moment, now: Moment, pause: Pause) -> Bool {
+pub fn is_over(since: Moment, now: Moment, pause: Pause) -> Bool {
   now - since >= pause or since - now >= pause
 }
 
@@ -161,11 +162,18 @@ fn review(edit state: State, item: Item, now: Moment, pause: Pause) {
 
   first_id = wave.first_id else state.peek_number(:notice)
   notices = wave.notices + turns.size
-  give_notices(edit state, item, offer, turns)
+  give_notices(edit state, item, offer, turns, now, pause)
   state.waves.put(item, Wave { ..wave, notices, last_notice_at: now, first_id })
 }
 
-fn give_notices(edit state: State, item: Item, offer: Offer, turns: [line.Turn]) {
+fn give_notices(
+  edit state: State,
+  item: Item,
+  offer: Offer,
+  turns: [line.Turn],
+  now: Moment,
+  pause: Pause,
+) {
   proved require state.offers.row(item) == offer and line.are_distinct(turns)
   proved require every turn in turns {
     line.waiter(state, item, offer, turn.ticket) == turn.shopper
@@ -183,6 +191,7 @@ fn give_notices(edit state: State, item: Item, offer: Offer, turns: [line.Turn])
     spec earlier = state
     notice = Notice { id: state.next_number(:notice), restock: offer.restock, ticket: turn.ticket }
     state.notices.put(notice_key(turn.shopper, item), notice)
+    questions.count_turn(edit state, (item.0, turn.ticket), now, pause)
     state.add_news(turn.shopper)
     proof wave_rules.audience_grows(earlier, state, item, turn.shopper)
   }

@@ -1,0 +1,25 @@
+// Counts each watch's unanswered turns. The third opens a question: is it still wanted?
+import ./state { Place, State, Turns }
+import ./waves { is_over, Pause }
+
+const turns_to_ask = 3
+
+// Returns when the watch's question opened, if it has one.
+pub fn asked_at(state: State, place: Place) -> Moment? {
+  turns = try state.unanswered.get(place)
+  if turns.count == turns_to_ask { turns.last_at } else { none }
+}
+
+// Counts a new notice that was given at this place in line.
+pub fn count_turn(edit state: State, place: Place, now: Moment, pause: Pause) {
+  var count = 1
+  if state.unanswered.get(place) is some(turns) {
+    if turns.count == turns_to_ask or not is_over(turns.last_at, now, pause) { return }
+    count += turns.count
+  }
+
+  state.unanswered.put(place, Turns { count, last_at: now })
+}
+
+// Forgets the watch's turns, which closes any question.
+pub fn forget(edit state: State, place: Place) { state.unanswered.remove(place) }
