@@ -29,7 +29,7 @@ fn item_at(at: Int) -> Item { (Name(items[at].0), Name(items[at].1), Name(items[
 
 fn apply(edit state: State, event: Event, now: Moment) -> Text {
   match event {
-    :connect(device) => sessions.open(edit state, device.shopper, device.number)
+    :connect(device) => sessions.open(edit state, device.shopper, device.number, now)
     :hang_up(device) => sessions.close(edit state, device.shopper, device.number)
     :watch(device, terms) => {
       :watch(product, wish) =
@@ -44,7 +44,9 @@ fn apply(edit state: State, event: Event, now: Moment) -> Text {
     :restart(returning) => {
       state.sessions = store.Table()
       state.to_review = store.Table()
-      for device in returning { sessions.open(edit state, device.shopper, device.number) }
+      for device in returning {
+        sessions.open(edit state, device.shopper, device.number, now)
+      }
     }
   }
 

@@ -19,7 +19,7 @@ test "a delivery of six variants is one turn, and a pass starts the count again"
 
       if delivery == 3 { expect send("ann", "PASS 15") == "OK" }
       for size in 0..6 { publish("STOCK coat {size} red 0 4500") }
-      skip(pause)
+      skip(if delivery == 3 { scene.lapse_after } else { pause })
     }
   })
 }

@@ -1,8 +1,9 @@
-// The background task that sends waves, and clears up after sellouts. No other code gives out a
-// notice.
+// The background task that sends waves, ends the watches that lapse and clears up after sellouts.
+// No other code gives out a notice.
 import tasks
 import server/listener
 import server/rules
+import ./lapses { LapseAfter }
 import ./notices
 import ./state { database }
 import ./waves
@@ -13,20 +14,27 @@ const retry_delay = 2s
 const sweeps_per_tick = 20
 
 // After a restart, apps get `warm_up` to reconnect, or the waves would go to the quickest.
-pub fn run(warm_up: Duration, pause: waves.Pause) {
+// Lapses don't wait for that.
+pub fn run(warm_up: Duration, pause: waves.Pause, lapse_after: LapseAfter) {
   claim before waves.review_batch(pause: used) { used == pause }
   claim before waves.due_items(pause: used) { used == pause }
   claim before waves.remove_old_sellouts(pause: used) { used == pause }
+  claim before lapses.check_batch(pause: used, lapse_after: time) {
+    used == pause and time == lapse_after
+  }
 
-  var delay = warm_up
+  started = Clock.monotonic()
+  var delay = min(warm_up, tick)
   while tasks.sleep(delay) is :woke {
     delay = tick
+    is_warm = Clock.monotonic() - started >= warm_up
     {
-      sweep(pause)
-      review_all(pause)
+      if is_warm { sweep(pause) }
+      lapse(pause, lapse_after)
+      if is_warm { review_all(pause) }
     } catch e {
       if tasks.is_canceled() { return }
-      Log.line("can't save a wave: {e}")
+      Log.line("can't save a wave or a lapse: {e}")
       delay = retry_delay
     }
   }
@@ -45,6 +53,19 @@ fn sweep(pause: waves.Pause) {
       tx.allow_when_full()
       notices.sweep(edit state)
       waves.remove_old_sellouts(edit state, tx.now, pause)
+    })
+  }
+}
+
+// This comes before the waves, so that they don't spend a place on a watch whose time is up.
+fn lapse(pause: waves.Pause, lapse_after: LapseAfter) {
+  for _ in 0..sweeps_per_tick {
+    now = Clock.now()
+    places = lapses.due_places(database.state(), now)
+    if places.is_empty() or listener.is_stopping() { return }
+    database.change(rules.no_caller(), (state, tx) => {
+      tx.allow_when_full()
+      lapses.check_batch(edit state, places, now, pause, lapse_after)
     })
   }
 }

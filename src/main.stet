@@ -1,4 +1,5 @@
 // broker --listen HOST:PORT [--data DIR] [--pause DURATION] [--warm-up DURATION]
+//        [--lapse-after DURATION]
 //
 // Tells waiting shoppers about restocks, in waves that are sized to the stock. README.md describes
 // the protocol and the settings.
@@ -9,6 +10,7 @@ import tasks
 import server/listener
 import server/saved_state
 import ./dispatch
+import ./lapses { LapseAfter }
 import ./state { database }
 import ./talk
 import ./watches
@@ -27,10 +29,11 @@ claim never uses stock.record_sale except [shop.serve]
 claim never uses watches.end_by_purchase except [stock.record_sale]
 
 data Options is cli.Cli {
-  listen: net.Address,      // where the shop and the shoppers connect
-  data: cli.File?,          // the folder for the broker's data (data by default)
-  pause: Pause = 10m,       // how long a wave has to buy before the next is sent
-  warm_up: Duration = 10s,  // how long apps get to reconnect before the first wave
+  listen: net.Address,            // where the shop and the shoppers connect
+  data: cli.File?,                // the folder for the broker's data (data by default)
+  pause: Pause = 10m,             // how long a wave has to buy before the next is sent
+  warm_up: Duration = 10s,        // how long apps get to reconnect before the first wave
+  lapse_after: LapseAfter = 24h,  // how long a shopper has to answer before a watch lapses
 }
 
 fn serve(options: Options, credentials: talk.Credentials) {
@@ -41,7 +44,7 @@ fn serve(options: Options, credentials: talk.Credentials) {
     port => Console.line("listening on {options.listen.line_with_port(port)}"),
     connection => talk.handle_connection(edit connection, credentials, options.pause),
     talk.send_goodbye,
-    background: () => dispatch.run(options.warm_up, options.pause),
+    background: () => dispatch.run(options.warm_up, options.pause, options.lapse_after),
   )
   if not has_listened { tasks.quit(1) }
 }

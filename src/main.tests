@@ -67,6 +67,13 @@ test "a shutdown doesn't wait for an idle client" {
   })
 }
 
+test "the time to answer must be above zero" {
+  with_broker(() => {
+    ended = scenarios.run_command("--listen 127.0.0.1:8091 --lapse-after 0s")
+    expect ended.exit_code == 2 and ended.stderr.contains("--lapse-after")
+  })
+}
+
 // ## Watches
 
 test "a watch that's sent again keeps its ticket, even after a power failure" {

@@ -89,6 +89,8 @@ pub fn notice_line(id: Int, item: Item, price: Price) -> Text {
 
 pub fn question_line(place: Place) -> Text { "CONFIRM {place.1} {place.0}\n" }
 
+pub fn lapse_line(place: Place) -> Text { "LAPSED {place.1} {place.0}\n" }
+
 pub fn watch_list(rows: [(Place, Watch)]) -> Text {
   var text = "OK {rows.size}"
   for ((product, ticket), watch) in rows {

@@ -19,7 +19,11 @@ pub fn count_turn(edit state: State, place: Place, now: Moment, pause: Pause) {
   }
 
   state.unanswered.put(place, Turns { count, last_at: now })
+  if count == turns_to_ask { state.to_check.put(place, now) }
 }
 
 // Forgets the watch's turns, which closes any question.
-pub fn forget(edit state: State, place: Place) { state.unanswered.remove(place) }
+pub fn forget(edit state: State, place: Place) {
+  state.unanswered.remove(place)
+  state.to_check.remove(place)
+}

@@ -7,21 +7,25 @@ import ./main
 pub const shop_token = "the-shop-s-secret-token"
 const shopper_key = "the-key-that-signs-shoppers"
 
-pub const warm_up = 10s  // main's default
-pub const pause = 5m     // longer than the minute that a simulation gives the broker to recover
+pub const warm_up = 10s      // main's default
+pub const lapse_after = 24h  // main's default
+pub const pause = 5m         // longer than the minute that a simulation gives the broker to recover
 
 pub const coat = "coat M red"
 
-pub fn with_broker(scene: fn()) { with_broker_pausing(pause, scene) }
+pub fn with_broker(scene: fn()) { with_flags(["--pause", "{pause}"], scene) }
 
+// Here a question has four pauses.
 pub fn with_broker_pausing(length: Duration, scene: fn()) {
+  with_flags(["--pause", "{length}", "--lapse-after", "{length * 4}"], scene)
+}
+
+fn with_flags(flags: List<Text>, scene: fn()) {
   scenarios.run(
     main.main,
-    settings: [
+    settings: flags + [
       "--listen",
       "127.0.0.1:8090",
-      "--pause",
-      "{length}",
       "SHOP_TOKENS=shop:{shop_token}",
       "SHOPPER_KEY={shopper_key}",
     ],

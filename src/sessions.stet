@@ -1,6 +1,7 @@
 // Keeps track of which shoppers are connected.
 import ./catalog { Name }
 import ./line
+import ./questions
 import ./rejection { Rejection }
 import ./state { only_affects, SessionId, State }
 import ./watches
@@ -10,7 +11,7 @@ const max_sessions_per_shopper = 32
 
 spec fn ids_of(state: State, shopper: Name) -> [SessionId] { state.sessions.row(shopper) else [] }
 
-pub fn open(edit state: State, shopper: Name, id: SessionId) {
+pub fn open(edit state: State, shopper: Name, id: SessionId, now: Moment) {
   // **Connecting** changes nobody's watches or notices, and nobody else's connections.
   claim only_affects(old state, state, shopper)
   claim identical(state.watches, old state.watches) and identical(state.notices, old state.notices)
@@ -21,10 +22,13 @@ pub fn open(edit state: State, shopper: Name, id: SessionId) {
 
   var ids = state.sessions.get(shopper) else []
   if ids.size >= max_sessions_per_shopper { fail Rejection.full }
+  was_away = ids.is_empty()
+  if was_away { state.connected_since.put(shopper, now) }
   ids.push(id)
   state.sessions.put(shopper, ids)
   for (place, watch) in watches.of_shopper(state, shopper) {
     line.announce(edit state, place.0, watch)
+    if was_away and questions.asked_at(state, place) is not none { state.to_check.put(place, now) }
   }
 }
 
@@ -38,9 +42,11 @@ pub fn close(edit state: State, shopper: Name, id: SessionId) {
   claim ids_of(state, shopper) == ids_of(old state, shopper).filter(other => other != id)
   claim (state.sessions.row(shopper) is none) == ids_of(state, shopper).is_empty()
 
+  state.lapsed.remove((shopper, id))
   ids = (state.sessions.get(shopper) else return).filter(other => other != id)
   if not ids.is_empty() { return state.sessions.put(shopper, ids) }
   state.sessions.remove(shopper)
+  state.connected_since.remove(shopper)
   state.news.remove(shopper)
 }
 

@@ -1,4 +1,4 @@
-// Serves a connection from a shopper's app, which gets notices and questions between its replies.
+// Serves a connection from a shopper's app, which gets news between its replies.
 //
 // There's no outbox, in which a notice could go stale. Each one is checked against the state just
 // before it's written.
@@ -8,6 +8,7 @@ import server/listener
 import server/rules
 import ./answers
 import ./catalog { Item, Name }
+import ./lapses
 import ./line
 import ./protocol
 import ./questions
@@ -45,7 +46,7 @@ pub fn serve(edit connection: listener.Connection, shopper: Name, pause: Pause) 
   _ = reply.send(edit connection, () => {
     database.change(rules.no_caller(), (state, tx) => {
       tx.allow_when_full()
-      sessions.open(edit state, shopper, session.id)
+      sessions.open(edit state, shopper, session.id, tx.now)
     })
 
     has_joined = true
@@ -54,10 +55,14 @@ pub fn serve(edit connection: listener.Connection, shopper: Name, pause: Pause) 
 
   if not has_joined { return }
 
-  var sent = Sent(), asked = Asked(), handled: Int? = none
+  var sent = Sent(), asked = Asked(), lapsed = List<Place>(), handled: Int? = none
   loop {
     count = database.state().news_count(shopper)
-    if handled != count { send_news(edit connection, shopper, edit sent, edit asked) }
+    if handled != count {
+      send_lapses(edit connection, session, edit lapsed)
+      send_news(edit connection, shopper, edit sent, edit asked)
+    }
+
     handled = count
     news = database.watch(state => state.news_count(shopper) != count) catch _ {
       fail listener.EndReason.aborted
@@ -87,6 +92,22 @@ fn try_to_leave(shopper: Name, id: SessionId) -> Bool {
   }
 
   true
+}
+
+// `sent` is what the last call found, which is still listed if the store refused to drop it.
+fn send_lapses(edit connection: listener.Connection, session: Session, edit sent: List<Place>) {
+  places = lapses.unsent(database.state(), session.shopper, session.id)
+  if places.is_empty() { return }
+  for place in places {
+    if not sent.has(place) { connection.send(protocol.lapse_line(place)) }
+  }
+
+  connection.flush()
+  sent = places
+  database.change(rules.no_caller(), (state, tx) => {
+    tx.allow_when_full()
+    lapses.mark_sent(edit state, session.shopper, session.id, places)
+  }) catch _ {}  // The store has logged its trouble, and the next call tries again.
 }
 
 // Drops the notices that no longer exist, once they're the greater part.

@@ -77,6 +77,12 @@ pub SelloutIndexes is store.Indexes<Item, Sellout> {
   fn add_keys(edit self, _item: Item, sellout: Sellout) { @at.add(sellout.at) }
 }
 
+pub data CheckIndexes { at: store.Index<Moment> }
+
+pub CheckIndexes is store.Indexes<Place, Moment> {
+  fn add_keys(edit self, _place: Place, at: Moment) { @at.add(at) }
+}
+
 pub type SessionId = u64
 
 // Each series counts up from 1, and never gives a number twice.
@@ -102,7 +108,17 @@ pub type State {
   // The connected shoppers. They're in the store so that a wave sees exactly who is there.
   pub sessions: store.Table<Name, List<SessionId>, store.Unsaved> = store.Table(),
 
-  // How often a notice has come to stand for each connected shopper. It's all that their
+  // Since when each of them has had a connection, without a break.
+  pub connected_since: store.Table<Name, Moment, store.Unsaved> = store.Table(),
+
+  // When to see whether a watch has lapsed. Each open question of a connected shopper's has a row,
+  // so those of the shoppers who are away cost no time.
+  pub to_check: store.Table<Place, Moment, store.Unsaved, CheckIndexes> = store.Table(),
+
+  // The watches that have lapsed, for each connection that has yet to be told so.
+  pub lapsed: store.Table<(Name, SessionId), List<Place>, store.Unsaved> = store.Table(),
+
+  // How often there has been something to send to each connected shopper. It's all that their
   // connections watch, so other changes don't wake them.
   pub news: store.Table<Name, Int, store.Unsaved> = store.Table(),
 

@@ -148,7 +148,7 @@ pub fn end_by_purchase(edit state: State, shopper: Name, item: Item) {
   state.notices.remove(notice_key(shopper, item))
 }
 
-fn end(edit state: State, shopper: Name, product: Name, places: [Place]) {
+pub fn end(edit state: State, shopper: Name, product: Name, places: [Place]) {
   proved require every place in places {
     place.0 == product and state.watches.row(place)?.shopper == shopper
   }

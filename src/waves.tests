@@ -16,7 +16,7 @@ const start = Moment.from_seconds(1_800_000_000)
 
 // Connects a shopper who wants any coat.
 fn join(edit state: State, shopper: Name, max_price: Price = 100) {
-  sessions.open(edit state, shopper, 1)
+  sessions.open(edit state, shopper, 1, start)
   _ = watches.start(edit state, shopper, "coat", Wish {
     sizes: :anything,
     colors: :anything,
@@ -65,14 +65,14 @@ test "those who are away or priced out keep their places" {
   sessions.close(edit state, "s2", 1)
   expect restock(edit state, red, 1) == "s1 s3 s4 s5 s6"
 
-  sessions.open(edit state, "s2", 2)
+  sessions.open(edit state, "s2", 2, start)
   expect restock(edit state, red, 0) == ""
   expect restock(edit state, red, 1, price: 99) == "thrifty s1 s2 s3 s4"
 }
 
 test "a shopper is connected until their last session closes" {
   var state = line_of(1)
-  sessions.open(edit state, "s1", 2)
+  sessions.open(edit state, "s1", 2, start)
   for _ in 0..2 { sessions.close(edit state, "s1", 1) }
   expect restock(edit state, red, 1) == "s1"
 
@@ -124,7 +124,7 @@ test "a wave's spare room goes to those who come later" {
 
   join(edit state, "s5")
   expect told(edit state) == "s5"
-  sessions.open(edit state, "s1", 2)
+  sessions.open(edit state, "s1", 2, start)
   expect told(edit state) == "s1"
   join(edit state, "s6")
   expect told(edit state) == ""
@@ -213,7 +213,7 @@ test "a shopper who comes back during the pause leads the next wave" {
   var state = line_of(7)
   sessions.close(edit state, "s1", 1)
   expect restock(edit state, red, 1) == "s2 s3 s4 s5 s6"
-  sessions.open(edit state, "s1", 2)
+  sessions.open(edit state, "s1", 2, start)
   expect told(edit state, after: pause / 2) == ""
   expect told(edit state, after: pause) == "s1 s7"
 }
