@@ -5,6 +5,7 @@ import server/listener
 import server/rules
 import ./lapses { LapseAfter }
 import ./notices
+import ./presence
 import ./state { database }
 import ./waves
 
@@ -63,6 +64,11 @@ fn lapse(pause: waves.Pause, lapse_after: LapseAfter) {
     now = Clock.now()
     places = lapses.due_places(database.state(), now)
     if places.is_empty() or listener.is_stopping() { return }
+    for place in places {
+      shopper = database.state().watches.get(place)?.shopper else continue
+      presence.catch_up(shopper)
+    }
+
     database.change(rules.no_caller(), (state, tx) => {
       tx.allow_when_full()
       lapses.check_batch(edit state, places, now, pause, lapse_after)

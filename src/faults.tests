@@ -205,3 +205,27 @@ test "when memory is full, a shopper can still answer" {
     expect scene.reconnect("ann") == greeting
   })
 }
+
+test "a shopper who leaves while the disk is bad is away, and has a whole pause once back" {
+  fault = each(scenarios.DiskFault.full, :error, :slow(20s))
+  phase = each(0ms, 300ms, 600ms, 900ms, 1200ms, 1500ms, 1800ms)  // among the broker's retries
+  is_back_at_once = each(false, true)
+  with_broker(() => {
+    scene.ask_ann()
+    set_disk_fault(fault)
+    _ = send("shop", "STOCK hat M red 1 900")
+    close("ann")
+    scene.skip(scene.lapse_after)
+    wait(10s + phase)
+    set_disk_fault(:ok)
+    if not is_back_at_once { wait(1m) }
+
+    var greeting = sign_in("ann")
+    while not greeting.starts_with("OK") { greeting = scene.reconnect("ann") }
+    expect greeting == "OK\nCONFIRM 1 coat"
+    wait(5s)
+    expect receive("ann") == ""
+    scene.skip(pause)
+    expect receive("ann") == "LAPSED 1 coat"
+  })
+}

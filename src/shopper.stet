@@ -3,26 +3,22 @@
 // There's no outbox, in which a notice could go stale. Each one is checked against the state just
 // before it's written.
 import serving
-import tasks
 import server/listener
 import server/rules
 import ./answers
 import ./catalog { Item, Name }
 import ./lapses
 import ./line
+import ./presence { Session }
 import ./protocol
 import ./questions
 import ./reply
-import ./sessions
-import ./state { database, item_of, notice_key, Place, SessionId, State, Watch }
+import ./state { database, item_of, notice_key, Place, State, Watch }
 import ./watches
 import ./waves { Pause }
 
 // The store refuses waves once 75% of memory is in use, so new watches stop well short of that.
 const watch_memory_percent = 50
-
-// However the connection ends, its Session is dropped, and that runs the cleanup.
-unique type Session { shopper: Name, id: SessionId } cleanup leave(shopper, id)
 
 // The id of the latest notice of each item that one connection has been sent.
 type Sent = Map<Item, Int>
@@ -41,14 +37,10 @@ pub fn serve(edit connection: listener.Connection, shopper: Name, pause: Pause) 
     every (_, watch) in rows { watch.shopper == shopper }
   }
 
-  session = Session { shopper, id: Random.bytes(8).be64(0) else panic("there are 8 bytes") }
+  session = Session.new(shopper)
   var has_joined = false
   _ = reply.send(edit connection, () => {
-    database.change(rules.no_caller(), (state, tx) => {
-      tx.allow_when_full()
-      sessions.open(edit state, shopper, session.id, tx.now)
-    })
-
+    presence.join(session)
     has_joined = true
     "OK"
   })
@@ -73,25 +65,6 @@ pub fn serve(edit connection: listener.Connection, shopper: Name, pause: Pause) 
       connection.read_line_or(protocol.max_line_size, news.key, () => news.is_due()) else continue
     if not reply.send(edit connection, () => respond(shopper, request, pause)) { return }
   }
-}
-
-// The store refuses changes while its disk is failing. A session that was left behind would use up
-// places in waves and its shopper's quota, so this keeps trying.
-fn leave(shopper: Name, id: SessionId) {
-  while not try_to_leave(shopper, id) and sessions.is_open(database.state(), shopper, id) {
-    if tasks.sleep(1s) is not :woke { return }
-  }
-}
-
-fn try_to_leave(shopper: Name, id: SessionId) -> Bool {
-  database.change(rules.no_caller(), (state, tx) => {
-    tx.allow_when_full()
-    sessions.close(edit state, shopper, id)
-  }) catch _ {
-    return false  // The store has logged its trouble.
-  }
-
-  true
 }
 
 // `sent` is what the last call found, which is still listed if the store refused to drop it.
