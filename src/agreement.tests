@@ -2,12 +2,15 @@
 import random
 import server/scenarios { close, move_clock, wait }
 import server/store
+import ./answers
 import ./catalog { Item, Name }
 import ./estimate { History }
+import ./lapses
 import ./line
-import ./model { Device, Event, items, Model, pause, shoppers, Tally, Terms }
+import ./model { Device, Event, items, lapse_after, Model, pause, shoppers, Tally, Terms }
 import ./notices
 import ./protocol
+import ./questions
 import ./scene { receive, send }
 import ./sessions
 import ./state { notice_key, State }
@@ -37,6 +40,8 @@ fn apply(edit state: State, event: Event, now: Moment) -> Text {
       return "OK {watches.start(edit state, device.shopper, product, wish)}"
     }
     :unwatch(device, ticket) => watches.cancel(edit state, device.shopper, ticket)
+    :pass(device, number) => answers.pass(edit state, device.shopper, number, now, pause)
+    :keep(device, ticket) => answers.keep(edit state, device.shopper, ticket)
     :stock(at, quantity, price) => stock.publish(edit state, item_at(at), quantity, price, now)
     :sold(shopper, at, left) =>
       stock.record_sale(edit state, shopper, item_at(at), left, now, pause)
@@ -44,6 +49,8 @@ fn apply(edit state: State, event: Event, now: Moment) -> Text {
     :restart(returning) => {
       state.sessions = store.Table()
       state.to_review = store.Table()
+      state.connected_since = store.Table()
+      state.to_check = store.Table()
       for device in returning {
         sessions.open(edit state, device.shopper, device.number, now)
       }
@@ -56,6 +63,13 @@ fn apply(edit state: State, event: Event, now: Moment) -> Text {
 fn expect_same(state: State, model: Model) {
   expect state.watches.all().keys().map(place => place.1).sorted()
     == model.requests.map(request => request.ticket)
+
+  expect state.unanswered.size() == model.requests.count(request => not request.turns.is_empty())
+  for request in model.requests {
+    place = (Name(request.terms.product), request.ticket)
+    expect (state.unanswered.get(place)?.count else 0) == min(request.turns.size, 3)
+    expect questions.asked_at(state, place) == request.asked_at()
+  }
 
   for at, shelf in model.shelves {
     item = item_at(at)
@@ -91,6 +105,8 @@ test "the broker tells the same shoppers as a plain model, and learns the same" 
 
     notices.sweep(edit state)
     waves.remove_old_sellouts(edit state, model.now, pause)
+    places = lapses.due_places(state, model.now)
+    lapses.check_batch(edit state, places, model.now, pause, lapse_after)
     order = model.order().map(at => item_at(at))
     due = waves.due_items(state, model.now, pause)
       .sorted_by(item => order.find(item) else panic("it's one of the items"))
@@ -102,18 +118,36 @@ test "the broker tells the same shoppers as a plain model, and learns the same" 
 
 // ## Through the real main
 
-// What one connection has been sent since the last check, and the model's notices that it has had.
-data Inbox { lines: List<Text> = [], numbers: Set<Int> = Set() }
+// What one connection has been sent since the last check, and the model's notices and questions
+// that it has had.
+data Inbox {
+  lines: List<Text> = [],
+  ids: Map<Text, Text> = Map(),  // by the rest of the notice's line
+  numbers: Set<Int> = Set(),
+  questions: Set<(Int, Moment)> = Set(),
+}
+
 type Inboxes = Map<Text, Inbox>
+
+// The broker's id for each of the model's notices.
+type Ids = Map<Int, Text>
 
 fn connection(device: Device) -> Text { "{device.shopper}{device.number}" }
 
-// Puts the notices in the inbox, without their ids, and returns the other lines.
+// Puts the news in the inbox, with the notices' ids apart, and returns the other lines.
 fn sort_out(edit inbox: Inbox, text: Str) -> Text {
   var reply = List<Text>()
   for each in text.lines() {
     words = each.words().list()
-    if words[0] == "NOTICE" { inbox.lines.push(words[2..].join(" ")) } else { reply.push(each) }
+    match words[0] {
+      "NOTICE" => {
+        notice = words[2..].join(" ")
+        inbox.lines.push(notice)
+        inbox.ids[notice] = words[1]
+      }
+      "CONFIRM" | "LAPSED" => inbox.lines.push(each)
+      else => reply.push(each)
+    }
   }
 
   reply.join("\n")
@@ -132,7 +166,7 @@ fn connect(edit inboxes: Inboxes, device: Device) {
 
 fn item_words(at: Int) -> Text { "{items[at].0} {items[at].1} {items[at].2}" }
 
-fn act_out(edit inboxes: Inboxes, event: Event) -> Text {
+fn act_out(edit inboxes: Inboxes, ids: Ids, event: Event) -> Text {
   match event {
     :connect(device) => connect(edit inboxes, device)
     :hang_up(device) => {
@@ -141,6 +175,8 @@ fn act_out(edit inboxes: Inboxes, event: Event) -> Text {
     }
     :watch(device, terms) => return ask(edit inboxes, device, watch_line(terms))
     :unwatch(device, ticket) => return ask(edit inboxes, device, "UNWATCH {ticket}")
+    :pass(device, number) => return ask(edit inboxes, device, "PASS {ids.get(number) else "0"}")
+    :keep(device, ticket) => return ask(edit inboxes, device, "KEEP {ticket}")
     :stock(at, quantity, price) => return send("shop", "STOCK {item_words(at)} {quantity} {price}")
     :sold(shopper, at, left) => return send("shop", "SOLD {shopper} {item_words(at)} {left}")
     :half_pause => move_clock(pause / 2)  // A whole run's other waits add up to far less.
@@ -156,7 +192,7 @@ fn act_out(edit inboxes: Inboxes, event: Event) -> Text {
   "OK"
 }
 
-fn expect_same_output(edit inboxes: Inboxes, model: Model) {
+fn expect_same_output(edit inboxes: Inboxes, edit ids: Ids, model: Model) {
   for device in model.devices {
     edit inbox = inboxes[connection(device)]
     expect sort_out(edit inbox, receive(connection(device))) == ""
@@ -164,11 +200,23 @@ fn expect_same_output(edit inboxes: Inboxes, model: Model) {
     var owed = List<Text>()
     for at, shelf in model.shelves {
       if model.standing(device.shopper, at) is some(notice) and inbox.numbers.add(notice.number) {
-        owed.push("{item_words(at)} {shelf.price}")
+        text = "{item_words(at)} {shelf.price}"
+        owed.push(text)
+        if inbox.ids.get(text) is some(id) { ids[notice.number] = id }
       }
     }
 
-    expect inbox.lines.sorted() == owed
+    for request in model.requests.filter(it => it.shopper == device.shopper) {
+      if request.asked_at() is some(at) and inbox.questions.add((request.ticket, at)) {
+        owed.push("CONFIRM {request.ticket} {request.terms.product}")
+      }
+    }
+
+    for request in model.lapsed.filter(it => it.shopper == device.shopper) {
+      owed.push("LAPSED {request.ticket} {request.terms.product}")
+    }
+
+    expect inbox.lines.sorted() == owed.sorted()
     inbox.lines.clear()
   }
 
@@ -181,24 +229,30 @@ fn expect_same_output(edit inboxes: Inboxes, model: Model) {
 
 test "each connection is sent just what the model says, across power failures" (seed: u32)
     with scenarios {
-  scene.with_broker_pausing(pause, () => {
-    var rng = random.new(seed), model = Model {}, inboxes = Inboxes()
+  scene.with_flags(["--pause", "{pause}", "--lapse-after", "{lapse_after}"], () => {
+    var rng = random.new(seed), model = Model {}, inboxes = Inboxes(), ids = Ids()
 
     // Everyone starts out wanting any coat, so that they are more than a wave holds.
     any_coat = Terms { product: "coat", sizes: [], colors: [], max_price: 3 }
     for shopper in shoppers {
       device = Device { shopper, number: 0 }
       for event in [Event.connect(device), :watch(device, any_coat)] {
-        expect act_out(edit inboxes, event) == model.apply(event)
+        expect act_out(edit inboxes, ids, event) == model.apply(event)
       }
     }
 
-    for _ in 0..50 {
-      event = model.random_event(edit rng)
-      expect act_out(edit inboxes, event) == model.apply(event)
+    // A few returns come first, or few runs would get as far as a question.
+    var opening = List<Event>()
+    for _ in 0..rng.below(4) {
+      opening += [:half_pause, :half_pause, :stock(0, 1, 1), :stock(0, 0, 1)]
+    }
+
+    for step in 0..opening.size + 50 {
+      event = opening.get(step) else model.random_event(edit rng)
+      expect act_out(edit inboxes, ids, event) == model.apply(event)
       wait(300ms)
       model.tick()
-      expect_same_output(edit inboxes, model)
+      expect_same_output(edit inboxes, edit ids, model)
     }
   })
 }

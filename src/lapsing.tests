@@ -111,7 +111,7 @@ test "a lapse doesn't wait for the warm-up" {
   scene.with_broker_pausing(2s, () => {
     ask_ann()
     restart()
-    skip(1h)
+    skip(lapse_after)
     expect reconnect("ann") == question
     wait(2s)
     expect receive("ann") == "LAPSED 1 coat"

@@ -3,6 +3,7 @@
 import random
 
 pub const pause = 10h
+pub const lapse_after = 15h
 pub const shoppers: List<Text> = ["a", "b", "c", "d", "e", "f", "g", "h"]
 
 // They're sorted, which is the order in which waves that end together are followed up.
@@ -24,14 +25,25 @@ pub type Event =
   | hang_up(Device)
   | watch(Device, Terms)
   | unwatch(device: Device, ticket: Int)
+  | pass(device: Device, number: Int)
+  | keep(device: Device, ticket: Int)
   | stock(at: Int, quantity: Int, price: Int)
   | sold(shopper: Text, at: Int, left: Int)
   | half_pause
   | restart(returning: List<Device>)
 
-pub data Request { ticket: Int, shopper: Text, terms: Terms }
-pub data Notice { number: Int, has_sold_out: Bool = false }
-pub data Wave { tenths: Int, notices: Int = 0, sales: Int = 0, ends: Moment, last_tick: Int = 0 }
+// `turns` has the time of each one that has counted since the last answer.
+pub data Request { ticket: Int, shopper: Text, terms: Terms, turns: List<Moment> = [] }
+pub data Notice { number: Int, has_sold_out: Bool = false, is_passed: Bool = false }
+
+pub data Wave {
+  tenths: Int,
+  notices: Int = 0,
+  numbers: List<Int> = [],  // of all the notices that it gave
+  sales: Int = 0,
+  ends: Moment,
+  last_tick: Int = 0,
+}
 
 // `told` has each shopper's latest notice until they buy the item. Once it has sold out, that's
 // only for as long as they have a watch that fits.
@@ -53,6 +65,8 @@ pub data Model {
   last_notice: Int = 0,
   requests: List<Request> = [],  // oldest first
   devices: List<Device> = [],
+  arrivals: Map<Text, Moment> = Map(),  // when each shopper last came back
+  lapsed: List<Request> = [],           // at the latest tick
   shelves: List<Shelf> = List.filled(4, Shelf {}),
   tallies: Map<Text, Tally> = Map.of_pairs([("coat", Tally {}), ("hat", Tally {})]),
 }
@@ -97,7 +111,7 @@ fn Model.is_watching(self, shopper: Str, at: Int) -> Bool {
 pub fn Model.standing(self, shopper: Str, at: Int) -> Notice? {
   notice = try @shelves[at].told.get(shopper)
   is_true = not notice.has_sold_out and @matches(at).any(request => request.shopper == shopper)
-  if is_true { notice } else { none }
+  if is_true and not notice.is_passed { notice } else { none }
 }
 
 // The items, from the one whose wave has been quiet the longest. The order matters, since a new
@@ -109,6 +123,10 @@ pub fn Model.order(self) -> List<Int> {
 // Looks at every item, where the broker looks only at those that it thinks are due.
 pub fn Model.tick(edit self) {
   @ticks += 1
+  lapsed = @requests.filter(request => @has_lapsed(request))
+  @requests.retain(request => not lapsed.has(request))
+  @lapsed = lapsed
+  @forget_notices()
   for at in @order() { @send_wave(at) }
 }
 
@@ -120,8 +138,8 @@ fn Model.send_wave(edit self, at: Int) {
   }
 
   for request in @matches(at) {
-    if not @devices.any(device => device.shopper == request.shopper) { continue }
-    if @standing(request.shopper, at) is not none { continue }
+    if not @is_connected(request.shopper) { continue }
+    if @shelves[at].told.get(request.shopper)?.has_sold_out == false { continue }
     wave = @shelves[at].wave else Wave { tenths: @tallies[product].tenths(), ends: @now }
     if wave.notices * 10 >= @shelves[at].quantity * wave.tenths { return }
 
@@ -130,10 +148,60 @@ fn Model.send_wave(edit self, at: Int) {
     @shelves[at].wave = Wave {
       ..wave,
       notices: wave.notices + 1,
+      numbers: wave.numbers + [@last_notice],
       ends: @now + pause,
       last_tick: @ticks,
     }
+
+    @count_turn(request.ticket)
   }
+}
+
+// ## Questions and answers
+
+fn Model.count_turn(edit self, ticket: Int) {
+  now = @now
+  for edit request in @requests {
+    if request.ticket == ticket and request.turns.all(turn => turn + pause <= now) {
+      request.turns.push(now)
+    }
+  }
+}
+
+pub fn Request.asked_at(self) -> Moment? { @turns.get(2) }
+
+fn Model.is_connected(self, shopper: Str) -> Bool { @devices.any(it => it.shopper == shopper) }
+
+fn Model.has_lapsed(self, request: Request) -> Bool {
+  request.asked_at() is some(asked)
+    and asked + lapse_after <= @now
+    and @is_connected(request.shopper)
+    and @arrivals[request.shopper] + pause <= @now
+}
+
+fn Model.keep(edit self, shopper: Str, ticket: Int) -> Text {
+  at = @requests.find_where(it => it.ticket == ticket and it.shopper == shopper)
+    else return "ERR missing"
+  @requests[at].turns.clear()
+  "OK"
+}
+
+fn Model.pass(edit self, shopper: Str, number: Int) -> Text {
+  at = @shelves.find_where(it => it.told.get(shopper)?.number == number) else return "ERR missing"
+  edit notice = @shelves[at].told[shopper]
+  if notice.has_sold_out { return "ERR missing" }
+  if notice.is_passed { return "OK" }
+  notice.is_passed = true
+
+  if edit @shelves[at].wave is some(wave) and wave.numbers.has(number) and @now < wave.ends {
+    wave.notices -= 1
+  }
+
+  for edit request in @requests {
+    if request.shopper == shopper and request.terms.fit(at) { request.turns.clear() }
+  }
+
+  "OK"
 }
 
 // ## Events
@@ -141,7 +209,10 @@ fn Model.send_wave(edit self, at: Int) {
 // Returns the reply, or "OK" for an event that has none.
 pub fn Model.apply(edit self, event: Event) -> Text {
   match event {
-    :connect(device) => @devices.push(device)
+    :connect(device) => {
+      if not @is_connected(device.shopper) { @arrivals[device.shopper] = @now }
+      @devices.push(device)
+    }
     :hang_up(device) => @devices.retain(other => other != device)
     :watch(device, terms) => return "OK {@watch(device.shopper, terms)}"
     :unwatch(device, ticket) => {
@@ -151,6 +222,8 @@ pub fn Model.apply(edit self, event: Event) -> Text {
 
       @requests.retain(request => request.ticket != ticket)
     }
+    :pass(device, number) => return @pass(device.shopper, number)
+    :keep(device, ticket) => return @keep(device.shopper, ticket)
     :stock(at, quantity, price) => {
       @shelves[at].price = price
       @set_quantity(at, quantity)
@@ -162,7 +235,10 @@ pub fn Model.apply(edit self, event: Event) -> Text {
       @set_quantity(at, min(left, @shelves[at].quantity))
     }
     :half_pause => @now += pause / 2
-    :restart(returning) => @devices = returning
+    :restart(returning) => {
+      @devices = returning
+      for device in returning { @arrivals[device.shopper] = @now }
+    }
   }
 
   @forget_notices()
@@ -241,7 +317,7 @@ pub fn Model.random_event(self, edit rng: random.Rng) -> Event {
   device = Device { shopper, number: u8(rng.below(2)) }
   at = rng.below(items.size)
   (quantity, price) = (rng.below(3), 1 + rng.below(3))
-  kind = rng.below(30)
+  kind = rng.below(35)
   match kind {
     0..=4 => return :stock(at, quantity, price)
     5..=6 => return :sold(shopper, at, quantity)
@@ -259,6 +335,13 @@ pub fn Model.random_event(self, edit rng: random.Rng) -> Event {
     (20..=21, some(request)) => :unwatch(sender, request.ticket)
     (22, some(request)) =>
       :watch(sender, Terms { ..request.terms, sizes: request.terms.sizes.reversed() })
+    (23, _) => :pass(sender, rng.below(@last_notice + 2))
+    (24..=25, _) => {
+      numbers = @shelves.filter_map(shelf => shelf.told.get(shopper)?.number)
+      :pass(sender, rng.choice(numbers) else @last_notice)
+    }
+    (26, _) => :keep(sender, rng.below(@last_ticket + 2))
+    (27, some(request)) => :keep(sender, request.ticket)
     else => :watch(sender, Terms {
       product: items[at].0,
       sizes: random_list(edit rng, ["S", "M", "L"]),

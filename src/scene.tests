@@ -13,14 +13,13 @@ pub const pause = 5m         // longer than the minute that a simulation gives t
 
 pub const coat = "coat M red"
 
-pub fn with_broker(scene: fn()) { with_flags(["--pause", "{pause}"], scene) }
+pub fn with_broker(scene: fn()) { with_broker_pausing(pause, scene) }
 
-// Here a question has four pauses.
 pub fn with_broker_pausing(length: Duration, scene: fn()) {
-  with_flags(["--pause", "{length}", "--lapse-after", "{length * 4}"], scene)
+  with_flags(["--pause", "{length}"], scene)
 }
 
-fn with_flags(flags: List<Text>, scene: fn()) {
+pub fn with_flags(flags: List<Text>, scene: fn()) {
   scenarios.run(
     main.main,
     settings: flags + [
