@@ -105,8 +105,8 @@ test "the broker tells the same shoppers as a plain model, and learns the same" 
 
     notices.sweep(edit state)
     waves.remove_old_sellouts(edit state, model.now, pause)
-    places = lapses.due_places(state, model.now)
-    lapses.check_batch(edit state, places, model.now, pause, lapse_after)
+    places = lapses.due_places(state, model.now, waves.batch_size)
+    lapses.check_batch(edit state, places, model.now, pause, lapse_after, waves.batch_size)
     order = model.order().map(at => item_at(at))
     due = waves.due_items(state, model.now, pause)
       .sorted_by(item => order.find(item) else panic("it's one of the items"))

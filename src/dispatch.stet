@@ -1,18 +1,22 @@
 // The background task that sends waves, ends the watches that lapse and clears up after sellouts.
 // No other code gives out a notice.
+import serving
 import tasks
 import server/listener
 import server/rules
 import ./lapses { LapseAfter }
 import ./notices
 import ./presence
-import ./state { database }
+import ./state { database, sweep_size }
 import ./waves
 
 // Whatever asks for a review within one tick shares a single pass over the item's line.
 const tick = 100ms
 const retry_delay = 2s
 const sweeps_per_tick = 20
+
+// One large change is far quicker than many small ones, but is refused when memory is short.
+const small_lapses_memory_percent = 50
 
 // After a restart, apps get `warm_up` to reconnect, or the waves would go to the quickest.
 // Lapses don't wait for that.
@@ -24,19 +28,25 @@ pub fn run(warm_up: Duration, pause: waves.Pause, lapse_after: LapseAfter) {
     used == pause and time == lapse_after
   }
 
-  started = Clock.monotonic()
-  var delay = min(warm_up, tick)
-  while tasks.sleep(delay) is :woke {
-    delay = tick
-    is_warm = Clock.monotonic() - started >= warm_up
+  // Waves and lapses each wait after a failure of their own, so that neither holds up the other.
+  var waves_from = Clock.monotonic() + warm_up, lapses_from = Clock.monotonic()
+  while tasks.sleep(tick) is :woke {
+    if Clock.monotonic() >= lapses_from {
+      lapse(pause, lapse_after) catch e {
+        if tasks.is_canceled() { return }
+        Log.line("can't save a lapse: {e}")
+        lapses_from = Clock.monotonic() + retry_delay
+      }
+    }
+
+    if Clock.monotonic() < waves_from { continue }
     {
-      if is_warm { sweep(pause) }
-      lapse(pause, lapse_after)
-      if is_warm { review_all(pause) }
+      sweep(pause)
+      review_all(pause)
     } catch e {
       if tasks.is_canceled() { return }
-      Log.line("can't save a wave or a lapse: {e}")
-      delay = retry_delay
+      Log.line("can't save a wave: {e}")
+      waves_from = Clock.monotonic() + retry_delay
     }
   }
 }
@@ -60,9 +70,11 @@ fn sweep(pause: waves.Pause) {
 
 // This comes before the waves, so that they don't spend a place on a watch whose time is up.
 fn lapse(pause: waves.Pause, lapse_after: LapseAfter) {
-  for _ in 0..sweeps_per_tick {
+  is_short = serving.lasts_past(small_lapses_memory_percent, 0)
+  rows = if is_short { sweep_size } else { waves.batch_size }
+  for _ in 0..waves.batch_size / rows {
     now = Clock.now()
-    places = lapses.due_places(database.state(), now)
+    places = lapses.due_places(database.state(), now, rows)
     if places.is_empty() or listener.is_stopping() { return }
     for place in places {
       shopper = database.state().watches.get(place)?.shopper else continue
@@ -71,8 +83,16 @@ fn lapse(pause: waves.Pause, lapse_after: LapseAfter) {
 
     database.change(rules.no_caller(), (state, tx) => {
       tx.allow_when_full()
-      lapses.check_batch(edit state, places, now, pause, lapse_after)
-    })
+      lapses.check_batch(edit state, places, now, pause, lapse_after, rows)
+    }) catch e {
+      // One watch may be too large to end while memory is full, and mustn't hold up the rest.
+      database.change(rules.no_caller(), (state, tx) => {
+        tx.allow_when_full()
+        lapses.postpone(edit state, places[0], now)
+      })
+
+      fail e
+    }
   }
 }
 

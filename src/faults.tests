@@ -229,3 +229,23 @@ test "a shopper who leaves while the disk is bad is away, and has a whole pause 
     expect receive("ann") == "LAPSED 1 coat"
   })
 }
+
+test "when memory is full, a watch with many notices doesn't keep another from lapsing" {
+  with_broker(() => {
+    join("hoarder", "coat * * 5000")
+    join("ann", "coat M red 5000")
+    expect scene.give_turns(3, ["hoarder", "ann"]).size == 2
+    for color in 0..1_000 {
+      publish("STOCK coat {"s".repeat(64)} {color.zero_pad(64)} 1 4500")
+      if color % 100 == 99 { expect receive("hoarder").count("NOTICE") == 100 }
+    }
+
+    runtime.simulate_memory_shortage(true)
+    scene.skip(scene.lapse_after)
+    wait(3s)
+    runtime.simulate_memory_shortage(false)
+    expect receive("ann") == "LAPSED 2 coat"
+    wait(3s)
+    expect receive("hoarder") == "LAPSED 1 coat"
+  })
+}

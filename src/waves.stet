@@ -14,7 +14,7 @@ import ./wave_rules {
 pub type Pause = Duration where it > 0s
 
 // Other writers wait for a change, so one is kept to about this many rows.
-const batch_size = 10_000
+pub const batch_size = 10_000
 
 spec fn needs_review(state: State, item: Item, now: Moment, pause: Pause) -> Bool {
   state.to_review.row(item) is not none

@@ -46,10 +46,11 @@ def shopper(name):
     return Client(f"SHOPPER {name} {signature}")
 
 
-def start():
-    # The pause is never over during a run, however slow the machine is.
+def start(pause="1h", lapse_after="24h"):
+    # By default the pause is never over during a run, however slow the machine is.
+    times = ["--pause", pause, "--lapse-after", lapse_after, "--warm-up", "0s"]
     broker = subprocess.Popen(
-        [os.environ["PROGRAM"], "--listen", f"127.0.0.1:{PORT}", "--pause", "1h", "--warm-up", "0s"],
+        [os.environ["PROGRAM"], "--listen", f"127.0.0.1:{PORT}", *times],
         env={**os.environ, "SHOP_TOKENS": f"shop:{SHOP_TOKEN}", "SHOPPER_KEY": SHOPPER_KEY},
         stdout=subprocess.PIPE,
     )
@@ -169,6 +170,27 @@ def test_after_kill():
     assert shopper("s15").line().endswith(" coat M blue 5000")
 
 
+def test_lapses():
+    """The whole crowd is asked at once, and all but the last two lose their watches together."""
+    seller = shop()
+    crowd = [shopper(f"l{n}") for n in range(CROWD)]
+    tickets = [client.ask("WATCH scarf * * 900").removeprefix("OK ") for client in crowd]
+    for color in ["red", "green", "blue"]:
+        time.sleep(0.2)
+        assert seller.ask(f"STOCK scarf M {color} {CROWD} 900") == "OK"
+        notices = [client.line() for client in crowd]
+        assert all(notice.endswith(f" scarf M {color} 900") for notice in notices)
+    for client, ticket in zip(crowd, tickets):
+        assert client.line() == f"CONFIRM {ticket} scarf"
+
+    assert crowd[-2].ask(f"KEEP {tickets[-2]}") == "OK"
+    assert crowd[-1].ask(f"PASS {notices[-1].split()[1]}") == "OK"
+    for client, ticket in zip(crowd[:-2], tickets):
+        assert client.line() == f"LAPSED {ticket} scarf"
+    assert seller.ask("STOCK scarf L red 1 900") == "OK"
+    expect_wave(crowd[-2:], crowd[:-2], " scarf L red 900")
+
+
 def timed(test):
     began = time.monotonic()
     test()
@@ -188,6 +210,10 @@ def main():
         broker.wait()
         broker = start()
         timed(test_after_kill)
+        broker.terminate()
+        assert broker.wait(20) == 0
+        broker = start(pause="100ms", lapse_after="10s")
+        timed(test_lapses)
         broker.terminate()
         assert broker.wait(20) == 0
     finally:
