@@ -1,19 +1,66 @@
 // What a shopper's answers do to the state.
 import ./catalog { Item, Name }
 import ./line
+import ./question_rules { keeps_turns, tracks_questions }
 import ./questions
 import ./rejection { Rejection }
-import ./state { item_of, notice_key, Notice, State, Ticket }
+import ./state { item_of, notice_key, Notice, NoticeKey, only_affects, Place, State, Ticket }
 import ./watches
+import ./wave_rules { current_wave, frees_only_passes, has_passed, is_from, shrinks_by_one }
 import ./waves { Pause }
 
 // Says that a watch is still wanted.
 pub fn keep(edit state: State, shopper: Name, ticket: Ticket) {
+  claim only_affects(old state, state, shopper)
+  claim identical(state.watches, old state.watches) and identical(state.notices, old state.notices)
+
+  // Someone else's ticket is refused just as one that nobody has.
+  claim if any product: Name {
+    (old state).watches.row((product, ticket))?.shopper == shopper
+  } {
+    succeeds and any product: Name {
+      state.watches.row((product, ticket))?.shopper == shopper
+        and state.unanswered.row((product, ticket)) is none
+    }
+  } else {
+    fails :missing
+  }
+
+  claim every place: Place { place.1 == ticket or keeps_turns(old state, state, place) }
+
   questions.forget(edit state, watches.place_of(state, shopper, ticket))
 }
 
 // Says "not this time" to a notice. It's kept, so that the shopper gets no other in this restock.
 pub fn pass(edit state: State, shopper: Name, id: Int, now: Moment, pause: Pause) {
+  // Only the shopper's own notice of an item's current restock can be passed.
+  claim if any item: Item { line.given_id(old state, shopper, item) == id } {
+    succeeds
+  } else {
+    fails :missing and identical(state, old state)
+  }
+
+  // **Passing.** That notice no longer stands, and a repeat changes nothing.
+  claim if succeeds {
+    any item: Item {
+      line.given_id(old state, shopper, item) == id
+        and not line.knows(state, shopper, item)
+        and if has_passed(old state, shopper, item) {
+          identical(state, old state)
+        } else {
+          is_first_pass(old state, state, shopper, item, now, pause)
+        }
+    }
+  }
+
+  // Whatever the id, it costs nobody a watch, and answers for nobody else.
+  claim identical(state.watches, old state.watches)
+  claim identical(state.histories, old state.histories)
+  claim frees_only_passes(old state, state)
+  claim every place: Place {
+    keeps_turns(old state, state, place) or state.watches.row(place)?.shopper == shopper
+  }
+
   (item, notice) = find_notice(state, shopper, id) else fail Rejection.missing
   if notice.is_passed { return }
   state.notices.put(notice_key(shopper, item), Notice { ..notice, is_passed: true })
@@ -21,8 +68,61 @@ pub fn pass(edit state: State, shopper: Name, id: Int, now: Moment, pause: Pause
   answer_for(edit state, shopper, item)
 }
 
+// It frees one place if the wave that told the shopper is still running. It touches no other notice
+// or wave.
+spec fn is_first_pass(
+  before: State,
+  after: State,
+  shopper: Name,
+  item: Item,
+  now: Moment,
+  pause: Pause,
+) -> Bool {
+  notices = every key: NoticeKey {
+    key == (shopper, item.0, item.1, item.2) or after.notices.row(key) == before.notices.row(key)
+  }
+
+  places = every each: Item {
+    if each == item and is_from(before, shopper, item, current_wave(before, item, now, pause)) {
+      shrinks_by_one(before, after, item)
+    } else {
+      after.waves.row(each) == before.waves.row(each)
+    }
+  }
+
+  has_passed(after, shopper, item)
+    and notices
+    and places
+    and is_answer(before, after, shopper, item)
+}
+
+// The shopper's watches that accept the item have no turns, and all others have the same as before.
+spec fn is_answer(before: State, after: State, shopper: Name, item: Item) -> Bool {
+  every place: Place {
+    if place.0 == item.0 and line.wants(before, shopper, item, place.1) {
+      after.unanswered.row(place) is none
+    } else {
+      keeps_turns(before, after, place)
+    }
+  }
+}
+
 fn answer_for(edit state: State, shopper: Name, item: Item) {
-  for (place, watch) in watches.of_shopper(state, shopper) {
+  claim is_answer(old state, state, shopper, item)
+  claim if tracks_questions(old state) { tracks_questions(state) }
+
+  own = watches.of_shopper(state, shopper)
+  for at, (place, watch) in own {
+    invariant if tracks_questions(old state) { tracks_questions(state) }
+    invariant every each: Place {
+      keeps_turns(old state, state, each)
+        or (each.0 == item.0 and line.wants(old state, shopper, item, each.1))
+    }
+
+    invariant every (done, seen) in own[..at] {
+      if done.0 == item.0 and seen.wish.accepts(item) { state.unanswered.row(done) is none }
+    }
+
     if place.0 == item.0 and watch.wish.accepts(item) { questions.forget(edit state, place) }
   }
 }
@@ -30,7 +130,19 @@ fn answer_for(edit state: State, shopper: Name, item: Item) {
 // This reads through the shopper's own notices, which are usually few. An index of ids would add to
 // the memory that every notice takes.
 fn find_notice(state: State, shopper: Name, id: Int) -> (Item, Notice)? {
+  claim if result is some((item, notice)) {
+    line.given_id(state, shopper, item) == id
+      and state.notices.row((shopper, item.0, item.1, item.2)) == notice
+  } else {
+    every item: Item { line.given_id(state, shopper, item) != id }
+  }
+
   for row in state.notices.all().under(shopper) {
+    invariant every each: Item {
+      line.given_id(state, shopper, each) != id
+        or _rest.rows_left().has((shopper, each.0, each.1, each.2))
+    }
+
     if row.value().id != id { continue }
     item = item_of(row.key())
     if line.given_notice(state, shopper, item) is some(notice) { return (item, notice) }

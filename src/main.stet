@@ -9,6 +9,7 @@ import system
 import tasks
 import server/listener
 import server/saved_state
+import ./answers
 import ./dispatch
 import ./lapses { LapseAfter }
 import ./state { database }
@@ -17,6 +18,7 @@ import ./watches
 import ./waves { Pause }
 import ./stock
 import ./shop
+import ./shopper
 
 // Only the background task sends waves.
 claim never uses waves.review_batch except [dispatch.run]
@@ -27,6 +29,14 @@ claim never uses stock.record_sale except [shop.serve]
 
 // Nothing but a purchase lets a shopper be told again in the same restock.
 claim never uses watches.end_by_purchase except [stock.record_sale]
+
+// A watch ends only by UNWATCH, a purchase or a lapse.
+claim never uses watches.end except [watches.cancel, watches.end_by_purchase, lapses.check_batch]
+claim never uses lapses.check_batch except [dispatch.run]
+
+// Only a shopper's own connections answer.
+claim never uses answers.pass except [shopper.serve]
+claim never uses answers.keep except [shopper.serve]
 
 data Options is cli.Cli {
   listen: net.Address,            // where the shop and the shoppers connect

@@ -1,5 +1,5 @@
 // Counts each watch's unanswered turns. The third opens a question: is it still wanted?
-import ./state { Place, State, Turns }
+import ./state { Place, State, Turns, Watch }
 import ./waves { is_over, Pause }
 
 const turns_to_ask = 3
@@ -20,6 +20,21 @@ pub fn count_turn(edit state: State, place: Place, now: Moment, pause: Pause) {
 
   state.unanswered.put(place, Turns { count, last_at: now })
   if count == turns_to_ask { state.to_check.put(place, now) }
+}
+
+// Has the background task see when each of these watches lapses, if it has a question.
+pub fn ask_for_checks(edit state: State, own: [(Place, Watch)], now: Moment) {
+  claim every place: Place {
+    if (old state).to_check.row(place) is not none { state.to_check.row(place) is not none }
+  }
+
+  claim every (place, _) in own {
+    if state.unanswered.row(place)?.count == 3 { state.to_check.row(place) == now }
+  }
+
+  for (place, _) in own {
+    if asked_at(state, place) is not none { state.to_check.put(place, now) }
+  }
 }
 
 // Forgets the watch's turns, which closes any question.

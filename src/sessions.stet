@@ -1,6 +1,7 @@
 // Keeps track of which shoppers are connected.
 import ./catalog { Name }
 import ./line
+import ./question_rules { times_visits, tracks_questions }
 import ./questions
 import ./rejection { Rejection }
 import ./state { only_affects, SessionId, State }
@@ -19,17 +20,17 @@ pub fn open(edit state: State, shopper: Name, id: SessionId, now: Moment) {
   claim fails == (ids_of(old state, shopper).size >= 32)
   claim if succeeds { ids_of(state, shopper) == ids_of(old state, shopper) + [id] }
   claim if forgets_nobody(old state) { forgets_nobody(state) }
+  claim if tracks_questions(old state) { tracks_questions(state) }
+  claim times_visits(old state, state, now)
 
   var ids = state.sessions.get(shopper) else []
   if ids.size >= max_sessions_per_shopper { fail Rejection.full }
-  was_away = ids.is_empty()
-  if was_away { state.connected_since.put(shopper, now) }
+  if ids.is_empty() { state.connected_since.put(shopper, now) }
   ids.push(id)
   state.sessions.put(shopper, ids)
-  for (place, watch) in watches.of_shopper(state, shopper) {
-    line.announce(edit state, place.0, watch)
-    if was_away and questions.asked_at(state, place) is not none { state.to_check.put(place, now) }
-  }
+  own = watches.of_shopper(state, shopper)
+  for (place, watch) in own { line.announce(edit state, place.0, watch) }
+  questions.ask_for_checks(edit state, own, now)
 }
 
 // It's safe to repeat this, or to call it for a session that never opened.

@@ -3,9 +3,10 @@ import server/saved_state
 import server/store
 import ./catalog { Item, Name, Price, Quantity }
 import ./estimate { History, PerSale }
+import ./question_rules { counts_only_turns, keeps_turns, times_visits, tracks_questions }
 import ./wave_rules {
-  counts_news, forgets_nobody, has_no_strays, is_newcomer, is_review, keeps_notice, keeps_waves,
-  tells_nobody,
+  counts_news, forgets_nobody, frees_only_passes, has_no_strays, is_newcomer, is_review,
+  keeps_notice, tells_nobody,
 }
 import ./wish { Wish }
 
@@ -139,7 +140,7 @@ pub fn State.new() -> State { State {} }
 
 pub spec fn State.last_number(self, series: Series) -> Int { @last_numbers.row(series.name) else 0 }
 
-// Whether the next ticket and the next restock will be higher than any that's in use.
+// Whether the next number of each series will be higher than any that's in use.
 pub spec fn State.has_fresh_numbers(self) -> Bool {
   tickets = every place: Place {
     @watches.row(place) is none or place.1 <= @last_number(:ticket)
@@ -152,11 +153,16 @@ pub spec fn State.has_fresh_numbers(self) -> Bool {
   notices = every key: NoticeKey {
     if @notices.row(key) is some(notice) {
       notice.restock <= @last_number(:restock)
+        and notice.id <= @last_number(:notice)
         and if notice.ticket is some(ticket) { ticket <= @last_number(:ticket) }
     }
   }
 
-  tickets and offers and notices
+  waves = every item: Item {
+    if @waves.row(item)?.first_id is some(id) { id <= @last_number(:notice) }
+  }
+
+  tickets and offers and notices and waves
 }
 
 pub proof fn has_fresh_numbers_at_first() { claim State {}.has_fresh_numbers() }
@@ -185,13 +191,17 @@ pub fn State.add_news(edit self, shopper: Name) { @news.put(shopper, @news_count
 
 pub fn State.ask_for_review(edit self, item: Item) { @to_review.put(item, ()) }
 
-// Whether every other shopper has the same watches, notices and connections after a change as
-// before it, and the stock, the waves and the estimates are untouched.
+// Whether every other shopper has the same watches, turns, notices and connections after a change
+// as before it, and the stock, the waves and the estimates are untouched.
 pub spec fn only_affects(before: State, after: State, shopper: Name) -> Bool {
   same_watches = every place: Place {
     after.watches.row(place) == before.watches.row(place)
       or (before.watches.row(place) is none and after.watches.row(place)?.shopper == shopper)
       or (before.watches.row(place)?.shopper == shopper and after.watches.row(place) is none)
+  }
+
+  same_turns = every place: Place {
+    keeps_turns(before, after, place) or before.watches.row(place)?.shopper == shopper
   }
 
   same_notices = every key: NoticeKey {
@@ -203,6 +213,7 @@ pub spec fn only_affects(before: State, after: State, shopper: Name) -> Bool {
   }
 
   same_watches
+    and same_turns
     and same_notices
     and same_sessions
     and identical(after.offers, before.offers)
@@ -256,9 +267,14 @@ pub State is saved_state.Stored {
         }
       }
 
+      // What a lapse goes by is true: the watch's turns, and how long its shopper has been here.
+      proved require counts_only_turns(before, after, tx.now)
+      proved require times_visits(before, after, tx.now)
+      proved require if tracks_questions(before) { tracks_questions(after) }
+
       // Only a review gives a notice or makes way for a new wave. The pause is a setting, which
       // these rules can't see, so dispatch.stet claims that it's the right one.
-      proved require (tells_nobody(before, after) and keeps_waves(before, after))
+      proved require (tells_nobody(before, after) and frees_only_passes(before, after))
         or any pause: Duration { pause > 0s and is_review(before, after, tx.now, pause) }
     }
   }

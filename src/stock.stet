@@ -7,7 +7,7 @@ import ./state { NoticeKey, Offer, Place, Sellout, State }
 import ./watches
 import ./wave_rules {
   counts_news, forgets_nobody, has_no_strays, is_newcomer, keeps_notice, keeps_notices, keeps_waves,
-  notice_of,
+  notice_of, tells_nobody,
 }
 import ./waves
 
@@ -87,6 +87,8 @@ pub fn record_sale(
   claim if forgets_nobody(old state) { forgets_nobody(state) }
   claim if (old state).has_fresh_numbers() and has_no_strays(old state) { has_no_strays(state) }
   claim keeps_waves(old state, state)
+  claim tells_nobody(old state, state)
+  claim if (old state).has_fresh_numbers() { counts_news(old state, state) }
 
   // **Purchases.** The buyer's watches that accept the item end, and every other watch stays.
   claim every place: Place {

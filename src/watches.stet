@@ -3,10 +3,13 @@
 import ./catalog { Item, Name }
 import ./line
 import ./notices
+import ./question_rules { tracks_questions }
 import ./questions
 import ./rejection { Rejection }
 import ./state { notice_key, NoticeKey, only_affects, Place, State, Ticket, Watch }
-import ./wave_rules { forgets_nobody, has_no_strays, is_same_notice, keeps_notices }
+import ./wave_rules {
+  counts_news, forgets_nobody, has_no_strays, is_same_notice, keeps_notices, tells_nobody,
+}
 import ./wish { Wish }
 
 const max_watches = 1_000_000
@@ -135,6 +138,8 @@ pub spec fn after_purchase(row: Watch?, place: Place, buyer: Name, item: Item) -
 // of it goes too, so that they can queue for another.
 pub fn end_by_purchase(edit state: State, shopper: Name, item: Item) {
   claim only_affects(old state, state, shopper)
+  claim tells_nobody(old state, state)
+  claim counts_news(old state, state)
   claim if has_no_strays(old state) { has_no_strays(state) }
   claim if (old state).has_fresh_numbers() { state.has_fresh_numbers() }
   claim every place: Place {
@@ -153,6 +158,10 @@ pub fn end(edit state: State, shopper: Name, product: Name, places: [Place]) {
     place.0 == product and state.watches.row(place)?.shopper == shopper
   }
 
+  claim if (old state).has_fresh_numbers() { state.has_fresh_numbers() }
+  claim keeps_notices(old state, state)
+  claim tells_nobody(old state, state)
+  claim counts_news(old state, state)
   claim if forgets_nobody(old state) { forgets_nobody(state) }
   claim if has_no_strays(old state) { has_no_strays(state) }
   claim every place: Place {
@@ -160,10 +169,23 @@ pub fn end(edit state: State, shopper: Name, product: Name, places: [Place]) {
       == if places.has(place) { none } else { (old state).watches.row(place) }
   }
 
+  // Ending a watch closes its question, and no other.
+  claim if tracks_questions(old state) { tracks_questions(state) }
+  claim every place: Place {
+    state.unanswered.row(place)
+      == if places.has(place) { none } else { (old state).unanswered.row(place) }
+  }
+
   for at, place in places {
     invariant every each: Place {
       state.watches.row(each)
         == if places[..at].has(each) { none } else { (old state).watches.row(each) }
+    }
+
+    invariant if tracks_questions(old state) { tracks_questions(state) }
+    invariant every each: Place {
+      state.unanswered.row(each)
+        == if places[..at].has(each) { none } else { (old state).unanswered.row(each) }
     }
 
     state.watches.remove(place)

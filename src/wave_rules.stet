@@ -42,10 +42,12 @@ pub spec fn is_fair(before: State, after: State, item: Item) -> Bool {
 
 // ## Each shopper counts once
 
-// A shopper who has been told still has that same notice, unless the item has sold out.
+// A shopper who has been told still has that same notice, unless the item has sold out. If they've
+// passed it, it stays passed.
 pub spec fn keeps_notice(before: State, after: State, shopper: Name, item: Item) -> Bool {
   if line.given_id(before, shopper, item) is some(id) and after.offers.row(item) is not none {
     line.given_id(after, shopper, item) == id
+      and (has_passed(after, shopper, item) or not has_passed(before, shopper, item))
   }
 }
 
@@ -174,15 +176,18 @@ pub spec fn tells_nobody(before: State, after: State) -> Bool {
   }
 }
 
-// Each wave has the same count, estimate and pause as before, unless its item has sold out.
+// The wave has the same count, estimate and pause as before, unless its item has sold out.
+spec fn keeps_wave(before: State, after: State, item: Item) -> Bool {
+  (was, wave) = (before.waves.row(item), after.waves.row(item))
+  (wave is none and after.offers.row(item) is none)
+    or (wave?.notices == was?.notices
+      and wave?.per_sale == was?.per_sale
+      and wave?.last_notice_at == was?.last_notice_at
+      and wave?.first_id == was?.first_id)
+}
+
 pub spec fn keeps_waves(before: State, after: State) -> Bool {
-  every item: Item {
-    (was, wave) = (before.waves.row(item), after.waves.row(item))
-    (wave is none and after.offers.row(item) is none)
-      or (wave?.notices == was?.notices
-        and wave?.per_sale == was?.per_sale
-        and wave?.last_notice_at == was?.last_notice_at)
-  }
+  every item: Item { keeps_wave(before, after, item) }
 }
 
 pub spec fn is_review(before: State, after: State, now: Moment, pause: Duration) -> Bool {
@@ -195,6 +200,37 @@ pub spec fn is_review(before: State, after: State, now: Moment, pause: Duration)
         and counts_notices(before, after, item, now, pause)
         and stops_at_size(before, after, item, now, pause)
     }
+}
+
+// ## Passes
+
+pub spec fn has_passed(state: State, shopper: Name, item: Item) -> Bool {
+  notice_of(state, shopper, item)?.is_passed == true
+}
+
+// Whether this wave gave the shopper their notice. `review` claims that the ids do show that.
+pub spec fn is_from(state: State, shopper: Name, item: Item, wave: Wave?) -> Bool {
+  line.given_id(state, shopper, item) is some(id) and wave?.first_id is some(first) and id >= first
+}
+
+// The wave counts one notice less, and is otherwise the same.
+pub spec fn shrinks_by_one(before: State, after: State, item: Item) -> Bool {
+  before.waves.row(item) is some(was)
+    and after.waves.row(item) is some(wave)
+    and wave.notices == was.notices - 1
+    and was == Wave { ..wave, notices: was.notices }
+}
+
+// A wave loses a place only to the first pass of a shopper whom it told.
+pub spec fn frees_only_passes(before: State, after: State) -> Bool {
+  every item: Item {
+    keeps_wave(before, after, item)
+      or (shrinks_by_one(before, after, item) and any shopper: Name {
+        is_from(before, shopper, item, before.waves.row(item))
+          and has_passed(after, shopper, item)
+          and not has_passed(before, shopper, item)
+      })
+  }
 }
 
 // ## Nobody is forgotten

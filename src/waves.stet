@@ -2,12 +2,15 @@
 import ./catalog { Item, Name }
 import ./estimate
 import ./line
+import ./question_rules {
+  counts_only_turns, gains_turn, has_turn, keeps_turns, tracks_questions, would_count,
+}
 import ./questions
-import ./state { notice_key, Notice, NoticeKey, Offer, Sellout, State, sweep_size, Wave }
+import ./state { Place, notice_key, Notice, NoticeKey, Offer, Sellout, State, sweep_size, Wave }
 import ./wave_rules {
   audience, counts_news, counts_notices, current_wave, forgets_nobody, has_no_strays, is_due,
-  is_fair, is_paused, is_review, is_told, is_untouched, keeps_notices, notice_of, stops_at_size,
-  tells_only_waiters,
+  is_fair, is_from, is_paused, is_review, is_told, is_untouched, keeps_notices, notice_of,
+  stops_at_size, tells_only_waiters,
 }
 
 // How long a wave has to buy before the next is sent.
@@ -58,6 +61,8 @@ pub fn review_batch(edit state: State, items: [Item], now: Moment, pause: Pause)
   claim if forgets_nobody(old state) { forgets_nobody(state) }
   claim if has_no_strays(old state) { has_no_strays(state) }
   claim keeps_notices(old state, state)
+  claim if tracks_questions(old state) { tracks_questions(state) }
+  claim counts_only_turns(old state, state, now)
 
   // **Waves.** Every item's notices go to those who are waiting, in order, and stop at the wave's
   // size, whatever is in the list and however often.
@@ -84,6 +89,11 @@ pub fn review_batch(edit state: State, items: [Item], now: Moment, pause: Pause)
   var rows = 0
   for at, item in items {
     invariant is_review(old state, state, now, pause)
+    invariant every place: Place {
+      keeps_turns(old state, state, place)
+        or (gains_turn(old state, state, place, now) and has_turn(old state, state, place))
+    }
+
     invariant every each in items[..at] {
       not is_due(state, each, now, pause)
         or audience(state, each) - audience(old state, each) >= 10_000
@@ -91,7 +101,9 @@ pub fn review_batch(edit state: State, items: [Item], now: Moment, pause: Pause)
 
     if rows >= batch_size { return at }
     rows += 1 + state.watches.count_under(item.0)
+    spec earlier = state
     review(edit state, item, now, pause)
+    proof question_rules.turns_add_up(old state, earlier, state, item)
   }
 
   items.size
@@ -131,6 +143,25 @@ fn review(edit state: State, item: Item, now: Moment, pause: Pause) {
       and state.waves.row(item) != ended
   } else {
     identical(state.histories, old state.histories)
+  }
+
+  // A wave's notices are just those that it gave.
+  claim if (old state).has_fresh_numbers() {
+    every shopper: Name {
+      is_from(state, shopper, item, state.waves.row(item))
+        == (is_told(old state, state, shopper, item)
+          or is_from(old state, shopper, item, current_wave(old state, item, now, pause)))
+    }
+  }
+
+  // **Turns.** Each new notice is one for the watch at whose place it's given, and for no other.
+  claim if tracks_questions(old state) { tracks_questions(state) }
+  claim every place: Place {
+    if has_turn(old state, state, place) and would_count(old state, place, now, pause) {
+      gains_turn(old state, state, place, now)
+    } else {
+      keeps_turns(old state, state, place)
+    }
   }
 
   // A new wave takes the product's latest estimate.
@@ -180,12 +211,17 @@ fn give_notices(
   }
 
   claim are_given(old state, state, item, offer, turns)
+  claim are_counted(old state, state, item.0, turns, now, pause)
+  claim state.last_number(:notice) == (old state).last_number(:notice) + turns.size
+  claim if tracks_questions(old state) { tracks_questions(state) }
   claim counts_news(old state, state)
   claim if (old state).has_fresh_numbers() { state.has_fresh_numbers() }
   claim audience(state, item) == audience(old state, item) + turns.size
 
   for at, turn in turns {
     invariant are_given(old state, state, item, offer, turns[..at])
+    invariant are_counted(old state, state, item.0, turns[..at], now, pause)
+    invariant state.last_number(:notice) == (old state).last_number(:notice) + at
     invariant audience(state, item) == audience(old state, item) + at
 
     spec earlier = state
@@ -209,11 +245,31 @@ spec fn are_given(
     notice_of(after, turn.shopper, item) is some(notice)
       and notice.restock == offer.restock
       and notice.ticket == turn.ticket
+      and notice.id > before.last_number(:notice)
   })
     and every key: NoticeKey {
       after.notices.row(key) == before.notices.row(key)
         or ((key.1, key.2, key.3) == item and any turn in turns { turn.shopper == key.0 })
     }
+}
+
+// Whether each of these turns has been counted if it should be, and no other.
+spec fn are_counted(
+  before: State,
+  after: State,
+  product: Name,
+  turns: [line.Turn],
+  now: Moment,
+  pause: Pause,
+) -> Bool {
+  every place: Place {
+    is_turn = place.0 == product and any turn in turns { turn.ticket == place.1 }
+    if is_turn and would_count(before, place, now, pause) {
+      gains_turn(before, after, place, now)
+    } else {
+      keeps_turns(before, after, place)
+    }
+  }
 }
 
 // Takes a notice that's been passed out of its wave's count, if that wave is still running.
