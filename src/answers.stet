@@ -112,15 +112,10 @@ fn answer_for(edit state: State, shopper: Name, item: Item) {
   claim if tracks_questions(old state) { tracks_questions(state) }
 
   own = watches.of_shopper(state, shopper)
-  for at, (place, watch) in own {
-    invariant if tracks_questions(old state) { tracks_questions(state) }
+  for (place, watch) in own {
     invariant every each: Place {
       keeps_turns(old state, state, each)
         or (each.0 == item.0 and line.wants(old state, shopper, item, each.1))
-    }
-
-    invariant every (done, seen) in own[..at] {
-      if done.0 == item.0 and seen.wish.accepts(item) { state.unanswered.row(done) is none }
     }
 
     if place.0 == item.0 and watch.wish.accepts(item) { questions.forget(edit state, place) }

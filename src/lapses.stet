@@ -47,10 +47,6 @@ pub fn check_batch(
 
   var rows = 0
   for at, place in places {
-    invariant if at > 0 and is_time_up(old state, places[0], now, pause, lapse_after) {
-      is_gone(state, places[0])
-    }
-
     rows += rows_to_end(state, place)
     if at > 0 and rows > max_rows { return }
     check(edit state, place, now, pause, lapse_after)

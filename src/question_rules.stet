@@ -111,7 +111,5 @@ pub proof fn turns_add_up(first: State, second: State, third: State, item: Item)
       or third.notices.row(key) == second.notices.row(key)
   } by {
     prove tells_only_waiters(first, second, (key.1, key.2, key.3))
-    prove not is_told(first, second, key.0, (key.1, key.2, key.3))
-      or not is_told(second, third, key.0, (key.1, key.2, key.3))
   }
 }

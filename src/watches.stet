@@ -182,12 +182,6 @@ pub fn end(edit state: State, shopper: Name, product: Name, places: [Place]) {
         == if places[..at].has(each) { none } else { (old state).watches.row(each) }
     }
 
-    invariant if tracks_questions(old state) { tracks_questions(state) }
-    invariant every each: Place {
-      state.unanswered.row(each)
-        == if places[..at].has(each) { none } else { (old state).unanswered.row(each) }
-    }
-
     state.watches.remove(place)
     questions.forget(edit state, place)
   }

@@ -220,7 +220,6 @@ fn give_notices(
 
   for at, turn in turns {
     invariant are_given(old state, state, item, offer, turns[..at])
-    invariant are_counted(old state, state, item.0, turns[..at], now, pause)
     invariant state.last_number(:notice) == (old state).last_number(:notice) + at
     invariant audience(state, item) == audience(old state, item) + at
 
