@@ -1,8 +1,8 @@
 // Tests of turns, questions and answers, against the real main.
-import server/scenarios { wait }
+import server/scenarios
 import ./scene {
   ask_ann, coat, connect, give_turns, join, pause, publish, receive, reconnect, restart, send,
-  sign_in, skip, warm_up, with_broker,
+  sign_in, skip, with_broker,
 }
 
 with scenarios

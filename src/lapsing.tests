@@ -3,7 +3,7 @@ import tasks
 import server/scenarios { close, wait }
 import ./scene {
   ask_ann, coat, connect, give_turns, heard, join, lapse_after, line_up, pause, publish, receive,
-  reconnect, restart, return_coat, send, sign_in, skip, warm_up, with_broker,
+  reconnect, restart, return_coat, send, sign_in, skip, with_broker,
 }
 
 with scenarios

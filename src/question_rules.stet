@@ -2,7 +2,7 @@
 // they judge.
 import ./catalog { Item, Name }
 import ./state { NoticeKey, Place, State }
-import ./wave_rules { is_same_notice, is_told, is_untouched, tells_only_waiters }
+import ./wave_rules { is_same_notice, is_untouched, tells_only_waiters }
 
 // ## Turns
 
