@@ -1,7 +1,7 @@
 # Notes
 
 ## Open questions about the spec
-None.
+- Should passing a notice again, after taking a pass back, free another place? The ticket says that it can be passed "like any other notice". But taking a pass back takes no room, so one shopper could then have the whole line told about one item, against rules 4 and 10. So for now it frees none, and is otherwise like any pass.
 
 ## Rules that must always hold
 1. While I'm connected, nobody who asked after me is given a new notice of an item before I've had mine.
@@ -13,7 +13,9 @@ None.
 7. Only the shop can publish stock and purchases, and only I can see or change my watches, or answer for them and my notices.
 8. Whatever I do with my watches, I count once toward an item's waves and estimate, until it sells out or I buy it.
 9. Unless I end it or buy, I lose a watch only after three unanswered turns and a question that stayed open for its whole time, and never while I'm away.
-10. My pass frees one place at most, and only in the wave that told me.
+10. My pass frees one place at most, however often I take it back and pass again, and only in the wave that told me.
+11. Only I can take back my pass.
+12. Taking back a pass costs nobody else a notice or their place in line.
 
 ## Other rules
 - Being told once in a restock is not being passed over. Once the item has sold out and come back, the shopper's watch has its turn again.
@@ -21,11 +23,11 @@ None.
 - Each variant has its own waves, so a shopper who accepts red and blue is told about both.
 - Tickets and notice ids count up across all shoppers, so their gaps may show how busy the broker is.
 - A watch can't be edited. Different terms make another watch at the back of the line, and the first keeps its place. A shopper with several matching watches is told once, at the oldest one's turn.
-- A notice stands, with the same id, whenever any watch of its shopper's accepts the item at its current price, until it sells out or is passed. Standing again takes no room in a wave, doesn't lengthen the pause, adds nothing to the estimate, and passes nobody over.
+- A notice stands, with the same id, whenever any watch of its shopper's accepts the item at its current price, until it sells out, except while it's passed. Standing again takes no room in a wave, doesn't lengthen the pause, adds nothing to the estimate, and passes nobody over.
 - A shopper who buys an item and watches it again queues for a new notice like a newcomer. Their notices of the other variants just stand again.
-- A notice can be passed while it doesn't stand, as when its price has risen or its watch has ended.
+- A notice can be passed, and a pass taken back, while no watch accepts the item, as when its price has risen or its watch has ended.
 - A wave has ended once its pause is over, even if the next hasn't gone out yet, as during the warm-up. A pass then makes no room.
-- Buying after passing adds the sale, and doesn't put the notice back in its wave's count.
+- Buying after passing adds the sale. Neither that nor taking the pass back puts the notice back in its wave's count, even if nobody was told in its place.
 - The first new notice after an answer is a turn, however soon it comes.
 - A question's time runs while its shopper is away, and while the broker is down. Watches lapse during the warm-up too, but not during a shutdown.
 - A wave that isn't full stays open for whoever connects or starts watching. More stock widens it at once, but its notices so far all count against the new stock. So if a wave was sent for ten, and nine sell and are replaced, the next shoppers wait out the pause. Its pause counts from its last notice.
