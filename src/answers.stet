@@ -64,7 +64,7 @@ pub fn pass(edit state: State, shopper: Name, id: Int, now: Moment, pause: Pause
   (item, notice) = find_notice(state, shopper, id) else fail Rejection.missing
   if notice.is_passed { return }
   state.notices.put(notice_key(shopper, item), Notice { ..notice, is_passed: true })
-  waves.free_place(edit state, item, id, now, pause)
+  if not notice.was_unpassed { waves.free_place(edit state, item, id, now, pause) }
   answer_for(edit state, shopper, item)
 }
 
@@ -94,6 +94,16 @@ spec fn is_first_pass(
     and notices
     and places
     and is_answer(before, after, shopper, item)
+}
+
+// Takes back a pass. The notice can stand again, but doesn't go back in its wave's count.
+pub fn unpass(edit state: State, shopper: Name, id: Int) {
+  (item, notice) = find_notice(state, shopper, id) else fail Rejection.missing
+  if not notice.is_passed { return }
+  restored = Notice { ..notice, is_passed: false, was_unpassed: true }
+  state.notices.put(notice_key(shopper, item), restored)
+  state.add_news(shopper)
+  answer_for(edit state, shopper, item)
 }
 
 // The shopper's watches that accept the item have no turns, and all others have the same as before.

@@ -20,6 +20,7 @@ pub type ShopperRequest =
   | unwatch(ticket: Ticket)
   | list
   | pass(id: Int)
+  | unpass(id: Int)
   | keep(ticket: Ticket)
 
 // ## Requests
@@ -54,6 +55,7 @@ pub fn parse_shopper_request(line: [u8]) -> ShopperRequest {
     ["UNWATCH", ticket] => :unwatch(parse_number(ticket))
     ["LIST"] => :list
     ["PASS", id] => :pass(parse_number(id))
+    ["UNPASS", id] => :unpass(parse_number(id))
     ["KEEP", ticket] => :keep(parse_number(ticket))
     else => fail Rejection.unknown
   }

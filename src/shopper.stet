@@ -227,6 +227,11 @@ fn respond(shopper: Name, request: [u8], pause: Pause) -> Text {
       answers.pass(edit state, shopper, id, tx.now, pause)
       "OK"
     })
+    :unpass(id) => database.change(rules.no_caller(), (state, tx) => {
+      tx.allow_when_full()
+      answers.unpass(edit state, shopper, id)
+      "OK"
+    })
     :keep(ticket) => database.change(rules.no_caller(), (state, tx) => {
       tx.allow_when_full()
       answers.keep(edit state, shopper, ticket)

@@ -30,8 +30,14 @@ pub data Turns { count: Int, last_at: Moment } where 1 <= count <= 3
 
 // A shopper's latest notice of an item. It's saved so that it can be sent again, and so that they
 // get no other in the same restock. `ticket` is the watch whose turn it was. When that ends, it's
-// another of theirs that accepts the size and color, or none. `is_passed` is set by their PASS.
-pub data Notice { id: Int, restock: Int, ticket: Ticket?, is_passed: Bool = false }
+// another of theirs that accepts the size and color, or none.
+pub data Notice {
+  id: Int,
+  restock: Int,
+  ticket: Ticket?,
+  is_passed: Bool = false,     // from their PASS until their UNPASS
+  was_unpassed: Bool = false,  // from their first UNPASS on, so that no later pass frees a place
+}
 
 // `unwatched` finds the notices that have no ticket, by their restock.
 pub data NoticeIndexes { unwatched: store.Index<Int> }
