@@ -41,6 +41,7 @@ fn apply(edit state: State, event: Event, now: Moment) -> Text {
     }
     :unwatch(device, ticket) => watches.cancel(edit state, device.shopper, ticket)
     :pass(device, number) => answers.pass(edit state, device.shopper, number, now, pause)
+    :unpass(device, number) => answers.unpass(edit state, device.shopper, number)
     :keep(device, ticket) => answers.keep(edit state, device.shopper, ticket)
     :stock(at, quantity, price) => stock.publish(edit state, item_at(at), quantity, price, now)
     :sold(shopper, at, left) =>
@@ -176,6 +177,7 @@ fn act_out(edit inboxes: Inboxes, ids: Ids, event: Event) -> Text {
     :watch(device, terms) => return ask(edit inboxes, device, watch_line(terms))
     :unwatch(device, ticket) => return ask(edit inboxes, device, "UNWATCH {ticket}")
     :pass(device, number) => return ask(edit inboxes, device, "PASS {ids.get(number) else "0"}")
+    :unpass(device, number) => return ask(edit inboxes, device, "UNPASS {ids.get(number) else "0"}")
     :keep(device, ticket) => return ask(edit inboxes, device, "KEEP {ticket}")
     :stock(at, quantity, price) => return send("shop", "STOCK {item_words(at)} {quantity} {price}")
     :sold(shopper, at, left) => return send("shop", "SOLD {shopper} {item_words(at)} {left}")

@@ -26,6 +26,7 @@ pub type Event =
   | watch(Device, Terms)
   | unwatch(device: Device, ticket: Int)
   | pass(device: Device, number: Int)
+  | unpass(device: Device, number: Int)
   | keep(device: Device, ticket: Int)
   | stock(at: Int, quantity: Int, price: Int)
   | sold(shopper: Text, at: Int, left: Int)
@@ -39,7 +40,7 @@ pub data Notice { number: Int, has_sold_out: Bool = false, is_passed: Bool = fal
 pub data Wave {
   tenths: Int,
   notices: Int = 0,
-  numbers: List<Int> = [],  // of all the notices that it gave
+  numbers: List<Int> = [],  // of the notices that it gave, until they leave its count
   sales: Int = 0,
   ends: Moment,
   last_tick: Int = 0,
@@ -195,13 +196,27 @@ fn Model.pass(edit self, shopper: Str, number: Int) -> Text {
 
   if edit @shelves[at].wave is some(wave) and wave.numbers.has(number) and @now < wave.ends {
     wave.notices -= 1
+    wave.numbers.retain(other => other != number)
   }
 
+  @answer(shopper, at)
+  "OK"
+}
+
+fn Model.unpass(edit self, shopper: Str, number: Int) -> Text {
+  at = @shelves.find_where(it => it.told.get(shopper)?.number == number) else return "ERR missing"
+  edit notice = @shelves[at].told[shopper]
+  if notice.has_sold_out { return "ERR missing" }
+  if not notice.is_passed { return "OK" }
+  notice.is_passed = false
+  @answer(shopper, at)
+  "OK"
+}
+
+fn Model.answer(edit self, shopper: Str, at: Int) {
   for edit request in @requests {
     if request.shopper == shopper and request.terms.fit(at) { request.turns.clear() }
   }
-
-  "OK"
 }
 
 // ## Events
@@ -223,6 +238,7 @@ pub fn Model.apply(edit self, event: Event) -> Text {
       @requests.retain(request => request.ticket != ticket)
     }
     :pass(device, number) => return @pass(device.shopper, number)
+    :unpass(device, number) => return @unpass(device.shopper, number)
     :keep(device, ticket) => return @keep(device.shopper, ticket)
     :stock(at, quantity, price) => {
       @shelves[at].price = price
@@ -312,12 +328,21 @@ fn random_list(edit rng: random.Rng, names: [Text]) -> List<Text> {
   list
 }
 
+// Keeps to the item's oldest notice, so that it goes back and forth while its wave is running.
+fn Model.change_of_mind(self, at: Int) -> Event? {
+  told = @shelves[at].told
+  devices = @devices.filter(device => told.get(device.shopper)?.has_sold_out == false)
+  device = try devices.min_by(it => told[it.shopper].number)
+  Notice { number, is_passed, .. } = told[device.shopper]
+  if is_passed { :unpass(device, number) } else { :pass(device, number) }
+}
+
 pub fn Model.random_event(self, edit rng: random.Rng) -> Event {
   shopper = pick(edit rng, shoppers)
   device = Device { shopper, number: u8(rng.below(2)) }
   at = rng.below(items.size)
   (quantity, price) = (rng.below(3), 1 + rng.below(3))
-  kind = rng.below(35)
+  kind = rng.below(44)
   match kind {
     0..=4 => return :stock(at, quantity, price)
     5..=6 => return :sold(shopper, at, quantity)
@@ -325,6 +350,7 @@ pub fn Model.random_event(self, edit rng: random.Rng) -> Event {
     9..=11 => return :half_pause
     12 => return :restart(rng.sample(@devices, @devices.size * 3 / 4))
     13..=18 => return if @devices.has(device) { :hang_up(device) } else { :connect(device) }
+    29..=36 => if @change_of_mind(at) is some(event) { return event }
     else => {}
   }
 
@@ -342,6 +368,7 @@ pub fn Model.random_event(self, edit rng: random.Rng) -> Event {
     }
     (26, _) => :keep(sender, rng.below(@last_ticket + 2))
     (27, some(request)) => :keep(sender, request.ticket)
+    (28, _) => :unpass(sender, rng.below(@last_notice + 2))
     else => :watch(sender, Terms {
       product: items[at].0,
       sizes: random_list(edit rng, ["S", "M", "L"]),
