@@ -192,6 +192,35 @@ test "whatever fails, a pass that's repeated frees one place" {
   })
 }
 
+test "whatever fails, a pass that's taken back stays so, and the next frees no place" {
+  scene.with_broker_pausing(10h, () => {
+    for shopper in shoppers[..2] { join(shopper, "coat * * 5000") }
+    publish("STOCK coat M red 1 4500")
+    expect told(["a"]) == "a"
+    expect send("a", "PASS 1") == "OK"
+    reply = simulate(() => send("a", "UNPASS 1"))
+
+    restart()
+    greeting = scene.reconnect("a")
+    expect greeting == "OK\nNOTICE 1 coat M red 4500" or (greeting == "OK" and reply != "OK")
+    expect send("a", "PASS 1") == "OK"
+    expect status("coat M red", "wave") == "1"
+  })
+}
+
+test "when memory is full, a shopper can still take back a pass" {
+  with_broker(() => {
+    join("ann", "coat * * 5000")
+    publish("STOCK coat M red 1 4500")
+    expect told(["ann"]) == "ann"
+    expect send("ann", "PASS 1") == "OK"
+    expect scene.connect("tablet", "ann") == "OK"
+    runtime.simulate_memory_shortage(true)
+    expect send("ann", "UNPASS 1") == "OK"
+    expect receive("tablet") == "NOTICE 1 coat M red 4500"
+  })
+}
+
 test "when memory is full, a shopper can still answer" {
   (request, greeting) = each(("PASS 4", "OK"), ("KEEP 1", "OK\nNOTICE 4 coat M red 4500"))
   with_broker(() => {

@@ -96,10 +96,19 @@ def test_largest_shopper():
     for color in colors:
         assert seller.ask(f"STOCK {product} M {color} 1 100") == "OK"
     assert seller.ask(f"STOCK {product} L red 1 100") == "ERR full"
-    assert sorted(app.line().split()[4] for _ in colors) == colors
+    notices = sorted((app.line() for _ in colors), key=lambda notice: notice.split()[4])
+    assert [notice.split()[4] for notice in notices] == colors
 
     again = shopper("x" * 64)
     assert sorted(again.line().split()[4] for _ in colors) == colors
+
+    last_id = notices[-1].split()[1]
+    assert app.ask(f"PASS {last_id}") == "OK"
+    third = shopper("x" * 64)
+    assert sorted(third.line() for _ in colors[:-1]) == sorted(notices[:-1])
+    assert app.ask(f"UNPASS {last_id}") == "OK"
+    assert third.line() == notices[-1]
+
     assert seller.ask(f"SOLD {'x' * 64} {product} M {colors[-1]} 0") == "OK"
     assert app.ask("LIST") == "OK 99"
 

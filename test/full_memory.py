@@ -33,12 +33,15 @@ def test_full_of_watches():
     for color in range(100):
         assert seller.ask(f"STOCK coat M {color} 200 4500") == "OK"
     for app in crowd:
-        assert sorted(int(app.line().split()[4]) for _ in range(100)) == list(range(100))
+        ids = {int(words[4]): words[1] for words in (app.line().split() for _ in range(100))}
+        assert sorted(ids) == list(range(100))
 
     newcomer = shopper("newcomer")
     for client, request, reply in [
         (newcomer, "WATCH coat * * 5000", "ERR full"),
         (newcomer, "LIST", "OK 0"),
+        (crowd[-1], f"PASS {ids[99]}", "OK"),
+        (crowd[-1], f"UNPASS {ids[99]}", "OK"),
         (crowd[0], "WATCH coat * * 5000", "OK 1"),
         (crowd[0], "UNWATCH 1", "OK"),
         (seller, "STOCK cap M red 2 900", "OK"),
