@@ -4,9 +4,12 @@ import ./line
 import ./question_rules { keeps_turns, tracks_questions }
 import ./questions
 import ./rejection { Rejection }
-import ./state { item_of, notice_key, Notice, NoticeKey, only_affects, Place, State, Ticket }
+import ./state { item_of, notice_key, Notice, only_affects, Place, State, Ticket }
 import ./watches
-import ./wave_rules { current_wave, frees_only_passes, has_passed, is_from, shrinks_by_one }
+import ./wave_rules {
+  current_wave, frees_only_passes, has_ever_passed, has_passed, is_from, keeps_notices,
+  keeps_other_notices, shrinks_by_one, takes_back,
+}
 import ./waves { Pause }
 
 // Says that a watch is still wanted.
@@ -48,7 +51,7 @@ pub fn pass(edit state: State, shopper: Name, id: Int, now: Moment, pause: Pause
         and if has_passed(old state, shopper, item) {
           identical(state, old state)
         } else {
-          is_first_pass(old state, state, shopper, item, now, pause)
+          is_pass(old state, state, shopper, item, now, pause)
         }
     }
   }
@@ -57,6 +60,7 @@ pub fn pass(edit state: State, shopper: Name, id: Int, now: Moment, pause: Pause
   claim identical(state.watches, old state.watches)
   claim identical(state.histories, old state.histories)
   claim frees_only_passes(old state, state)
+  claim keeps_notices(old state, state)
   claim every place: Place {
     keeps_turns(old state, state, place) or state.watches.row(place)?.shopper == shopper
   }
@@ -68,9 +72,9 @@ pub fn pass(edit state: State, shopper: Name, id: Int, now: Moment, pause: Pause
   answer_for(edit state, shopper, item)
 }
 
-// It frees one place if the wave that told the shopper is still running. It touches no other notice
-// or wave.
-spec fn is_first_pass(
+// It frees one place if it's the notice's first, and the wave that told the shopper is still
+// running. It touches no other notice or wave.
+spec fn is_pass(
   before: State,
   after: State,
   shopper: Name,
@@ -78,12 +82,10 @@ spec fn is_first_pass(
   now: Moment,
   pause: Pause,
 ) -> Bool {
-  notices = every key: NoticeKey {
-    key == (shopper, item.0, item.1, item.2) or after.notices.row(key) == before.notices.row(key)
-  }
-
   places = every each: Item {
-    if each == item and is_from(before, shopper, item, current_wave(before, item, now, pause)) {
+    if each == item
+        and not has_ever_passed(before, shopper, item)
+        and is_from(before, shopper, item, current_wave(before, item, now, pause)) {
       shrinks_by_one(before, after, item)
     } else {
       after.waves.row(each) == before.waves.row(each)
@@ -91,13 +93,48 @@ spec fn is_first_pass(
   }
 
   has_passed(after, shopper, item)
-    and notices
+    and keeps_other_notices(before, after, shopper, item)
     and places
     and is_answer(before, after, shopper, item)
 }
 
 // Takes back a pass. The notice can stand again, but doesn't go back in its wave's count.
 pub fn unpass(edit state: State, shopper: Name, id: Int) {
+  // It's refused just as a pass is.
+  claim if any item: Item { line.given_id(old state, shopper, item) == id } {
+    succeeds
+  } else {
+    fails :missing and identical(state, old state)
+  }
+
+  // **Taking back a pass.** It's an answer, unless the notice isn't passed. Then nothing changes.
+  claim if succeeds {
+    any item: Item {
+      line.given_id(old state, shopper, item) == id
+        and if has_passed(old state, shopper, item) {
+          takes_back(old state, state, shopper, item) and is_answer(old state, state, shopper, item)
+        } else {
+          identical(state, old state)
+        }
+    }
+  }
+
+  claim only_affects(old state, state, shopper)
+  claim identical(state.watches, old state.watches)
+
+  // Whatever the id, every notice that stood still does, nobody else's comes to stand, and each
+  // line has just the same people waiting in it.
+  claim every each: Name, item: Item {
+    line.knows(state, each, item) == line.knows(old state, each, item)
+      or (each == shopper and line.knows(state, each, item))
+  }
+
+  claim every item: Item, ticket: Ticket {
+    if state.offers.row(item) is some(offer) {
+      line.waiter(state, item, offer, ticket) == line.waiter(old state, item, offer, ticket)
+    }
+  }
+
   (item, notice) = find_notice(state, shopper, id) else fail Rejection.missing
   if not notice.is_passed { return }
   restored = Notice { ..notice, is_passed: false, was_unpassed: true }

@@ -36,6 +36,7 @@ claim never uses lapses.check_batch except [dispatch.run]
 
 // Only a shopper's own connections answer.
 claim never uses answers.pass except [shopper.serve]
+claim never uses answers.unpass except [shopper.serve]
 claim never uses answers.keep except [shopper.serve]
 
 data Options is cli.Cli {

@@ -31,6 +31,7 @@ pub fn serve(edit connection: listener.Connection, shopper: Name, pause: Pause) 
   claim before watches.start(shopper: who) { who == shopper }
   claim before watches.cancel(shopper: who) { who == shopper }
   claim before answers.pass(shopper: who, pause: used) { who == shopper and used == pause }
+  claim before answers.unpass(shopper: who) { who == shopper }
   claim before answers.keep(shopper: who) { who == shopper }
   claim before notice_to_send(shopper: who) { who == shopper }
   claim before protocol.watch_list(rows) {

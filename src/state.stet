@@ -6,7 +6,7 @@ import ./estimate { History, PerSale }
 import ./question_rules { counts_only_turns, keeps_turns, times_visits, tracks_questions }
 import ./wave_rules {
   counts_news, forgets_nobody, frees_only_passes, has_no_strays, is_newcomer, is_review,
-  keeps_notice, tells_nobody,
+  keeps_notice, takes_back, tells_nobody,
 }
 import ./wish { Wish }
 
@@ -256,9 +256,12 @@ pub State is saved_state.Stored {
       proved require if before.has_fresh_numbers() { counts_news(before, after) }
 
       // No notice is replaced while its item stays in stock. These rules can't tell a purchase from
-      // an UNWATCH, so the functions that end watches claim which notices they keep.
+      // an UNWATCH, so the functions that end watches claim which notices they keep. A change that
+      // takes back a pass leaves everyone else alone.
       proved require every shopper: Name, item: Item {
-        keeps_notice(before, after, shopper, item) or is_newcomer(after, shopper, item)
+        keeps_notice(before, after, shopper, item)
+          or is_newcomer(after, shopper, item)
+          or (takes_back(before, after, shopper, item) and only_affects(before, after, shopper))
       }
 
       // No notice outlasts both its shopper's watches and its restock.

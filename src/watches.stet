@@ -52,6 +52,7 @@ pub fn start(
 ) -> Ticket {
   claim only_affects(old state, state, shopper)
   claim every key: NoticeKey { is_same_notice(old state, state, key) }
+  claim keeps_notices(old state, state)
   claim if forgets_nobody(old state) { forgets_nobody(state) }
   claim if has_no_strays(old state) { has_no_strays(state) }
 

@@ -21,6 +21,7 @@ pub spec fn tells_only_waiters(before: State, after: State, item: Item) -> Bool 
       notice_of(after, shopper, item) is some(notice)
         and before.offers.row(item) is some(offer)
         and notice.restock == offer.restock
+        and not has_ever_passed(after, shopper, item)
         and notice.ticket is some(ticket)
         and line.waiter(before, item, offer, ticket) == shopper
     }
@@ -43,11 +44,12 @@ pub spec fn is_fair(before: State, after: State, item: Item) -> Bool {
 // ## Each shopper counts once
 
 // A shopper who has been told still has that same notice, unless the item has sold out. If they've
-// passed it, it stays passed.
+// passed it, it stays passed, and whether they've taken a pass back is the same too.
 pub spec fn keeps_notice(before: State, after: State, shopper: Name, item: Item) -> Bool {
   if line.given_id(before, shopper, item) is some(id) and after.offers.row(item) is not none {
     line.given_id(after, shopper, item) == id
       and (has_passed(after, shopper, item) or not has_passed(before, shopper, item))
+      and has_unpassed(after, shopper, item) == has_unpassed(before, shopper, item)
   }
 }
 
@@ -208,6 +210,28 @@ pub spec fn has_passed(state: State, shopper: Name, item: Item) -> Bool {
   notice_of(state, shopper, item)?.is_passed == true
 }
 
+spec fn has_unpassed(state: State, shopper: Name, item: Item) -> Bool {
+  notice_of(state, shopper, item)?.was_unpassed == true
+}
+
+pub spec fn has_ever_passed(state: State, shopper: Name, item: Item) -> Bool {
+  has_passed(state, shopper, item) or has_unpassed(state, shopper, item)
+}
+
+// The shopper's passed notice is theirs again, and shows that it was passed. No other has changed.
+pub spec fn takes_back(before: State, after: State, shopper: Name, item: Item) -> Bool {
+  notice_of(before, shopper, item) is some(notice)
+    and notice.is_passed
+    and notice_of(after, shopper, item) == Notice { ..notice, is_passed: false, was_unpassed: true }
+    and keeps_other_notices(before, after, shopper, item)
+}
+
+pub spec fn keeps_other_notices(before: State, after: State, shopper: Name, item: Item) -> Bool {
+  every key: NoticeKey {
+    key == (shopper, item.0, item.1, item.2) or after.notices.row(key) == before.notices.row(key)
+  }
+}
+
 // Whether this wave gave the shopper their notice. `review` claims that the ids do show that.
 pub spec fn is_from(state: State, shopper: Name, item: Item, wave: Wave?) -> Bool {
   line.given_id(state, shopper, item) is some(id) and wave?.first_id is some(first) and id >= first
@@ -228,7 +252,7 @@ pub spec fn frees_only_passes(before: State, after: State) -> Bool {
       or (shrinks_by_one(before, after, item) and any shopper: Name {
         is_from(before, shopper, item, before.waves.row(item))
           and has_passed(after, shopper, item)
-          and not has_passed(before, shopper, item)
+          and not has_ever_passed(before, shopper, item)
       })
   }
 }

@@ -8,9 +8,9 @@ import ./question_rules {
 import ./questions
 import ./state { Place, notice_key, Notice, NoticeKey, Offer, Sellout, State, sweep_size, Wave }
 import ./wave_rules {
-  audience, counts_news, counts_notices, current_wave, forgets_nobody, has_no_strays, is_due,
-  is_fair, is_from, is_paused, is_review, is_told, is_untouched, keeps_notices, notice_of,
-  stops_at_size, tells_only_waiters,
+  audience, counts_news, counts_notices, current_wave, forgets_nobody, has_ever_passed,
+  has_no_strays, is_due, is_fair, is_from, is_paused, is_review, is_told, is_untouched,
+  keeps_notices, notice_of, stops_at_size, tells_only_waiters,
 }
 
 // How long a wave has to buy before the next is sent.
@@ -244,6 +244,7 @@ spec fn are_given(
     notice_of(after, turn.shopper, item) is some(notice)
       and notice.restock == offer.restock
       and notice.ticket == turn.ticket
+      and not has_ever_passed(after, turn.shopper, item)
       and notice.id > before.last_number(:notice)
   })
     and every key: NoticeKey {
