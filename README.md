@@ -84,27 +84,53 @@ An account's pace isn't limited, so limit it in your proxy if you need to.
 - Some 400 accounts can use up the room for watches in 1 GB, and then nobody can add one.
 
 ## What's proved
-The proofs take the store library's word for how its tables work, and are about calls that don't panic. They don't say that a change gets saved, and waves and lapses may wait while the disk or the memory is full. Here a shopper is *connected* until the broker records that their last connection has ended. They are *waiting* for an item if they are connected, have a watch that accepts it at its price, and haven't been given a notice of it since it came into stock or they last bought it.
+The proofs are about the functions that read and change the broker's data. They share these limits:
+- They take the store library's word for how its tables work, and leave out calls that panic.
+- They don't say that a change gets saved, or how soon. With the disk or the memory full, waves and lapses may wait, and even a `SOLD` or a sign-in may fail. A very long line can hold up every product's waves. REVIEWS.md has the cases.
+- It's only tested that those functions are given the real time, and the items, prices, quantities, buyers, tickets and ids that were sent.
 
-- **Nobody is passed over.** Only those who are waiting are given a notice, and when anyone is, so is everyone waiting with an earlier ticket. A watch joins at the back of its line and is never edited, which is also checked as each change is saved.
-- **A shopper counts once.** While an item stays in stock, a shopper's notice of it keeps its id, so they aren't waiting and no wave counts them again. Ending a watch or buying another variant doesn't remove it. Buying that item does, along with their places in its line.
-- **Notices don't pile up.** Every notice is for a watch that accepts its size and color, or is of the item's current restock, or is marked to be removed. That's proved from empty data onward. That the background task removes those, and the waves that sold out a pause ago, is only tested.
-- **A wave stops at its size.** It counts exactly the shoppers that it tells, less those who pass while it runs. However they pass, it never grows past the stock times its estimate, rounded up. That estimate is the product's when the wave began, from 1 to 50.
-- **The pause is kept.** Once a wave is full, nobody else is told about its item until the clock is a whole pause from its last notice, unless a pass makes room, or the stock rises, or it sells out and comes back. That `--pause` and `--warm-up` take effect is only tested.
-- **A wave is filled.** When an item is looked at, shoppers are told until its wave is full or nobody is waiting. A look may stop early only after 10,000 notices, and the item then stays due.
-- **Nobody is forgotten.** Whenever someone is waiting for an item, and no full wave's pause is running, the item is on the list of those that are due. That the background task works through that list every 100 ms is only tested.
-- **Notices are true.** A notice stands exactly when its item has stayed in stock since it was given, it isn't passed, and a watch of its shopper's accepts the item's size, color and current price. A connection's list to send has just the standing notices whose ids it hasn't had. A notice's line is made only if it stands, and always if it stands for a watch that the shopper had when that list was made. Whenever a notice comes to stand for a watch, its shopper's connections are signaled. That they act on the signal, that each id is new, and that the line is written promptly and made just before, are only tested. One that's already on the network can't be called back.
+Here a shopper is *told* of an item, or *given* a notice, when the broker records it. Sending it comes afterward. They are *connected* until the broker records that their last connection has ended. They are *waiting* for an item if they are connected, have a watch that accepts it at its price, and haven't been told of it since it came into stock or they last bought it.
+
+### Waves
+- **Nobody is passed over.** Only those who are waiting are told, and when anyone is, so is everyone waiting with an earlier ticket. A watch joins at the back of its line and is never edited, which is also checked as each change is saved.
+- **A shopper counts once.** While an item stays in stock, no wave tells or counts a shopper again, even if they end a watch or buy another variant. Buying that very item lets them queue again.
+- **A wave stops at its size.** It counts exactly the shoppers that it tells, less those who pass while it runs. That count never grows past the stock times the estimate, rounded up. The estimate is the product's when the wave began, from 1 to 50.
+- **The pause is kept.** Once a wave is full, nobody else is told of its item until the clock is a whole pause from its last notice. The exceptions are when a pass makes room, the stock rises, or it sells out and comes back. That `--pause` and `--warm-up` take effect is only tested.
+- **Nobody is forgotten.** Whenever someone is waiting for an item, and no full wave's pause is running, the item is on a list to be looked at. That the background task works through that list is only tested.
+- **A wave is filled.** When an item is looked at, shoppers are told until its wave is full or nobody is waiting. A look may stop early only after 10,000 notices, and the item then stays on the list.
+
+### Notices and purchases
+- **Notices are true.** A notice is sent only if it stands: its item has stayed in stock, it isn't passed, and a watch of the shopper's accepts the size, color and current price. That this is checked just before the line is written is only tested. One that's already on the network can't be called back.
+- **A connection misses no notice.** Whenever a notice comes to stand, its shopper's connections are signaled. Each one's list to send has just the standing notices that it hasn't had. That they act on the signal promptly, and that each id is new, are only tested.
 - **A purchase ends the watch.** It ends each of the buyer's watches that accepts the item, and no others. It never raises the stock.
-- **A pass frees one place at most.** A notice's first pass takes one from the count of the wave that gave it, if that's still running, and leaves its pause alone. It changes no other wave or notice. A notice from before there were passes frees nothing. The notice stays passed until that's taken back, and a repeat changes nothing. However often it's taken back and passed again, it frees no other place.
-- **Taking back a pass costs nobody else.** The notice is no longer passed, and keeps its id. That's an answer for the same watches. It changes no other notice, and no watch, wave or estimate. Just the same people are waiting for each item, and nobody gains a turn. For a notice that isn't passed, it changes nothing.
-- **Turns are counted as described.** A watch gains a turn just when a new notice is given at its own place, unless it has three or its last was within a pause. An answer forgets the turns of just the watches that it's for, and so does ending a watch. Sending `CONFIRM` is only tested.
-- **No watch lapses early.** A lapse takes three unanswered turns, the whole of `--lapse-after` since the third, and a shopper who is connected and has been for a whole pause, all by the machine's date. Besides that, only `UNWATCH` and a purchase reach the code that ends watches. Each open question of a connected shopper's is on a list to be checked, and a check ends the watch if its time is up. That checks come on time, that a connection's end is recorded before one even after disk trouble, and sending `LAPSED`, are only tested.
-- **Answers are their owner's.** `PASS`, `UNPASS` and `KEEP` act for the shopper who signed in, and change nobody else's notices or turns. Someone else's id or ticket is refused just as one that doesn't exist, and the shopper's own watch, or notice of the current restock, never is.
-- **Shoppers don't disturb each other.** `WATCH`, `UNWATCH`, `KEEP` and a connection that opens or closes change nobody else's watches, turns, notices or connections, and no stock, wave or estimate. Connecting and disconnecting leave the shopper's own watches and notices alone too. That a connection's start and end are both recorded is only tested.
-- **Watches are their owner's.** `WATCH` saves the terms that it's given, unless a quota is reached or memory is short, and adds nothing for a repeat. It and `UNWATCH` act for the shopper who signed in, and `LIST` lists nobody else's watches. Someone else's ticket is refused just as one that doesn't exist. Only a connection whose shop token was accepted can send `STOCK` or `SOLD`. Checking a shopper's signature, and that replies give away nothing more about others' watches, are only tested.
-- **What the estimate learns from.** A purchase that leaves stock counts toward the item's wave just if the buyer had been told about that item, and the notice was for a watch that they still had. When a pause ends, or `STOCK` sells an item out, the wave's counts go to the product's history, and fade the earlier ones as described above. A sold-out wave adds at most half of its notices, and nothing without a sale. While that wave is kept, a counted sale less than a pause after the sellout joins it, and a later one counts by itself. It isn't kept once the item is back. Adding a sale to it just after the sellout gives exactly the history that one more sale before would have. That the wave is kept for the whole pause, that whole runs of reports agree in either order, and the rest of the estimate's arithmetic, are only tested.
+- **Unwanted notices are cleared away.** Once an item has sold out, and a shopper has no watch for its size and color, their notice of it is gone or marked to be removed. Until both are so, it takes memory. That's proved from empty data onward. Removing the marked notices, and old sold-out waves, is only tested.
 
-Some of these are proved for every change to the data, including any that's added later: who may be told and in what order, that no notice is replaced while its item stays in stock, that notices don't pile up, a wave's limit, that nothing but a look at an item or a sellout ends its wave, that only a first pass lowers its count, that taking one back touches nobody else's notices or watches, that only a new notice adds a turn, that nobody is forgotten, and that connections are signaled. The rest are proved of the functions that do the job today.
+### Passes and lapses
+- **A pass frees one place at most.** A notice's first pass takes one from the count of the wave that gave it, if that's still running, and leaves its pause alone. It changes no other wave or notice. The notice stays passed until that's taken back, and a repeat changes nothing. Passing it again frees no place, and nor does passing a notice from before there were passes.
+- **Taking back a pass costs nobody else.** The notice is no longer passed, and keeps its id. That's an answer for the same watches as a pass. It changes no other notice, and no watch, wave or estimate. Just the same people are waiting for each item, and nobody gains a turn. For a notice that isn't passed, it changes nothing.
+- **Only a new notice is a turn.** A watch gains a turn just when a new notice is given at its own place, unless it has three or its last was within a pause. An answer forgets the turns of just the watches that it's for, and so does ending a watch. Sending `CONFIRM`, and that connecting or repeating a `WATCH` is no answer, are only tested.
+- **No watch lapses early.** A lapse takes three unanswered turns, the whole time to answer since the third, and a shopper who is connected and has been for a whole pause. Otherwise only `UNWATCH` and a purchase end a watch. That `--lapse-after` takes effect, and that a connection's start and end are recorded even after disk trouble, are only tested.
+- **No question is forgotten.** Each open question of a connected shopper's is on a list to be checked, and a check ends the watch if its time is up. That checks come on time, and sending `LAPSED`, are only tested.
+
+### Who may do what
+- **Watches are their owner's.** `WATCH` and `UNWATCH` act for the shopper who signed in, and `LIST` lists nobody else's watches. Someone else's ticket is refused just as one that doesn't exist. `WATCH` adds one watch, unless it's a repeat, a quota is reached or memory is short.
+- **Answers are their owner's.** `PASS`, `UNPASS` and `KEEP` act for the shopper who signed in, and change nobody else's notices or turns. Someone else's id or ticket is refused just as one that doesn't exist. The shopper's own watch, or notice of the current restock, is always found.
+- **Shoppers can't change each other's data.** `WATCH`, `UNWATCH`, `KEEP`, connecting and disconnecting change nobody else's watches, turns, notices or connections. By themselves they change no stock, wave or estimate. Connecting and disconnecting leave the shopper's own watches and notices alone too.
+- **Only the shop reports stock.** A connection can send `STOCK` or `SOLD` only once its shop token was accepted.
+
+Checking a shopper's signature, and that replies give away nothing more about others' watches, are only tested.
+
+### The estimate
+- **Only a buyer who was told counts.** A purchase that leaves stock counts toward the item's wave just if the buyer had been told of that item, and still has a watch for it. That a `SOLD … 0` is counted at all is only tested.
+- **Each wave is learned from once.** That's when its item is looked at after the pause, or when `STOCK` sells it out, whichever comes first. So during the warm-up, a wave can count as sold out though its pause was over, which is a bug (REVIEWS.md). Earlier waves fade as described above. A sold-out wave adds at most half of its notices, and nothing without a sale.
+- **A sale may follow its sellout.** Adding a sale to a wave just after it sold out gives the same estimate as one more sale before. That `SOLD` adds it for a whole pause, that whole runs of reports agree in either order, and the rest of the estimate's arithmetic, are only tested.
+
+### For code that's added later
+These are proved of every change to the data, so new code can't break them. The rest are proved of the functions that do the job today.
+- Who may be told and in what order, that nobody is forgotten, and that connections are signaled.
+- No notice is replaced while its item stays in stock, and unwanted ones are removed or marked.
+- A wave stops at its size, only a first pass lowers its count, and only a look at its item or a sellout ends it.
+- Taking back a pass touches nobody else's notices or watches, and only a new notice adds a turn.
 
 ## What's only tested
 Beside those named above, parsing, the wording of replies, that no wave goes out during a shutdown, that answers work when memory is short, and recovery from crashes and a bad disk are only tested.
