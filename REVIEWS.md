@@ -36,3 +36,40 @@ README.md or NOTES.md allows each of these, or it's the server library's way. I 
 
 ### What's called proved
 In a scratch copy, `stet prove` still passed with all of these slips at once: halving `STOCK`'s price, swapping `SOLD`'s buyer and product, changing `WATCH`'s price and `UNPASS`'s id, checking lapses against a time 48 hours ahead, and counting no `SOLD … 0` toward the estimate. The committed code has none of them, but README.md's words covered some. I didn't try a full disk or a change of the machine's date.
+
+## 2027-01-08, a second review, at 72ece93
+The code is the same, so the three bugs above are still open. I read it again, and ran the built broker where that review hadn't. These were all right:
+- Data saved by three earlier builds, including taking back an old pass, and 1.2 million old notices in 64M.
+- Writes that fail as on a full disk, and syncs that fail, both injected with strace. Writes got `ERR down` and worked again afterward. Shoppers who signed in meanwhile were told in order.
+- The date set back and forward, by 30 seconds up to 56 years, for the broker's process alone. It did what NOTES.md says.
+- Up to 2,048 connections that ask for the longest `LIST` and never read it, and a shutdown with 14,000 connected.
+- Tokens and names that look like parts of an HTTP request, and keys with spaces, commas or a newline.
+
+### Bugs, worst first
+**4. A request from a closed connection undoes a later one, and a notice goes out for sold-out stock.**
+- *Input.* Start with `--warm-up 0s`. In one write, the shop sends `STOCK p1 M red 3 4500` and so on to `p20`, and then `STOCK coat M red 1 4500`. Its connection closes before any reply. It reconnects at once, repeats the coat's `STOCK` and gets `OK`, and then sends `SOLD bob coat M red 0` and gets `OK`. Ann then sends `WATCH coat * * 5000`.
+- *Right answer.* `stock=0`, and Ann is sent nothing. SPEC.md says that no notice goes out for sold-out stock. The sale was the last report to be sent and to arrive, and the shop finished that item's repeat first, as README.md asks.
+- *What it did.* In 10 runs of 10, the stock went back to 1, and Ann got `NOTICE 1 coat M red 4500`. It was still 1 after a restart. A `STOCK … 0` was undone in the same way. When the broker was stopped for 0.2 seconds while the shop wrote and reconnected, four lines were always enough. It didn't happen with a single line, or when the shop repeated all 21 first.
+- *Also for shoppers.* Ann sent `PASS 1` to `PASS 20` in one write, and reconnected. `PASS 20` and then `UNPASS 20` each got `OK`, but the notice ended up passed in 10 runs of 10.
+
+**5. After a restart, shoppers who reconnect at once are passed over for later ones.**
+- *Input.* Shoppers s1 to s7000 send `WATCH coat * * 5000`, in that order. Restart with the default settings, and have the shop send `STOCK coat M red 3 4500`. In a random order, all 7,000 connect and send their sign-in within the first second, and stay connected.
+- *Right answer.* s1 to s15 are told. SPEC.md says that a connected shopper is never passed over for a later one, and NOTES.md's rule 6 that a restart costs nobody their place. README.md gives apps 10 seconds to reconnect, and these took less than one.
+- *What it did.* The wave went out at 10 seconds. It skipped s1, s4, s6, s9, s11 and s13, and told others as far back as s32. s1 had sent its sign-in at 0.8 seconds, and got `OK` at 14.7. With 14,000 who reconnected from last to first in 0.3 seconds, none of the first 15 was told, and s335 was. With 3,000 the wave was right, but the last `OK` came at 9.4 seconds. The broker used under 3 seconds of CPU in each of these runs, and the system's accept queue never overflowed.
+
+**6. A watch lapses while its shopper has no network.**
+- *Input.* Use the default pause. Cy watches a coat and a hat, and the coat's question has been open for longer than `--lapse-after`. She connects, gets `CONFIRM`, and loses her network within a second. Twenty seconds later, the shop stocks the hat. To cut her off, I gave her socket a filter that drops every packet (`SO_ATTACH_FILTER`), so unlike the suspended app above, it acknowledged nothing.
+- *Right answer.* She still has both watches when she's back. NOTES.md's rule 9 says "never while I'm away", and README.md asks for a whole pause connected without a break. She was there for under a second of those ten minutes.
+- *What it did.* After 11 minutes, `LIST` had only the hat. Ann, who was cut off as she signed in and never received the `OK` or the question, lost her watch too. Bob did as Cy did but watched no hat. He was disconnected after about three minutes, and kept his.
+
+### For the owner to decide
+README.md or NOTES.md allows each of these, or it's the server library's way. I saw each, and it could hurt a user.
+- **After disk trouble, a wave goes to shoppers who have left.** Five of ten disconnected while syncs were failing, three seconds before they worked again. In all eight runs, some of the five places went to them. In three, no connected shopper was told.
+- **While nothing can be written, a sold-out item's notice is still sent.** `SOLD … 0` got `ERR down`, but sign-ins worked, and each new connection of a shopper who had been told got the notice.
+- **A wrong date can end watches, and send extra waves.** A question that was opened while the date was 56 years behind lapsed as soon as that was put right, about a second later. Setting the date back an hour and then right again told 25 shoppers of one coat in two seconds, and took the estimate from 5.0 to 17.3.
+- **Any repeated `SOLD` ends the buyer's new watch.** Ann bought, watched again, and lost that watch without a word when `SOLD ann coat M red 2` was repeated. README.md warns of this only for `SOLD … 0`.
+- **A data folder that's replaced while in use can lose a write.** After it was moved aside and a copy put in its place, the next `WATCH` got `OK`, and was gone after a restart. One sent three seconds later got `ERR down`.
+- **A short shop token is accepted, and can be guessed.** From a local address, as behind a proxy, 4,712 tries found one in 0.2 seconds. README.md gives a least length only for `SHOPPER_KEY`.
+- **Some secrets start the broker but let nobody in.** A `SHOPPER_KEY` that begins with `hex:` or `base64:` got `ERR denied` for signatures made as README.md shows. A shop token with spaces got `ERR unknown`.
+
+I didn't try a disk that's really full, where the store's reserve might let a `SOLD` through, or a real TLS proxy.
