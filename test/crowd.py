@@ -1,71 +1,14 @@
 #!/usr/bin/env python3
 """Runs the built broker with a crowd on real sockets, and at the limits of its quotas."""
-import hashlib
-import hmac
 import itertools
 import os
-import resource
-import selectors
-import socket
 import string
-import subprocess
 import time
 import timeit
 
+from harness import allow_many_sockets, expect_wave, shop, shopper, start, timed
+
 CROWD = int(os.environ.get("CROWD", 3000))
-PORT = int(os.environ["PORT"])
-SHOP_TOKEN = "the-shop-s-secret-token"
-SHOPPER_KEY = "the-key-that-signs-shoppers"
-
-
-class Client:
-    def __init__(self, sign_in):
-        self.socket = socket.create_connection(("127.0.0.1", PORT), timeout=60)
-        self.unread = b""
-        assert self.ask(sign_in) == "OK"
-
-    def line(self):
-        while b"\n" not in self.unread:
-            data = self.socket.recv(1 << 16)
-            assert data, "the broker hung up"
-            self.unread += data
-        line, self.unread = self.unread.split(b"\n", 1)
-        return line.decode()
-
-    def ask(self, request):
-        self.socket.sendall(f"{request}\n".encode())
-        return self.line()
-
-
-def shop():
-    return Client(f"SHOP {SHOP_TOKEN}")
-
-
-def shopper(name):
-    signature = hmac.new(SHOPPER_KEY.encode(), name.encode(), hashlib.sha256).hexdigest()
-    return Client(f"SHOPPER {name} {signature}")
-
-
-def start(pause="1h", lapse_after="24h"):
-    # By default the pause is never over during a run, however slow the machine is.
-    times = ["--pause", pause, "--lapse-after", lapse_after, "--warm-up", "0s"]
-    broker = subprocess.Popen(
-        [os.environ["PROGRAM"], "--listen", f"127.0.0.1:{PORT}", *times],
-        env={**os.environ, "SHOP_TOKENS": f"shop:{SHOP_TOKEN}", "SHOPPER_KEY": SHOPPER_KEY},
-        stdout=subprocess.PIPE,
-    )
-    assert broker.stdout.readline().startswith(b"listening on")
-    return broker
-
-
-def expect_wave(told, others, notice):
-    for client in told:
-        assert client.line().endswith(notice)
-    with selectors.DefaultSelector() as selector:
-        for client in told + others:
-            assert client.unread == b""
-            selector.register(client.socket, selectors.EVENT_READ)
-        assert selector.select(0.3) == [], "there were too many notices"
 
 
 def test_crowd():
@@ -200,15 +143,8 @@ def test_lapses():
     expect_wave(crowd[-2:], crowd[:-2], " scarf L red 900")
 
 
-def timed(test):
-    began = time.monotonic()
-    test()
-    print(f"{test.__name__}: {time.monotonic() - began:.1f} s")
-
-
 def main():
-    _, most_files = resource.getrlimit(resource.RLIMIT_NOFILE)
-    resource.setrlimit(resource.RLIMIT_NOFILE, (min(most_files, CROWD + 1000), most_files))
+    allow_many_sockets()
     broker = start()
     try:
         timed(test_crowd)

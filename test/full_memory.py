@@ -1,11 +1,9 @@
 #!/usr/bin/env python3
 """Runs the built broker with little memory, which some shoppers then try to fill."""
 import contextlib
-import os
-import shutil
 import time
 
-from crowd import shop, shopper, start
+from harness import run, running, shop, shopper
 
 NAMES = ",".join(f"{n:019}" for n in range(100))
 
@@ -21,6 +19,7 @@ def fill(hoarders):
     return reply
 
 
+@running(STET_MEMORY="64M")
 def test_full_of_watches():
     seller = shop()
     crowd = [shopper(f"s{n}") for n in range(200)]
@@ -51,6 +50,7 @@ def test_full_of_watches():
         assert client.ask(request) == reply, request
 
 
+@running(STET_MEMORY="64M")
 def test_full_of_notices():
     """The notices of ended watches fill the memory, and selling out gives it back."""
     seller, newcomer = shop(), shopper("newcomer")
@@ -84,17 +84,5 @@ def test_full_of_notices():
     assert newcomer.line().endswith(" hat M red 1")
 
 
-def main():
-    os.environ["STET_MEMORY"] = "64M"
-    for test in [test_full_of_watches, test_full_of_notices]:
-        broker = start()
-        try:
-            test()
-        finally:
-            broker.kill()
-            broker.wait()
-        shutil.rmtree("data")
-
-
 if __name__ == "__main__":
-    main()
+    run(test_full_of_watches, test_full_of_notices)
