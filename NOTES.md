@@ -1,7 +1,7 @@
 # Notes
 
 ## Open questions about the spec
-- Should passing a notice again, after taking a pass back, free another place? The ticket says that it can be passed "like any other notice". But taking a pass back takes no room, so one shopper could then have the whole line told about one item, against rules 4 and 10. So for now it frees none, and is otherwise like any pass.
+- Should a sellout also wait for older requests on the shop's connections that are still open? The ticket says that no older request at the broker brings the item back, but also that open connections work side by side. A sellout that waited behind a long delivery would let untrue notices go out meanwhile. So for now only closed connections are put in order, and the shop has to keep one item's reports in order across its open ones.
 
 ## Rules that must always hold
 1. While I'm connected, nobody who asked after me is given a new notice of an item before I've had mine.
@@ -16,6 +16,7 @@
 10. My pass frees one place at most, however often I take it back and pass again, and only in the wave that told me.
 11. Only I can take back my pass.
 12. Taking back a pass costs nobody else a notice or their place in line.
+13. A request that reached the broker before my connection closed never takes effect after one that I send later. So once the shop's report of a sellout gets `OK`, no such request brings the item back.
 
 ## Other rules
 - Being told once in a restock is not being passed over. Once the item has sold out and come back, the shopper's watch has its turn again.

@@ -41,6 +41,11 @@ A request is one line of words, of up to 4,096 bytes. A name is 1 to 64 printabl
 
 The shop must send one item's `STOCK` and `SOLD` in order, and finish any repeat before its next report. **An old `SOLD … 0` wipes out a later restock,** since the broker can't tell it from a new sale. It also ends any watch for that item that the buyer has made since.
 
+**A request on a closed connection never undoes a later one.** If it reached the broker before its connection closed, it's carried out before whatever the shop, or the same shopper, then sends on another connection, or else it's dropped. It's only dropped if its reply can't be delivered, so read each reply before you close, and repeat a request that got none. Open connections work side by side, in no fixed order. These are the limits:
+- A line or a close that's still on the network, or in a proxy, hasn't reached the broker. So an old line that arrives late can still undo a newer one, and so can one whose connection the broker can't yet see to be closed. Nor has a new connection that's behind more than a second's backlog of others. To be safe from that, wait for the reply to one item's report before you send its next.
+- A client that has only finished sending gets every reply, but to the broker it looks closed. Its other connections wait until it's been answered, or until it's dropped for reading nothing for a minute.
+- If the newer connection has finished sending too, and the broker finds both closed at once, it has to guess. It takes the one that it read from first to be the older, and one that has only just signed in to be the newer.
+
 | An app sends | Meaning |
 |-|-|
 | `SHOPPER name signature` | Its first line. The shop gives it the signature, which is the name's HMAC-SHA-256 in hex |
@@ -137,10 +142,11 @@ Beside those named above, parsing, the wording of replies, that no wave goes out
 - src/model.tests is a plain model of the broker, with its own estimate. src/agreement.tests runs both on random events, which include lists of sizes and colors, passes and taking them back, answers, second connections and restarts. It compares their state, and what the real `main` sends on each connection.
 - The estimate is tried against simulated buyers, and with a sellout at every place among its sales.
 - test/crowd.py runs the built broker with 3,000 connected shoppers, checks that sales and sign-ins stay cheap, and has the whole crowd lapse at once.
+- test/reconnects.py checks that a request on a closed connection never undoes a later one, however the two connections begin and end.
 - test/full_memory.py checks that waves and sign-ins go on after shoppers have added all the watches that they can, and that selling out gives back the memory that ended watches' notices had filled.
 
 ## The code
-- **main, talk, shop, shopper, presence, reply** and **protocol** start the server and handle connections. **dispatch** is the background task that sends waves, ends the watches that lapse and clears up after sellouts.
+- **main, talk, arrivals, ordering, links, shop, shopper, presence, reply** and **protocol** start the server and handle connections. **dispatch** is the background task that sends waves, ends the watches that lapse and clears up after sellouts.
 - **stock, watches, notices, sessions, line, waves, answers, questions** and **lapses** are the rules, as functions on the tables in **state**. Nothing in them waits.
 - **wave_rules** and **question_rules** define the terms that the claims use. None of that runs.
 - **catalog, wish** and **estimate** are the plain values that those use.

@@ -1,6 +1,7 @@
 // Sends the reply to a request, whether it worked or failed.
 import error
 import server/listener
+import ./ordering { Link }
 import ./rejection { Rejection }
 
 // Returns false if the connection has to end.
@@ -27,4 +28,17 @@ pub fn send(
 
   connection.send("{text}\n")
   true
+}
+
+// The same, for a request that has to keep its order among its client's others.
+pub fn send_in_order(
+  edit connection: listener.Connection,
+  edit link: Link,
+  respond: fn() -> Text fails Rejection | error.Error,
+) -> Bool {
+  var request = some(link.begin_request(edit connection))
+  send(edit connection, () => {
+    _ending = request.take()  // Nobody else should wait while the reply is being sent.
+    respond()
+  })
 }

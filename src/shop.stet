@@ -2,20 +2,21 @@
 import server/listener
 import server/rules
 import ./catalog { Item }
+import ./ordering { Link }
 import ./protocol
 import ./reply
 import ./state { database, State }
 import ./stock
 import ./waves { Pause }
 
-pub fn serve(edit connection: listener.Connection, pause: Pause) {
+pub fn serve(edit connection: listener.Connection, take link: Link, pause: Pause) {
   claim before stock.record_sale(pause: used) { used == pause }
 
   connection.send("OK\n")
   loop {
     connection.mark_idle()
     line = connection.read_line(protocol.max_line_size)
-    if not reply.send(edit connection, () => respond(line, pause)) { return }
+    if not reply.send_in_order(edit connection, edit link, () => respond(line, pause)) { return }
   }
 }
 

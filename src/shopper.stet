@@ -9,6 +9,7 @@ import ./answers
 import ./catalog { Item, Name }
 import ./lapses
 import ./line
+import ./ordering { Link }
 import ./presence { Session }
 import ./protocol
 import ./questions
@@ -26,7 +27,7 @@ type Sent = Map<Item, Int>
 // When each question that it has been sent was opened.
 type Asked = Map<Place, Moment>
 
-pub fn serve(edit connection: listener.Connection, shopper: Name, pause: Pause) {
+pub fn serve(edit connection: listener.Connection, take link: Link, shopper: Name, pause: Pause) {
   // A connection acts only for the shopper who signed in on it, and is shown only what's theirs.
   claim before watches.start(shopper: who) { who == shopper }
   claim before watches.cancel(shopper: who) { who == shopper }
@@ -46,8 +47,13 @@ pub fn serve(edit connection: listener.Connection, shopper: Name, pause: Pause) 
     "OK"
   })
 
-  if not has_joined { return }
+  if has_joined { converse(edit connection, link, session, pause) }
+}
 
+// The link ends with this call. Ending the session can take as long as the disk is bad, and the
+// shopper's other connections mustn't wait for that.
+fn converse(edit connection: listener.Connection, take link: Link, session: Session, pause: Pause) {
+  shopper = session.shopper
   var sent = Sent(), asked = Asked(), lapsed = List<Place>(), handled: Int? = none
   loop {
     count = database.state().news_count(shopper)
@@ -64,7 +70,9 @@ pub fn serve(edit connection: listener.Connection, shopper: Name, pause: Pause) 
     connection.mark_idle()
     request =
       connection.read_line_or(protocol.max_line_size, news.key, () => news.is_due()) else continue
-    if not reply.send(edit connection, () => respond(shopper, request, pause)) { return }
+    if not reply.send_in_order(edit connection, edit link, () => respond(shopper, request, pause)) {
+      return
+    }
   }
 }
 

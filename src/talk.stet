@@ -5,7 +5,9 @@ import settings
 import server/auth_throttle
 import server/config
 import server/listener
-import ./catalog { Name }
+import ./arrivals { Arrivals }
+import ./links { Client }
+import ./ordering { Link }
 import ./protocol
 import ./rejection { Rejection }
 import ./shop
@@ -16,6 +18,9 @@ pub const options: listener.Options = listener.Options {
   request_read_timeout: 30s,
   shutdown_timeout: 4s,
   files_per_connection: 0,
+
+  // Otherwise sign-ins would wait out of order, and where arrivals.stet can't see them.
+  queues_new_callers: false,
 }
 
 // The shop vouches for a shopper by signing their name with `shopper_key`.
@@ -30,8 +35,6 @@ pub fn Credentials.from_env() -> Credentials {
   Credentials { shop_tokens: config.tokens_from_env("SHOP_TOKENS"), shopper_key }
 }
 
-type Client = shop | shopper(Name)
-
 pub fn handle_connection(
   edit connection: listener.Connection,
   credentials: Credentials,
@@ -39,22 +42,25 @@ pub fn handle_connection(
 ) {
   // The shop is served only once its token is accepted, and a shopper only under the name that
   // signed in.
-  claim before shop.serve(_, _) { auth_throttle.verify_token_text returned :valid(_) }
-  claim before shopper.serve(_, name, _) {
+  claim before shop.serve(_, _, _) { auth_throttle.verify_token_text returned :valid(_) }
+  claim before shopper.serve(_, _, name, _) {
     any identify(_, _, _) returned client { client == :shopper(name) }
   }
 
+  Arrivals.add_step()
   connection.mark_idle()
   line = connection.read_line(protocol.max_line_size)
+  Arrivals.add_step()
   client = identify(connection.socket, line, credentials) catch reason {
     return connection.send("ERR {reason.name}\n")
   }
 
   // A client may be silent for weeks. TCP keepalive drops a dead one.
   connection.idle_timeout = forever
+  link = Link.new(client, connection)
   match client {
-    :shop => shop.serve(edit connection, pause)
-    :shopper(name) => shopper.serve(edit connection, name, pause)
+    :shop => shop.serve(edit connection, link, pause)
+    :shopper(name) => shopper.serve(edit connection, link, name, pause)
   }
 }
 

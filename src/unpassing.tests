@@ -147,8 +147,9 @@ test "taking back a pass takes no room from a newcomer" {
     expect told(crowd) == "s1 s2 s3 s4 s5"
     answer("s2", ["PASS 2", "UNPASS 2"])
     expect status(coat, "wave") == "4"
-    join("ann", "{coat} 5000")
-    expect receive("ann") == "NOTICE 6 {coat} 4500"
+    expect scene.sign_in("ann") == "OK"
+    reply = send("ann", "WATCH {coat} 5000")
+    expect "{reply}\n{receive("ann")}".trim_end() == "OK 6\nNOTICE 6 {coat} 4500"
   })
 }
 

@@ -109,6 +109,8 @@ def test_any_reconnect():
         checks = []
         for n, kind in enumerate(kinds):
             story, end, count, old_is_in, new_is_in, new_finishes, is_stalled = kind
+            if end is finish_sending and new_finishes:
+                continue  # Neither has closed, and the broker can't always tell which was first.
             sign_in, older, newer, question, answer = story(f"n{n}")
 
             def send(client, requests):
@@ -119,6 +121,8 @@ def test_any_reconnect():
 
             new = Client(sign_in) if new_is_in else None
             old = Client(sign_in) if old_is_in else None
+            if new_is_in and new_finishes:
+                shopper("bystander")  # To see which began first, the broker must be reading both.
             with stalled(broker) if is_stalled else contextlib.nullcontext():
                 old, old_lines = send(old, [older] * count)
                 end(old)
