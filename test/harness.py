@@ -55,6 +55,14 @@ def shopper(name):
     return Client(hello(name))
 
 
+def line_up(count):
+    """Has s1, s2 and so on watch any coat, so that each has their own number as a ticket."""
+    crowd = [shopper(f"s{n + 1}") for n in range(count)]
+    for n, app in enumerate(crowd):
+        assert app.ask("WATCH coat * * 5000") == f"OK {n + 1}"
+    return crowd
+
+
 def expect_wave(told, others, notice):
     for client in told:
         assert client.line().endswith(notice)
