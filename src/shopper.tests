@@ -70,6 +70,24 @@ test "after a restart, the first wave goes by place in line and not by who recon
   })
 }
 
+test "connections that send nothing, or half a line, don't delay the first wave" {
+  with_broker(() => {
+    join("ann", "coat * * 5000")
+    restart()
+    _ = tasks.all(
+      () => wait(warm_up),
+      () => {
+        expect scene.reconnect("ann") == "OK"
+        publish("STOCK coat M red 3 4500")
+        for n in 0..50 { _ = scenarios.write_bytes("silent-{n}", "", 0s) }
+        _ = scenarios.write_bytes("halfway", "SHOPPER bo", 0s)
+      },
+    )
+
+    expect receive("ann") == "NOTICE 1 coat M red 4500"
+  })
+}
+
 test "an app that stops reading isn't sent what sold out meanwhile, and holds nobody up" {
   with_broker(() => {
     // The replies to LIST fill the connection.

@@ -1,20 +1,24 @@
 #!/usr/bin/env python3
 """Restarts the built broker, and has a crowd reconnect at once from the back of the line."""
-from harness import Client, expect_wave, hello, line_up, run, running, shop, stalled
+import random
+import time
+
+from harness import Client, expect_silence, expect_wave, hello, line_up, run, running, shop, stalled
 
 CROWD = 2000
 
 
 def reconnect(order):
-    """Returns the crowd in the order of the line, and doesn't wait for replies."""
+    """Returns the apps by their places in line, and doesn't wait for replies."""
     crowd = {}
     for n in order:
         crowd[n] = Client()
         crowd[n].send(hello(f"s{n + 1}"))
-    return [crowd[n] for n in sorted(crowd)]
+    return crowd
 
 
-def expect_first_fifteen(crowd):
+def expect_first_fifteen(by_place):
+    crowd = [by_place[n] for n in sorted(by_place)]
     assert all(app.line() == "OK" for app in crowd)
     for app in crowd[:15]:
         app.socket.settimeout(20)
@@ -40,5 +44,26 @@ def test_rush():
         expect_first_fifteen(crowd)
 
 
+def test_any_backlog():
+    """The line alone decides, whatever order the sign-ins came in, and whatever came with them."""
+    prepare(300, variants=0)
+    for seed in range(8):
+        rng = random.Random(seed)
+        with running(keep_data=True, warm_up="1h"):
+            for quantity in [0, 3]:
+                assert shop().ask(f"STOCK coat M red {quantity} 4500") == "OK"
+
+        with running(keep_data=True, warm_up="1s") as broker:
+            with stalled(broker):
+                order = rng.sample(range(300), 300)
+                split = rng.randrange(300)
+                early = reconnect(order[:split])
+                silent = [Client() for _ in range(rng.choice([0, 3000]))]
+                late = reconnect(order[split:])
+                time.sleep(1.2)
+            expect_first_fifteen(early | late)
+            expect_silence(silent)
+
+
 if __name__ == "__main__":
-    run(test_rush)
+    run(test_rush, test_any_backlog)
