@@ -17,6 +17,7 @@
 11. Only I can take back my pass.
 12. Taking back a pass costs nobody else a notice or their place in line.
 13. A request that reached the broker before my connection closed never takes effect after one that I send later. So once the shop's report of a sellout gets `OK`, no such request brings the item back.
+14. If I reconnect promptly after a restart, nobody behind me is told first.
 
 ## Other rules
 - Being told once in a restock is not being passed over. Once the item has sold out and come back, the shopper's watch has its turn again.
@@ -39,6 +40,7 @@
 - A counted sale that belongs to no wave adds one sale to the estimate, and no notices.
 - An item that sells out and comes back starts a new wave at once, from the front of the line.
 - A shopper who disconnects after being given a notice still counts toward that wave.
+- While the warm-up goes on for sign-ins that are backed up, new ones count too. Only a shopper's valid sign-in counts, and only before the first waves.
 - No wave goes out during a shutdown. One that falls due then is sent after the next start's warm-up.
 - `SOLD` can only lower the stock. Only `STOCK` raises it, and the latest `STOCK` to arrive wins.
 - A signature doesn't expire. Changing `SHOPPER_KEY` withdraws all of them.

@@ -14,7 +14,7 @@ A broker that tells waiting shoppers about restocks in waves sized to the stock,
 | `--listen HOST:PORT` | Where to listen |
 | `--data DIR` | The folder for its data (`data`) |
 | `--pause 10m` | How long a wave has to buy before the next is sent |
-| `--warm-up 10s` | How long apps get to reconnect after a start, before the first wave |
+| `--warm-up 10s` | How long apps get to reconnect after a start, before the first wave. If shoppers' sign-ins are still backed up then, it goes on until they're answered, for **at most a minute** more. Connections that send nothing don't lengthen it |
 | `--lapse-after 24h` | How long a shopper has to answer a question before their watch lapses. It must be above zero |
 
 Then, in bash with the same two variables, Ann watches a coat and the shop restocks it:
@@ -143,6 +143,7 @@ Beside those named above, parsing, the wording of replies, that no wave goes out
 - The estimate is tried against simulated buyers, and with a sellout at every place among its sales.
 - test/crowd.py runs the built broker with 3,000 connected shoppers, checks that sales and sign-ins stay cheap, and has the whole crowd lapse at once.
 - test/reconnects.py checks that a request on a closed connection never undoes a later one, however the two connections begin and end.
+- test/restarts.py and slow/rush.py check that the first wave after a restart waits for sign-ins that are backed up.
 - test/full_memory.py checks that waves and sign-ins go on after shoppers have added all the watches that they can, and that selling out gives back the memory that ended watches' notices had filled.
 
 ## The code

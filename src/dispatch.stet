@@ -4,6 +4,7 @@ import serving
 import tasks
 import server/listener
 import server/rules
+import ./arrivals
 import ./lapses { LapseAfter }
 import ./notices
 import ./presence
@@ -13,13 +14,14 @@ import ./waves
 // Whatever asks for a review within one tick shares a single pass over the item's line.
 const tick = 100ms
 const retry_delay = 2s
+const max_extra_warm_up = 1m
 const sweeps_per_tick = 20
 
 // One large change is far quicker than many small ones, but is refused when memory is short.
 const small_lapses_memory_percent = 50
 
-// After a restart, apps get `warm_up` to reconnect, or the waves would go to the quickest.
-// Lapses don't wait for that.
+// After a restart, apps get `warm_up` to reconnect, or the waves would go to the quickest. For the
+// same reason, it goes on while their sign-ins are backed up. Lapses don't wait for that.
 pub fn run(warm_up: Duration, pause: waves.Pause, lapse_after: LapseAfter) {
   claim before waves.review_batch(pause: used) { used == pause }
   claim before waves.due_items(pause: used) { used == pause }
@@ -30,6 +32,7 @@ pub fn run(warm_up: Duration, pause: waves.Pause, lapse_after: LapseAfter) {
 
   // Waves and lapses each wait after a failure of their own, so that neither holds up the other.
   var waves_from = Clock.monotonic() + warm_up, lapses_from = Clock.monotonic()
+  var warm_up_limit = waves_from + max_extra_warm_up
   while tasks.sleep(tick) is :woke {
     if Clock.monotonic() >= lapses_from {
       lapse(pause, lapse_after) catch e {
@@ -40,6 +43,10 @@ pub fn run(warm_up: Duration, pause: waves.Pause, lapse_after: LapseAfter) {
     }
 
     if Clock.monotonic() < waves_from { continue }
+    time_left = warm_up_limit - Clock.monotonic()
+    if time_left > tick and arrivals.are_backed_up(time_left) { continue }
+    warm_up_limit = Clock.monotonic()
+
     {
       sweep(pause)
       review_all(pause)

@@ -10,6 +10,7 @@ import tasks
 import server/listener
 import server/saved_state
 import ./answers
+import ./arrivals
 import ./dispatch
 import ./lapses { LapseAfter }
 import ./state { database }
@@ -67,7 +68,8 @@ fn main() {
   options = cli.read<Options>("broker")
   credentials = talk.Credentials.from_env()
   data: Path = options.data?.path() else "data"
-  with saved_state.Store = database.open_in(data, saved_state.Options {}) {
+  with saved_state.Store = database.open_in(data, saved_state.Options {}),
+      arrivals.Desks = arrivals.new_desks() {
     database.upkeep().run(() => serve(options, credentials))
   }
 }

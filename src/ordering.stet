@@ -13,18 +13,16 @@ import ./links { changed, Client, Links }
 pub unique type Link {
   client: Client,
   socket: ConnId,
-  cleared_lines: Size = 0,    // how many more were read in time to share the last wait
-  was_drained: Bool = false,  // whether all of its input had been read, at the last look
+  cleared_lines: Size = 0,  // how many more were read in time to share the last wait
+  was_drained: Bool,        // whether all of its input had been read, at the last look
 } cleanup Links.remove(client, socket)
 
 // A request that's being carried out.
 pub unique type Request { socket: ConnId } cleanup Links.end_request(socket)
 
 pub fn Link.new(client: Client, connection: listener.Connection) -> Link {
-  var link = Link { client, socket: connection.socket }
+  link = Link { client, socket: connection.socket, was_drained: connection.buffered_size() == 0 }
   Links.add(client, link.socket)
-  arrivals.catch_up()  // The connection that it replaces may not have been read yet.
-  link.was_drained = connection.buffered_size() == 0 and is_quiet(link.socket)
   link
 }
 

@@ -1,6 +1,7 @@
 // Serves a connection from the shop. A write gets its reply only once it's on disk.
 import server/listener
 import server/rules
+import ./arrivals
 import ./catalog { Item }
 import ./ordering { Link }
 import ./protocol
@@ -12,6 +13,7 @@ import ./waves { Pause }
 pub fn serve(edit connection: listener.Connection, take link: Link, pause: Pause) {
   claim before stock.record_sale(pause: used) { used == pause }
 
+  arrivals.catch_up()  // The connection that this replaces may not have been read yet.
   connection.send("OK\n")
   loop {
     connection.mark_idle()

@@ -6,6 +6,7 @@ import serving
 import server/listener
 import server/rules
 import ./answers
+import ./arrivals
 import ./catalog { Item, Name }
 import ./lapses
 import ./line
@@ -41,11 +42,11 @@ pub fn serve(edit connection: listener.Connection, take link: Link, shopper: Nam
 
   session = Session.new(shopper)
   var has_joined = false
-  _ = reply.send(edit connection, () => {
+  _ = arrivals.answer_sign_in(() => reply.send(edit connection, () => {
     presence.join(session)
     has_joined = true
     "OK"
-  })
+  }))
 
   if has_joined { converse(edit connection, link, session, pause) }
 }
