@@ -55,6 +55,14 @@ def shopper(name):
     return Client(hello(name))
 
 
+def reply(app, request):
+    """Sends a request, and skips any notices that come before its reply."""
+    app.send(request)
+    while (line := app.line()).startswith("NOTICE "):
+        pass
+    return line
+
+
 def line_up(count):
     """Has s1, s2 and so on watch any coat, so that each has their own number as a ticket."""
     crowd = [shopper(f"s{n + 1}") for n in range(count)]

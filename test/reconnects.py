@@ -7,7 +7,7 @@ import struct
 import time
 from concurrent.futures import ThreadPoolExecutor
 
-from harness import SHOP, Client, expect_silence, hello, run, running, shop, shopper, stalled
+from harness import SHOP, Client, expect_silence, hello, reply, run, running, shop, shopper, stalled
 
 BATCH = [f"STOCK p{n} M red 3 4500" for n in range(1, 21)]
 ONE_COAT = "STOCK coat M red 1 4500"
@@ -32,13 +32,6 @@ def test_old_stock():
         assert stock(seller, "coat") == "stock=0"
     with running(keep_data=True):
         assert stock(shop(), "coat") == "stock=0"
-
-
-def reply(app, request):
-    app.send(request)
-    while (line := app.line()).startswith("NOTICE "):
-        pass
-    return line
 
 
 @running()
