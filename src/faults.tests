@@ -278,3 +278,27 @@ test "when memory is full, a watch with many notices doesn't keep another from l
     expect receive("hoarder") == "LAPSED 1 coat"
   })
 }
+
+test "when memory is full, no request fails for the number of notices that it's about" {
+  size = "s".repeat(64)
+  item = "coat {size} {0.zero_pad(64)}"
+  (connection, request) = each(
+    ("shop", "SOLD ann {item} 0"),
+    ("shop", "STOCK {item} 2 4000"),
+    ("ann", "UNWATCH 1"),
+    ("tablet", "SHOPPER ann {scene.signature("ann")}"),
+    ("bo", "SHOPPER bo {scene.signature("bo")}"),
+  )
+
+  with_broker(() => {
+    for shopper in ["ann", "bo"] { join(shopper, "coat * * 5000") }
+    close("bo")
+    for color in 0..1_000 {
+      publish("STOCK coat {size} {color.zero_pad(64)} 1 4500")
+      if color % 100 == 99 { expect receive("ann").count("NOTICE") == 100 }
+    }
+
+    runtime.simulate_memory_shortage(true)
+    expect send(connection, request).lines().first() == "OK"
+  })
+}

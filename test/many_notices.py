@@ -1,5 +1,6 @@
 #!/usr/bin/env python3
 """Runs the built broker with little memory, and has it owe more notices than fit."""
+import itertools
 import selectors
 
 from harness import line_up, reply, run, running, shop, shopper
@@ -39,5 +40,49 @@ def test_sale(quiet=0.3):
     read_everything(crowd, quiet)
 
 
+def fill_and_empty(shoppers, devices, products, width):
+    """Shoppers collect notices a few at a time, while that leaves the most room for them. After a
+    restart they all connect, which takes nearly every slot. Then each watch ends."""
+    names = [f"{n:0{width}}" for n in range(shoppers)]
+    coats = [f"{n:0{width}}" for n in range(products)]
+    variants = [f"{'M' * width} {n:0{width}}" for n in range(1000)]
+    with running(STET_MEMORY="32M"):
+        seller = shop()
+        tickets = {
+            (name, coat): shopper(name).ask(f"WATCH {coat} * * 5000").removeprefix("OK ")
+            for name in names
+            for coat in coats
+        }
+        for coat, variant in itertools.product(coats, variants):
+            assert seller.ask(f"STOCK {coat} {variant} 3000 4500") == "OK"
+        step = max(10 // products, 1)
+        assert not all(
+            read_everything([shopper(name) for name in names[at : at + step]], 0.4)
+            for at in range(0, shoppers, step)
+        ), "the memory never filled"
+
+    with running(keep_data=True, STET_MEMORY="32M"):
+        seller = shop()
+        apps = {name: [shopper(name) for _ in range(devices)] for name in names[: 800 // devices]}
+        everyone = list(itertools.chain(*apps.values()))
+        read_everything(everyone, 1)
+
+        for n, (name, coat) in enumerate(itertools.product(apps, coats)):
+            if n % 2:
+                assert reply(apps[name][0], f"UNWATCH {tickets[name, coat]}") == "OK"
+            else:
+                assert seller.ask(f"STOCK {coat} {variants[n]} 4000 4000") == "OK"
+                assert seller.ask(f"SOLD {name} {coat} {variants[n]} 0") == "OK"
+        assert all(reply(app, "LIST") == "OK 0" for app in everyone)
+
+
+def test_long_names():
+    fill_and_empty(shoppers=800, devices=1, products=1, width=64)
+
+
+def test_many_devices():
+    fill_and_empty(shoppers=50, devices=32, products=4, width=64)
+
+
 if __name__ == "__main__":
-    run(test_sale)
+    run(test_sale, test_long_names, test_many_devices)
