@@ -45,4 +45,4 @@
 - `SOLD` can only lower the stock. Only `STOCK` raises it, and the latest `STOCK` to arrive wins.
 - A signature doesn't expire. Changing `SHOPPER_KEY` withdraws all of them.
 - Quotas: a shopper may have 100 watches and 32 connections, a watch may list 100 sizes and 100 colors, and a product may have 1,000 items in stock. In all there may be a million watches and a million items in stock. A quantity is at most 10^9, and a price 10^12.
-- Once half of the broker's memory is in use, a new watch gets `ERR full`, to leave room for notices and connections. At three quarters, waves wait until there's room. Ending a watch doesn't free its notices of items that are still in stock, and each then takes a little more. So with memory full, a watch that has very many may lapse late.
+- Once half of the broker's memory is in use, a new watch gets `ERR full`, to leave room for notices and connections. At three quarters, waves wait until there's room. Ending a watch doesn't free its notices of items that are still in stock.

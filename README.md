@@ -108,7 +108,7 @@ Here a shopper is *told* of an item, or *given* a notice, when the broker record
 - **Notices are true.** A notice is sent only if it stands: its item has stayed in stock, it isn't passed, and a watch of the shopper's accepts the size, color and current price. That this is checked just before the line is written is only tested. One that's already on the network can't be called back.
 - **A connection misses no notice.** Whenever a notice comes to stand, its shopper's connections are signaled. Each one's list to send has just the standing notices that it hasn't had. That they act on the signal promptly, and that each id is new, are only tested.
 - **A purchase ends the watch.** It ends each of the buyer's watches that accepts the item, and no others. It never raises the stock.
-- **Unwanted notices are cleared away.** Once an item has sold out, and a shopper has no watch for its size and color, their notice of it is gone or marked to be removed. Until both are so, it takes memory. That's proved from empty data onward. Removing the marked notices, and old sold-out waves, is only tested.
+- **Unwanted notices are cleared away.** Once an item has sold out, and a shopper has no watch for its size and color, a sweep is asked for, and a later watch can't revive their notice of it. Until both are so, it takes memory. A sweep removes just such notices, of those that it looks at. That it looks at them all, also after a restart, and removes old sold-out waves, is only tested.
 
 ### Passes and lapses
 - **A pass frees one place at most.** A notice's first pass takes one from the count of the wave that gave it, if that's still running, and leaves its pause alone. It changes no other wave or notice. The notice stays passed until that's taken back, and a repeat changes nothing. Passing it again frees no place, and nor does passing a notice from before there were passes.
@@ -133,7 +133,7 @@ Checking a shopper's signature, and that replies give away nothing more about ot
 ### For code that's added later
 These are proved of every change to the data, so new code can't break them. The rest are proved of the functions that do the job today.
 - Who may be told and in what order, that nobody is forgotten, and that connections are signaled.
-- No notice is replaced while its item stays in stock, and unwanted ones are removed or marked.
+- No notice is replaced while its item stays in stock, and whatever leaves one unwanted asks for a sweep.
 - A wave stops at its size, only a first pass lowers its count, and only a look at its item or a sellout ends it.
 - Taking back a pass touches nobody else's notices or watches, and only a new notice adds a turn.
 

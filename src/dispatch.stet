@@ -8,7 +8,7 @@ import ./arrivals
 import ./lapses { LapseAfter }
 import ./notices
 import ./presence
-import ./state { database, sweep_size }
+import ./state { database, NoticeKey, State, sweep_size }
 import ./waves
 
 // Whatever asks for a review within one tick shares a single pass over the item's line.
@@ -32,7 +32,7 @@ pub fn run(warm_up: Duration, pause: waves.Pause, lapse_after: LapseAfter) {
 
   // Waves and lapses each wait after a failure of their own, so that neither holds up the other.
   var waves_from = Clock.monotonic() + warm_up, lapses_from = Clock.monotonic()
-  var warm_up_limit = waves_from + max_extra_warm_up
+  var warm_up_limit = waves_from + max_extra_warm_up, sweep = Sweep {}
   while tasks.sleep(tick) is :woke {
     if Clock.monotonic() >= lapses_from {
       lapse(pause, lapse_after) catch e {
@@ -48,7 +48,7 @@ pub fn run(warm_up: Duration, pause: waves.Pause, lapse_after: LapseAfter) {
     warm_up_limit = Clock.monotonic()
 
     {
-      sweep(pause)
+      clear_up(edit sweep, pause)
       review_all(pause)
     } catch e {
       if tasks.is_canceled() { return }
@@ -58,20 +58,36 @@ pub fn run(warm_up: Duration, pause: waves.Pause, lapse_after: LapseAfter) {
   }
 }
 
-fn has_leftovers(pause: waves.Pause) -> Bool {
-  state = database.state()
-  state.to_sweep.size() > 0 or not waves.old_sellouts(state, Clock.now(), pause).is_empty()
+// A pass over all of the notices. Another follows it if anything has ended since it began.
+type Sweep { endings: Int? = none, last_key: NoticeKey? = none }
+
+// Returns the strays among the next few notices.
+fn Sweep.advance(edit self, state: State) -> List<NoticeKey> {
+  if @last_key is none {
+    if @endings == state.peek_number(:ending) { return [] }
+    @endings = state.peek_number(:ending)
+  }
+
+  keys = notices.next_keys(state, @last_key)
+  @last_key = keys.last()
+  notices.strays_among(state, keys)
 }
 
 // This comes before the waves, which may be waiting for the memory that it frees.
-fn sweep(pause: waves.Pause) {
+fn clear_up(edit sweep: Sweep, pause: waves.Pause) {
   for _ in 0..sweeps_per_tick {
-    if not has_leftovers(pause) { return }
-    database.change(rules.no_caller(), (state, tx) => {
-      tx.allow_when_full()
-      notices.sweep(edit state)
-      waves.remove_old_sellouts(edit state, tx.now, pause)
-    })
+    var next = sweep
+    strays = next.advance(database.state())
+    sellouts = waves.old_sellouts(database.state(), Clock.now(), pause)
+    if not strays.is_empty() or not sellouts.is_empty() {
+      database.change(rules.no_caller(), (state, tx) => {
+        tx.allow_when_full()
+        notices.sweep(edit state, strays)
+        waves.remove_old_sellouts(edit state, tx.now, pause)
+      })
+    }
+
+    sweep = next  // After a failure, the same notices are tried again.
   }
 }
 
@@ -91,15 +107,7 @@ fn lapse(pause: waves.Pause, lapse_after: LapseAfter) {
     database.change(rules.no_caller(), (state, tx) => {
       tx.allow_when_full()
       lapses.check_batch(edit state, places, now, pause, lapse_after, rows)
-    }) catch e {
-      // One watch may be too large to end while memory is full, and mustn't hold up the rest.
-      database.change(rules.no_caller(), (state, tx) => {
-        tx.allow_when_full()
-        lapses.postpone(edit state, places[0], now)
-      })
-
-      fail e
-    }
+    })
   }
 }
 

@@ -279,20 +279,12 @@ test "when memory is full, a watch with many notices doesn't keep another from l
   })
 }
 
-test "when memory is full, no request fails for the number of notices that it's about" {
+test "when memory is full, a watch can be ended however many notices it has" {
   size = "s".repeat(64)
-  item = "coat {size} {0.zero_pad(64)}"
-  (connection, request) = each(
-    ("shop", "SOLD ann {item} 0"),
-    ("shop", "STOCK {item} 2 4000"),
-    ("ann", "UNWATCH 1"),
-    ("tablet", "SHOPPER ann {scene.signature("ann")}"),
-    ("bo", "SHOPPER bo {scene.signature("bo")}"),
-  )
-
+  (connection, request) =
+    each(("shop", "SOLD ann coat {size} {0.zero_pad(64)} 0"), ("ann", "UNWATCH 1"))
   with_broker(() => {
-    for shopper in ["ann", "bo"] { join(shopper, "coat * * 5000") }
-    close("bo")
+    join("ann", "coat * * 5000")
     for color in 0..1_000 {
       publish("STOCK coat {size} {color.zero_pad(64)} 1 4500")
       if color % 100 == 99 { expect receive("ann").count("NOTICE") == 100 }

@@ -4,7 +4,7 @@ import ./question_rules { is_time_up, keeps_turns, tracks_questions }
 import ./questions
 import ./state { Place, SessionId, State }
 import ./watches
-import ./wave_rules { counts_news, forgets_nobody, has_no_strays, keeps_notices, tells_nobody }
+import ./wave_rules { counts_news, forgets_nobody, keeps_notices, sweeps_strays, tells_nobody }
 import ./waves { Pause }
 
 // How long a question stays open before its watch may lapse.
@@ -26,7 +26,7 @@ pub fn check_batch(
 ) {
   claim if (old state).has_fresh_numbers() { state.has_fresh_numbers() }
   claim if forgets_nobody(old state) { forgets_nobody(state) }
-  claim if has_no_strays(old state) { has_no_strays(state) }
+  claim sweeps_strays(old state, state)
   claim if tracks_questions(old state) { tracks_questions(state) }
   claim keeps_notices(old state, state)
   claim tells_nobody(old state, state)
@@ -59,14 +59,14 @@ spec fn is_gone(state: State, place: Place) -> Bool {
 
 fn rows_to_end(state: State, place: Place) -> Int {
   shopper = state.watches.get(place)?.shopper else return 1
-  1 + (state.sessions.get(shopper)?.size else 0) + state.notices.count_under((shopper, place.0))
+  1 + (state.sessions.get(shopper)?.size else 0)
 }
 
 // Ends the watch if its time has come, or else notes when that will be.
 fn check(edit state: State, place: Place, now: Moment, pause: Pause, lapse_after: LapseAfter) {
   claim if (old state).has_fresh_numbers() { state.has_fresh_numbers() }
   claim if forgets_nobody(old state) { forgets_nobody(state) }
-  claim if has_no_strays(old state) { has_no_strays(state) }
+  claim sweeps_strays(old state, state)
   claim if tracks_questions(old state) { tracks_questions(state) }
   claim keeps_notices(old state, state)
   claim tells_nobody(old state, state)
@@ -89,7 +89,7 @@ fn check(edit state: State, place: Place, now: Moment, pause: Pause, lapse_after
     return state.to_check.put(place, max(asked + lapse_after, since + pause))
   }
 
-  watches.end(edit state, shopper, place.0, [place])
+  watches.end(edit state, [place])
   add_unsent(edit state, shopper, ids, place)
   state.add_news(shopper)
 }
@@ -103,11 +103,6 @@ fn add_unsent(edit state: State, shopper: Name, ids: [SessionId], place: Place) 
   for id in ids {
     state.lapsed.put((shopper, id), unsent(state, shopper, id) + [place])
   }
-}
-
-// Puts a watch behind the others that are due a check.
-pub fn postpone(edit state: State, place: Place, now: Moment) {
-  if state.to_check.has(place) { state.to_check.put(place, now) }
 }
 
 pub fn unsent(state: State, shopper: Name, id: SessionId) -> List<Place> {

@@ -5,8 +5,8 @@ import ./catalog { Item, Name, Price, Quantity }
 import ./estimate { History, PerSale }
 import ./question_rules { counts_only_turns, keeps_turns, times_visits, tracks_questions }
 import ./wave_rules {
-  counts_news, forgets_nobody, frees_only_passes, has_no_strays, is_newcomer, is_review,
-  keeps_notice, takes_back, tells_nobody,
+  counts_news, forgets_nobody, frees_only_passes, is_newcomer, is_review, keeps_notice,
+  sweeps_strays, takes_back, tells_nobody,
 }
 import ./wish { Wish }
 
@@ -29,23 +29,14 @@ pub WatchIndexes is store.Indexes<Place, Watch> {
 pub data Turns { count: Int, last_at: Moment } where 1 <= count <= 3
 
 // A shopper's latest notice of an item. It's saved so that it can be sent again, and so that they
-// get no other in the same restock. `ticket` is the watch whose turn it was. When that ends, it's
-// another of theirs that accepts the size and color, or none.
+// get no other in the same restock. `ticket` is the watch whose turn it was, which may have ended.
+// In data from older builds, it can be another of theirs, or none.
 pub data Notice {
   id: Int,
   restock: Int,
   ticket: Ticket?,
   is_passed: Bool = false,     // from their PASS until their UNPASS
   was_unpassed: Bool = false,  // from their first UNPASS on, so that no later pass frees a place
-}
-
-// `unwatched` finds the notices that have no ticket, by their restock.
-pub data NoticeIndexes { unwatched: store.Index<Int> }
-
-pub NoticeIndexes is store.Indexes<NoticeKey, Notice> {
-  fn add_keys(edit self, _key: NoticeKey, notice: Notice) {
-    if notice.ticket is none { @unwatched.add(notice.restock) }
-  }
 }
 
 // The shopper and then the item, since a table's key can't have a tuple inside it.
@@ -92,15 +83,16 @@ pub CheckIndexes is store.Indexes<Place, Moment> {
 
 pub type SessionId = u64
 
-// Each series counts up from 1, and never gives a number twice.
-pub type Series = restock | ticket | notice
+// Each series counts up from 1, and never gives a number twice. Whatever ends a watch or a restock
+// takes an `ending`, which is how it asks for a sweep.
+pub type Series = restock | ticket | notice | ending
 
 pub type State {
   // An item that's sold out has no row.
   pub offers: store.Table<Item, Offer> = store.Table(),
 
   pub watches: store.Table<Place, Watch, store.InMemory, WatchIndexes> = store.Table(),
-  pub notices: store.Table<NoticeKey, Notice, store.InMemory, NoticeIndexes> = store.Table(),
+  pub notices: store.Table<NoticeKey, Notice> = store.Table(),
   pub waves: store.Table<Item, Wave, store.InMemory, WaveIndexes> = store.Table(),
   pub sellouts: store.Table<Item, Sellout, store.InMemory, SelloutIndexes> = store.Table(),
   pub histories: store.Table<Name, History> = store.Table(),
@@ -108,9 +100,6 @@ pub type State {
 
   // A watch has a row here from its first turn until it's answered for, or ends.
   pub unanswered: store.Table<Place, Turns> = store.Table(),
-
-  // The restocks that have sold out, and still have unwatched notices to remove.
-  pub to_sweep: store.Table<Int, ()> = store.Table(),
 
   // The connected shoppers. They're in the store so that a wave sees exactly who is there.
   pub sessions: store.Table<Name, List<SessionId>, store.Unsaved> = store.Table(),
@@ -134,7 +123,7 @@ pub type State {
   pub to_review: store.Table<Item, (), store.Unsaved> = store.Table(),
 }
 
-pub State is store.Tables
+pub State is store.Tables { removed = ["to_sweep"] }
 
 pub const database = saved_state.Database<State>.new()
 
@@ -194,6 +183,8 @@ pub fn State.history(self, product: Name) -> History { @histories.get(product) e
 pub fn State.news_count(self, shopper: Name) -> Int { @news.get(shopper) else 0 }
 
 pub fn State.add_news(edit self, shopper: Name) { @news.put(shopper, @news_count(shopper) + 1) }
+
+pub fn State.ask_for_sweep(edit self) { _ = @next_number(:ending) }
 
 pub fn State.ask_for_review(edit self, item: Item) { @to_review.put(item, ()) }
 
@@ -265,9 +256,7 @@ pub State is saved_state.Stored {
       }
 
       // No notice outlasts both its shopper's watches and its restock.
-      proved require if before.has_fresh_numbers() and has_no_strays(before) {
-        has_no_strays(after)
-      }
+      proved require if before.has_fresh_numbers() { sweeps_strays(before, after) }
 
       // A sold-out wave takes no sales once its item is back.
       proved require every item: Item {

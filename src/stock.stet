@@ -1,13 +1,12 @@
 // What the shop's news does to the state.
 import ./catalog { Item, Name, Price, Quantity }
 import ./line
-import ./notices
 import ./rejection { Rejection }
 import ./state { NoticeKey, Offer, Place, Sellout, State }
 import ./watches
 import ./wave_rules {
-  counts_news, forgets_nobody, has_no_strays, is_newcomer, keeps_notice, keeps_notices, keeps_waves,
-  notice_of, tells_nobody,
+  counts_news, forgets_nobody, is_newcomer, is_told_buyer, keeps_notice, keeps_notices, keeps_waves,
+  sweeps_strays, tells_nobody,
 }
 import ./waves
 
@@ -50,13 +49,13 @@ pub fn publish(edit state: State, item: Item, quantity: Quantity, price: Price, 
 
   claim identical(state.watches, old state.watches) and identical(state.notices, old state.notices)
   claim if forgets_nobody(old state) { forgets_nobody(state) }
-  claim if (old state).has_fresh_numbers() and has_no_strays(old state) { has_no_strays(state) }
+  claim if (old state).has_fresh_numbers() { sweeps_strays(old state, state) }
   claim keeps_waves(old state, state)
   claim keeps_notices(old state, state)
   claim if (old state).has_fresh_numbers() { counts_news(old state, state) }
 
   if quantity == 0 {
-    if state.offers.get(item) is some(last) { notices.end_restock(edit state, last.restock) }
+    if state.offers.has(item) { state.ask_for_sweep() }
     state.offers.remove(item)
     return waves.end_by_sellout(edit state, item, now)
   }
@@ -85,7 +84,7 @@ pub fn record_sale(
 ) {
   claim succeeds
   claim if forgets_nobody(old state) { forgets_nobody(state) }
-  claim if (old state).has_fresh_numbers() and has_no_strays(old state) { has_no_strays(state) }
+  claim if (old state).has_fresh_numbers() { sweeps_strays(old state, state) }
   claim keeps_waves(old state, state)
   claim tells_nobody(old state, state)
   claim if (old state).has_fresh_numbers() { counts_news(old state, state) }
@@ -100,7 +99,7 @@ pub fn record_sale(
   // watch for it.
   claim if (old state).waves.row(item) is some(was) and left > 0 {
     state.waves.row(item)?.sales
-      == was.sales + if notice_of(old state, shopper, item)?.ticket is none { 0 } else { 1 }
+      == was.sales + if is_told_buyer(old state, shopper, item) { 1 } else { 0 }
   }
 
   // A sale wakes no connection.

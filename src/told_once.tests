@@ -162,6 +162,6 @@ test "nothing is left of a notice once its watch has ended and its item has sold
     if is_sellout_first { unwatch("eve", 1) } else { publish("STOCK {coat} 0 4500") }
     if has_restart { restart() }
     wait(warm_up + 1s)
-    for name in ["notices", "to_sweep"] { expect scenarios.stored_rows(name).size == 0 }
+    expect scenarios.stored_rows("notices").size == 0
   })
 }

@@ -8,7 +8,8 @@ import ./questions
 import ./rejection { Rejection }
 import ./state { notice_key, NoticeKey, only_affects, Place, State, Ticket, Watch }
 import ./wave_rules {
-  counts_news, forgets_nobody, has_no_strays, is_same_notice, keeps_notices, tells_nobody,
+  counts_news, forgets_nobody, is_same_notice, is_stray, is_watching, keeps_notices, sweeps_strays,
+  tells_nobody,
 }
 import ./wish { Wish }
 
@@ -34,6 +35,13 @@ pub fn of_shopper(state: State, shopper: Name) -> List<(Place, Watch)> {
   state.watches.all_with_key(it => it.shopper, shopper).to_list()
 }
 
+pub fn any_accepts(state: State, shopper: Name, own: [(Place, Watch)], item: Item) -> Bool {
+  proved require are_all_of(state, shopper, own)
+  claim result == is_watching(state, shopper, item)
+
+  own.any(((place, watch)) => place.0 == item.0 and watch.wish.accepts(item))
+}
+
 // Finds one of the shopper's own watches.
 pub fn place_of(state: State, shopper: Name, ticket: Ticket) -> Place {
   own = of_shopper(state, shopper)
@@ -51,10 +59,14 @@ pub fn start(
   has_memory: Bool = true,
 ) -> Ticket {
   claim only_affects(old state, state, shopper)
-  claim every key: NoticeKey { is_same_notice(old state, state, key) }
+  claim every key: NoticeKey {
+    is_same_notice(old state, state, key)
+      or (is_stray(old state, key) and state.notices.row(key) is none)
+  }
+
   claim keeps_notices(old state, state)
   claim if forgets_nobody(old state) { forgets_nobody(state) }
-  claim if has_no_strays(old state) { has_no_strays(state) }
+  claim sweeps_strays(old state, state)
 
   // The ticket is for just the watch that was asked for, and no other watch comes or goes.
   claim if succeeds {
@@ -91,6 +103,8 @@ pub fn start(
   if not wish.sizes.is_short() or not wish.colors.is_short() { fail Rejection.full }
   if own.size >= max_watches_per_shopper { fail Rejection.full }
   if state.watches.size() >= max_watches or not has_memory { fail Rejection.full }
+
+  notices.sweep(edit state, notices.keys_of(state, shopper, product))  // or they'd count again
   ticket = state.next_number(:ticket)
   watch = Watch { shopper, wish }
   state.watches.insert((product, ticket), watch)
@@ -121,13 +135,9 @@ pub fn cancel(edit state: State, shopper: Name, ticket: Ticket) {
     place.1 == ticket or state.watches.row(place) == (old state).watches.row(place)
   }
 
-  claim every key: NoticeKey {
-    state.notices.row(key) == (old state).notices.row(key)
-      or (old state).notices.row(key)?.ticket == ticket
-  }
+  claim identical(state.notices, old state.notices)
 
-  place = place_of(state, shopper, ticket)
-  end(edit state, shopper, place.0, [place])
+  end(edit state, [place_of(state, shopper, ticket)])
 }
 
 pub spec fn after_purchase(row: Watch?, place: Place, buyer: Name, item: Item) -> Watch? {
@@ -141,7 +151,7 @@ pub fn end_by_purchase(edit state: State, shopper: Name, item: Item) {
   claim only_affects(old state, state, shopper)
   claim tells_nobody(old state, state)
   claim counts_news(old state, state)
-  claim if has_no_strays(old state) { has_no_strays(state) }
+  claim sweeps_strays(old state, state)
   claim if (old state).has_fresh_numbers() { state.has_fresh_numbers() }
   claim every place: Place {
     state.watches.row(place) == after_purchase((old state).watches.row(place), place, shopper, item)
@@ -150,21 +160,20 @@ pub fn end_by_purchase(edit state: State, shopper: Name, item: Item) {
   ended = of_shopper(state, shopper)
     .filter(((place, watch)) => place.0 == item.0 and watch.wish.accepts(item))
     .map(((place, _)) => place)
-  end(edit state, shopper, item.0, ended)
+  end(edit state, ended)
   state.notices.remove(notice_key(shopper, item))
 }
 
-pub fn end(edit state: State, shopper: Name, product: Name, places: [Place]) {
-  proved require every place in places {
-    place.0 == product and state.watches.row(place)?.shopper == shopper
-  }
+pub fn end(edit state: State, places: [Place]) {
+  // It's a small change however many notices there are, so it works when memory is full.
+  claim identical(state.notices, old state.notices)
 
   claim if (old state).has_fresh_numbers() { state.has_fresh_numbers() }
   claim keeps_notices(old state, state)
   claim tells_nobody(old state, state)
   claim counts_news(old state, state)
   claim if forgets_nobody(old state) { forgets_nobody(state) }
-  claim if has_no_strays(old state) { has_no_strays(state) }
+  claim sweeps_strays(old state, state)
   claim every place: Place {
     state.watches.row(place)
       == if places.has(place) { none } else { (old state).watches.row(place) }
@@ -187,5 +196,5 @@ pub fn end(edit state: State, shopper: Name, product: Name, places: [Place]) {
     questions.forget(edit state, place)
   }
 
-  notices.hand_over(edit state, shopper, product, places, of_shopper(state, shopper))
+  if not places.is_empty() { state.ask_for_sweep() }
 }

@@ -57,6 +57,15 @@ pub spec fn keeps_notices(before: State, after: State) -> Bool {
   every shopper: Name, item: Item { keeps_notice(before, after, shopper, item) }
 }
 
+pub spec fn is_watching(state: State, shopper: Name, item: Item) -> Bool {
+  any ticket: Ticket { line.wants(state, shopper, item, ticket) }
+}
+
+// Whether the shopper has been told about the item, and still has a watch for it.
+pub spec fn is_told_buyer(state: State, shopper: Name, item: Item) -> Bool {
+  notice_of(state, shopper, item) is not none and is_watching(state, shopper, item)
+}
+
 // Whether the shopper has neither a notice of the item nor a place in its line, as after buying it.
 pub spec fn is_newcomer(state: State, shopper: Name, item: Item) -> Bool {
   notice_of(state, shopper, item) is none
@@ -65,23 +74,24 @@ pub spec fn is_newcomer(state: State, shopper: Name, item: Item) -> Bool {
 
 // ## Nothing piles up
 
-// Each notice is for a watch that accepts its item. Or else the item is still in stock and its
-// shopper has no such watch, or it's about to be swept.
-pub spec fn has_no_strays(state: State) -> Bool {
-  every shopper: Name, item: Item {
-    if notice_of(state, shopper, item) is some(notice) {
-      if notice.ticket is some(ticket) {
-        line.wants(state, shopper, item, ticket)
-      } else if has_heard(state, shopper, item) {
-        every ticket: Ticket { not line.wants(state, shopper, item, ticket) }
-      } else {
-        state.to_sweep.row(notice.restock) is not none
-      }
+// Whether this is a notice of an item that has sold out since, and that its shopper has no watch
+// for.
+pub spec fn is_stray(state: State, key: NoticeKey) -> Bool {
+  state.notices.row(key) is not none
+    and not has_heard(state, key.0, (key.1, key.2, key.3))
+    and not is_watching(state, key.0, (key.1, key.2, key.3))
+}
+
+// A change that leaves a new stray asks for a sweep, and a stray stays one until it's removed.
+pub spec fn sweeps_strays(before: State, after: State) -> Bool {
+  every key: NoticeKey {
+    if is_stray(before, key) {
+      is_stray(after, key) or after.notices.row(key) is none
+    } else if is_stray(after, key) {
+      after.last_number(:ending) > before.last_number(:ending)
     }
   }
 }
-
-pub proof fn has_no_strays_at_first() { claim has_no_strays(State.new()) }
 
 // ## How many are told, and when
 

@@ -7,10 +7,11 @@ import ./question_rules {
 }
 import ./questions
 import ./state { Place, notice_key, Notice, NoticeKey, Offer, Sellout, State, sweep_size, Wave }
+import ./watches
 import ./wave_rules {
-  audience, counts_news, counts_notices, current_wave, forgets_nobody, has_ever_passed,
-  has_no_strays, is_due, is_fair, is_from, is_paused, is_review, is_told, is_untouched,
-  keeps_notices, notice_of, stops_at_size, tells_only_waiters,
+  audience, counts_news, counts_notices, current_wave, forgets_nobody, has_ever_passed, is_due,
+  is_fair, is_from, is_paused, is_review, is_told, is_told_buyer, is_untouched, keeps_notices,
+  notice_of, stops_at_size, sweeps_strays, tells_only_waiters,
 }
 
 // How long a wave has to buy before the next is sent.
@@ -59,7 +60,7 @@ pub fn review_batch(edit state: State, items: [Item], now: Moment, pause: Pause)
   claim counts_news(old state, state)
   claim if (old state).has_fresh_numbers() { state.has_fresh_numbers() }
   claim if forgets_nobody(old state) { forgets_nobody(state) }
-  claim if has_no_strays(old state) { has_no_strays(state) }
+  claim sweeps_strays(old state, state)
   claim keeps_notices(old state, state)
   claim if tracks_questions(old state) { tracks_questions(state) }
   claim counts_only_turns(old state, state, now)
@@ -119,7 +120,7 @@ fn review(edit state: State, item: Item, now: Moment, pause: Pause) {
   claim counts_news(old state, state)
   claim if (old state).has_fresh_numbers() { state.has_fresh_numbers() }
   claim if forgets_nobody(old state) { forgets_nobody(state) }
-  claim if has_no_strays(old state) { has_no_strays(state) }
+  claim sweeps_strays(old state, state)
   claim keeps_notices(old state, state)
 
   // Nobody is told while a full wave's pause lasts.
@@ -291,8 +292,7 @@ pub fn free_place(edit state: State, item: Item, id: Int, now: Moment, pause: Pa
 // before it says who bought it.
 pub fn credit_sale(edit state: State, shopper: Name, item: Item, now: Moment, pause: Pause) {
   // A sale that has no running wave joins the one that sold out less than a pause ago, if any.
-  claim if notice_of(old state, shopper, item)?.ticket is none
-      or (old state).waves.row(item) is not none {
+  claim if not is_told_buyer(old state, shopper, item) or (old state).waves.row(item) is not none {
     identical(state.histories, old state.histories)
       and identical(state.sellouts, old state.sellouts)
   } else if (old state).sellouts.row(item) is some(Sellout { wave, at })
@@ -306,7 +306,8 @@ pub fn credit_sale(edit state: State, shopper: Name, item: Item, now: Moment, pa
     state.history(item.0) == (old state).history(item.0).after_late_sale()
   }
 
-  if state.notices.get(notice_key(shopper, item))?.ticket is none { return }
+  if not state.notices.has(notice_key(shopper, item)) { return }
+  if not watches.any_accepts(state, shopper, watches.of_shopper(state, shopper), item) { return }
   if state.waves.update(item, wave => { wave.sales += 1 }) { return }
 
   history = state.history(item.0)

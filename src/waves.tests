@@ -181,10 +181,11 @@ test "a sellout's unwatched notices are removed in batches, and a later restock'
   expect restock(edit state, red, 1) == "s1"
   watches.cancel(edit state, "s1", count + 1)
 
-  notices.sweep(edit state)
-  expect state.notices.size() == 3
-  notices.sweep(edit state)
-  expect state.notices.all().keys() == [notice_key("s1", red)] and state.to_sweep.size() == 0
+  first = notices.next_keys(state, none)
+  notices.sweep(edit state, first)
+  expect state.notices.size() == 4
+  notices.sweep(edit state, notices.next_keys(state, first.last()))
+  expect state.notices.all().keys() == [notice_key("s1", red)]
 }
 
 // ## The pause
@@ -292,6 +293,15 @@ test "a sale counts only if the buyer has a watch for the item, though it may be
   join(edit state, "s2")
   sell(edit state, "s2", red, 1)
   expect state.waves.get(red)?.sales == 1
+}
+
+test "a new watch doesn't revive a notice that has yet to be swept" {
+  var state = line_of(1)
+  for quantity in [1, 0] { _ = restock(edit state, red, quantity) }
+  watches.cancel(edit state, "s1", 1)
+  join(edit state, "s1")
+  sell(edit state, "s1", red, 0)
+  expect state.history("coat") == History {}
 }
 
 test "a sale after the stock ran out counts with its wave for one pause, and then by itself" {
