@@ -106,7 +106,7 @@ Here a shopper is *told* of an item, or *given* a notice, when the broker record
 
 ### Notices and purchases
 - **Notices are true.** A notice is sent only if it stands: its item has stayed in stock, it isn't passed, and a watch of the shopper's accepts the size, color and current price. That this is checked just before the line is written is only tested. One that's already on the network can't be called back.
-- **A connection misses no notice.** Whenever a notice comes to stand, its shopper's connections are signaled. Each one's list to send has just the standing notices that it hasn't had. That they act on the signal promptly, and that each id is new, are only tested.
+- **A connection misses no notice.** Whenever a notice comes to stand, its shopper's connections are signaled. Each one's search of a product finds just the standing notices that it hasn't had. That they act on the signal promptly, search each watched product, and take each new id for one that they haven't had, are only tested.
 - **A purchase ends the watch.** It ends each of the buyer's watches that accepts the item, and no others. It never raises the stock.
 - **Unwanted notices are cleared away.** Once an item has sold out, and a shopper has no watch for its size and color, a sweep is asked for, and a later watch can't revive their notice of it. Until both are so, it takes memory. A sweep removes just such notices, of those that it looks at. That it looks at them all, also after a restart, and removes old sold-out waves, is only tested.
 

@@ -15,17 +15,15 @@ import ./presence { Session }
 import ./protocol
 import ./questions
 import ./reply
-import ./state { database, item_of, notice_key, Place, State, Watch }
+import ./sent { Sent }
+import ./state { database, item_of, notice_key, NoticeKey, Place, State, Watch }
 import ./watches
 import ./waves { Pause }
 
 // The store refuses waves once 75% of memory is in use, so new watches stop well short of that.
 const watch_memory_percent = 50
 
-// The id of the latest notice of each item that one connection has been sent.
-type Sent = Map<Item, Int>
-
-// When each question that it has been sent was opened.
+// When each question that one connection has been sent was opened.
 type Asked = Map<Place, Moment>
 
 pub fn serve(edit connection: listener.Connection, take link: Link, shopper: Name, pause: Pause) {
@@ -93,53 +91,44 @@ fn send_lapses(edit connection: listener.Connection, session: Session, edit sent
   }) catch _ {}  // The store has logged its trouble, and the next call tries again.
 }
 
-// Drops the notices that no longer exist, once they're the greater part.
-fn forget_ended(edit sent: Sent, state: State, shopper: Name) {
-  claim every item: Item {
-    is_owed(state, shopper, sent, item) == is_owed(state, shopper, old sent, item)
-  }
-
-  if sent.size <= 2 * state.notices.count_under(shopper) { return }
-  sent.retain((item, _) => state.notices.has(notice_key(shopper, item)))
-}
-
 spec fn is_owed(state: State, shopper: Name, sent: Sent, item: Item) -> Bool {
   line.knows(state, shopper, item)
-    and sent.get(item) != state.notices.row((shopper, item.0, item.1, item.2))?.id
+    and line.given_id(state, shopper, item) is some(id)
+    and not sent.covers(id)
 }
 
-fn unsent_items(state: State, shopper: Name, own: [(Place, Watch)], sent: Sent) -> List<Item> {
-  proved require watches.are_all_of(state, shopper, own)
-
+// Returns the product's next item that the connection is owed a notice of. A list of them all would
+// take memory for as long as they took to send.
+fn next_unsent(
+  state: State,
+  shopper: Name,
+  own: [(Place, Watch)],
+  sent: Sent,
+  product: Name,
+  last: NoticeKey?,
+) -> Item? {
   // **Delivery.** A connection is owed just those notices that stand and that it hasn't been sent.
-  claim every item: Item { result.has(item) == is_owed(state, shopper, sent, item) }
-
-  // A shopper may have notices of any number of products that they no longer watch.
-  var items = List<Item>(), products = Set<Name>()
-  for at, ((product, _), _) in own {
-    invariant every (done, _) in own[..at] { products.has(done.0) }
-    invariant every item: Item {
-      items.has(item) == (is_owed(state, shopper, sent, item) and products.has(item.0))
-    }
-
-    if not products.add(product) { continue }
-    for row in state.notices.all().under((shopper, product)) {
-      invariant every each: Item {
-        items.has(each)
-          == (is_owed(state, shopper, sent, each)
-            and products.has(each.0)
-            and not _rest.rows_left().has((shopper, each.0, each.1, each.2)))
-      }
-
-      item = item_of(row.key())
-      if sent.get(item) != row.value().id
-          and line.standing_notice(state, shopper, item, own) is not none {
-        items.push(item)
-      }
-    }
+  claim if result is some(item) { is_owed(state, shopper, sent, item) }
+  claim if result is none and last is none and watches.are_all_of(state, shopper, own) {
+    every item: Item { item.0 != product or not is_owed(state, shopper, sent, item) }
   }
 
-  items
+  for row in state.notices.all().under((shopper, product)).after(last) {
+    invariant every each: Item {
+      if last is none
+          and watches.are_all_of(state, shopper, own)
+          and each.0 == product
+          and is_owed(state, shopper, sent, each) {
+        _rest.rows_left().has((shopper, each.0, each.1, each.2))
+      }
+    }
+
+    if sent.has(row.value().id) { continue }
+    item = item_of(row.key())
+    if line.standing_notice(state, shopper, item, own) is not none { return item }
+  }
+
+  none
 }
 
 fn unsent_questions(state: State, own: [(Place, Watch)], asked: Asked) -> List<Place> {
@@ -155,24 +144,18 @@ fn send_news(
   edit sent: Sent,
   edit asked: Asked,
 ) {
-  // Both lists come from one state, so that no question overtakes the notice that opened it.
-  (own, items, places) = {
+  // The questions are listed first, so that none overtakes the notice that opened it.
+  (own, places) = {
     state = database.state()
     current = watches.of_shopper(state, shopper)
-    forget_ended(edit sent, state, shopper)
     asked.retain((place, at) => questions.asked_at(state, place) == at)
-    unsent = unsent_items(state, shopper, current, sent)
     unasked = unsent_questions(state, current, asked)
-    (current, unsent, unasked)
+    (current, unasked)
   }
 
-  for item in items {
-    // Writing may wait for a slow app, so finish with the earlier output before the check.
-    connection.flush()
-    (id, text) = notice_to_send(database.state(), shopper, item, own) else continue
-    connection.send(text)
-    connection.flush()
-    sent[item] = id
+  // A shopper may have notices of any number of products that they no longer watch.
+  for product in Set.of(own.map(((place, _)) => place.0)) {
+    send_notices(edit connection, shopper, product, own, edit sent)
   }
 
   for place in places {
@@ -181,6 +164,31 @@ fn send_news(
     connection.send(protocol.question_line(place))
     connection.flush()
     asked[place] = at
+  }
+}
+
+fn send_notices(
+  edit connection: listener.Connection,
+  shopper: Name,
+  product: Name,
+  own: [(Place, Watch)],
+  edit sent: Sent,
+) {
+  // Writing may wait for a slow app, so finish with the earlier output before each check.
+  connection.flush()
+  var last: NoticeKey? = none
+  loop {
+    // A notice may have come to stand behind the last one, so look from the start before ending.
+    item = next_unsent(database.state(), shopper, own, sent, product, last) else {
+      if last.take() is none { return }
+      continue
+    }
+
+    last = notice_key(shopper, item)
+    (id, text) = notice_to_send(database.state(), shopper, item, own) else panic("it stands")
+    connection.send(text)
+    connection.flush()
+    sent.add(database.state(), shopper, id)
   }
 }
 

@@ -4,7 +4,6 @@ import server/scenarios { close, wait }
 import ./scene {
   join, pause, publish, receive, restart, send, sign_in, signature, told, warm_up, with_broker,
 }
-import ./state { Notice }
 
 with scenarios
 
@@ -164,12 +163,4 @@ test "an app that holds up a shutdown isn't told ahead of those who were hung up
 
     expect heard == ""
   })
-}
-
-test "a connection doesn't go on remembering notices that are gone" {
-  var state = State.new(), sent = Sent()
-  for id in 1..=3 { sent[("coat", "M", "{id}")] = id }
-  state.notices.put(("ann", "coat", "M", "2"), Notice { id: 2, restock: 1, ticket: none })
-  forget_ended(edit sent, state, "ann")
-  expect sent.values() == [2]
 }
