@@ -6,6 +6,7 @@ import server/listener
 import server/rules
 import ./arrivals
 import ./lapses { LapseAfter }
+import ./line
 import ./notices
 import ./presence
 import ./state { database, NoticeKey, State, sweep_size }
@@ -113,6 +114,10 @@ fn lapse(pause: waves.Pause, lapse_after: LapseAfter) {
 
 // Goes through a fixed list, so that items which keep asking for a review can't starve the rest.
 fn review_all(pause: waves.Pause) {
+  for product in database.state().to_expand.all().keys() {
+    database.change(rules.no_caller(), (state, _) => line.expand(edit state, product))
+  }
+
   items = waves.due_items(database.state(), Clock.now(), pause)
   var done = 0
 

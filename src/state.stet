@@ -121,14 +121,16 @@ pub type State {
   // The items that someone may be due a notice of. A restart loses nothing, since shoppers ask
   // again as they reconnect.
   pub to_review: store.Table<Item, (), store.Unsaved> = store.Table(),
+
+  // The products whose items are all to be added to those. A sign-in has to be a small change.
+  pub to_expand: store.Table<Name, (), store.Unsaved> = store.Table(),
 }
 
 pub State is store.Tables { removed = ["to_sweep"] }
 
 pub const database = saved_state.Database<State>.new()
 
-// How many old rows one change removes. The store refuses a large change when memory is full, which
-// is when that's needed most.
+// How many rows a change may have if it has to work when memory is full.
 pub const sweep_size = 200
 
 pub fn State.new() -> State { State {} }

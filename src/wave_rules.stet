@@ -271,7 +271,7 @@ pub spec fn frees_only_passes(before: State, after: State) -> Bool {
 
 // Whether the item has asked for a review, or has a full wave whose pause will bring one.
 pub spec fn is_scheduled(state: State, item: Item) -> Bool {
-  state.to_review.row(item) is not none
+  line.is_listed(state, item)
     or (state.waves.row(item) is some(wave)
       and state.offers.row(item) is some(offer)
       and are_enough(wave.notices, offer.quantity, wave.per_sale))

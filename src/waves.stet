@@ -31,10 +31,12 @@ pub fn due_items(state: State, now: Moment, pause: Pause) -> List<Item> {
     if needs_review(state, item, now, pause) { result.has(item) }
   }
 
-  // An item is listed whenever someone is due a notice of it. `forgets_nobody` is true at each
-  // start, and `State.rules` proves that every change keeps it so.
+  // An item is listed whenever someone is due a notice of it, once its product has been expanded.
+  // `forgets_nobody` is true at each start, and `State.rules` proves that every change keeps it so.
   claim every item: Item {
-    if forgets_nobody(state) and is_due(state, item, now, pause) { result.has(item) }
+    if forgets_nobody(state) and is_due(state, item, now, pause) {
+      result.has(item) or state.to_expand.row(item.0) is not none
+    }
   }
 
   // It lists no others, so an idle broker makes no changes. The condition only leaves out a pause
