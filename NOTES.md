@@ -18,6 +18,7 @@
 12. Taking back a pass costs nobody else a notice or their place in line.
 13. A request that reached the broker before my connection closed never takes effect after one that I send later. So once the shop's report of a sellout gets `OK`, no such request brings the item back.
 14. If I reconnect promptly after a restart, nobody behind me is told first.
+15. However many notices there are, `SOLD`, `UNWATCH`, `STOCK` for an item that's in stock and sign-ins within the quotas work, and an app that keeps reading stays connected.
 
 ## Other rules
 - Being told once in a restock is not being passed over. Once the item has sold out and come back, the shopper's watch has its turn again.
@@ -45,4 +46,4 @@
 - `SOLD` can only lower the stock. Only `STOCK` raises it, and the latest `STOCK` to arrive wins.
 - A signature doesn't expire. Changing `SHOPPER_KEY` withdraws all of them.
 - Quotas: a shopper may have 100 watches and 32 connections, a watch may list 100 sizes and 100 colors, and a product may have 1,000 items in stock. In all there may be a million watches and a million items in stock. A quantity is at most 10^9, and a price 10^12.
-- Once half of the broker's memory is in use, a new watch gets `ERR full`, to leave room for notices and connections. At three quarters, waves wait until there's room. Ending a watch doesn't free its notices of items that are still in stock.
+- The data stops growing in three stages, to leave room for what has to work. At 50% of the memory a new watch gets `ERR full`, at 68% waves wait, and at 74% `STOCK` for an item that isn't in stock gets `ERR full`. They come sooner if the data would take 66%, 74% or 88% beside all the connections that the broker allows. Those may take half of a small memory, which leaves the data 16%, 24% and 38%. Ending a watch doesn't free its notices of items that are still in stock.

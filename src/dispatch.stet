@@ -1,12 +1,13 @@
 // The background task that sends waves, ends the watches that lapse and clears up after sellouts.
 // No other code gives out a notice.
-import serving
+import error
 import tasks
 import server/listener
 import server/rules
 import ./arrivals
 import ./lapses { LapseAfter }
 import ./line
+import ./memory
 import ./notices
 import ./presence
 import ./state { database, NoticeKey, State, sweep_size }
@@ -17,9 +18,6 @@ const tick = 100ms
 const retry_delay = 2s
 const max_extra_warm_up = 1m
 const sweeps_per_tick = 20
-
-// One large change is far quicker than many small ones, but is refused when memory is short.
-const small_lapses_memory_percent = 50
 
 // After a restart, apps get `warm_up` to reconnect, or the waves would go to the quickest. For the
 // same reason, it goes on while their sign-ins are backed up. Lapses don't wait for that.
@@ -94,8 +92,8 @@ fn clear_up(edit sweep: Sweep, pause: waves.Pause) {
 
 // This comes before the waves, so that they don't spend a place on a watch whose time is up.
 fn lapse(pause: waves.Pause, lapse_after: LapseAfter) {
-  is_short = serving.lasts_past(small_lapses_memory_percent, 0)
-  rows = if is_short { sweep_size } else { waves.batch_size }
+  // One large change is far quicker than many small ones, but is refused when memory is short.
+  rows = if memory.has_room_for(:wave) { memory.batch_rows() } else { sweep_size }
   for _ in 0..waves.batch_size / rows {
     now = Clock.now()
     places = lapses.due_places(database.state(), now, rows)
@@ -115,17 +113,25 @@ fn lapse(pause: waves.Pause, lapse_after: LapseAfter) {
 // Goes through a fixed list, so that items which keep asking for a review can't starve the rest.
 fn review_all(pause: waves.Pause) {
   for product in database.state().to_expand.all().keys() {
+    check_room()
     database.change(rules.no_caller(), (state, _) => line.expand(edit state, product))
   }
 
+  if database.state().to_review.size() > 0 { check_room() }  // The list may be long.
   items = waves.due_items(database.state(), Clock.now(), pause)
+  rows = memory.batch_rows()
   var done = 0
 
   // A shutdown hangs up on idle apps first, so a wave would go to the slowest.
   while done < items.size and not listener.is_stopping() {
+    check_room()
     rest = items[done..]
     done += database.change(rules.no_caller(), (state, tx) => {
-      waves.review_batch(edit state, rest, tx.now, pause)
+      waves.review_batch(edit state, rest, tx.now, pause, rows)
     })
   }
+}
+
+fn check_room() {
+  if not memory.has_room_for(:wave) { fail error.new(507, "memory is short") }
 }

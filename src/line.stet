@@ -1,6 +1,10 @@
 // Who is waiting for an item, and in what order.
 import ./catalog { Item, Name, Price }
-import ./state { notice_key, Notice, Offer, Place, State, sweep_size, Ticket, Watch }
+import ./state { notice_key, Notice, Offer, Place, State, Ticket, Watch }
+
+// Once this many items are listed for a review, a watch lists its whole product instead. That keeps
+// a sign-in to the few kilobytes that a task may use when memory is nearly full.
+pub const max_listed = 32
 
 // A shopper who is to be told, and the watch that got them there.
 pub data Turn { shopper: Name, ticket: Ticket }
@@ -210,7 +214,7 @@ pub fn announce(edit state: State, product: Name, watch: Watch) {
     if is_listed(old state, item) { is_listed(state, item) }
   }
 
-  room = sweep_size - state.to_review.size()
+  room = max_listed - state.to_review.size()
   items = unlisted_items(state, product, watch, room) else return state.to_expand.put(product, ())
   for item in items { state.ask_for_review(item) }
 }

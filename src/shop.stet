@@ -3,6 +3,7 @@ import server/listener
 import server/rules
 import ./arrivals
 import ./catalog { Item }
+import ./memory
 import ./ordering { Link }
 import ./protocol
 import ./reply
@@ -24,11 +25,14 @@ pub fn serve(edit connection: listener.Connection, take link: Link, pause: Pause
 
 fn respond(line: [u8], pause: Pause) -> Text {
   match protocol.parse_shop_request(line) {
-    :stock(item, quantity, price) => database.change(rules.no_caller(), (state, tx) => {
-      tx.allow_when_full()  // Shoppers who fill the memory mustn't keep the stock out of date.
-      stock.publish(edit state, item, quantity, price, tx.now)
-      "OK"
-    })
+    :stock(item, quantity, price) => {
+      has_memory = memory.has_room_for(:item)
+      database.change(rules.no_caller(), (state, tx) => {
+        tx.allow_when_full()  // Shoppers who fill the memory mustn't keep the stock out of date.
+        stock.publish(edit state, item, quantity, price, tx.now, has_memory)
+        "OK"
+      })
+    }
     :sold(shopper, item, left) => database.change(rules.no_caller(), (state, tx) => {
       tx.allow_when_full()
       stock.record_sale(edit state, shopper, item, left, tx.now, pause)

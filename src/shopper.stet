@@ -2,7 +2,6 @@
 //
 // There's no outbox, in which a notice could go stale. Each one is checked against the state just
 // before it's written.
-import serving
 import server/listener
 import server/rules
 import ./answers
@@ -10,6 +9,7 @@ import ./arrivals
 import ./catalog { Item, Name }
 import ./lapses
 import ./line
+import ./memory
 import ./ordering { Link }
 import ./presence { Session }
 import ./protocol
@@ -19,9 +19,6 @@ import ./sent { Sent }
 import ./state { database, item_of, notice_key, NoticeKey, Place, State, Watch }
 import ./watches
 import ./waves { Pause }
-
-// The store refuses waves once 75% of memory is in use, so new watches stop well short of that.
-const watch_memory_percent = 50
 
 // When each question that one connection has been sent was opened.
 type Asked = Map<Place, Moment>
@@ -229,7 +226,7 @@ fn notice_to_send(state: State, shopper: Name, item: Item, own: [(Place, Watch)]
 fn respond(shopper: Name, request: [u8], pause: Pause) -> Text {
   match protocol.parse_shopper_request(request) {
     :watch(product, wish) => {
-      has_memory = not serving.lasts_past(watch_memory_percent, 0)
+      has_memory = memory.has_room_for(:watch)
       database.change(rules.no_caller(), (state, _) => {
         "OK {watches.start(edit state, shopper, product, wish, has_memory)}"
       })

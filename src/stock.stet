@@ -13,7 +13,14 @@ import ./waves
 const max_offers = 1_000_000
 const max_offers_per_product = 1_000
 
-pub fn publish(edit state: State, item: Item, quantity: Quantity, price: Price, now: Moment) {
+pub fn publish(
+  edit state: State,
+  item: Item,
+  quantity: Quantity,
+  price: Price,
+  now: Moment,
+  has_memory: Bool = true,
+) {
   claim if quantity == 0 { succeeds and state.offers.row(item) is none }
   claim if succeeds and quantity > 0 {
     state.offers.row(item) is some(offer) and offer.quantity == quantity and offer.price == price
@@ -61,7 +68,7 @@ pub fn publish(edit state: State, item: Item, quantity: Quantity, price: Price, 
   }
 
   before = state.offers.get(item)
-  restock = before?.restock else begin_restock(edit state, item)
+  restock = before?.restock else begin_restock(edit state, item, has_memory)
   state.offers.put(item, Offer { quantity, price, restock })
   if before is some(was) and price < was.price {
     wake(edit state, line.priced_back_in(state, item, price, was.price))
@@ -136,8 +143,8 @@ fn wake(edit state: State, shoppers: [Name]) {
   for shopper in shoppers { state.add_news(shopper) }
 }
 
-fn begin_restock(edit state: State, item: Item) -> Int {
-  if state.offers.size() >= max_offers { fail Rejection.full }
+fn begin_restock(edit state: State, item: Item, has_memory: Bool) -> Int {
+  if state.offers.size() >= max_offers or not has_memory { fail Rejection.full }
   if state.offers.count_under(item.0) >= max_offers_per_product { fail Rejection.full }
   state.sellouts.remove(item)
   state.next_number(:restock)

@@ -7,6 +7,7 @@ import server/config
 import server/listener
 import ./arrivals { Arrivals }
 import ./links { Client }
+import ./memory
 import ./ordering { Link }
 import ./protocol
 import ./rejection { Rejection }
@@ -47,6 +48,7 @@ pub fn handle_connection(
     any identify(_, _, _) returned client { client == :shopper(name) }
   }
 
+  _slot = memory.Slot.new()
   Arrivals.add_step()
   connection.mark_idle()
   line = connection.read_line(protocol.max_line_size)

@@ -57,7 +57,13 @@ pub fn is_over(since: Moment, now: Moment, pause: Pause) -> Bool {
 }
 
 // Reviews as many items from the front of the list as suit one change, and returns how many.
-pub fn review_batch(edit state: State, items: [Item], now: Moment, pause: Pause) -> Size {
+pub fn review_batch(
+  edit state: State,
+  items: [Item],
+  now: Moment,
+  pause: Pause,
+  max_rows: Int = batch_size,
+) -> Size {
   claim min(items.size, 1) <= result <= items.size
   claim counts_news(old state, state)
   claim if (old state).has_fresh_numbers() { state.has_fresh_numbers() }
@@ -102,7 +108,7 @@ pub fn review_batch(edit state: State, items: [Item], now: Moment, pause: Pause)
         or audience(state, each) - audience(old state, each) >= 10_000
     }
 
-    if rows >= batch_size { return at }
+    if at > 0 and rows >= max_rows { return at }
     rows += 1 + state.watches.count_under(item.0)
     spec earlier = state
     review(edit state, item, now, pause)

@@ -173,11 +173,11 @@ test "a batch ends after a long line, and the items that it left are still due" 
 test "a sign-in lists only a few items, and the rest are listed with their product" {
   var state = line_of(1)
   sessions.close(edit state, "s1", 1)
-  for color in 0..sweep_size + 1 { _ = restock(edit state, ("coat", "M", "{color}"), 1) }
+  for color in 0..100 { _ = restock(edit state, ("coat", "M", "{color}"), 1) }
   sessions.open(edit state, "s1", 2, start)
-  expect state.to_review.size() <= sweep_size
+  expect state.to_review.size() <= line.max_listed
   line.expand(edit state, "coat")
-  expect told(edit state).words().count() == sweep_size + 1
+  expect told(edit state).words().count() == 100
 }
 
 test "a sellout's unwatched notices are removed in batches, and a later restock's are kept" {

@@ -1,7 +1,9 @@
 #!/usr/bin/env python3
 """Runs the built broker with little memory, which some shoppers then try to fill."""
 import contextlib
+import os
 import time
+from concurrent.futures import ThreadPoolExecutor
 
 from harness import run, running, shop, shopper
 
@@ -63,8 +65,8 @@ def test_full_of_notices():
     for item in items:
         assert seller.ask(f"STOCK {item} 1000 1") == "OK"
 
-    # They connect a few at a time, until waves wait for memory or a connection is dropped for it.
-    with contextlib.suppress(TimeoutError, ConnectionResetError):
+    # They connect a few at a time, until waves wait for memory.
+    with contextlib.suppress(TimeoutError):
         while True:
             group = [tickets.popitem() for _ in range(10)]
             apps = [shopper(name) for name, _ in group]
@@ -84,5 +86,25 @@ def test_full_of_notices():
     assert newcomer.line().endswith(" hat M red 1")
 
 
+@running(STET_MEMORY="64M")
+def test_full_of_items():
+    """New items stop while there's still room for every connection, and for the shop's reports."""
+    seller = shop()
+    assert seller.ask("STOCK coat M red 3 4500") == "OK"
+
+    def add_items(feed):
+        while (reply := feed.ask(f"STOCK {os.urandom(32).hex()} M {'c' * 64} 1 1")) == "OK":
+            pass
+        return reply
+
+    with ThreadPoolExecutor(32) as pool:
+        assert set(pool.map(add_items, [shop() for _ in range(32)])) == {"ERR full"}
+
+    crowd = [shopper(f"s{n}") for n in range(1500)]
+    assert seller.ask("STOCK coat M red 4 4000") == "OK"
+    assert seller.ask("SOLD s1 coat M red 0") == "OK"
+    assert all(app.ask("LIST") == "OK 0" for app in crowd)
+
+
 if __name__ == "__main__":
-    run(test_full_of_watches, test_full_of_notices)
+    run(test_full_of_watches, test_full_of_notices, test_full_of_items)

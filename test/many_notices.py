@@ -46,7 +46,7 @@ def fill_and_empty(shoppers, devices, products, width):
     names = [f"{n:0{width}}" for n in range(shoppers)]
     coats = [f"{n:0{width}}" for n in range(products)]
     variants = [f"{'M' * width} {n:0{width}}" for n in range(1000)]
-    with running(STET_MEMORY="32M"):
+    with running(STET_MEMORY="48M"):
         seller = shop()
         tickets = {
             (name, coat): shopper(name).ask(f"WATCH {coat} * * 5000").removeprefix("OK ")
@@ -61,9 +61,9 @@ def fill_and_empty(shoppers, devices, products, width):
             for at in range(0, shoppers, step)
         ), "the memory never filled"
 
-    with running(keep_data=True, STET_MEMORY="32M"):
+    with running(keep_data=True, STET_MEMORY="48M"):
         seller = shop()
-        apps = {name: [shopper(name) for _ in range(devices)] for name in names[: 800 // devices]}
+        apps = {name: [shopper(name) for _ in range(devices)] for name in names[: 1200 // devices]}
         everyone = list(itertools.chain(*apps.values()))
         read_everything(everyone, 1)
 
@@ -71,13 +71,13 @@ def fill_and_empty(shoppers, devices, products, width):
             if n % 2:
                 assert reply(apps[name][0], f"UNWATCH {tickets[name, coat]}") == "OK"
             else:
-                assert seller.ask(f"STOCK {coat} {variants[n]} 4000 4000") == "OK"
-                assert seller.ask(f"SOLD {name} {coat} {variants[n]} 0") == "OK"
+                assert seller.ask(f"STOCK {coat} {variants[n // 2]} 4000 4000") == "OK"
+                assert seller.ask(f"SOLD {name} {coat} {variants[n // 2]} 0") == "OK"
         assert all(reply(app, "LIST") == "OK 0" for app in everyone)
 
 
 def test_long_names():
-    fill_and_empty(shoppers=800, devices=1, products=1, width=64)
+    fill_and_empty(shoppers=1200, devices=1, products=1, width=64)
 
 
 def test_many_devices():
