@@ -60,5 +60,25 @@ def test_absent_watchers():
     assert all(back.line().startswith("NOTICE ") for _ in range(100))
 
 
+@running()
+def test_slow_products():
+    """It doesn't matter why a product's waves are slow, or whether its name sorts first. Here a few
+    connected shoppers have the most watches, with the longest lists."""
+    names = ",".join(f"{n:019}" for n in range(100))
+    products = ["coat", "vest"]
+    for product in products:
+        send_all(shop(), [f"STOCK {product} {variant} 3 4500" for variant in VARIANTS])
+
+    expect_hat = hat_check()
+    for product in products:
+        watches = [f"WATCH {product} {names} {names} {5000 + n}" for n in range(100)]
+        picky = [send_all(shopper(f"{product}-{n}"), watches) for n in range(10)]
+        eve = send_all(shopper(f"eve-{product}"), [f"WATCH {product} * * 5000"])
+        for _ in range(3):
+            expect_hat(f"a WATCH of the {product}")
+        picky.clear()
+        expect_every_variant(eve)
+
+
 if __name__ == "__main__":
-    run(test_absent_watchers)
+    run(test_absent_watchers, test_slow_products)
