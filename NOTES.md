@@ -19,6 +19,7 @@
 13. A request that reached the broker before my connection closed never takes effect after one that I send later. So once the shop's report of a sellout gets `OK`, no such request brings the item back.
 14. If I reconnect promptly after a restart, nobody behind me is told first.
 15. However many notices there are, `SOLD`, `UNWATCH`, `STOCK` for an item that's in stock and sign-ins within the quotas work, and an app that keeps reading stays connected.
+16. With few shoppers connected, however long one product's line is, another's notice goes out within two seconds.
 
 ## Other rules
 - Being told once in a restock is not being passed over. Once the item has sold out and come back, the shopper's watch has its turn again.

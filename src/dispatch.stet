@@ -5,6 +5,7 @@ import tasks
 import server/listener
 import server/rules
 import ./arrivals
+import ./catalog { Item }
 import ./lapses { LapseAfter }
 import ./line
 import ./memory
@@ -31,8 +32,9 @@ pub fn run(warm_up: Duration, pause: waves.Pause, lapse_after: LapseAfter) {
 
   // Waves and lapses each wait after a failure of their own, so that neither holds up the other.
   var waves_from = Clock.monotonic() + warm_up, lapses_from = Clock.monotonic()
-  var warm_up_limit = waves_from + max_extra_warm_up, sweep = Sweep {}
-  while tasks.sleep(tick) is :woke {
+  var warm_up_limit = waves_from + max_extra_warm_up
+  var sweep = Sweep {}, queue = List<Item>()
+  while tasks.sleep(if queue.is_empty() { tick } else { 0s }) is :woke {
     if Clock.monotonic() >= lapses_from {
       lapse(pause, lapse_after) catch e {
         if tasks.is_canceled() { return }
@@ -48,7 +50,7 @@ pub fn run(warm_up: Duration, pause: waves.Pause, lapse_after: LapseAfter) {
 
     {
       clear_up(edit sweep, pause)
-      review_all(pause)
+      queue = review_some(replace(edit queue, []), pause)
     } catch e {
       if tasks.is_canceled() { return }
       Log.line("can't save a wave: {e}")
@@ -110,25 +112,43 @@ fn lapse(pause: waves.Pause, lapse_after: LapseAfter) {
   }
 }
 
-// Goes through a fixed list, so that items which keep asking for a review can't starve the rest.
-fn review_all(pause: waves.Pause) {
+// Reviews the items in the queue for about a tick. If that isn't enough, the product that it was on
+// goes to the back, so that a slow one doesn't hold up the others.
+fn review_some(take queue: List<Item>, pause: waves.Pause) -> List<Item> {
+  began = Clock.monotonic()
+  add_due_items(edit queue, pause)
+  until = Clock.monotonic() + max(tick, Clock.monotonic() - began)  // A huge list is slow to make.
+  rows = memory.batch_rows()
+  var done = 0
+
+  // A shutdown hangs up on idle apps first, so a wave would go to the slowest.
+  while done < queue.size and not listener.is_stopping() {
+    check_room()
+    rest = queue[done..]
+    done += database.change(rules.no_caller(), (state, tx) => {
+      waves.review_batch(edit state, rest, tx.now, pause, rows)
+    })
+
+    if Clock.monotonic() >= until {
+      return queue[done..].sorted_by(item => item.0 == queue[done - 1].0)
+    }
+  }
+
+  []
+}
+
+// A product that's in the queue gets no more items, so that those which keep asking for a review
+// can't starve its others.
+fn add_due_items(edit queue: List<Item>, pause: waves.Pause) {
   for product in database.state().to_expand.all().keys() {
     check_room()
     database.change(rules.no_caller(), (state, _) => line.expand(edit state, product))
   }
 
   if database.state().to_review.size() > 0 { check_room() }  // The list may be long.
-  items = waves.due_items(database.state(), Clock.now(), pause)
-  rows = memory.batch_rows()
-  var done = 0
-
-  // A shutdown hangs up on idle apps first, so a wave would go to the slowest.
-  while done < items.size and not listener.is_stopping() {
-    check_room()
-    rest = items[done..]
-    done += database.change(rules.no_caller(), (state, tx) => {
-      waves.review_batch(edit state, rest, tx.now, pause, rows)
-    })
+  queued = Set.of(queue.map(item => item.0))
+  for item in take waves.due_items(database.state(), Clock.now(), pause) {
+    if not queued.has(item.0) { queue.push(item) }
   }
 }
 
