@@ -91,7 +91,7 @@ An account's pace isn't limited, so limit it in your proxy if you need to.
 ## What's proved
 The proofs are about the functions that read and change the broker's data. They share these limits:
 - They take the store library's word for how its tables work, and leave out calls that panic.
-- They don't say that a change gets saved, or how soon. With the memory short, waves wait, and with the disk full, even a `SOLD` may fail. A very long line can hold up every product's waves. REVIEWS.md has the cases.
+- They don't say that a change gets saved, or how soon. With the memory short, waves wait, and with the disk full, even a `SOLD` may fail.
 - It's only tested that those functions are given the real time, and the items, prices, quantities, buyers, tickets and ids that were sent.
 
 Here a shopper is *told* of an item, or *given* a notice, when the broker records it. Sending it comes afterward. They are *connected* until the broker records that their last connection has ended. They are *waiting* for an item if they are connected, have a watch that accepts it at its price, and haven't been told of it since it came into stock or they last bought it.
@@ -144,6 +144,7 @@ Beside those named above, parsing, the wording of replies, that no wave goes out
 - test/crowd.py runs the built broker with 3,000 connected shoppers, checks that sales and sign-ins stay cheap, and has the whole crowd lapse at once.
 - test/reconnects.py checks that a request on a closed connection never undoes a later one, however the two connections begin and end.
 - test/restarts.py and slow/rush.py check that the first wave after a restart waits for sign-ins that are backed up.
+- test/long_line.py checks that a product with a long or slow line doesn't hold up another's notices.
 - test/many_notices.py fills the memory with notices, and checks that nobody is dropped, and that sales, `UNWATCH` and sign-ins work with nearly every slot taken.
 - test/full_memory.py checks that waves and sign-ins go on after shoppers have added all the watches that they can, that sales do after the shop has added all the items that it can, and that selling out gives back the memory that ended watches' notices had filled.
 

@@ -49,6 +49,7 @@ fn apply(edit state: State, event: Event, now: Moment) -> Text {
     :half_pause => {}
     :restart(returning) => {
       state.sessions = store.Table()
+      state.present = store.Table()
       state.to_review = store.Table()
       state.connected_since = store.Table()
       state.to_check = store.Table()
@@ -64,6 +65,11 @@ fn apply(edit state: State, event: Event, now: Moment) -> Text {
 fn expect_same(state: State, model: Model) {
   expect state.watches.all().keys().map(place => place.1).sorted()
     == model.requests.map(request => request.ticket)
+
+  expect state.present.all().keys().map(place => place.1).sorted()
+    == model.requests
+      .filter(request => model.devices.any(device => device.shopper == request.shopper))
+      .map(request => request.ticket)
 
   expect state.unanswered.size() == model.requests.count(request => not request.turns.is_empty())
   for request in model.requests {

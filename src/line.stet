@@ -47,6 +47,28 @@ pub spec fn waiter(state: State, item: Item, offer: Offer, ticket: Ticket) -> Na
   if given_id(state, watch.shopper, item) is none { watch.shopper } else { none }
 }
 
+// Whether `present` has each watch of each connected shopper's.
+pub spec fn lists_present(state: State) -> Bool {
+  every place: Place {
+    if state.watches.row(place) is some(watch) and state.sessions.row(watch.shopper) is not none {
+      state.present.row(place) is not none
+    }
+  }
+}
+
+// Adds a shopper's watches to `present`, or removes them.
+pub fn set_present(edit state: State, own: [(Place, Watch)], is_present: Bool) {
+  claim every (place, _) in own { (state.present.row(place) is not none) == is_present }
+  claim every place: Place {
+    state.present.row(place) == (old state).present.row(place)
+      or any (each, _) in own { each == place }
+  }
+
+  for (place, _) in own {
+    if is_present { state.present.put(place, ()) } else { state.present.remove(place) }
+  }
+}
+
 pub spec fn are_distinct(turns: [Turn]) -> Bool {
   every j in 0..turns.size {
     every i in 0..j { turns[i].shopper != turns[j].shopper }
@@ -61,14 +83,14 @@ pub fn first(state: State, item: Item, offer: Offer, count: Int) -> List<Turn> {
 
   // Whoever is left out asked after all who are chosen, and there was no room for them.
   claim every ticket: Ticket {
-    if waiter(state, item, offer, ticket) is some(shopper) {
+    if lists_present(state) and waiter(state, item, offer, ticket) is some(shopper) {
       (any turn in result { turn.shopper == shopper })
         or (result.size >= count and every turn in result { turn.ticket < ticket })
     }
   }
 
   var turns = List<Turn>(), shoppers = Set<Name>()
-  for row in state.watches.all().under(item.0) {
+  for row in state.present.all().under(item.0) {
     invariant turns.size <= max(count, 0)
     invariant every turn in turns { waiter(state, item, offer, turn.ticket) == turn.shopper }
     invariant are_distinct(turns) and every turn in turns { shoppers.has(turn.shopper) }
@@ -79,13 +101,13 @@ pub fn first(state: State, item: Item, offer: Offer, count: Int) -> List<Turn> {
     invariant every ticket: Ticket {
       if _rest.rows_left().has((item.0, ticket)) {
         every turn in turns { turn.ticket < ticket }
-      } else if waiter(state, item, offer, ticket) is some(shopper) {
+      } else if lists_present(state) and waiter(state, item, offer, ticket) is some(shopper) {
         shoppers.has(shopper)
       }
     }
 
     if turns.size >= count { break }
-    watch = row.value()
+    watch = state.watches.get(row.key()) else panic("a watch that ends leaves `present`")
     if is_waiting(state, watch, item, offer) and shoppers.add(watch.shopper) {
       turns.push(Turn { shopper: watch.shopper, ticket: row.key().1 })
     }
@@ -166,23 +188,25 @@ spec fn is_back_in(
 pub fn priced_back_in(state: State, item: Item, price: Price, old_price: Price) -> List<Name> {
   proved require state.offers.row(item)?.price == price
   claim every shopper: Name {
-    result.has(shopper)
-      == any ticket: Ticket { is_back_in(state, shopper, item, ticket, old_price) }
+    if lists_present(state) {
+      result.has(shopper)
+        == any ticket: Ticket { is_back_in(state, shopper, item, ticket, old_price) }
+    }
   }
 
   var shoppers = List<Name>()
-  for row in state.watches.all().under(item.0) {
+  for row in state.present.all().under(item.0) {
     invariant every shopper in shoppers {
       any ticket: Ticket { is_back_in(state, shopper, item, ticket, old_price) }
     }
 
     invariant every shopper: Name, ticket: Ticket {
-      if is_back_in(state, shopper, item, ticket, old_price) {
+      if lists_present(state) and is_back_in(state, shopper, item, ticket, old_price) {
         shoppers.has(shopper) or _rest.rows_left().has((item.0, ticket))
       }
     }
 
-    watch = row.value()
+    watch = state.watches.get(row.key()) else panic("a watch that ends leaves `present`")
     if watch.wish.max_price < old_price
         and state.sessions.has(watch.shopper)
         and watch.wish.is_met_by(item, price)

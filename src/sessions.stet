@@ -21,6 +21,7 @@ pub fn open(edit state: State, shopper: Name, id: SessionId, now: Moment) {
   claim if succeeds { ids_of(state, shopper) == ids_of(old state, shopper) + [id] }
   claim if forgets_nobody(old state) { forgets_nobody(state) }
   claim if tracks_questions(old state) { tracks_questions(state) }
+  claim if line.lists_present(old state) { line.lists_present(state) }
   claim times_visits(old state, state, now)
 
   var ids = state.sessions.get(shopper) else []
@@ -29,6 +30,7 @@ pub fn open(edit state: State, shopper: Name, id: SessionId, now: Moment) {
   ids.push(id)
   state.sessions.put(shopper, ids)
   own = watches.of_shopper(state, shopper)
+  line.set_present(edit state, own, true)
   for (place, watch) in own { line.announce(edit state, place.0, watch) }
   questions.ask_for_checks(edit state, own, now)
 }
@@ -42,6 +44,7 @@ pub fn close(edit state: State, shopper: Name, id: SessionId) {
   // Just that session ends, and the shopper counts as connected only if they have another.
   claim ids_of(state, shopper) == ids_of(old state, shopper).filter(other => other != id)
   claim (state.sessions.row(shopper) is none) == ids_of(state, shopper).is_empty()
+  claim if line.lists_present(old state) { line.lists_present(state) }
 
   state.lapsed.remove((shopper, id))
   ids = (state.sessions.get(shopper) else return).filter(other => other != id)
@@ -49,6 +52,7 @@ pub fn close(edit state: State, shopper: Name, id: SessionId) {
   state.sessions.remove(shopper)
   state.connected_since.remove(shopper)
   state.news.remove(shopper)
+  line.set_present(edit state, watches.of_shopper(state, shopper), false)
 }
 
 pub fn is_open(state: State, shopper: Name, id: SessionId) -> Bool {

@@ -3,6 +3,7 @@ import server/saved_state
 import server/store
 import ./catalog { Item, Name, Price, Quantity }
 import ./estimate { History, PerSale }
+import ./line { lists_present }
 import ./question_rules { counts_only_turns, keeps_turns, times_visits, tracks_questions }
 import ./wave_rules {
   counts_news, forgets_nobody, frees_only_passes, is_newcomer, is_review, keeps_notice,
@@ -106,6 +107,9 @@ pub type State {
 
   // Since when each of them has had a connection, without a break.
   pub connected_since: store.Table<Name, Moment, store.Unsaved> = store.Table(),
+
+  // The places of their watches, so that those of the shoppers who are away cost a wave no time.
+  pub present: store.Table<Place, (), store.Unsaved> = store.Table(),
 
   // When to see whether a watch has lapsed. Each open question of a connected shopper's has a row,
   // so those of the shoppers who are away cost no time.
@@ -242,11 +246,16 @@ pub State is saved_state.Stored {
         }
       }
 
+      // Each connected shopper's watch is one that a wave looks at.
+      proved require if lists_present(before) { lists_present(after) }
+
       // An item that someone is waiting for is going to be reviewed.
-      proved require if forgets_nobody(before) { forgets_nobody(after) }
+      proved require if lists_present(before) and forgets_nobody(before) { forgets_nobody(after) }
 
       // A connection is woken whenever it has a notice to send.
-      proved require if before.has_fresh_numbers() { counts_news(before, after) }
+      proved require if before.has_fresh_numbers() and lists_present(before) {
+        counts_news(before, after)
+      }
 
       // No notice is replaced while its item stays in stock. These rules can't tell a purchase from
       // an UNWATCH, so the functions that end watches claim which notices they keep. A change that

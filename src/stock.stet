@@ -59,7 +59,9 @@ pub fn publish(
   claim if (old state).has_fresh_numbers() { sweeps_strays(old state, state) }
   claim keeps_waves(old state, state)
   claim keeps_notices(old state, state)
-  claim if (old state).has_fresh_numbers() { counts_news(old state, state) }
+  claim if (old state).has_fresh_numbers() and line.lists_present(old state) {
+    counts_news(old state, state)
+  }
 
   if quantity == 0 {
     if state.offers.has(item) { state.ask_for_sweep() }
@@ -94,7 +96,11 @@ pub fn record_sale(
   claim if (old state).has_fresh_numbers() { sweeps_strays(old state, state) }
   claim keeps_waves(old state, state)
   claim tells_nobody(old state, state)
-  claim if (old state).has_fresh_numbers() { counts_news(old state, state) }
+  claim if (old state).has_fresh_numbers() and line.lists_present(old state) {
+    counts_news(old state, state)
+  }
+
+  claim if line.lists_present(old state) { line.lists_present(state) }
 
   // **Purchases.** The buyer's watches that accept the item end, and every other watch stays.
   claim every place: Place {

@@ -67,6 +67,7 @@ pub fn start(
   claim keeps_notices(old state, state)
   claim if forgets_nobody(old state) { forgets_nobody(state) }
   claim sweeps_strays(old state, state)
+  claim if line.lists_present(old state) { line.lists_present(state) }
 
   // The ticket is for just the watch that was asked for, and no other watch comes or goes.
   claim if succeeds {
@@ -108,6 +109,7 @@ pub fn start(
   ticket = state.next_number(:ticket)
   watch = Watch { shopper, wish }
   state.watches.insert((product, ticket), watch)
+  if state.sessions.has(shopper) { state.present.put((product, ticket), ()) }
   notices.take_up(edit state, (product, ticket), watch)
   line.announce(edit state, product, watch)
   ticket
@@ -179,6 +181,8 @@ pub fn end(edit state: State, places: [Place]) {
       == if places.has(place) { none } else { (old state).watches.row(place) }
   }
 
+  claim if line.lists_present(old state) { line.lists_present(state) }
+
   // Ending a watch closes its question, and no other.
   claim if tracks_questions(old state) { tracks_questions(state) }
   claim every place: Place {
@@ -193,6 +197,7 @@ pub fn end(edit state: State, places: [Place]) {
     }
 
     state.watches.remove(place)
+    state.present.remove(place)
     questions.forget(edit state, place)
   }
 

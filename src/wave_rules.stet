@@ -208,7 +208,7 @@ pub spec fn is_review(before: State, after: State, now: Moment, pause: Duration)
     and identical(after.sessions, before.sessions)
     and every item: Item {
       tells_only_waiters(before, after, item)
-        and is_fair(before, after, item)
+        and (is_fair(before, after, item) or not line.lists_present(before))
         and counts_notices(before, after, item, now, pause)
         and stops_at_size(before, after, item, now, pause)
     }
@@ -283,10 +283,10 @@ pub spec fn forgets_nobody(state: State) -> Bool {
   }
 }
 
-// Nobody is connected when the broker starts, so this holds then, whatever was saved.
+// Nobody is connected when the broker starts, so these hold then, whatever was saved.
 pub proof fn forgets_nobody_at_start(state: State) {
   require every shopper: Name { state.sessions.row(shopper) is none }
-  claim forgets_nobody(state)
+  claim forgets_nobody(state) and line.lists_present(state)
 }
 
 // A connected shopper's count of news rises whenever a notice comes to stand for a watch of theirs,

@@ -1,7 +1,7 @@
 // Gives out an item's notices, a wave at a time, and learns from how each wave went.
 import ./catalog { Item, Name }
 import ./estimate
-import ./line
+import ./line { lists_present }
 import ./question_rules {
   counts_only_turns, gains_turn, has_turn, keeps_turns, tracks_questions, would_count,
 }
@@ -67,7 +67,7 @@ pub fn review_batch(
   claim min(items.size, 1) <= result <= items.size
   claim counts_news(old state, state)
   claim if (old state).has_fresh_numbers() { state.has_fresh_numbers() }
-  claim if forgets_nobody(old state) { forgets_nobody(state) }
+  claim if lists_present(old state) and forgets_nobody(old state) { forgets_nobody(state) }
   claim sweeps_strays(old state, state)
   claim keeps_notices(old state, state)
   claim if tracks_questions(old state) { tracks_questions(state) }
@@ -91,7 +91,7 @@ pub fn review_batch(
   // Each item that it gets to has its wave filled, or has nobody left waiting, unless that would
   // take more than 10,000 notices.
   claim every item in items[..result] {
-    not is_due(state, item, now, pause)
+    not (lists_present(state) and is_due(state, item, now, pause))
       or audience(state, item) - audience(old state, item) >= 10_000
   }
 
@@ -104,12 +104,12 @@ pub fn review_batch(
     }
 
     invariant every each in items[..at] {
-      not is_due(state, each, now, pause)
+      not (lists_present(state) and is_due(state, each, now, pause))
         or audience(state, each) - audience(old state, each) >= 10_000
     }
 
     if at > 0 and rows >= max_rows { return at }
-    rows += 1 + state.watches.count_under(item.0)
+    rows += 1 + state.present.count_under(item.0)
     spec earlier = state
     review(edit state, item, now, pause)
     proof question_rules.turns_add_up(old state, earlier, state, item)
@@ -122,12 +122,12 @@ pub fn review_batch(
 // any room that's left goes to those who connect later.
 fn review(edit state: State, item: Item, now: Moment, pause: Pause) {
   claim tells_only_waiters(old state, state, item)
-  claim is_fair(old state, state, item)
+  claim if lists_present(old state) { is_fair(old state, state, item) }
   claim counts_notices(old state, state, item, now, pause)
   claim stops_at_size(old state, state, item, now, pause)
   claim counts_news(old state, state)
   claim if (old state).has_fresh_numbers() { state.has_fresh_numbers() }
-  claim if forgets_nobody(old state) { forgets_nobody(state) }
+  claim if lists_present(old state) and forgets_nobody(old state) { forgets_nobody(state) }
   claim sweeps_strays(old state, state)
   claim keeps_notices(old state, state)
 
@@ -136,11 +136,11 @@ fn review(edit state: State, item: Item, now: Moment, pause: Pause) {
 
   // If anyone is due a notice, it tells shoppers until the wave is full or nobody is waiting. Or
   // else it tells 10,000, and asks for another review.
-  claim if is_due(old state, item, now, pause) {
+  claim if lists_present(state) and is_due(old state, item, now, pause) {
     any shopper: Name { is_told(old state, state, shopper, item) }
   }
 
-  claim if is_due(state, item, now, pause) {
+  claim if lists_present(state) and is_due(state, item, now, pause) {
     audience(state, item) - audience(old state, item) == 10_000
       and state.to_review.row(item) is not none
   }
