@@ -84,11 +84,12 @@ pub spec fn is_stray(state: State, key: NoticeKey) -> Bool {
 
 // A change that leaves a new stray asks for a sweep, and a stray stays one until it's removed.
 pub spec fn sweeps_strays(before: State, after: State) -> Bool {
-  every key: NoticeKey {
+  asks = after.last_number(:ending) - before.last_number(:ending)
+  asks >= 0 and every key: NoticeKey {
     if is_stray(before, key) {
       is_stray(after, key) or after.notices.row(key) is none
     } else if is_stray(after, key) {
-      after.last_number(:ending) > before.last_number(:ending)
+      asks > 0
     }
   }
 }
