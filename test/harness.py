@@ -56,9 +56,9 @@ def shopper(name):
 
 
 def reply(app, request):
-    """Sends a request, and skips any notices that come before its reply."""
+    """Sends a request, and skips any notices and questions that come before its reply."""
     app.send(request)
-    while (line := app.line()).startswith("NOTICE "):
+    while (line := app.line()).startswith(("NOTICE ", "CONFIRM ")):
         pass
     return line
 
