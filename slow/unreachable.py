@@ -1,5 +1,5 @@
 #!/usr/bin/env python3
-"""Cuts shoppers' devices off from the built broker. It needs Linux, and takes 11 minutes."""
+"""Cuts shoppers' devices off from the built broker. It needs Linux, and takes 16 minutes."""
 import ctypes
 import pathlib
 import socket
@@ -42,5 +42,32 @@ def test_no_lapse_while_away():
         assert reply(shopper("cy"), "LIST") == "OK 2"
 
 
+@running()
+def test_any_break():
+    """After five minutes, a wave counts just those who can be reached, whenever the others were
+    last sent something."""
+    seller, apps = shop(), []
+    moments = range(0, 300, 5)
+    for second in [*moments, "never"]:
+        for kind in ["away", "silent"]:
+            apps.append(app := shopper(f"{kind}-{second}"))
+            for product in [kind, f"hat-{second}"]:
+                assert app.ask(f"WATCH {product} * * 5000").startswith("OK ")
+
+    time.sleep(0.5)
+    for app in apps[::2]:
+        cut_off(app)
+    began = time.monotonic()
+    for second in moments:
+        assert seller.ask(f"STOCK hat-{second} M red 1 900") == "OK"
+        time.sleep(began + second + 5 - time.monotonic())
+
+    for kind, count in [("away", 0), ("silent", len(moments) + 1)]:
+        assert seller.ask(f"STOCK {kind} M red 100 900") == "OK"
+        time.sleep(1)
+        status = seller.ask(f"STATUS {kind} M red")
+        assert f" wave={count} " in status, (kind, status)
+
+
 if __name__ == "__main__":
-    run(test_no_lapse_while_away)
+    run(test_no_lapse_while_away, test_any_break)
