@@ -12,7 +12,7 @@
 6. I don't lose my place in line, or a notice that still stands, to a dropped connection or a restart.
 7. Only the shop can publish stock and purchases, and only I can see or change my watches, or answer for them and my notices.
 8. Whatever I do with my watches, I count once toward an item's waves and estimate, until it sells out or I buy it.
-9. Unless I end it or buy, I lose a watch only after three unanswered turns and a question that stayed open for its whole time, and never while I'm away.
+9. Unless I end it or buy, I lose a watch only after three unanswered turns and a question that stayed open for its whole time, and never while I'm away, once that has had five minutes to be noticed.
 10. My pass frees one place at most, however often I take it back and pass again, and only in the wave that told me.
 11. Only I can take back my pass.
 12. Taking back a pass costs nobody else a notice or their place in line.

@@ -65,6 +65,7 @@ Between replies, an app is sent `NOTICE id product size color price`. A shopper 
 - The third unanswered turn opens a question, `CONFIRM ticket product`. While it's open, each of the shopper's connections is sent it once, between replies, and the watch gets notices as usual.
 - `KEEP` answers for its watch. `PASS` and `UNPASS` answer for each of the shopper's watches that accepts the item's size and color, unless they change nothing. An answer closes any question, and forgets the turns. Connecting, `LIST` and repeating a `WATCH` aren't answers.
 - The watch *lapses* once its question has been open for `--lapse-after`, and its shopper has been connected for the last whole pause without a break. Overlapping connections are no break, but a restart is. It ends as by `UNWATCH`, and the connections that are open then are sent `LAPSED ticket product`. Later ones aren't, so use `LIST` after reconnecting.
+- A connection ends once its device stays unreachable, whether or not it's sent anything. **A break can go unnoticed for up to five minutes,** and meanwhile the shopper counts as connected, for waves and for lapses. A silent app stays connected, unless it has stopped reading and its socket is full. Behind a proxy, the broker can only see whether it reaches the proxy, so give that the same limit.
 
 A reply is `OK …`, or `ERR` and one of these words. A write is on disk before its `OK`.
 
@@ -145,6 +146,7 @@ Beside those named above, parsing, the wording of replies, that no wave goes out
 - test/reconnects.py checks that a request on a closed connection never undoes a later one, however the two connections begin and end.
 - test/restarts.py and slow/rush.py check that the first wave after a restart waits for sign-ins that are backed up.
 - test/long_line.py checks that a product with a long or slow line doesn't hold up another's notices.
+- slow/unreachable.py checks that a device that's cut off counts as gone within five minutes, and that a silent one doesn't.
 - test/many_notices.py fills the memory with notices, and checks that nobody is dropped, and that sales, `UNWATCH` and sign-ins work with nearly every slot taken.
 - test/full_memory.py checks that waves and sign-ins go on after shoppers have added all the watches that they can, that sales do after the shop has added all the items that it can, and that selling out gives back the memory that ended watches' notices had filled.
 

@@ -2,6 +2,7 @@
 import keys
 import net
 import settings
+import sockets
 import server/auth_throttle
 import server/config
 import server/listener
@@ -23,6 +24,11 @@ pub const options: listener.Options = listener.Options {
   // Otherwise sign-ins would wait out of order, and where arrivals.stet can't see them.
   queues_new_callers: false,
 }
+
+// How long a client may leave data or keepalive probes unacknowledged. The probes begin after 100 s
+// of silence. Data that's sent just before they give up starts the time again, so a break can last
+// twice this long.
+const max_unreachable = 2m
 
 // The shop vouches for a shopper by signing their name with `shopper_key`.
 pub type Credentials { shop_tokens: config.Tokens, shopper_key: keys.Key }
@@ -57,8 +63,10 @@ pub fn handle_connection(
     return connection.send("ERR {reason.name}\n")
   }
 
-  // A client may be silent for weeks. TCP keepalive drops a dead one.
+  // A client may be silent for weeks, so long as it can be reached. Only a socket that isn't TCP,
+  // or has already closed, refuses the option.
   connection.idle_timeout = forever
+  _ = Sockets.set_option(connection.socket, :user_timeout, :time(max_unreachable))
   link = Link.new(client, connection)
   match client {
     :shop => shop.serve(edit connection, link, pause)
