@@ -5,7 +5,7 @@ import server/listener
 
 // The listener's queue holds no more connections than this, and each arrives in two steps.
 const max_steps = 2 * 4_096
-const retry_delay = 10ms
+const retry_delay = 1ms
 
 pub shared port Arrivals = Counts { add_step, steps, add_sign_ins, sign_ins }
 default Arrivals = Counts {}
