@@ -2,8 +2,8 @@
 import ./catalog { Item, Name, Price }
 import ./state { notice_key, Notice, Offer, Place, State, Ticket, Watch }
 
-// Once this many items are listed for a review, a watch lists its whole product instead. That keeps
-// a sign-in to the few kilobytes that a task may use when memory is nearly full.
+// If memory is short and this many items are listed for a review, a sign-in lists whole products
+// instead. That costs more reviews, but fits in the few kilobytes that a task may then use.
 pub const max_listed = 32
 
 // A shopper who is to be told, and the watch that got them there.
@@ -224,7 +224,7 @@ pub spec fn is_listed(state: State, item: Item) -> Bool {
 }
 
 // Asks for a look at each item in stock that this watch is waiting for.
-pub fn announce(edit state: State, product: Name, watch: Watch) {
+pub fn announce(edit state: State, product: Name, watch: Watch, has_memory: Bool) {
   claim every item: Item, ticket: Ticket {
     if item.0 == product
         and state.watches.row((product, ticket)) == watch
@@ -238,7 +238,7 @@ pub fn announce(edit state: State, product: Name, watch: Watch) {
     if is_listed(old state, item) { is_listed(state, item) }
   }
 
-  room = max_listed - state.to_review.size()
+  room = if has_memory { Int.max_value() } else { max_listed - state.to_review.size() }
   items = unlisted_items(state, product, watch, room) else return state.to_expand.put(product, ())
   for item in items { state.ask_for_review(item) }
 }

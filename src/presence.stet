@@ -3,6 +3,7 @@
 import tasks
 import server/rules
 import ./catalog { Name }
+import ./memory
 import ./sessions
 import ./state { database, SessionId }
 
@@ -29,9 +30,10 @@ pub fn Session.new(shopper: Name) -> Session {
 pub fn join(session: Session) {
   Live.add(session.id)
   catch_up(session.shopper)
+  has_memory = memory.has_room_for(:watch)
   database.change(rules.no_caller(), (state, tx) => {
     tx.allow_when_full()
-    sessions.open(edit state, session.shopper, session.id, tx.now)
+    sessions.open(edit state, session.shopper, session.id, tx.now, has_memory)
   })
 }
 

@@ -12,7 +12,7 @@ const max_sessions_per_shopper = 32
 
 spec fn ids_of(state: State, shopper: Name) -> [SessionId] { state.sessions.row(shopper) else [] }
 
-pub fn open(edit state: State, shopper: Name, id: SessionId, now: Moment) {
+pub fn open(edit state: State, shopper: Name, id: SessionId, now: Moment, has_memory: Bool = true) {
   // **Connecting** changes nobody's watches or notices, and nobody else's connections.
   claim only_affects(old state, state, shopper)
   claim identical(state.watches, old state.watches) and identical(state.notices, old state.notices)
@@ -31,7 +31,7 @@ pub fn open(edit state: State, shopper: Name, id: SessionId, now: Moment) {
   state.sessions.put(shopper, ids)
   own = watches.of_shopper(state, shopper)
   line.set_present(edit state, own, true)
-  for (place, watch) in own { line.announce(edit state, place.0, watch) }
+  for (place, watch) in own { line.announce(edit state, place.0, watch, has_memory) }
   questions.ask_for_checks(edit state, own, now)
 }
 

@@ -126,7 +126,7 @@ pub type State {
   // again as they reconnect.
   pub to_review: store.Table<Item, (), store.Unsaved> = store.Table(),
 
-  // The products whose items are all to be added to those. A sign-in has to be a small change.
+  // The products whose items are all to be added to those. That keeps a sign-in small.
   pub to_expand: store.Table<Name, (), store.Unsaved> = store.Table(),
 }
 

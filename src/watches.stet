@@ -111,7 +111,7 @@ pub fn start(
   state.watches.insert((product, ticket), watch)
   if state.sessions.has(shopper) { state.present.put((product, ticket), ()) }
   notices.take_up(edit state, (product, ticket), watch)
-  line.announce(edit state, product, watch)
+  line.announce(edit state, product, watch, has_memory)
   ticket
 }
 

@@ -170,11 +170,11 @@ test "a batch ends after a long line, and the items that it left are still due" 
   expect due_items(state, start, pause) == [red]
 }
 
-test "a sign-in lists only a few items, and the rest are listed with their product" {
+test "when memory is short, a sign-in lists a product in place of its many items" {
   var state = line_of(1)
   sessions.close(edit state, "s1", 1)
   for color in 0..100 { _ = restock(edit state, ("coat", "M", "{color}"), 1) }
-  sessions.open(edit state, "s1", 2, start)
+  sessions.open(edit state, "s1", 2, start, has_memory: false)
   expect state.to_review.size() <= line.max_listed
   line.expand(edit state, "coat")
   expect told(edit state).words().count() == 100
