@@ -20,8 +20,8 @@ const retry_delay = 2s
 const max_extra_warm_up = 1m
 const sweeps_per_tick = 20
 
-// After a restart, apps get `warm_up` to reconnect, or the waves would go to the quickest. For the
-// same reason, it goes on while their sign-ins are backed up. Lapses don't wait for that.
+// After a restart, apps get `warm_up` to reconnect, or the waves would go to the quickest.
+// Lapses don't wait for that.
 pub fn run(warm_up: Duration, pause: waves.Pause, lapse_after: LapseAfter) {
   claim before waves.review_batch(pause: used) { used == pause }
   claim before waves.due_items(pause: used) { used == pause }
@@ -30,33 +30,39 @@ pub fn run(warm_up: Duration, pause: waves.Pause, lapse_after: LapseAfter) {
     used == pause and time == lapse_after
   }
 
-  // Waves and lapses each wait after a failure of their own, so that neither holds up the other.
-  var waves_from = Clock.monotonic() + warm_up, lapses_from = Clock.monotonic()
-  var warm_up_limit = waves_from + max_extra_warm_up
-  var sweep = Sweep {}, queue = List<Item>()
+  warm_up_end = Clock.monotonic() + warm_up
+  var is_warm = false, sweep = Sweep {}, queue = List<Item>()
+
+  // Waves and removals each wait after a failure of their own, so that neither holds up the other.
+  var waves_from = Clock.monotonic(), removals_from = Clock.monotonic()
   while tasks.sleep(if queue.is_empty() { tick } else { 0s }) is :woke {
-    if Clock.monotonic() >= lapses_from {
-      lapse(pause, lapse_after) catch e {
+    is_warm = is_warm or has_warmed_up(warm_up_end)
+    if Clock.monotonic() >= removals_from {
+      {
+        lapse(pause, lapse_after)
+        if is_warm { clear_up(edit sweep, pause) }
+      } catch e {
         if tasks.is_canceled() { return }
-        Log.line("can't save a lapse: {e}")
-        lapses_from = Clock.monotonic() + retry_delay
+        Log.line("can't save a lapse or a sweep: {e}")
+        removals_from = Clock.monotonic() + retry_delay
       }
     }
 
-    if Clock.monotonic() < waves_from { continue }
-    time_left = warm_up_limit - Clock.monotonic()
-    if time_left > tick and arrivals.are_backed_up(time_left) { continue }
-    warm_up_limit = Clock.monotonic()
-
-    {
-      clear_up(edit sweep, pause)
-      queue = review_some(replace(edit queue, []), pause)
-    } catch e {
+    if not is_warm or Clock.monotonic() < waves_from { continue }
+    queue = review_some(queue, pause) catch e {
       if tasks.is_canceled() { return }
       Log.line("can't save a wave: {e}")
       waves_from = Clock.monotonic() + retry_delay
+      []
     }
   }
+}
+
+// The warm-up goes on while sign-ins are backed up, or it would pass over apps that were in time.
+fn has_warmed_up(end: MonotonicTime) -> Bool {
+  if Clock.monotonic() < end { return false }
+  time_left = end + max_extra_warm_up - Clock.monotonic()
+  time_left <= tick or not arrivals.are_backed_up(time_left)
 }
 
 // A pass over all of the notices. Another follows it if anything has ended since it began.
