@@ -204,6 +204,7 @@ fn review(edit state: State, item: Item, now: Moment, pause: Pause) {
   notices = wave.notices + turns.size
   give_notices(edit state, item, offer, turns, now, pause)
   state.waves.put(item, Wave { ..wave, notices, last_notice_at: now, first_id })
+  prove is_told(old state, state, turns[0].shopper, item)
 }
 
 fn give_notices(
@@ -222,6 +223,7 @@ fn give_notices(
   claim are_given(old state, state, item, offer, turns)
   claim are_counted(old state, state, item.0, turns, now, pause)
   claim state.last_number(:notice) == (old state).last_number(:notice) + turns.size
+  claim state.last_number(:ending) == (old state).last_number(:ending)
   claim if tracks_questions(old state) { tracks_questions(state) }
   claim counts_news(old state, state)
   claim if (old state).has_fresh_numbers() { state.has_fresh_numbers() }
