@@ -147,8 +147,10 @@ Beside those named above, parsing, the wording of replies, that no wave goes out
 - test/restarts.py and slow/rush.py check that the first wave after a restart waits for sign-ins that are backed up.
 - test/long_line.py checks that a product with a long or slow line doesn't hold up another's notices.
 - slow/unreachable.py checks that a device that's cut off counts as gone within five minutes, and that a silent one doesn't.
-- test/many_notices.py fills the memory with notices, and checks that nobody is dropped, and that sales, `UNWATCH` and sign-ins work with nearly every slot taken.
-- test/full_memory.py checks that waves and sign-ins go on after shoppers have added all the watches that they can, that sales do after the shop has added all the items that it can, and that selling out gives back the memory that ended watches' notices had filled.
+- test/many_notices.py and slow/many_devices.py fill the memory with notices, and check that nobody is dropped, and that sales, `UNWATCH` and sign-ins work with nearly every slot taken.
+- test/full_memory.py checks that waves and sign-ins go on after shoppers have added all the watches that they can, and that sales do after the shop has added all the items that it can. slow/ended_watches.py checks that selling out gives back the memory that ended watches' notices had filled.
+
+The gate doesn't run the scripts in slow/. After `stet build`, run one as in `PROGRAM=$PWD/tmp/main PORT=7400 slow/rush.py`.
 
 ## The code
 - **main, talk, arrivals, ordering, links, shop, shopper, presence, reply** and **protocol** start the server and handle connections. **dispatch** is the background task that sends waves, ends the watches that lapse and clears up after sellouts.

@@ -133,7 +133,7 @@ def timed(test):
 def run(*tests):
     """Runs the tests in a new folder, or just those that are named on the command line."""
     allow_many_sockets()
-    with tempfile.TemporaryDirectory(dir=os.getcwd()) as folder:
+    with tempfile.TemporaryDirectory() as folder:
         os.chdir(folder)
         for test in tests:
             if test.__name__ in sys.argv[1:] or not sys.argv[1:]:

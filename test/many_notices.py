@@ -22,12 +22,12 @@ def read_everything(apps, quiet):
 
 
 @running(STET_MEMORY="64M")
-def test_sale(quiet=0.3):
+def test_sale():
     crowd, seller = line_up(1500), shop()
     for color in range(300):
         assert seller.ask(f"STOCK coat M c{color} 3000 4500") == "OK"
         if color % 5 == 4:
-            read_everything(crowd, quiet)
+            read_everything(crowd, 0.3)
 
     assert seller.ask("SOLD s1 coat M c1 0") == "OK"
     assert seller.ask("STATUS coat M c1").startswith("OK stock=0 ")
@@ -37,15 +37,15 @@ def test_sale(quiet=0.3):
     colors = [notice.split()[4] for notice in iter(tablet.line, "OK")]
     assert "c0" in colors and "c1" not in colors
     assert reply(crowd[1], "UNWATCH 2") == "OK"
-    read_everything(crowd, quiet)
+    read_everything(crowd, 0.3)
 
 
-def fill_and_empty(shoppers, devices, products, width):
+def fill_and_empty(shoppers, devices, products):
     """Shoppers collect notices a few at a time, while that leaves the most room for them. After a
     restart they all connect, which takes nearly every slot. Then each watch ends."""
-    names = [f"{n:0{width}}" for n in range(shoppers)]
-    coats = [f"{n:0{width}}" for n in range(products)]
-    variants = [f"{'M' * width} {n:0{width}}" for n in range(1000)]
+    names = [f"{n:064}" for n in range(shoppers)]
+    coats = [f"{n:064}" for n in range(products)]
+    variants = [f"{'M' * 64} {n:064}" for n in range(1000)]
     with running(STET_MEMORY="48M"):
         seller = shop()
         tickets = {
@@ -77,12 +77,8 @@ def fill_and_empty(shoppers, devices, products, width):
 
 
 def test_long_names():
-    fill_and_empty(shoppers=1200, devices=1, products=1, width=64)
-
-
-def test_many_devices():
-    fill_and_empty(shoppers=50, devices=32, products=4, width=64)
+    fill_and_empty(shoppers=1200, devices=1, products=1)
 
 
 if __name__ == "__main__":
-    run(test_sale, test_long_names, test_many_devices)
+    run(test_sale, test_long_names)

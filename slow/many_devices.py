@@ -1,0 +1,16 @@
+#!/usr/bin/env python3
+"""Fills the memory with a few shoppers' notices, and has each open 32 connections."""
+import pathlib
+import sys
+
+sys.path.append(str(pathlib.Path(__file__).resolve().parent.parent / "test"))
+from harness import run
+from many_notices import fill_and_empty
+
+
+def test_many_devices():
+    fill_and_empty(shoppers=50, devices=32, products=4)
+
+
+if __name__ == "__main__":
+    run(test_many_devices)
