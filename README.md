@@ -10,7 +10,7 @@ A broker that tells waiting shoppers about restocks in waves sized to the stock,
 |-|-|
 | `SHOP_TOKENS` | The shop's tokens, as `name:token` pairs with commas between |
 | `SHOPPER_KEY` | A secret of at least 16 bytes, with which the shop signs its shoppers' names |
-| `STET_MEMORY` | The most memory to use, such as `2G`. By default it's the container's or the machine's |
+| `STET_MEMORY` | The most memory to use, such as `2G`. Give it at least `64M`, since the store keeps several megabytes for itself. By default it's the container's or the machine's |
 | `--listen HOST:PORT` | Where to listen |
 | `--data DIR` | The folder for its data (`data`) |
 | `--pause 10m` | How long a wave has to buy before the next is sent |
@@ -42,7 +42,7 @@ A request is one line of words, of up to 4,096 bytes. A name is 1 to 64 printabl
 The shop must send one item's `STOCK` and `SOLD` in order, and finish any repeat before its next report. **An old `SOLD … 0` wipes out a later restock,** since the broker can't tell it from a new sale. It also ends any watch for that item that the buyer has made since.
 
 **A request on a closed connection never undoes a later one.** If it reached the broker before its connection closed, it's carried out before whatever the shop, or the same shopper, then sends on another connection, or else it's dropped. It's only dropped if its reply can't be delivered, so read each reply before you close, and repeat a request that got none. Open connections work side by side, in no fixed order. These are the limits:
-- A line or a close that's still on the network, or in a proxy, hasn't reached the broker. So an old line that arrives late can still undo a newer one, and so can one whose connection the broker can't yet see to be closed. Nor has a new connection that's behind more than a second's backlog of others. To be safe from that, wait for the reply to one item's report before you send its next.
+- A line or a close that's still on the network, or in a proxy, hasn't reached the broker. So an old line that arrives late can still undo a newer one, and so can one whose close arrives late, or whose connection is behind more than a second's backlog of others to be accepted. To be safe from that, wait for the reply to one item's report before you send its next.
 - A client that has only finished sending gets every reply, but to the broker it looks closed. Its other connections wait until it's been answered, or until it's dropped for reading nothing for a minute.
 - If the newer connection has finished sending too, and the broker finds both closed at once, it has to guess. It takes the one that it read from first to be the older, and one that has only just signed in to be the newer.
 
@@ -71,7 +71,7 @@ A reply is `OK …`, or `ERR` and one of these words. A write is on disk before 
 
 | Word | Meaning |
 |-|-|
-| `bad`, `missing`, `full` | A bad name or number, no such ticket or notice of this shopper's, or a quota (NOTES.md). A notice is missing once its item has sold out, or the shopper has bought it. Once signed in, the connection stays open |
+| `bad`, `missing`, `full` | A bad name or number, no such ticket or notice of this shopper's, or a quota or a lack of memory (NOTES.md). A notice is missing once its item has sold out, or the shopper has bought it. Once signed in, the connection stays open |
 | `denied`, `unknown`, `long` | A wrong sign-in, no such command, or too long a line. The connection closes |
 | `down` | The broker can't save now, and the write may or may not have happened. The connection closes, so reconnect and send it again |
 
@@ -87,7 +87,9 @@ An account's pace isn't limited, so limit it in your proxy if you need to.
 - With 100 watches of a product that has 1,000 variants in stock, one account can delay the shop's writes by most of a second by reconnecting. With the longest lists and 32 connections it's up to 5 seconds, or about 2 by watching anew, and it can do that again and again.
 - By watching each product in turn, it can take one place in one wave of every item in each restock, and add that one notice to the estimate. Those notices take memory until their items sell out.
 - `PASS` and `UNPASS` read through the shopper's own notices, which holds up other writes for about 5 ms if they have 100,000. When a pass is taken back, each of their connections reads through them too, as after a `WATCH` that makes a notice stand. With 32 connections that takes about half a second.
-- Some 400 accounts can use up the room for watches in 1 GB, and then nobody can add one.
+- From 130 to 400 accounts can use up the room for watches in 1 GB, and then nobody can add one. It's fewer if the broker allows more connections.
+- The broker keeps 20 KB free for each connection that it allows. One takes more while it's working with many long watches, and 16 bytes for each stretch of its shopper's notices that it hasn't been sent because they don't stand. So with the data at its limit and nearly every slot taken, accounts that contrive those can still run it out of memory.
+- Each request first lets the broker accept the connections that are waiting, so a flood of those can delay it by up to a second.
 
 ## What's proved
 The proofs are about the functions that read and change the broker's data. They share these limits:
@@ -102,7 +104,7 @@ Here a shopper is *told* of an item, or *given* a notice, when the broker record
 - **A shopper counts once.** While an item stays in stock, no wave tells or counts a shopper again, even if they end a watch or buy another variant. Buying that very item lets them queue again.
 - **A wave stops at its size.** It counts exactly the shoppers that it tells, less those who pass while it runs. That count never grows past the stock times the estimate, rounded up. The estimate is the product's when the wave began, from 1 to 50.
 - **The pause is kept.** Once a wave is full, nobody else is told of its item until the clock is a whole pause from its last notice. The exceptions are when a pass makes room, the stock rises, or it sells out and comes back. That `--pause` and `--warm-up` take effect is only tested.
-- **Nobody is forgotten.** Whenever someone is waiting for an item, and no full wave's pause is running, the item is on a list to be looked at. That the background task works through that list is only tested.
+- **Nobody is forgotten.** Whenever someone is waiting for an item, and no full wave's pause is running, the item or its product is on a list to be looked at. That the background task works through that list, with products taking turns, is only tested.
 - **A wave is filled.** When an item is looked at, shoppers are told until its wave is full or nobody is waiting. A look may stop early only after 10,000 notices, and the item then stays on the list.
 
 ### Notices and purchases
@@ -133,13 +135,13 @@ Checking a shopper's signature, and that replies give away nothing more about ot
 
 ### For code that's added later
 These are proved of every change to the data, so new code can't break them. The rest are proved of the functions that do the job today.
-- Who may be told and in what order, that nobody is forgotten, and that connections are signaled.
+- That a wave sees every connected shopper's watches, who may be told and in what order, that nobody is forgotten, and that connections are signaled.
 - No notice is replaced while its item stays in stock, and whatever leaves one unwanted asks for a sweep.
 - A wave stops at its size, only a first pass lowers its count, and only a look at its item or a sellout ends it.
 - Taking back a pass touches nobody else's notices or watches, and only a new notice adds a turn.
 
 ## What's only tested
-Beside those named above, parsing, the wording of replies, that no wave goes out during a shutdown, that answers work when memory is short, and recovery from crashes and a bad disk are only tested.
+Beside those named above, parsing, the wording of replies, that no wave goes out during a shutdown, the order of requests across connections, what works when memory is short, and recovery from crashes and a bad disk are only tested.
 - src/model.tests is a plain model of the broker, with its own estimate. src/agreement.tests runs both on random events, which include lists of sizes and colors, passes and taking them back, answers, second connections and restarts. It compares their state, and what the real `main` sends on each connection.
 - The estimate is tried against simulated buyers, and with a sellout at every place among its sales.
 - test/crowd.py runs the built broker with 3,000 connected shoppers, checks that sales and sign-ins stay cheap, and has the whole crowd lapse at once.
@@ -153,7 +155,7 @@ Beside those named above, parsing, the wording of replies, that no wave goes out
 The gate doesn't run the scripts in slow/. After `stet build`, run one as in `PROGRAM=$PWD/tmp/main PORT=7400 slow/rush.py`.
 
 ## The code
-- **main, talk, arrivals, ordering, links, shop, shopper, presence, reply** and **protocol** start the server and handle connections. **dispatch** is the background task that sends waves, ends the watches that lapse and clears up after sellouts.
+- **main, talk, arrivals, ordering, links, shop, shopper, presence, reply** and **protocol** start the server and handle connections. **dispatch** is the background task that sends waves, ends the watches that lapse and clears up after sellouts. **sent** is what a connection has been sent, and **memory** decides when the data may grow.
 - **stock, watches, notices, sessions, line, waves, answers, questions** and **lapses** are the rules, as functions on the tables in **state**. Nothing in them waits.
 - **wave_rules** and **question_rules** define the terms that the claims use. None of that runs.
 - **catalog, wish** and **estimate** are the plain values that those use.

@@ -1,4 +1,5 @@
 # Reviews
+Of the bugs below, only bug 3 is still open.
 
 ## 2027-01-08, at a1a26fa
 I read the code and its claims, and ran the built broker on real sockets. These were all right:
