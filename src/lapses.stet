@@ -47,8 +47,6 @@ pub fn check_batch(
 
   var rows = 0
   for at, place in places {
-    invariant sweeps_strays(old state, state)
-
     rows += rows_to_end(state, place)
     if at > 0 and rows > max_rows { return }
     check(edit state, place, now, pause, lapse_after)

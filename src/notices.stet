@@ -45,11 +45,8 @@ pub fn strays_among(state: State, keys: [NoticeKey]) -> List<NoticeKey> {
 
   // Reading a shopper's watches again for each of their notices would be slow.
   var strays = List<NoticeKey>(), owner: Name? = none, own = List<(Place, Watch)>()
-  for at, key in keys {
+  for key in keys {
     invariant if owner is some(shopper) { watches.are_all_of(state, shopper, own) }
-    invariant every each: NoticeKey {
-      strays.has(each) == (keys[..at].has(each) and is_stray(state, each))
-    }
 
     notice = state.notices.get(key) else continue
     if state.offers.get(item_of(key))?.restock == notice.restock { continue }

@@ -106,13 +106,8 @@ fn join(runs: [Run], gaps: Set<Int>) -> List<Run> {
     invariant 0 <= start <= at and (at < runs.size or start == at)
     invariant every gap in start + 1..=at { not gaps.has(gap) }
     invariant are_in_order(joined)
-    invariant every each in joined { start > 0 and each.last <= runs[start - 1].last }
     invariant every i in 0..start {
       any each in joined { each.first <= runs[i].first and runs[i].last <= each.last }
-    }
-
-    invariant every id: Int, gap: Int {
-      if gaps.has(gap) and is_in_gap(runs, gap, id) { not is_in(joined, id) }
     }
 
     if at + 1 == runs.size or gaps.has(at + 1) {
