@@ -36,11 +36,12 @@ def prepare(count, variants):
 
 def test_rush():
     prepare(CROWD, variants=500)
-    with running(keep_data=True, warm_up="300ms") as broker:
+    with running(keep_data=True, warm_up="2s") as broker:
         assert shop().ask("STOCK coat M red 3 4500") == "OK"
         # However slow this script is, they've all been sent by the time that the broker looks.
         with stalled(broker):
             crowd = reconnect(reversed(range(CROWD)))
+            time.sleep(1.8)
         expect_first_fifteen(crowd)
 
 
