@@ -110,10 +110,10 @@ test "the broker tells the same shoppers as a plain model, and learns the same" 
       expect reply == model.apply(event)
     }
 
-    notices.sweep(edit state, notices.next_keys(state, none))
-    waves.remove_old_sellouts(edit state, model.now, pause)
     places = lapses.due_places(state, model.now, waves.batch_size)
     lapses.check_batch(edit state, places, model.now, pause, lapse_after, waves.batch_size)
+    notices.sweep(edit state, notices.next_keys(state, none))
+    waves.remove_old_sellouts(edit state, model.now, pause)
     order = model.order().map(at => item_at(at))
     due = waves.due_items(state, model.now, pause)
       .sorted_by(item => order.find(item) else panic("it's one of the items"))
