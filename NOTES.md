@@ -47,4 +47,4 @@
 - `SOLD` can only lower the stock. Only `STOCK` raises it, and the latest `STOCK` to arrive wins.
 - A signature doesn't expire. Changing `SHOPPER_KEY` withdraws all of them.
 - Quotas: a shopper may have 100 watches and 32 connections, a watch may list 100 sizes and 100 colors, and a product may have 1,000 items in stock. In all there may be a million watches and a million items in stock. A quantity is at most 10^9, and a price 10^12.
-- The data stops growing in three stages, to leave room for what has to work. At 50% of the memory a new watch gets `ERR full`, at 68% waves wait, and at 74% `STOCK` for an item that isn't in stock gets `ERR full`. They come sooner if the data would take 66%, 74% or 88% beside all the connections that the broker allows. Those may take half of a small memory, which leaves the data 16%, 24% and 38%. Ending a watch doesn't free its notices of items that are still in stock.
+- The data stops growing in three stages, to leave room for what has to work. At 50% of the memory a new watch gets `ERR full`, at 68% waves wait, and at 74% `STOCK` for an item that isn't in stock gets `ERR full`. They come sooner if the data would take 64%, 70% or 82% beside all the connections that the broker allows, or if that much is in use. Connections may take half of a small memory, which leaves the data 14%, 20% and 32%. Ending a watch doesn't free its notices of items that are still in stock.

@@ -87,7 +87,7 @@ An account's pace isn't limited, so limit it in your proxy if you need to.
 - With 100 watches of a product that has 1,000 variants in stock, one account can delay the shop's writes by most of a second by reconnecting. With the longest lists and 32 connections it's up to 5 seconds, or about 2 by watching anew, and it can do that again and again.
 - By watching each product in turn, it can take one place in one wave of every item in each restock, and add that one notice to the estimate. Those notices take memory until their items sell out.
 - `PASS` and `UNPASS` read through the shopper's own notices, which holds up other writes for about 5 ms if they have 100,000. When a pass is taken back, each of their connections reads through them too, as after a `WATCH` that makes a notice stand. With 32 connections that takes about half a second.
-- From 130 to 400 accounts can use up the room for watches in 1 GB, and then nobody can add one. It's fewer if the broker allows more connections.
+- From 110 to 400 accounts can use up the room for watches in 1 GB, and then nobody can add one. It's fewer if the broker allows more connections.
 - The broker keeps 20 KB free for each connection that it allows. One takes more while it's working with many long watches, and 16 bytes for each stretch of its shopper's notices that it hasn't been sent because they don't stand. So with the data at its limit and nearly every slot taken, accounts that contrive those can still run it out of memory.
 - Each request first lets the broker accept the connections that are waiting, so a flood of those can delay it by up to a second.
 

@@ -36,17 +36,24 @@ pub fn Slot.new() -> Slot {
 
 // Each kind of growth stops once the data takes `alone` percent of the memory, or would take
 // `when_crowded` beside a full listener. The store refuses even small additions from 77%, and the
-// runtime ends even small tasks at 93%.
+// runtime may stop a sale from 86%. A listener that's full and busy takes up to a tenth more of a
+// small memory than its share.
 pub table Growth | alone: Int | when_crowded: Int {
-  watch          | 50         | 66
-  wave           | 68         | 74
-  item           | 74         | 88
+  watch          | 50         | 64
+  wave           | 68         | 70
+  item           | 74         | 82
 }
 
 pub fn has_room_for(growth: Growth) -> Bool {
   crowd = talk.options.effective_max_connections() * talk.options.memory_per_connection
   not serving.lasts_past(growth.alone, 0)
     and not serving.lasts_past(growth.when_crowded, (crowd - Slots.lasting_bytes()) / page_size)
+    and percent_in_use() < growth.when_crowded  // Busy connections can take more than their share.
+}
+
+fn percent_in_use() -> Int {
+  limit = runtime.read(:memory_limit) else return 0
+  (runtime.read(:memory) else 0) * 100 / limit
 }
 
 // Returns how many rows a background change should have. Each takes up to a kilobyte or so while

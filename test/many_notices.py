@@ -46,7 +46,7 @@ def fill_and_empty(shoppers, devices, products):
     names = [f"{n:064}" for n in range(shoppers)]
     coats = [f"{n:064}" for n in range(products)]
     variants = [f"{'M' * 64} {n:064}" for n in range(1000)]
-    with running(STET_MEMORY="48M"):
+    with running(STET_MEMORY="64M"):
         seller = shop()
         tickets = {
             (name, coat): shopper(name).ask(f"WATCH {coat} * * 5000").removeprefix("OK ")
@@ -61,9 +61,9 @@ def fill_and_empty(shoppers, devices, products):
             for at in range(0, shoppers, step)
         ), "the memory never filled"
 
-    with running(keep_data=True, STET_MEMORY="48M"):
+    with running(keep_data=True, STET_MEMORY="64M"):
         seller = shop()
-        apps = {name: [shopper(name) for _ in range(devices)] for name in names[: 1200 // devices]}
+        apps = {name: [shopper(name) for _ in range(devices)] for name in names[: 1600 // devices]}
         everyone = list(itertools.chain(*apps.values()))
         read_everything(everyone, 1)
 
@@ -77,7 +77,7 @@ def fill_and_empty(shoppers, devices, products):
 
 
 def test_long_names():
-    fill_and_empty(shoppers=1200, devices=1, products=1)
+    fill_and_empty(shoppers=1600, devices=1, products=1)
 
 
 if __name__ == "__main__":
