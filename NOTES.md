@@ -1,33 +1,24 @@
 # Notes
 
-## Open questions about the spec
-- Should a sellout also wait for older requests on the shop's connections that are still open? The ticket says that no older request at the broker brings the item back, but also that open connections work side by side. A sellout that waited behind a long delivery would let untrue notices go out meanwhile. So for now only closed connections are put in order, and the shop has to keep one item's reports in order across its open ones.
-
 ## Rules that must always hold
-1. While I'm connected, nobody who asked after me is given a new notice of an item before I've had mine.
+1. While I'm connected, nobody who asked after me is given a new notice of an item before I've had mine. A dropped connection or a restart costs me neither my place in line nor a notice that still stands, and if I reconnect promptly after a restart, nobody behind me is told first.
 2. I'm sent a notice only while the item is in stock, and a watch of mine accepts its size, its color and its current price.
 3. Once I buy any variant that my watch accepts, that watch is over for all of them.
-4. A few items never summon a crowd: however shoppers pass, a wave's count is no larger than the stock times the notices that one sale takes, and the next doesn't start until the pause is over.
-5. If stock is left after the pause, a whole wave of the next people in line are told, or all of them if there are fewer.
-6. I don't lose my place in line, or a notice that still stands, to a dropped connection or a restart.
-7. Only the shop can publish stock and purchases, and only I can see or change my watches, or answer for them and my notices.
-8. Whatever I do with my watches, I count once toward an item's waves and estimate, until it sells out or I buy it.
-9. Unless I end it or buy, I lose a watch only after three unanswered turns and a question that stayed open for its whole time, and never while I'm away, once that has had five minutes to be noticed.
-10. My pass frees one place at most, however often I take it back and pass again, and only in the wave that told me.
-11. Only I can take back my pass.
-12. Taking back a pass costs nobody else a notice or their place in line.
-13. A request that reached the broker before my connection closed never takes effect after one that I send later. So once the shop's report of a sellout gets `OK`, no such request brings the item back.
-14. If I reconnect promptly after a restart, nobody behind me is told first.
-15. However many notices there are, `SOLD`, `UNWATCH`, `STOCK` for an item that's in stock and sign-ins within the quotas work, and an app that keeps reading stays connected.
-16. With few shoppers connected, however long one product's line is, another's notice goes out within two seconds.
+4. A few items never summon a crowd: however shoppers pass, a wave's count is no larger than the stock times the notices that one sale takes, and the next doesn't start until the pause is over. If stock is left then, a whole wave of the next people in line are told, or all of them if there are fewer.
+5. Only the shop can publish stock and purchases. Only I can see or change my watches, answer for them and my notices, or take back my pass.
+6. Whatever I do with my watches, I count once toward an item's waves and estimate, until it sells out or I buy it.
+7. Unless I end it or buy, I lose a watch only after three unanswered turns and a question that stayed open for its whole time, and never while I'm away, once that has had five minutes to be noticed.
+8. My pass frees one place at most, and only in the wave that told me, however often I take it back and pass again. Taking it back costs nobody else a notice or their place in line.
+9. A request that reached the broker before my connection closed never takes effect after one that I send later. So once the shop's report of a sellout gets `OK`, no such request brings the item back.
+10. However many notices there are, `SOLD`, `UNWATCH`, `STOCK` for an item that's in stock and sign-ins within the quotas work, and an app that keeps reading stays connected.
+11. With few shoppers connected, however long one product's line is, another's notice goes out within two seconds.
 
 ## Other rules
-- Being told once in a restock is not being passed over. Once the item has sold out and come back, the shopper's watch has its turn again.
 - A purchase at any price ends the watch, even one above the watch's own.
 - Each variant has its own waves, so a shopper who accepts red and blue is told about both.
 - Tickets and notice ids count up across all shoppers, so their gaps may show how busy the broker is.
-- A watch can't be edited. Different terms make another watch at the back of the line, and the first keeps its place. A shopper with several matching watches is told once, at the oldest one's turn.
-- A notice stands, with the same id, whenever any watch of its shopper's accepts the item at its current price, until it sells out, except while it's passed. Standing again takes no room in a wave, doesn't lengthen the pause, adds nothing to the estimate, and passes nobody over.
+- A `WATCH` with different terms makes another watch at the back of the line, and the first keeps its place. A shopper with several matching watches is told once, at the oldest one's turn.
+- A notice that stands again keeps its id. It takes no room in a wave, doesn't lengthen the pause and adds nothing to the estimate.
 - A shopper who buys an item and watches it again queues for a new notice like a newcomer. Their notices of the other variants just stand again.
 - A notice can be passed, and a pass taken back, while no watch accepts the item, as when its price has risen or its watch has ended.
 - A wave has ended once its pause is over, even if the next hasn't gone out yet, as during the warm-up. A pass then makes no room.
@@ -40,9 +31,9 @@
 - A purchase counts toward the estimate if the buyer was told about that variant, even in an earlier restock, and has a watch that accepts its size and color. One that has ended or lapsed won't do. Once the item has sold out, a notice is forgotten as soon as its shopper has no such watch.
 - A counted sale that's reported less than one pause after the sellout, and before the item is back, is part of the wave that sold out, also across a restart. If nothing else happened to the product in between, the estimate is what `SOLD` first would give. Otherwise its share is added when it's reported. Repeating `STOCK … 0` doesn't extend that time.
 - A counted sale that belongs to no wave adds one sale to the estimate, and no notices.
-- An item that sells out and comes back starts a new wave at once, from the front of the line.
+- An item that sells out and comes back starts a new wave at once, from the front of the line, so those who were told before are told again.
 - A shopper who disconnects after being given a notice still counts toward that wave.
-- While the warm-up goes on for sign-ins that are backed up, new ones count too. Only a shopper's valid sign-in counts, and only before the first waves.
+- Only a shopper's valid sign-in lengthens the warm-up, but it may be one that arrives during the extra time. No later wave waits for sign-ins.
 - No wave goes out during a shutdown. One that falls due then is sent after the next start's warm-up.
 - `SOLD` can only lower the stock. Only `STOCK` raises it, and the latest `STOCK` to arrive wins.
 - A signature doesn't expire. Changing `SHOPPER_KEY` withdraws all of them.
