@@ -34,7 +34,7 @@ pub fn answer_sign_in(answer: fn() -> Bool fails listener.EndReason) -> Bool {
   _unanswered = Unanswered {}
   Arrivals.add_sign_ins(1)
   semaphore.with_permit(Desks, () => {
-    catch_up()
+    wait_for_first_lines()
     answer()
   }) catch tasks.CancelReason(_) {
     fail listener.EndReason.aborted
@@ -43,13 +43,13 @@ pub fn answer_sign_in(answer: fn() -> Bool fails listener.EndReason) -> Bool {
 
 // Whether any shopper's sign-in is waiting for its answer. Finding out may take `max_wait`.
 pub fn are_backed_up(max_wait: Duration) -> Bool {
-  catch_up(max_wait)
+  wait_for_first_lines(max_wait)
   Arrivals.sign_ins() > 0
 }
 
 // Waits until the broker has read each sign-in that was here at the start of the call. While there
 // are any, it takes a step whenever other tasks have a chance to run.
-pub fn catch_up(max_wait: Duration = 1s) {
+pub fn wait_for_first_lines(max_wait: Duration = 1s) {
   (first, deadline) = (Arrivals.steps(), Clock.monotonic() + max_wait)
   loop {
     steps = Arrivals.steps()

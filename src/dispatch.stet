@@ -108,7 +108,7 @@ fn lapse(pause: waves.Pause, lapse_after: LapseAfter) {
     if places.is_empty() or listener.is_stopping() { return }
     for place in places {
       shopper = database.state().watches.get(place)?.shopper else continue
-      presence.catch_up(shopper)
+      presence.close_stale_sessions(shopper)
     }
 
     database.change(rules.no_caller(), (state, tx) => {

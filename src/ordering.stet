@@ -36,7 +36,7 @@ pub fn Link.begin_request(edit self, edit connection: listener.Connection) -> Re
   } else {
     @cleared_lines = connection.buffered().count(byte => byte == '\n')
     if @was_drained { Links.mark_sending(@client, @socket) }
-    arrivals.catch_up()  // A connection can close before the broker knows whose it is.
+    arrivals.wait_for_first_lines()  // A connection can close before the broker knows whose it is.
     @wait_for_closed()
   }
 

@@ -29,7 +29,7 @@ pub fn Session.new(shopper: Name) -> Session {
 
 pub fn join(session: Session) {
   Live.add(session.id)
-  catch_up(session.shopper)
+  close_stale_sessions(session.shopper)
   has_memory = memory.has_room_for(:watch)
   database.change(rules.no_caller(), (state, tx) => {
     tx.allow_when_full()
@@ -38,7 +38,7 @@ pub fn join(session: Session) {
 }
 
 // Records the end of each of the shopper's connections that the store still takes to be open.
-pub fn catch_up(shopper: Name) {
+pub fn close_stale_sessions(shopper: Name) {
   ids = database.state().sessions.get(shopper) else return
   for id in ids {
     if not Live.has(id) { record_end(shopper, id) }

@@ -14,7 +14,7 @@ import ./waves { Pause }
 pub fn serve(edit connection: listener.Connection, take link: Link, pause: Pause) {
   claim before stock.record_sale(pause: used) { used == pause }
 
-  arrivals.catch_up()  // The connection that this replaces may not have been read yet.
+  arrivals.wait_for_first_lines()  // The connection that this replaces may not have been read yet.
   connection.send("OK\n")
   loop {
     connection.mark_idle()
