@@ -30,7 +30,7 @@ unique type Unanswered {} cleanup Arrivals.add_sign_ins(-1)
 
 // Runs `answer` when it's a shopper's turn to sign in. Accepting connections comes first, since one
 // that doesn't fit in the listener's queue is out of sight for seconds.
-pub fn answer_sign_in(answer: fn() -> Bool fails listener.EndReason) -> Bool {
+pub fn answer_sign_in<R>(answer: fn() -> R fails listener.EndReason) -> R {
   _unanswered = Unanswered {}
   Arrivals.add_sign_ins(1)
   semaphore.with_permit(Desks, () => {

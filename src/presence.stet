@@ -1,9 +1,12 @@
 // Keeps the store's sessions in step with the real connections. The store can't record that one has
 // ended while its disk is failing, and its shopper mustn't lose a watch for seeming to be there.
 import tasks
+import server/listener
 import server/rules
+import ./arrivals
 import ./catalog { Name }
 import ./memory
+import ./reply { Outcome, Reply }
 import ./sessions
 import ./state { database, SessionId }
 
@@ -27,7 +30,19 @@ pub fn Session.new(shopper: Name) -> Session {
   Session { shopper, id: Random.bytes(8).be64(0) else panic("there are 8 bytes") }
 }
 
-pub fn join(session: Session) {
+// Opens the session when its turn comes, and sends the reply.
+pub fn sign_in(edit connection: listener.Connection, session: Session) -> Outcome {
+  arrivals.answer_sign_in(() => {
+    reply = Reply.of(() => {
+      join(session)
+      "OK"
+    })
+
+    reply.send(edit connection)
+  })
+}
+
+fn join(session: Session) {
   Live.add(session.id)
   close_stale_sessions(session.shopper)
   has_memory = memory.has_room_for(:watch)

@@ -4,41 +4,44 @@ import server/listener
 import ./ordering { Link }
 import ./rejection { Rejection }
 
-// Returns false if the connection has to end.
-pub fn send(
-  edit connection: listener.Connection,
-  respond: fn() -> Text fails Rejection | error.Error,
-) -> Bool {
-  text = respond() catch e {
-    match e {
-      Rejection(reason) => {
-        connection.send("ERR {reason.name}\n")
+pub type Outcome =
+  | done
+  | refused  // The client may send another request.
+  | fatal    // The connection has to end.
 
-        // The client may be speaking another protocol, so its later lines mustn't run as commands.
-        return reason is not :unknown
-      }
+// The line that answers a request or a sign-in, whether it worked or failed.
+pub type Reply { line: Text, outcome: Outcome }
+
+pub fn Reply.of(respond: fn() -> Text fails Rejection | error.Error) -> Reply {
+  text = respond() catch e {
+    return match e {
+      // The client may be speaking another protocol, so its later lines mustn't run as commands.
+      Rejection(:unknown) => Reply { line: "ERR unknown\n", outcome: :fatal }
+      Rejection(reason) => Reply { line: "ERR {reason.name}\n", outcome: :refused }
       error.Error(failure) => {
         // The change may have been saved, so the client's later lines mustn't build on it.
         Log.line("can't save a change: {failure}")
-        connection.send("ERR down\n")
-        return false
+        Reply { line: "ERR down\n", outcome: :fatal }
       }
     }
   }
 
-  connection.send("{text}\n")
-  true
+  Reply { line: "{text}\n", outcome: :done }
 }
 
-// The same, for a request that has to keep its order among its client's others.
+pub fn Reply.send(self, edit connection: listener.Connection) -> Outcome {
+  connection.send(@line)
+  @outcome
+}
+
+// Answers a request that has to keep its order among its client's others.
 pub fn send_in_order(
   edit connection: listener.Connection,
   edit link: Link,
   respond: fn() -> Text fails Rejection | error.Error,
-) -> Bool {
-  var request = some(link.begin_request(edit connection))
-  send(edit connection, () => {
-    _ending = request.take()  // Nobody else should wait while the reply is being sent.
-    respond()
-  })
+) -> Outcome {
+  request = link.begin_request(edit connection)
+  reply = Reply.of(respond)
+  _ = take request  // Nobody else should wait while the reply is being sent.
+  reply.send(edit connection)
 }

@@ -19,7 +19,9 @@ pub fn serve(edit connection: listener.Connection, take link: Link, pause: Pause
   loop {
     connection.mark_idle()
     line = connection.read_line(protocol.max_line_size)
-    if not reply.send_in_order(edit connection, edit link, () => respond(line, pause)) { return }
+    if reply.send_in_order(edit connection, edit link, () => respond(line, pause)) is :fatal {
+      return
+    }
   }
 }
 

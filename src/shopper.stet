@@ -5,7 +5,6 @@
 import server/listener
 import server/rules
 import ./answers
-import ./arrivals
 import ./catalog { Item, Name }
 import ./lapses
 import ./line
@@ -36,14 +35,9 @@ pub fn serve(edit connection: listener.Connection, take link: Link, shopper: Nam
   }
 
   session = Session.new(shopper)
-  var has_joined = false
-  _ = arrivals.answer_sign_in(() => reply.send(edit connection, () => {
-    presence.join(session)
-    has_joined = true
-    "OK"
-  }))
-
-  if has_joined { converse(edit connection, link, session, pause) }
+  if presence.sign_in(edit connection, session) is :done {
+    converse(edit connection, link, session, pause)
+  }
 }
 
 // The link ends with this call. Ending the session can take as long as the disk is bad, and the
@@ -66,7 +60,8 @@ fn converse(edit connection: listener.Connection, take link: Link, session: Sess
     connection.mark_idle()
     request =
       connection.read_line_or(protocol.max_line_size, news.key, () => news.is_due()) else continue
-    if not reply.send_in_order(edit connection, edit link, () => respond(shopper, request, pause)) {
+    if reply.send_in_order(edit connection, edit link, () => respond(shopper, request, pause))
+        is :fatal {
       return
     }
   }
