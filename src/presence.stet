@@ -6,7 +6,7 @@ import server/rules
 import ./arrivals
 import ./catalog { Name }
 import ./memory
-import ./reply { Outcome, Reply }
+import ./requests { Outcome, Reply }
 import ./sessions
 import ./state { database, SessionId }
 

@@ -4,14 +4,13 @@ import server/rules
 import ./arrivals
 import ./catalog { Item }
 import ./memory
-import ./ordering { Link }
 import ./protocol
-import ./reply
+import ./requests { RequestStream }
 import ./state { database, State }
 import ./stock
 import ./waves { Pause }
 
-pub fn serve(edit connection: listener.Connection, take link: Link, pause: Pause) {
+pub fn serve(edit connection: listener.Connection, take stream: RequestStream, pause: Pause) {
   claim before stock.record_sale(pause: used) { used == pause }
 
   arrivals.wait_for_first_lines()  // The connection that this replaces may not have been read yet.
@@ -19,9 +18,7 @@ pub fn serve(edit connection: listener.Connection, take link: Link, pause: Pause
   loop {
     connection.mark_idle()
     line = connection.read_line(protocol.max_line_size)
-    if reply.send_in_order(edit connection, edit link, () => respond(line, pause)) is :fatal {
-      return
-    }
+    if stream.answer(edit connection, () => respond(line, pause)) is :fatal { return }
   }
 }
 

@@ -9,11 +9,10 @@ import ./catalog { Item, Name }
 import ./lapses
 import ./line
 import ./memory
-import ./ordering { Link }
 import ./presence { Session }
 import ./protocol
 import ./questions
-import ./reply
+import ./requests { RequestStream }
 import ./sent { Sent }
 import ./state { database, item_of, notice_key, NoticeKey, Place, State, Watch }
 import ./watches
@@ -22,7 +21,12 @@ import ./waves { Pause }
 // When each question that one connection has been sent was opened.
 type Asked = Map<Place, Moment>
 
-pub fn serve(edit connection: listener.Connection, take link: Link, shopper: Name, pause: Pause) {
+pub fn serve(
+  edit connection: listener.Connection,
+  take stream: RequestStream,
+  shopper: Name,
+  pause: Pause,
+) {
   // A connection acts only for the shopper who signed in on it, and is shown only what's theirs.
   claim before watches.start(shopper: who) { who == shopper }
   claim before watches.cancel(shopper: who) { who == shopper }
@@ -36,13 +40,18 @@ pub fn serve(edit connection: listener.Connection, take link: Link, shopper: Nam
 
   session = Session.new(shopper)
   if presence.sign_in(edit connection, session) is :done {
-    converse(edit connection, link, session, pause)
+    converse(edit connection, stream, session, pause)
   }
 }
 
-// The link ends with this call. Ending the session can take as long as the disk is bad, and the
+// The stream ends with this call. Ending the session can take as long as the disk is bad, and the
 // shopper's other connections mustn't wait for that.
-fn converse(edit connection: listener.Connection, take link: Link, session: Session, pause: Pause) {
+fn converse(
+  edit connection: listener.Connection,
+  take stream: RequestStream,
+  session: Session,
+  pause: Pause,
+) {
   shopper = session.shopper
   var sent = Sent(), asked = Asked(), lapsed = List<Place>(), handled: Int? = none
   loop {
@@ -60,10 +69,7 @@ fn converse(edit connection: listener.Connection, take link: Link, session: Sess
     connection.mark_idle()
     request =
       connection.read_line_or(protocol.max_line_size, news.key, () => news.is_due()) else continue
-    if reply.send_in_order(edit connection, edit link, () => respond(shopper, request, pause))
-        is :fatal {
-      return
-    }
+    if stream.answer(edit connection, () => respond(shopper, request, pause)) is :fatal { return }
   }
 }
 

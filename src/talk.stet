@@ -7,11 +7,10 @@ import server/auth_throttle
 import server/config
 import server/listener
 import ./arrivals { Arrivals }
-import ./links { Client }
 import ./memory
-import ./ordering { Link }
 import ./protocol
 import ./rejection { Rejection }
+import ./requests { Client, RequestStream }
 import ./shop
 import ./shopper
 import ./waves { Pause }
@@ -67,10 +66,10 @@ pub fn handle_connection(
   // or has already closed, refuses the option.
   connection.idle_timeout = forever
   _ = Sockets.set_option(connection.socket, :user_timeout, :time(max_unreachable))
-  link = Link.new(client, connection)
+  stream = RequestStream.new(client, connection)
   match client {
-    :shop => shop.serve(edit connection, link, pause)
-    :shopper(name) => shopper.serve(edit connection, link, name, pause)
+    :shop => shop.serve(edit connection, stream, pause)
+    :shopper(name) => shopper.serve(edit connection, stream, name, pause)
   }
 }
 
