@@ -18,19 +18,15 @@ pub type Client = shop | shopper(Name)
 
 // The requests of one signed-in connection. Once that has closed, its client's other connections
 // wait until this is dropped.
-pub unique type RequestStream {
-  client: Client,
-  socket: ConnId,
-  cleared_lines: Size = 0,  // how many more were read in time to share the last wait
-  was_drained: Bool,        // whether all of its input had been read, at the last look
-} cleanup Connections.remove(client, socket)
+pub unique type RequestStream { client: Client, socket: ConnId, input: Input }
+  cleanup Connections.remove(client, socket)
 
 // A request that's waiting for older ones, or being carried out.
 unique type Request { socket: ConnId } cleanup Connections.end_request(socket)
 
 pub fn RequestStream.new(client: Client, connection: listener.Connection) -> RequestStream {
-  was_drained = connection.buffered_size() == 0
-  stream = RequestStream { client, socket: connection.socket, was_drained }
+  input = Input { was_drained: connection.buffered_size() == 0 }
+  stream = RequestStream { client, socket: connection.socket, input }
   Connections.add(client, stream.socket)
   stream
 }
@@ -51,17 +47,21 @@ pub fn RequestStream.answer(
 }
 
 fn RequestStream.wait_for_older(edit self, connection: listener.Connection) {
-  if @cleared_lines > 0 {
-    @cleared_lines -= 1
-  } else {
-    @cleared_lines = connection.buffered().count(byte => byte == '\n')
-    if @was_drained { Connections.mark_sending(@client, @socket) }
-    @wait_for_closed()
+  match @input.next_line(connection.buffered()) {
+    :after_silence => {
+      Connections.mark_sending(@client, @socket)
+      @wait_for_closed()
+    }
+    :mid_burst => @wait_for_closed()
+
+    // The line was already here when the last wait began. So that wait covered every connection
+    // that had closed before the line was sent, and the others work side by side with it.
+    :before_last_wait => {}
   }
 
-  input = Net.peek(@socket)
-  if input is :broken { fail listener.EndReason.aborted }
-  @was_drained = input is :quiet
+  unread = Net.peek(@socket)
+  if unread is :broken { fail listener.EndReason.aborted }
+  @input.was_drained = unread is :quiet
 }
 
 fn RequestStream.wait_for_closed(self) {
@@ -100,6 +100,29 @@ fn RequestStream.let_work(self, socket: ConnId) {
 }
 
 fn is_quiet(socket: ConnId) -> Bool { Net.peek(socket) is :quiet }
+
+// ## When a line was read
+
+type Timing =
+  | after_silence     // The client had stopped sending, and has begun again.
+  | mid_burst         // The client hasn't stopped sending.
+  | before_last_wait  // It was read along with an earlier line, which has done the waiting.
+
+type Input {
+  lines_read_early: Size = 0,  // how many of those from before the last wait are left
+  was_drained: Bool,           // whether nothing was left in the socket, at the last request
+}
+
+// `buffered` is what has been read beyond this line.
+fn Input.next_line(edit self, buffered: [u8]) -> Timing {
+  if @lines_read_early > 0 {
+    @lines_read_early -= 1
+    return :before_last_wait
+  }
+
+  @lines_read_early = buffered.count(byte => byte == '\n')
+  if @was_drained { :after_silence } else { :mid_burst }
+}
 
 // ## Replies
 

@@ -27,3 +27,13 @@ test "a request doesn't wait for a batch on a connection that's still open" {
     scene.publish("STOCK {coat} 1 4500")
   })
 }
+
+test "only the whole lines that were read before a wait share it" {
+  var input = Input { was_drained: true }
+  expect input.next_line("LIST\nLI") is :after_silence
+
+  input.was_drained = false
+  expect input.next_line("LIST\nLIST\n") is :before_last_wait
+  expect input.next_line("LIST\n") is :mid_burst
+  expect input.next_line("") is :before_last_wait
+}
