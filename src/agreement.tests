@@ -6,7 +6,6 @@ import ./answers
 import ./catalog { Item, Name }
 import ./estimate { History }
 import ./lapses
-import ./line
 import ./model { Device, Event, items, lapse_after, Model, pause, shoppers, Tally, Terms }
 import ./notices
 import ./protocol
@@ -15,6 +14,7 @@ import ./scene { receive, send }
 import ./sessions
 import ./state { notice_key, State }
 import ./stock
+import ./strays
 import ./watches
 import ./waves
 
@@ -83,7 +83,7 @@ fn expect_same(state: State, model: Model) {
     for shopper in shoppers {
       expect state.notices.has(notice_key(shopper, item)) == shelf.told.has(shopper)
       own = watches.of_shopper(state, shopper)
-      expect line.standing_notice(state, shopper, item, own)?.id
+      expect notices.standing_notice(state, shopper, item, own)?.id
         == model.standing(shopper, at)?.number
     }
 
@@ -112,7 +112,7 @@ test "the broker tells the same shoppers as a plain model, and learns the same" 
 
     places = lapses.due_places(state, model.now, waves.batch_size)
     lapses.check_batch(edit state, places, model.now, pause, lapse_after, waves.batch_size)
-    notices.sweep(edit state, notices.next_keys(state, none))
+    strays.remove(edit state, strays.next_keys(state, none))
     waves.remove_old_sellouts(edit state, model.now, pause)
     order = model.order().map(at => item_at(at))
     due = waves.due_items(state, model.now, pause)

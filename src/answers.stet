@@ -1,6 +1,7 @@
 // What a shopper's answers do to the state.
 import ./catalog { Item, Name }
 import ./line
+import ./notices
 import ./question_rules { keeps_turns, tracks_questions }
 import ./questions
 import ./rejection { Rejection }
@@ -37,7 +38,7 @@ pub fn keep(edit state: State, shopper: Name, ticket: Ticket) {
 // Says "not this time" to a notice. It's kept, so that the shopper gets no other in this restock.
 pub fn pass(edit state: State, shopper: Name, id: Int, now: Moment, pause: Pause) {
   // Only the shopper's own notice of an item's current restock can be passed.
-  claim if any item: Item { line.given_id(old state, shopper, item) == id } {
+  claim if any item: Item { notices.given_id(old state, shopper, item) == id } {
     succeeds
   } else {
     fails :missing and identical(state, old state)
@@ -46,8 +47,8 @@ pub fn pass(edit state: State, shopper: Name, id: Int, now: Moment, pause: Pause
   // **Passing.** That notice no longer stands, and a repeat changes nothing.
   claim if succeeds {
     any item: Item {
-      line.given_id(old state, shopper, item) == id
-        and not line.knows(state, shopper, item)
+      notices.given_id(old state, shopper, item) == id
+        and not notices.knows(state, shopper, item)
         and if has_passed(old state, shopper, item) {
           identical(state, old state)
         } else {
@@ -101,7 +102,7 @@ spec fn is_pass(
 // Takes back a pass. The notice can stand again, but doesn't go back in its wave's count.
 pub fn unpass(edit state: State, shopper: Name, id: Int) {
   // It's refused just as a pass is.
-  claim if any item: Item { line.given_id(old state, shopper, item) == id } {
+  claim if any item: Item { notices.given_id(old state, shopper, item) == id } {
     succeeds
   } else {
     fails :missing and identical(state, old state)
@@ -110,7 +111,7 @@ pub fn unpass(edit state: State, shopper: Name, id: Int) {
   // **Taking back a pass.** It's an answer, unless the notice isn't passed. Then nothing changes.
   claim if succeeds {
     any item: Item {
-      line.given_id(old state, shopper, item) == id
+      notices.given_id(old state, shopper, item) == id
         and if has_passed(old state, shopper, item) {
           takes_back(old state, state, shopper, item) and is_answer(old state, state, shopper, item)
         } else {
@@ -125,8 +126,8 @@ pub fn unpass(edit state: State, shopper: Name, id: Int) {
   // Whatever the id, every notice that stood still does, nobody else's comes to stand, and each
   // line has just the same people waiting in it.
   claim every each: Name, item: Item {
-    line.knows(state, each, item) == line.knows(old state, each, item)
-      or (each == shopper and line.knows(state, each, item))
+    notices.knows(state, each, item) == notices.knows(old state, each, item)
+      or (each == shopper and notices.knows(state, each, item))
   }
 
   claim every item: Item, ticket: Ticket {
@@ -173,21 +174,21 @@ fn answer_for(edit state: State, shopper: Name, item: Item) {
 // the memory that every notice takes.
 fn find_notice(state: State, shopper: Name, id: Int) -> (Item, Notice)? {
   claim if result is some((item, notice)) {
-    line.given_id(state, shopper, item) == id
+    notices.given_id(state, shopper, item) == id
       and state.notices.row((shopper, item.0, item.1, item.2)) == notice
   } else {
-    every item: Item { line.given_id(state, shopper, item) != id }
+    every item: Item { notices.given_id(state, shopper, item) != id }
   }
 
   for row in state.notices.all().under(shopper) {
     invariant every each: Item {
-      line.given_id(state, shopper, each) != id
+      notices.given_id(state, shopper, each) != id
         or _rest.rows_left().has((shopper, each.0, each.1, each.2))
     }
 
     if row.value().id != id { continue }
     item = item_of(row.key())
-    if line.given_notice(state, shopper, item) is some(notice) { return (item, notice) }
+    if notices.given_notice(state, shopper, item) is some(notice) { return (item, notice) }
   }
 
   none

@@ -9,9 +9,9 @@ import ./catalog { Item }
 import ./lapses { LapseAfter }
 import ./line
 import ./memory
-import ./notices
 import ./presence
 import ./state { database, NoticeKey, State, sweep_size }
+import ./strays
 import ./waves
 
 // Whatever asks for a review within one tick shares a single pass over the item's line.
@@ -75,21 +75,21 @@ fn Sweep.advance(edit self, state: State) -> List<NoticeKey> {
     @endings = state.peek_number(:ending)
   }
 
-  keys = notices.next_keys(state, @last_key)
+  keys = strays.next_keys(state, @last_key)
   @last_key = keys.last()
-  notices.strays_among(state, keys)
+  strays.among(state, keys)
 }
 
 // This comes before the waves, which may be waiting for the memory that it frees.
 fn clear_up(edit sweep: Sweep, pause: waves.Pause) {
   for _ in 0..sweeps_per_tick {
     var next = sweep
-    strays = next.advance(database.state())
+    found = next.advance(database.state())
     sellouts = waves.old_sellouts(database.state(), Clock.now(), pause)
-    if not strays.is_empty() or not sellouts.is_empty() {
+    if not found.is_empty() or not sellouts.is_empty() {
       database.change(rules.no_caller(), (state, tx) => {
         tx.allow_when_full()
-        notices.sweep(edit state, strays)
+        strays.remove(edit state, found)
         waves.remove_old_sellouts(edit state, tx.now, pause)
       })
     }

@@ -1,6 +1,7 @@
 // Who is waiting for an item, and in what order.
-import ./catalog { Item, Name, Price }
-import ./state { notice_key, Notice, Offer, Place, State, Ticket, Watch }
+import ./catalog { Item, Name }
+import ./notices
+import ./state { Offer, Place, State, Ticket, Watch }
 
 // If memory is short and this many items are listed for a review, a sign-in lists whole products
 // instead. That costs more reviews, but fits in the few kilobytes that a task may then use.
@@ -9,33 +10,11 @@ pub const max_listed = 32
 // A shopper who is to be told, and the watch that got them there.
 pub data Turn { shopper: Name, ticket: Ticket }
 
-// The id of the notice that the shopper has been given since the item came into stock.
-pub spec fn given_id(state: State, shopper: Name, item: Item) -> Int? {
-  notice = try state.notices.row((shopper, item.0, item.1, item.2))
-  if state.offers.row(item)?.restock == notice.restock { notice.id } else { none }
-}
-
 // Whether this is one of the shopper's watches, and accepts the item's size and color.
 pub spec fn wants(state: State, shopper: Name, item: Item, ticket: Ticket) -> Bool {
   state.watches.row((item.0, ticket)) is some(watch)
     and watch.shopper == shopper
     and watch.wish.accepts(item)
-}
-
-// Whether the shopper has a notice of this very restock that they haven't passed, and this watch of
-// theirs accepts the item at today's price.
-pub spec fn stands_for(state: State, shopper: Name, item: Item, ticket: Ticket) -> Bool {
-  given_id(state, shopper, item) is not none
-    and state.notices.row((shopper, item.0, item.1, item.2))?.is_passed == false
-    and wants(state, shopper, item, ticket)
-    and state.offers.row(item) is some(offer)
-    and state.watches.row((item.0, ticket)) is some(watch)
-    and offer.price <= watch.wish.max_price
-}
-
-// Whether the shopper has a notice of the item that stands.
-pub spec fn knows(state: State, shopper: Name, item: Item) -> Bool {
-  any ticket: Ticket { stands_for(state, shopper, item, ticket) }
 }
 
 // The shopper whose watch has this ticket, if they are connected, want the item at its price, and
@@ -44,7 +23,7 @@ pub spec fn waiter(state: State, item: Item, offer: Offer, ticket: Ticket) -> Na
   watch = try state.watches.row((item.0, ticket))
   if state.sessions.row(watch.shopper) is none { return none }
   if not watch.wish.accepts(item) or offer.price > watch.wish.max_price { return none }
-  if given_id(state, watch.shopper, item) is none { watch.shopper } else { none }
+  if notices.given_id(state, watch.shopper, item) is none { watch.shopper } else { none }
 }
 
 // Whether `present` has each watch of each connected shopper's.
@@ -119,103 +98,7 @@ pub fn first(state: State, item: Item, offer: Offer, count: Int) -> List<Turn> {
 fn is_waiting(state: State, watch: Watch, item: Item, offer: Offer) -> Bool {
   state.sessions.has(watch.shopper)
     and watch.wish.is_met_by(item, offer.price)
-    and given_notice(state, watch.shopper, item) is none
-}
-
-// Returns the shopper's notice of this restock of an item, whether or not it stands.
-pub fn given_notice(state: State, shopper: Name, item: Item) -> Notice? {
-  claim result?.id == given_id(state, shopper, item)
-
-  notice = try state.notices.get(notice_key(shopper, item))
-  if state.offers.get(item)?.restock == notice.restock { notice } else { none }
-}
-
-// Returns the shopper's notice of an item, if it stands for one of the watches in `own`. Reading
-// all of a shopper's watches for each item would be slow, so the caller reads them once. Any that
-// have ended since then are ignored.
-pub fn standing_notice(state: State, shopper: Name, item: Item, own: [(Place, Watch)]) -> Notice? {
-  claim (result is not none) == any (place, watch) in own {
-    place.0 == item.0
-      and state.watches.row(place) == watch
-      and stands_for(state, shopper, item, place.1)
-  }
-
-  claim result is none or result == state.notices.row((shopper, item.0, item.1, item.2))
-
-  // Whatever was saved, no notice stands for a shopper who no longer has a watch on the product, or
-  // none that goes as high as its price.
-  claim if result is not none {
-    state.offers.row(item) is some(offer) and any ticket: Ticket {
-      state.watches.row((item.0, ticket)) is some(watch)
-        and watch.shopper == shopper
-        and watch.wish.max_price >= offer.price
-    }
-  }
-
-  notice = try state.notices.get(notice_key(shopper, item))
-  offer = try state.offers.get(item)
-  if notice.restock != offer.restock or notice.is_passed { return none }
-
-  // The notice's own watch nearly always meets it, and matching all the others can be slow.
-  is_met = own.any(row => row.0.1 == notice.ticket and meets(state, shopper, item, offer, row))
-    or own.any(row => meets(state, shopper, item, offer, row))
-  if is_met { notice } else { none }
-}
-
-fn meets(state: State, shopper: Name, item: Item, offer: Offer, row: (Place, Watch)) -> Bool {
-  (place, watch) = row
-  place.0 == item.0
-    and watch.wish.is_met_by(item, offer.price)
-    and watch.shopper == shopper
-    and state.watches.get(place) == watch
-}
-
-spec fn is_back_in(
-  state: State,
-  shopper: Name,
-  item: Item,
-  ticket: Ticket,
-  old_price: Price,
-) -> Bool {
-  state.sessions.row(shopper) is not none
-    and stands_for(state, shopper, item, ticket)
-    and state.watches.row((item.0, ticket)) is some(watch)
-    and watch.wish.max_price < old_price
-}
-
-// Returns the connected shoppers whose notice of an item stands for a watch that its old price was
-// too high for.
-pub fn priced_back_in(state: State, item: Item, price: Price, old_price: Price) -> List<Name> {
-  proved require state.offers.row(item)?.price == price
-  claim every shopper: Name {
-    if lists_present(state) {
-      result.has(shopper)
-        == any ticket: Ticket { is_back_in(state, shopper, item, ticket, old_price) }
-    }
-  }
-
-  var shoppers = List<Name>()
-  for row in state.present.all().under(item.0) {
-    invariant every shopper in shoppers {
-      any ticket: Ticket { is_back_in(state, shopper, item, ticket, old_price) }
-    }
-
-    invariant every shopper: Name, ticket: Ticket {
-      if lists_present(state) and is_back_in(state, shopper, item, ticket, old_price) {
-        shoppers.has(shopper) or _rest.rows_left().has((item.0, ticket))
-      }
-    }
-
-    watch = state.watches.get(row.key()) else panic("a watch that ends leaves `present`")
-    if watch.wish.max_price < old_price
-        and state.sessions.has(watch.shopper)
-        and watch.wish.is_met_by(item, price)
-        and given_notice(state, watch.shopper, item)?.is_passed == false {
-      shoppers.push(watch.shopper)
-    }
-  }
-
-  shoppers
+    and notices.given_notice(state, watch.shopper, item) is none
 }
 
 // Whether the item is going to be looked at.

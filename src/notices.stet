@@ -1,14 +1,126 @@
-// What becomes of a notice as its shopper's watches come and go. It's kept for as long as its item
-// stays in stock, so that they aren't told twice. After that it's needed only while they have a
-// watch for it, so that a late purchase still counts. Then it's a *stray*.
-//
-// Ending a watch or a restock leaves its strays to be swept up later, since it has to work when
-// memory is too full for a large change. They count for nothing meanwhile.
-import ./catalog { Item, Name }
-import ./line
-import ./state { item_of, NoticeKey, Place, State, sweep_size, Watch }
-import ./watches
-import ./wave_rules { is_stray }
+// Which notices a shopper has been given, and which of those stand. One can come to stand again,
+// for a new watch or at a lower price.
+import ./catalog { Item, Name, Price }
+import ./line { lists_present, wants }
+import ./state { Offer, item_of, notice_key, Notice, NoticeKey, Place, State, Ticket, Watch }
+
+// The id of the notice that the shopper has been given since the item came into stock.
+pub spec fn given_id(state: State, shopper: Name, item: Item) -> Int? {
+  notice = try state.notices.row((shopper, item.0, item.1, item.2))
+  if state.offers.row(item)?.restock == notice.restock { notice.id } else { none }
+}
+
+// Whether the shopper has a notice of this very restock that they haven't passed, and this watch of
+// theirs accepts the item at today's price.
+pub spec fn stands_for(state: State, shopper: Name, item: Item, ticket: Ticket) -> Bool {
+  given_id(state, shopper, item) is not none
+    and state.notices.row((shopper, item.0, item.1, item.2))?.is_passed == false
+    and wants(state, shopper, item, ticket)
+    and state.offers.row(item) is some(offer)
+    and state.watches.row((item.0, ticket)) is some(watch)
+    and offer.price <= watch.wish.max_price
+}
+
+// Whether the shopper has a notice of the item that stands.
+pub spec fn knows(state: State, shopper: Name, item: Item) -> Bool {
+  any ticket: Ticket { stands_for(state, shopper, item, ticket) }
+}
+
+// Returns the shopper's notice of this restock of an item, whether or not it stands.
+pub fn given_notice(state: State, shopper: Name, item: Item) -> Notice? {
+  claim result?.id == given_id(state, shopper, item)
+
+  notice = try state.notices.get(notice_key(shopper, item))
+  if state.offers.get(item)?.restock == notice.restock { notice } else { none }
+}
+
+// Returns the shopper's notice of an item, if it stands for one of the watches in `own`. Reading
+// all of a shopper's watches for each item would be slow, so the caller reads them once. Any that
+// have ended since then are ignored.
+pub fn standing_notice(state: State, shopper: Name, item: Item, own: [(Place, Watch)]) -> Notice? {
+  claim (result is not none) == any (place, watch) in own {
+    place.0 == item.0
+      and state.watches.row(place) == watch
+      and stands_for(state, shopper, item, place.1)
+  }
+
+  claim result is none or result == state.notices.row((shopper, item.0, item.1, item.2))
+
+  // Whatever was saved, no notice stands for a shopper who no longer has a watch on the product, or
+  // none that goes as high as its price.
+  claim if result is not none {
+    state.offers.row(item) is some(offer) and any ticket: Ticket {
+      state.watches.row((item.0, ticket)) is some(watch)
+        and watch.shopper == shopper
+        and watch.wish.max_price >= offer.price
+    }
+  }
+
+  notice = try state.notices.get(notice_key(shopper, item))
+  offer = try state.offers.get(item)
+  if notice.restock != offer.restock or notice.is_passed { return none }
+
+  // The notice's own watch nearly always meets it, and matching all the others can be slow.
+  is_met = own.any(row => row.0.1 == notice.ticket and meets(state, shopper, item, offer, row))
+    or own.any(row => meets(state, shopper, item, offer, row))
+  if is_met { notice } else { none }
+}
+
+fn meets(state: State, shopper: Name, item: Item, offer: Offer, row: (Place, Watch)) -> Bool {
+  (place, watch) = row
+  place.0 == item.0
+    and watch.wish.is_met_by(item, offer.price)
+    and watch.shopper == shopper
+    and state.watches.get(place) == watch
+}
+
+spec fn is_back_in(
+  state: State,
+  shopper: Name,
+  item: Item,
+  ticket: Ticket,
+  old_price: Price,
+) -> Bool {
+  state.sessions.row(shopper) is not none
+    and stands_for(state, shopper, item, ticket)
+    and state.watches.row((item.0, ticket)) is some(watch)
+    and watch.wish.max_price < old_price
+}
+
+// Returns the connected shoppers whose notice of an item stands for a watch that its old price was
+// too high for.
+pub fn priced_back_in(state: State, item: Item, price: Price, old_price: Price) -> List<Name> {
+  proved require state.offers.row(item)?.price == price
+  claim every shopper: Name {
+    if lists_present(state) {
+      result.has(shopper)
+        == any ticket: Ticket { is_back_in(state, shopper, item, ticket, old_price) }
+    }
+  }
+
+  var shoppers = List<Name>()
+  for row in state.present.all().under(item.0) {
+    invariant every shopper in shoppers {
+      any ticket: Ticket { is_back_in(state, shopper, item, ticket, old_price) }
+    }
+
+    invariant every shopper: Name, ticket: Ticket {
+      if lists_present(state) and is_back_in(state, shopper, item, ticket, old_price) {
+        shoppers.has(shopper) or _rest.rows_left().has((item.0, ticket))
+      }
+    }
+
+    watch = state.watches.get(row.key()) else panic("a watch that ends leaves `present`")
+    if watch.wish.max_price < old_price
+        and state.sessions.has(watch.shopper)
+        and watch.wish.is_met_by(item, price)
+        and given_notice(state, watch.shopper, item)?.is_passed == false {
+      shoppers.push(watch.shopper)
+    }
+  }
+
+  shoppers
+}
 
 // Wakes the shopper's connections if a notice that they already have stands for their new watch.
 pub fn take_up(edit state: State, place: Place, watch: Watch) {
@@ -16,14 +128,14 @@ pub fn take_up(edit state: State, place: Place, watch: Watch) {
 
   claim every shopper: Name { state.news_count(shopper) >= (old state).news_count(shopper) }
   claim every item: Item {
-    if item.0 == place.0 and line.stands_for(old state, watch.shopper, item, place.1) {
+    if item.0 == place.0 and stands_for(old state, watch.shopper, item, place.1) {
       state.news_count(watch.shopper) > (old state).news_count(watch.shopper)
     }
   }
 
   stands = keys_of(state, watch.shopper, place.0).any(key => {
     item = item_of(key)
-    line.given_notice(state, watch.shopper, item) is not none
+    given_notice(state, watch.shopper, item) is not none
       and state.offers.get(item) is some(offer)
       and watch.wish.is_met_by(item, offer.price)
   })
@@ -33,52 +145,4 @@ pub fn take_up(edit state: State, place: Place, watch: Watch) {
 
 pub fn keys_of(state: State, shopper: Name, product: Name) -> List<NoticeKey> {
   state.notices.all().under((shopper, product)).keys()
-}
-
-// Returns as many notices as one small change could remove, from the first or from after this one.
-pub fn next_keys(state: State, last: NoticeKey?) -> List<NoticeKey> {
-  state.notices.all().after(last).limit(sweep_size).keys()
-}
-
-pub fn strays_among(state: State, keys: [NoticeKey]) -> List<NoticeKey> {
-  claim every key: NoticeKey { result.has(key) == (keys.has(key) and is_stray(state, key)) }
-
-  // Reading a shopper's watches again for each of their notices would be slow.
-  var strays = List<NoticeKey>(), owner: Name? = none, own = List<(Place, Watch)>()
-  for key in keys {
-    invariant if owner is some(shopper) { watches.are_all_of(state, shopper, own) }
-
-    notice = state.notices.get(key) else continue
-    if state.offers.get(item_of(key))?.restock == notice.restock { continue }
-    if owner != key.0 {
-      owner = key.0
-      own = watches.of_shopper(state, key.0)
-    }
-
-    if not watches.any_accepts(state, key.0, own, item_of(key)) { strays.push(key) }
-  }
-
-  strays
-}
-
-// Removes those of these notices that are strays.
-pub fn sweep(edit state: State, keys: [NoticeKey]) {
-  claim every key: NoticeKey {
-    state.notices.row(key)
-      == if keys.has(key) and is_stray(old state, key) {
-        none
-      } else {
-        (old state).notices.row(key)
-      }
-  }
-
-  strays = strays_among(state, keys)
-  for at, key in strays {
-    invariant every each: NoticeKey {
-      state.notices.row(each)
-        == if strays[..at].has(each) { none } else { (old state).notices.row(each) }
-    }
-
-    state.notices.remove(key)
-  }
 }

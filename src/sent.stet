@@ -1,7 +1,7 @@
 // Which notices one connection has been sent. It keeps runs of ids, so its size doesn't grow with
 // their number. A run takes in other shoppers' ids too, and those of notices that have ended.
 import ./catalog { Item, Name }
-import ./line
+import ./notices
 import ./state { item_of, State }
 
 data Run { first: Int, last: Int } where first <= last
@@ -48,7 +48,7 @@ pub fn Sent.has(self, id: Int) -> Bool {
 pub fn Sent.add(edit self, state: State, shopper: Name, id: Int) {
   // No other notice that could still stand comes to count as sent, or stops counting.
   claim every item: Item {
-    if line.given_id(state, shopper, item) is some(each) {
+    if notices.given_id(state, shopper, item) is some(each) {
       @covers(each) == (each == id or (old self).covers(each))
     }
   }
@@ -66,7 +66,7 @@ pub fn Sent.add(edit self, state: State, shopper: Name, id: Int) {
 fn gaps_in_use(runs: [Run], state: State, shopper: Name) -> Set<Int> {
   proved require are_in_order(runs)
   claim every item: Item {
-    if line.given_id(state, shopper, item) is some(id) and not is_in(runs, id) {
+    if notices.given_id(state, shopper, item) is some(id) and not is_in(runs, id) {
       any at in result { is_in_gap(runs, at, id) }
     }
   }
@@ -74,14 +74,14 @@ fn gaps_in_use(runs: [Run], state: State, shopper: Name) -> Set<Int> {
   var gaps = Set<Int>()
   for row in state.notices.all().under(shopper) {
     invariant every item: Item {
-      if line.given_id(state, shopper, item) is some(id) and not is_in(runs, id) {
+      if notices.given_id(state, shopper, item) is some(id) and not is_in(runs, id) {
         _rest.rows_left().has((shopper, item.0, item.1, item.2))
           or any at in gaps { is_in_gap(runs, at, id) }
       }
     }
 
     gap = gap_of(runs, row.value().id) else continue
-    if not gaps.has(gap) and line.given_notice(state, shopper, item_of(row.key())) is not none {
+    if not gaps.has(gap) and notices.given_notice(state, shopper, item_of(row.key())) is not none {
       gaps.add(gap)
     }
   }

@@ -7,8 +7,8 @@ import server/rules
 import ./answers
 import ./catalog { Item, Name }
 import ./lapses
-import ./line
 import ./memory
+import ./notices
 import ./presence { Session }
 import ./protocol
 import ./questions
@@ -90,8 +90,8 @@ fn send_lapses(edit connection: listener.Connection, session: Session, edit sent
 }
 
 spec fn is_owed(state: State, shopper: Name, sent: Sent, item: Item) -> Bool {
-  line.knows(state, shopper, item)
-    and line.given_id(state, shopper, item) is some(id)
+  notices.knows(state, shopper, item)
+    and notices.given_id(state, shopper, item) is some(id)
     and not sent.covers(id)
 }
 
@@ -123,7 +123,7 @@ fn next_unsent(
 
     if sent.has(row.value().id) { continue }
     item = item_of(row.key())
-    if line.standing_notice(state, shopper, item, own) is not none { return item }
+    if notices.standing_notice(state, shopper, item, own) is not none { return item }
   }
 
   none
@@ -206,11 +206,11 @@ fn notice_to_send(state: State, shopper: Name, item: Item, own: [(Place, Watch)]
   }
 
   // A notice that stands for one of those watches is never held back, and keeps its id.
-  claim if result is not none { line.knows(state, shopper, item) }
+  claim if result is not none { notices.knows(state, shopper, item) }
   claim every (place, watch) in own {
     if place.0 == item.0
         and state.watches.row(place) == watch
-        and line.stands_for(state, shopper, item, place.1) {
+        and notices.stands_for(state, shopper, item, place.1) {
       result is not none
     }
   }
@@ -219,7 +219,7 @@ fn notice_to_send(state: State, shopper: Name, item: Item, own: [(Place, Watch)]
     state.notices.row((shopper, item.0, item.1, item.2))?.id == id
   }
 
-  notice = try line.standing_notice(state, shopper, item, own)
+  notice = try notices.standing_notice(state, shopper, item, own)
   offer = try state.offers.get(item)
   (notice.id, protocol.notice_line(notice.id, item, offer.price))
 }

@@ -1,6 +1,7 @@
 // What the shop's news does to the state.
 import ./catalog { Item, Name, Price, Quantity }
 import ./line
+import ./notices
 import ./rejection { Rejection }
 import ./state { NoticeKey, Offer, Place, Sellout, State }
 import ./watches
@@ -38,7 +39,7 @@ pub fn publish(
 
   // When an item comes back, nobody counts as having been told, so its line starts from the front.
   claim if (old state).has_fresh_numbers() and (old state).offers.row(item) is none {
-    every shopper: Name { line.given_id(state, shopper, item) is none }
+    every shopper: Name { notices.given_id(state, shopper, item) is none }
   }
 
   // Only a price cut wakes a connection.
@@ -73,7 +74,7 @@ pub fn publish(
   restock = before?.restock else begin_restock(edit state, item, has_memory)
   state.offers.put(item, Offer { quantity, price, restock })
   if before is some(was) and price < was.price {
-    wake(edit state, line.priced_back_in(state, item, price, was.price))
+    wake(edit state, notices.priced_back_in(state, item, price, was.price))
   }
 
   // A review may read the whole line, so don't ask for one at every sale.

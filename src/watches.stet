@@ -7,6 +7,7 @@ import ./question_rules { tracks_questions }
 import ./questions
 import ./rejection { Rejection }
 import ./state { notice_key, NoticeKey, only_affects, Place, State, Ticket, Watch }
+import ./strays
 import ./wave_rules {
   counts_news, forgets_nobody, is_same_notice, is_stray, is_watching, keeps_notices, sweeps_strays,
   tells_nobody,
@@ -105,7 +106,7 @@ pub fn start(
   if own.size >= max_watches_per_shopper { fail Rejection.full }
   if state.watches.size() >= max_watches or not has_memory { fail Rejection.full }
 
-  notices.sweep(edit state, notices.keys_of(state, shopper, product))  // or they'd count again
+  strays.remove(edit state, notices.keys_of(state, shopper, product))  // or they'd count again
   ticket = state.next_number(:ticket)
   watch = Watch { shopper, wish }
   state.watches.insert((product, ticket), watch)

@@ -2,6 +2,7 @@
 // claims in waves.stet are made of these. They call none of the code that they judge.
 import ./catalog { Item, Name }
 import ./line
+import ./notices
 import ./state { Notice, NoticeKey, State, Ticket, Wave }
 
 // ## Who is told
@@ -46,8 +47,8 @@ pub spec fn is_fair(before: State, after: State, item: Item) -> Bool {
 // A shopper who has been told still has that same notice, unless the item has sold out. If they've
 // passed it, it stays passed, and whether they've taken a pass back is the same too.
 pub spec fn keeps_notice(before: State, after: State, shopper: Name, item: Item) -> Bool {
-  if line.given_id(before, shopper, item) is some(id) and after.offers.row(item) is not none {
-    line.given_id(after, shopper, item) == id
+  if notices.given_id(before, shopper, item) is some(id) and after.offers.row(item) is not none {
+    notices.given_id(after, shopper, item) == id
       and (has_passed(after, shopper, item) or not has_passed(before, shopper, item))
       and has_unpassed(after, shopper, item) == has_unpassed(before, shopper, item)
   }
@@ -97,7 +98,7 @@ pub spec fn sweeps_strays(before: State, after: State) -> Bool {
 // ## How many are told, and when
 
 pub spec fn has_heard(state: State, shopper: Name, item: Item) -> Bool {
-  line.given_id(state, shopper, item) is not none
+  notices.given_id(state, shopper, item) is not none
 }
 
 // The number of connected shoppers who have been given a notice of this restock.
@@ -245,7 +246,9 @@ pub spec fn keeps_other_notices(before: State, after: State, shopper: Name, item
 
 // Whether this wave gave the shopper their notice. `review` claims that the ids do show that.
 pub spec fn is_from(state: State, shopper: Name, item: Item, wave: Wave?) -> Bool {
-  line.given_id(state, shopper, item) is some(id) and wave?.first_id is some(first) and id >= first
+  notices.given_id(state, shopper, item) is some(id)
+    and wave?.first_id is some(first)
+    and id >= first
 }
 
 // The wave counts one notice less, and is otherwise the same.
@@ -295,8 +298,8 @@ pub proof fn forgets_nobody_at_start(state: State) {
 pub spec fn counts_news(before: State, after: State) -> Bool {
   every shopper: Name, item: Item, ticket: Ticket {
     if after.sessions.row(shopper) is not none {
-      is_news = line.stands_for(after, shopper, item, ticket)
-        and not (line.stands_for(before, shopper, item, ticket)
+      is_news = notices.stands_for(after, shopper, item, ticket)
+        and not (notices.stands_for(before, shopper, item, ticket)
           and is_same_notice(before, after, (shopper, item.0, item.1, item.2)))
       (after.news.row(shopper) else 0) - (before.news.row(shopper) else 0)
         >= if is_news { 1 } else { 0 }

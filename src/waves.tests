@@ -6,6 +6,7 @@ import ./estimate { History }
 import ./notices
 import ./sessions
 import ./stock
+import ./strays
 import ./watches
 import ./wish { Wish }
 
@@ -50,7 +51,7 @@ fn sell(edit state: State, buyer: Name, item: Item, left: Quantity, after: Durat
 }
 
 fn stands(state: State, shopper: Name, item: Item) -> Bool {
-  line.standing_notice(state, shopper, item, watches.of_shopper(state, shopper)) is not none
+  notices.standing_notice(state, shopper, item, watches.of_shopper(state, shopper)) is not none
 }
 
 test "three items summon fifteen of three thousand shoppers" {
@@ -191,10 +192,10 @@ test "a sellout's unwatched notices are removed in batches, and a later restock'
   expect restock(edit state, red, 1) == "s1"
   watches.cancel(edit state, "s1", count + 1)
 
-  first = notices.next_keys(state, none)
-  notices.sweep(edit state, first)
+  first = strays.next_keys(state, none)
+  strays.remove(edit state, first)
   expect state.notices.size() == 4
-  notices.sweep(edit state, notices.next_keys(state, first.last()))
+  strays.remove(edit state, strays.next_keys(state, first.last()))
   expect state.notices.all().keys() == [notice_key("s1", red)]
 }
 
