@@ -7,9 +7,9 @@ import server/rules
 import ./arrivals
 import ./catalog { Item }
 import ./lapses { LapseAfter }
-import ./line
 import ./memory
 import ./presence
+import ./review_list
 import ./state { database, NoticeKey, State, sweep_size }
 import ./strays
 import ./waves
@@ -148,7 +148,7 @@ fn review_some(take queue: List<Item>, pause: waves.Pause) -> List<Item> {
 fn add_due_items(edit queue: List<Item>, pause: waves.Pause) {
   for product in database.state().to_expand.all().keys() {
     check_room()
-    database.change(rules.no_caller(), (state, _) => line.expand(edit state, product))
+    database.change(rules.no_caller(), (state, _) => review_list.expand(edit state, product))
   }
 
   if database.state().to_review.size() > 0 { check_room() }  // The list may be long.

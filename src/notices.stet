@@ -1,7 +1,8 @@
 // Which notices a shopper has been given, and which of those stand. One can come to stand again,
 // for a new watch or at a lower price.
 import ./catalog { Item, Name, Price }
-import ./line { lists_present, wants }
+import ./line { wants }
+import ./sessions { lists_present }
 import ./state { Offer, item_of, notice_key, Notice, NoticeKey, Place, State, Ticket, Watch }
 
 // The id of the notice that the shopper has been given since the item came into stock.

@@ -1,16 +1,25 @@
-// Keeps track of which shoppers are connected.
+// Keeps track of which shoppers are connected, and so which watches are present.
 import ./catalog { Name }
-import ./line
 import ./question_rules { times_visits, tracks_questions }
 import ./questions
 import ./rejection { Rejection }
-import ./state { only_affects, SessionId, State }
+import ./review_list
+import ./state { only_affects, Place, SessionId, State, Watch }
 import ./watches
 import ./wave_rules { forgets_nobody }
 
 const max_sessions_per_shopper = 32
 
 spec fn ids_of(state: State, shopper: Name) -> [SessionId] { state.sessions.row(shopper) else [] }
+
+// Whether `present` has each watch of each connected shopper's.
+pub spec fn lists_present(state: State) -> Bool {
+  every place: Place {
+    if state.watches.row(place) is some(watch) and state.sessions.row(watch.shopper) is not none {
+      state.present.row(place) is not none
+    }
+  }
+}
 
 pub fn open(edit state: State, shopper: Name, id: SessionId, now: Moment, has_memory: Bool = true) {
   // **Connecting** changes nobody's watches or notices, and nobody else's connections.
@@ -21,7 +30,7 @@ pub fn open(edit state: State, shopper: Name, id: SessionId, now: Moment, has_me
   claim if succeeds { ids_of(state, shopper) == ids_of(old state, shopper) + [id] }
   claim if forgets_nobody(old state) { forgets_nobody(state) }
   claim if tracks_questions(old state) { tracks_questions(state) }
-  claim if line.lists_present(old state) { line.lists_present(state) }
+  claim if lists_present(old state) { lists_present(state) }
   claim times_visits(old state, state, now)
 
   var ids = state.sessions.get(shopper) else []
@@ -30,8 +39,8 @@ pub fn open(edit state: State, shopper: Name, id: SessionId, now: Moment, has_me
   ids.push(id)
   state.sessions.put(shopper, ids)
   own = watches.of_shopper(state, shopper)
-  line.set_present(edit state, own, true)
-  for (place, watch) in own { line.announce(edit state, place.0, watch, has_memory) }
+  set_present(edit state, own, true)
+  for (place, watch) in own { review_list.announce(edit state, place.0, watch, has_memory) }
   questions.ask_for_checks(edit state, own, now)
 }
 
@@ -44,7 +53,7 @@ pub fn close(edit state: State, shopper: Name, id: SessionId) {
   // Just that session ends, and the shopper counts as connected only if they have another.
   claim ids_of(state, shopper) == ids_of(old state, shopper).filter(other => other != id)
   claim (state.sessions.row(shopper) is none) == ids_of(state, shopper).is_empty()
-  claim if line.lists_present(old state) { line.lists_present(state) }
+  claim if lists_present(old state) { lists_present(state) }
 
   state.lapsed.remove((shopper, id))
   ids = (state.sessions.get(shopper) else return).filter(other => other != id)
@@ -52,7 +61,20 @@ pub fn close(edit state: State, shopper: Name, id: SessionId) {
   state.sessions.remove(shopper)
   state.connected_since.remove(shopper)
   state.news.remove(shopper)
-  line.set_present(edit state, watches.of_shopper(state, shopper), false)
+  set_present(edit state, watches.of_shopper(state, shopper), false)
+}
+
+// Adds a shopper's watches to `present`, or removes them.
+fn set_present(edit state: State, own: [(Place, Watch)], is_present: Bool) {
+  claim every (place, _) in own { (state.present.row(place) is not none) == is_present }
+  claim every place: Place {
+    state.present.row(place) == (old state).present.row(place)
+      or any (each, _) in own { each == place }
+  }
+
+  for (place, _) in own {
+    if is_present { state.present.put(place, ()) } else { state.present.remove(place) }
+  }
 }
 
 pub fn is_open(state: State, shopper: Name, id: SessionId) -> Bool {

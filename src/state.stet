@@ -3,8 +3,8 @@ import server/saved_state
 import server/store
 import ./catalog { Item, Name, Price, Quantity }
 import ./estimate { History, PerSale }
-import ./line { lists_present }
 import ./question_rules { counts_only_turns, keeps_turns, times_visits, tracks_questions }
+import ./sessions { lists_present }
 import ./wave_rules {
   counts_news, forgets_nobody, frees_only_passes, is_newcomer, is_review, keeps_notice,
   sweeps_strays, takes_back, tells_nobody,

@@ -1,8 +1,8 @@
 // What the shop's news does to the state.
 import ./catalog { Item, Name, Price, Quantity }
-import ./line
 import ./notices
 import ./rejection { Rejection }
+import ./sessions { lists_present }
 import ./state { NoticeKey, Offer, Place, Sellout, State }
 import ./watches
 import ./wave_rules {
@@ -60,7 +60,7 @@ pub fn publish(
   claim if (old state).has_fresh_numbers() { sweeps_strays(old state, state) }
   claim keeps_waves(old state, state)
   claim keeps_notices(old state, state)
-  claim if (old state).has_fresh_numbers() and line.lists_present(old state) {
+  claim if (old state).has_fresh_numbers() and lists_present(old state) {
     counts_news(old state, state)
   }
 
@@ -97,11 +97,11 @@ pub fn record_sale(
   claim if (old state).has_fresh_numbers() { sweeps_strays(old state, state) }
   claim keeps_waves(old state, state)
   claim tells_nobody(old state, state)
-  claim if (old state).has_fresh_numbers() and line.lists_present(old state) {
+  claim if (old state).has_fresh_numbers() and lists_present(old state) {
     counts_news(old state, state)
   }
 
-  claim if line.lists_present(old state) { line.lists_present(state) }
+  claim if lists_present(old state) { lists_present(state) }
 
   // **Purchases.** The buyer's watches that accept the item end, and every other watch stays.
   claim every place: Place {

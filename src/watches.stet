@@ -1,11 +1,12 @@
 // Starts and ends watches. A watch is never edited, so it has had its terms for as long as it has
 // had its place in line.
 import ./catalog { Item, Name }
-import ./line
 import ./notices
 import ./question_rules { tracks_questions }
 import ./questions
 import ./rejection { Rejection }
+import ./review_list
+import ./sessions { lists_present }
 import ./state { notice_key, NoticeKey, only_affects, Place, State, Ticket, Watch }
 import ./strays
 import ./wave_rules {
@@ -68,7 +69,7 @@ pub fn start(
   claim keeps_notices(old state, state)
   claim if forgets_nobody(old state) { forgets_nobody(state) }
   claim sweeps_strays(old state, state)
-  claim if line.lists_present(old state) { line.lists_present(state) }
+  claim if lists_present(old state) { lists_present(state) }
 
   // The ticket is for just the watch that was asked for, and no other watch comes or goes.
   claim if succeeds {
@@ -112,7 +113,7 @@ pub fn start(
   state.watches.insert((product, ticket), watch)
   if state.sessions.has(shopper) { state.present.put((product, ticket), ()) }
   notices.take_up(edit state, (product, ticket), watch)
-  line.announce(edit state, product, watch, has_memory)
+  review_list.announce(edit state, product, watch, has_memory)
   ticket
 }
 
@@ -182,7 +183,7 @@ pub fn end(edit state: State, places: [Place]) {
       == if places.has(place) { none } else { (old state).watches.row(place) }
   }
 
-  claim if line.lists_present(old state) { line.lists_present(state) }
+  claim if lists_present(old state) { lists_present(state) }
 
   // Ending a watch closes its question, and no other.
   claim if tracks_questions(old state) { tracks_questions(state) }

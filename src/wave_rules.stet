@@ -3,6 +3,8 @@
 import ./catalog { Item, Name }
 import ./line
 import ./notices
+import ./review_list
+import ./sessions { lists_present }
 import ./state { Notice, NoticeKey, State, Ticket, Wave }
 
 // ## Who is told
@@ -210,7 +212,7 @@ pub spec fn is_review(before: State, after: State, now: Moment, pause: Duration)
     and identical(after.sessions, before.sessions)
     and every item: Item {
       tells_only_waiters(before, after, item)
-        and (is_fair(before, after, item) or not line.lists_present(before))
+        and (is_fair(before, after, item) or not lists_present(before))
         and counts_notices(before, after, item, now, pause)
         and stops_at_size(before, after, item, now, pause)
     }
@@ -275,7 +277,7 @@ pub spec fn frees_only_passes(before: State, after: State) -> Bool {
 
 // Whether the item has asked for a review, or has a full wave whose pause will bring one.
 pub spec fn is_scheduled(state: State, item: Item) -> Bool {
-  line.is_listed(state, item)
+  review_list.is_listed(state, item)
     or (state.waves.row(item) is some(wave)
       and state.offers.row(item) is some(offer)
       and are_enough(wave.notices, offer.quantity, wave.per_sale))
@@ -290,7 +292,7 @@ pub spec fn forgets_nobody(state: State) -> Bool {
 // Nobody is connected when the broker starts, so these hold then, whatever was saved.
 pub proof fn forgets_nobody_at_start(state: State) {
   require every shopper: Name { state.sessions.row(shopper) is none }
-  claim forgets_nobody(state) and line.lists_present(state)
+  claim forgets_nobody(state) and lists_present(state)
 }
 
 // A connected shopper's count of news rises whenever a notice comes to stand for a watch of theirs,

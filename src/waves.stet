@@ -1,11 +1,12 @@
 // Gives out an item's notices, a wave at a time, and learns from how each wave went.
 import ./catalog { Item, Name }
 import ./estimate
-import ./line { lists_present }
+import ./line
 import ./question_rules {
   counts_only_turns, gains_turn, has_turn, keeps_turns, tracks_questions, would_count,
 }
 import ./questions
+import ./sessions { lists_present }
 import ./state { Place, notice_key, Notice, NoticeKey, Offer, Sellout, State, sweep_size, Wave }
 import ./watches
 import ./wave_rules {

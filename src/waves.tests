@@ -4,7 +4,7 @@ import ./answers
 import ./catalog { Name, Price, Quantity }
 import ./estimate { History }
 import ./notices
-import ./sessions
+import ./review_list
 import ./stock
 import ./strays
 import ./watches
@@ -176,8 +176,8 @@ test "when memory is short, a sign-in lists a product in place of its many items
   sessions.close(edit state, "s1", 1)
   for color in 0..100 { _ = restock(edit state, ("coat", "M", "{color}"), 1) }
   sessions.open(edit state, "s1", 2, start, has_memory: false)
-  expect state.to_review.size() <= line.max_listed
-  line.expand(edit state, "coat")
+  expect state.to_review.size() <= review_list.max_listed
+  review_list.expand(edit state, "coat")
   expect told(edit state).words().count() == 100
 }
 
