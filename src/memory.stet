@@ -40,6 +40,7 @@ pub fn Slot.new() -> Slot {
 // small memory than its share.
 pub table Growth | alone: Int | when_crowded: Int {
   watch          | 50         | 64
+  listing        | 50         | 64  // of items for a review, one by one
   wave           | 68         | 70
   item           | 74         | 82
 }

@@ -7,6 +7,7 @@ import ./arrivals
 import ./catalog { Name }
 import ./memory
 import ./requests { Outcome, Reply }
+import ./review_list
 import ./sessions
 import ./state { database, SessionId }
 
@@ -45,10 +46,10 @@ pub fn sign_in(edit connection: listener.Connection, session: Session) -> Outcom
 fn join(session: Session) {
   Live.add(session.id)
   close_stale_sessions(session.shopper)
-  has_memory = memory.has_room_for(:watch)
+  list_length: review_list.Length = if memory.has_room_for(:listing) { :unlimited } else { :short }
   database.change(rules.no_caller(), (state, tx) => {
     tx.allow_when_full()
-    sessions.open(edit state, session.shopper, session.id, tx.now, has_memory)
+    sessions.open(edit state, session.shopper, session.id, tx.now, list_length)
   })
 }
 

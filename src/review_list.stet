@@ -3,9 +3,12 @@ import ./catalog { Item, Name }
 import ./line { is_waiting, waiter }
 import ./state { State, Ticket, Watch }
 
-// If memory is short and this many items are listed for a review, a sign-in lists whole products
-// instead. That costs more reviews, but fits in the few kilobytes that a task may then use.
-pub const max_listed = 32
+// How many items may be listed one by one. Past that, whole products are listed. That costs more
+// reviews, but a short list fits in the few kilobytes that a task may use when memory is short.
+pub table Length | max_items: Int {
+  unlimited      | Int.max_value()
+  short          | 32
+}
 
 // Whether the item is going to be looked at.
 pub spec fn is_listed(state: State, item: Item) -> Bool {
@@ -13,7 +16,7 @@ pub spec fn is_listed(state: State, item: Item) -> Bool {
 }
 
 // Asks for a look at each item in stock that this watch is waiting for.
-pub fn announce(edit state: State, product: Name, watch: Watch, has_memory: Bool) {
+pub fn announce(edit state: State, product: Name, watch: Watch, length: Length = :unlimited) {
   claim every item: Item, ticket: Ticket {
     if item.0 == product
         and state.watches.row((product, ticket)) == watch
@@ -27,7 +30,7 @@ pub fn announce(edit state: State, product: Name, watch: Watch, has_memory: Bool
     if is_listed(old state, item) { is_listed(state, item) }
   }
 
-  room = if has_memory { Int.max_value() } else { max_listed - state.to_review.size() }
+  room = length.max_items - state.to_review.size()
   items = unlisted_items(state, product, watch, room) else return state.to_expand.put(product, ())
   for item in items { state.ask_for_review(item) }
 }

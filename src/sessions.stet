@@ -21,7 +21,13 @@ pub spec fn lists_present(state: State) -> Bool {
   }
 }
 
-pub fn open(edit state: State, shopper: Name, id: SessionId, now: Moment, has_memory: Bool = true) {
+pub fn open(
+  edit state: State,
+  shopper: Name,
+  id: SessionId,
+  now: Moment,
+  list_length: review_list.Length = :unlimited,
+) {
   // **Connecting** changes nobody's watches or notices, and nobody else's connections.
   claim only_affects(old state, state, shopper)
   claim identical(state.watches, old state.watches) and identical(state.notices, old state.notices)
@@ -40,7 +46,10 @@ pub fn open(edit state: State, shopper: Name, id: SessionId, now: Moment, has_me
   state.sessions.put(shopper, ids)
   own = watches.of_shopper(state, shopper)
   set_present(edit state, own, true)
-  for (place, watch) in own { review_list.announce(edit state, place.0, watch, has_memory) }
+  for (place, watch) in own {
+    review_list.announce(edit state, place.0, watch, list_length)
+  }
+
   questions.ask_for_checks(edit state, own, now)
 }
 

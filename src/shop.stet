@@ -25,10 +25,10 @@ pub fn serve(edit connection: listener.Connection, take stream: RequestStream, p
 fn respond(line: [u8], pause: Pause) -> Text {
   match protocol.parse_shop_request(line) {
     :stock(item, quantity, price) => {
-      has_memory = memory.has_room_for(:item)
+      may_grow = memory.has_room_for(:item)
       database.change(rules.no_caller(), (state, tx) => {
         tx.allow_when_full()  // Shoppers who fill the memory mustn't keep the stock out of date.
-        stock.publish(edit state, item, quantity, price, tx.now, has_memory)
+        stock.publish(edit state, item, quantity, price, tx.now, may_grow)
         "OK"
       })
     }

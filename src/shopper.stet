@@ -227,9 +227,9 @@ fn notice_to_send(state: State, shopper: Name, item: Item, own: [(Place, Watch)]
 fn respond(shopper: Name, request: [u8], pause: Pause) -> Text {
   match protocol.parse_shopper_request(request) {
     :watch(product, wish) => {
-      has_memory = memory.has_room_for(:watch)
+      may_grow = memory.has_room_for(:watch)
       database.change(rules.no_caller(), (state, _) => {
-        "OK {watches.start(edit state, shopper, product, wish, has_memory)}"
+        "OK {watches.start(edit state, shopper, product, wish, may_grow)}"
       })
     }
     :unwatch(ticket) => database.change(rules.no_caller(), (state, tx) => {

@@ -20,7 +20,7 @@ pub fn publish(
   quantity: Quantity,
   price: Price,
   now: Moment,
-  has_memory: Bool = true,
+  may_grow: Bool = true,
 ) {
   claim if quantity == 0 { succeeds and state.offers.row(item) is none }
   claim if succeeds and quantity > 0 {
@@ -71,7 +71,7 @@ pub fn publish(
   }
 
   before = state.offers.get(item)
-  restock = before?.restock else begin_restock(edit state, item, has_memory)
+  restock = before?.restock else begin_restock(edit state, item, may_grow)
   state.offers.put(item, Offer { quantity, price, restock })
   if before is some(was) and price < was.price {
     wake(edit state, notices.priced_back_in(state, item, price, was.price))
@@ -150,8 +150,8 @@ fn wake(edit state: State, shoppers: [Name]) {
   for shopper in shoppers { state.add_news(shopper) }
 }
 
-fn begin_restock(edit state: State, item: Item, has_memory: Bool) -> Int {
-  if state.offers.size() >= max_offers or not has_memory { fail Rejection.full }
+fn begin_restock(edit state: State, item: Item, may_grow: Bool) -> Int {
+  if state.offers.size() >= max_offers or not may_grow { fail Rejection.full }
   if state.offers.count_under(item.0) >= max_offers_per_product { fail Rejection.full }
   state.sellouts.remove(item)
   state.next_number(:restock)

@@ -58,7 +58,7 @@ pub fn start(
   shopper: Name,
   product: Name,
   wish: Wish,
-  has_memory: Bool = true,
+  may_grow: Bool = true,
 ) -> Ticket {
   claim only_affects(old state, state, shopper)
   claim every key: NoticeKey {
@@ -89,9 +89,9 @@ pub fn start(
   }
 
   // Only a quota or a lack of memory can refuse it.
-  claim has_memory or identical(state.watches, old state.watches)
+  claim may_grow or identical(state.watches, old state.watches)
   claim if fails {
-    not has_memory
+    not may_grow
       or (wish.sizes is :one_of(sizes) and sizes.size > 100)
       or (wish.colors is :one_of(colors) and colors.size > 100)
       or of_shopper(old state, shopper).size >= 100
@@ -105,7 +105,7 @@ pub fn start(
 
   if not wish.sizes.is_short() or not wish.colors.is_short() { fail Rejection.full }
   if own.size >= max_watches_per_shopper { fail Rejection.full }
-  if state.watches.size() >= max_watches or not has_memory { fail Rejection.full }
+  if state.watches.size() >= max_watches or not may_grow { fail Rejection.full }
 
   strays.remove(edit state, notices.keys_of(state, shopper, product))  // or they'd count again
   ticket = state.next_number(:ticket)
@@ -113,7 +113,7 @@ pub fn start(
   state.watches.insert((product, ticket), watch)
   if state.sessions.has(shopper) { state.present.put((product, ticket), ()) }
   notices.take_up(edit state, (product, ticket), watch)
-  review_list.announce(edit state, product, watch, has_memory)
+  review_list.announce(edit state, product, watch)
   ticket
 }
 

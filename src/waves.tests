@@ -175,8 +175,8 @@ test "when memory is short, a sign-in lists a product in place of its many items
   var state = line_of(1)
   sessions.close(edit state, "s1", 1)
   for color in 0..100 { _ = restock(edit state, ("coat", "M", "{color}"), 1) }
-  sessions.open(edit state, "s1", 2, start, has_memory: false)
-  expect state.to_review.size() <= review_list.max_listed
+  sessions.open(edit state, "s1", 2, start, list_length: :short)
+  expect state.to_review.size() <= review_list.Length.short.max_items
   review_list.expand(edit state, "coat")
   expect told(edit state).words().count() == 100
 }
