@@ -3,9 +3,9 @@
 import error
 import tasks
 import server/listener
-import server/rules
 import ./arrivals
 import ./catalog { Item }
+import ./changes
 import ./lapses { LapseAfter }
 import ./memory
 import ./presence
@@ -87,8 +87,7 @@ fn clear_up(edit sweep: Sweep, pause: waves.Pause) {
     found = next.advance(database.state())
     sellouts = waves.old_sellouts(database.state(), Clock.now(), pause)
     if not found.is_empty() or not sellouts.is_empty() {
-      database.change(rules.no_caller(), (state, tx) => {
-        tx.allow_when_full()
+      changes.save_even_if_full((state, tx) => {
         strays.remove(edit state, found)
         waves.remove_old_sellouts(edit state, tx.now, pause)
       })
@@ -111,8 +110,7 @@ fn lapse(pause: waves.Pause, lapse_after: LapseAfter) {
       presence.close_stale_sessions(shopper)
     }
 
-    database.change(rules.no_caller(), (state, tx) => {
-      tx.allow_when_full()
+    changes.save_even_if_full((state, _) => {
       lapses.check_batch(edit state, places, now, pause, lapse_after, rows)
     })
   }
@@ -131,7 +129,7 @@ fn review_some(take queue: List<Item>, pause: waves.Pause) -> List<Item> {
   while done < queue.size and not listener.is_stopping() {
     check_room()
     rest = queue[done..]
-    done += database.change(rules.no_caller(), (state, tx) => {
+    done += changes.save((state, tx) => {
       waves.review_batch(edit state, rest, tx.now, pause, rows)
     })
 
@@ -148,7 +146,7 @@ fn review_some(take queue: List<Item>, pause: waves.Pause) -> List<Item> {
 fn add_due_items(edit queue: List<Item>, pause: waves.Pause) {
   for product in database.state().to_expand.all().keys() {
     check_room()
-    database.change(rules.no_caller(), (state, _) => review_list.expand(edit state, product))
+    changes.save((state, _) => review_list.expand(edit state, product))
   }
 
   if database.state().to_review.size() > 0 { check_room() }  // The list may be long.

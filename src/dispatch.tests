@@ -9,9 +9,7 @@ import ./wish { Wish }
 with Fs, Disk, FileInfo, FileControl = FakeDisk.new()
 
 fn restock(color: Text) {
-  database.change(rules.no_caller(), (state, tx) => {
-    stock.publish(edit state, ("coat", "M", color), 1, 100, tx.now)
-  })
+  changes.save((state, tx) => stock.publish(edit state, ("coat", "M", color), 1, 100, tx.now))
 }
 
 fn notices_after(time: Duration) -> Int {
@@ -34,7 +32,7 @@ test "only the first wave waits for a sign-in that's backed up, and only for a m
   (from, until, told_at) = each((1s, 9s, 10s), (1s, 30s, 30s), (1s, 1h, 70s), (10.2s, 1h, 10s))
   with saved_state.Store = database.open_in("data"), arrivals.Desks = arrivals.new_desks() {
     restock("red")
-    database.change(rules.no_caller(), (state, tx) => {
+    changes.save((state, tx) => {
       sessions.open(edit state, "ann", 1, tx.now)
       wish = Wish { sizes: :anything, colors: :anything, max_price: 100 }
       _ = watches.start(edit state, "ann", "coat", wish)

@@ -2,9 +2,9 @@
 // ended while its disk is failing, and its shopper mustn't lose a watch for seeming to be there.
 import tasks
 import server/listener
-import server/rules
 import ./arrivals
 import ./catalog { Name }
+import ./changes
 import ./memory
 import ./requests { Outcome, Reply }
 import ./review_list
@@ -47,8 +47,7 @@ fn join(session: Session) {
   Live.add(session.id)
   close_stale_sessions(session.shopper)
   list_length: review_list.Length = if memory.has_room_for(:listing) { :unlimited } else { :short }
-  database.change(rules.no_caller(), (state, tx) => {
-    tx.allow_when_full()
+  changes.save_even_if_full((state, tx) => {
     sessions.open(edit state, session.shopper, session.id, tx.now, list_length)
   })
 }
@@ -79,8 +78,5 @@ fn try_to_leave(shopper: Name, id: SessionId) -> Bool {
 }
 
 fn record_end(shopper: Name, id: SessionId) {
-  database.change(rules.no_caller(), (state, tx) => {
-    tx.allow_when_full()
-    sessions.close(edit state, shopper, id)
-  })
+  changes.save_even_if_full((state, _) => sessions.close(edit state, shopper, id))
 }

@@ -1,8 +1,8 @@
 // Serves a connection from the shop. A write gets its reply only once it's on disk.
 import server/listener
-import server/rules
 import ./arrivals
 import ./catalog { Item }
+import ./changes
 import ./memory
 import ./protocol
 import ./requests { RequestStream }
@@ -26,14 +26,12 @@ fn respond(line: [u8], pause: Pause) -> Text {
   match protocol.parse_shop_request(line) {
     :stock(item, quantity, price) => {
       may_grow = memory.has_room_for(:item)
-      database.change(rules.no_caller(), (state, tx) => {
-        tx.allow_when_full()  // Shoppers who fill the memory mustn't keep the stock out of date.
+      changes.save_even_if_full((state, tx) => {
         stock.publish(edit state, item, quantity, price, tx.now, may_grow)
         "OK"
       })
     }
-    :sold(shopper, item, left) => database.change(rules.no_caller(), (state, tx) => {
-      tx.allow_when_full()
+    :sold(shopper, item, left) => changes.save_even_if_full((state, tx) => {
       stock.record_sale(edit state, shopper, item, left, tx.now, pause)
       "OK"
     })

@@ -3,9 +3,9 @@
 // There's no outbox, in which a notice could go stale. Each one is checked against the state just
 // before it's written.
 import server/listener
-import server/rules
 import ./answers
 import ./catalog { Item, Name }
+import ./changes
 import ./lapses
 import ./memory
 import ./notices
@@ -83,8 +83,7 @@ fn send_lapses(edit connection: listener.Connection, session: Session, edit sent
 
   connection.flush()
   sent = places
-  database.change(rules.no_caller(), (state, tx) => {
-    tx.allow_when_full()
+  changes.save_even_if_full((state, _) => {
     lapses.mark_sent(edit state, session.shopper, session.id, places)
   }) catch _ {}  // The store has logged its trouble, and the next call tries again.
 }
@@ -228,28 +227,24 @@ fn respond(shopper: Name, request: [u8], pause: Pause) -> Text {
   match protocol.parse_shopper_request(request) {
     :watch(product, wish) => {
       may_grow = memory.has_room_for(:watch)
-      database.change(rules.no_caller(), (state, _) => {
+      changes.save((state, _) => {
         "OK {watches.start(edit state, shopper, product, wish, may_grow)}"
       })
     }
-    :unwatch(ticket) => database.change(rules.no_caller(), (state, tx) => {
-      tx.allow_when_full()
+    :unwatch(ticket) => changes.save_even_if_full((state, _) => {
       watches.cancel(edit state, shopper, ticket)
       "OK"
     })
     :list => protocol.watch_list(watches.of_shopper(database.state(), shopper))
-    :pass(id) => database.change(rules.no_caller(), (state, tx) => {
-      tx.allow_when_full()
+    :pass(id) => changes.save_even_if_full((state, tx) => {
       answers.pass(edit state, shopper, id, tx.now, pause)
       "OK"
     })
-    :unpass(id) => database.change(rules.no_caller(), (state, tx) => {
-      tx.allow_when_full()
+    :unpass(id) => changes.save_even_if_full((state, _) => {
       answers.unpass(edit state, shopper, id)
       "OK"
     })
-    :keep(ticket) => database.change(rules.no_caller(), (state, tx) => {
-      tx.allow_when_full()
+    :keep(ticket) => changes.save_even_if_full((state, _) => {
       answers.keep(edit state, shopper, ticket)
       "OK"
     })
