@@ -4,6 +4,7 @@ import server/scenarios { close, move_clock, wait }
 import server/store
 import ./answers
 import ./catalog { Item, Name }
+import ./changes
 import ./estimate { History }
 import ./lapses
 import ./model { Device, Event, items, lapse_after, Model, pause, shoppers, Tally, Terms }
@@ -110,8 +111,8 @@ test "the broker tells the same shoppers as a plain model, and learns the same" 
       expect reply == model.apply(event)
     }
 
-    places = lapses.due_places(state, model.now, waves.batch_size)
-    lapses.check_batch(edit state, places, model.now, pause, lapse_after, waves.batch_size)
+    places = lapses.due_places(state, model.now, changes.max_rows)
+    lapses.check_batch(edit state, places, model.now, pause, lapse_after, changes.max_rows)
     strays.remove(edit state, strays.next_keys(state, none))
     waves.remove_old_sellouts(edit state, model.now, pause)
     order = model.order().map(at => item_at(at))

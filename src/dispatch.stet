@@ -10,7 +10,7 @@ import ./lapses { LapseAfter }
 import ./memory
 import ./presence
 import ./review_list
-import ./state { database, NoticeKey, State, sweep_size }
+import ./state { database, NoticeKey, State }
 import ./strays
 import ./waves
 
@@ -99,9 +99,8 @@ fn clear_up(edit sweep: Sweep, pause: waves.Pause) {
 
 // This comes before the waves, so that they don't spend a place on a watch whose time is up.
 fn lapse(pause: waves.Pause, lapse_after: LapseAfter) {
-  // One large change is far quicker than many small ones, but is refused when memory is short.
-  rows = if memory.has_room_for(:wave) { memory.batch_rows() } else { sweep_size }
-  for _ in 0..waves.batch_size / rows {
+  rows = changes.rows_that_fit_now()
+  for _ in 0..changes.max_rows / rows {
     now = Clock.now()
     places = lapses.due_places(database.state(), now, rows)
     if places.is_empty() or listener.is_stopping() { return }
@@ -122,7 +121,7 @@ fn review_some(take queue: List<Item>, pause: waves.Pause) -> List<Item> {
   began = Clock.monotonic()
   add_due_items(edit queue, pause)
   until = Clock.monotonic() + max(tick, Clock.monotonic() - began)  // A huge list is slow to make.
-  rows = memory.batch_rows()
+  rows = changes.rows_that_fit()
   var done = 0
 
   // A shutdown hangs up on idle apps first, so a wave would go to the slowest.

@@ -3,7 +3,6 @@
 import runtime
 import serving
 import ./talk
-import ./waves { batch_size }
 
 const page_size = 4_096
 
@@ -55,11 +54,4 @@ pub fn has_room_for(growth: Growth) -> Bool {
 fn percent_in_use() -> Int {
   limit = runtime.read(:memory_limit) else return 0
   (runtime.read(:memory) else 0) * 100 / limit
-}
-
-// Returns how many rows a background change should have. Each takes up to a kilobyte or so while
-// it's being saved, so this keeps that to a few percent of the memory.
-pub fn batch_rows() -> Int {
-  limit = runtime.read(:memory_limit) else return batch_size
-  min(limit / (32 << 10), batch_size)
 }

@@ -134,9 +134,6 @@ pub State is store.Tables { removed = ["to_sweep"] }
 
 pub const database = saved_state.Database<State>.new()
 
-// How many rows a change may have if it has to work when memory is full.
-pub const sweep_size = 200
-
 pub fn State.new() -> State { State {} }
 
 pub spec fn State.last_number(self, series: Series) -> Int { @last_numbers.row(series.name) else 0 }

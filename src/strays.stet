@@ -5,13 +5,14 @@
 // Ending a watch or a restock leaves its strays to be swept up later, since it has to work when
 // memory is too full for a large change. They count for nothing meanwhile.
 import ./catalog { Name }
-import ./state { item_of, NoticeKey, Place, State, sweep_size, Watch }
+import ./changes
+import ./state { item_of, NoticeKey, Place, State, Watch }
 import ./watches
 import ./wave_rules { is_stray }
 
 // Returns as many notices as one small change could remove, from the first or from after this one.
 pub fn next_keys(state: State, last: NoticeKey?) -> List<NoticeKey> {
-  state.notices.all().after(last).limit(sweep_size).keys()
+  state.notices.all().after(last).limit(changes.max_rows_when_full).keys()
 }
 
 pub fn among(state: State, keys: [NoticeKey]) -> List<NoticeKey> {

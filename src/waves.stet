@@ -1,5 +1,6 @@
 // Gives out an item's notices, a wave at a time, and learns from how each wave went.
 import ./catalog { Item, Name }
+import ./changes
 import ./estimate
 import ./line
 import ./question_rules {
@@ -7,7 +8,7 @@ import ./question_rules {
 }
 import ./questions
 import ./sessions { lists_present }
-import ./state { Place, notice_key, Notice, NoticeKey, Offer, Sellout, State, sweep_size, Wave }
+import ./state { Place, notice_key, Notice, NoticeKey, Offer, Sellout, State, Wave }
 import ./watches
 import ./wave_rules {
   audience, counts_news, counts_notices, current_wave, forgets_nobody, has_ever_passed, is_due,
@@ -17,9 +18,6 @@ import ./wave_rules {
 
 // How long a wave has to buy before the next is sent.
 pub type Pause = Duration where it > 0s
-
-// Other writers wait for a change, so one is kept to about this many rows.
-pub const batch_size = 10_000
 
 spec fn needs_review(state: State, item: Item, now: Moment, pause: Pause) -> Bool {
   state.to_review.row(item) is not none
@@ -63,7 +61,7 @@ pub fn review_batch(
   items: [Item],
   now: Moment,
   pause: Pause,
-  max_rows: Int = batch_size,
+  max_rows: Int = changes.max_rows,
 ) -> Size {
   claim min(items.size, 1) <= result <= items.size
   claim counts_news(old state, state)
@@ -197,9 +195,9 @@ fn review(edit state: State, item: Item, now: Moment, pause: Pause) {
   wave = state.waves.get(item)
     else Wave { per_sale: state.history(item.0).per_sale(), last_notice_at: now }
   room = estimate.wave_size(offer.quantity, wave.per_sale) - wave.notices
-  turns = line.first(state, item, offer, min(room, batch_size))
+  turns = line.first(state, item, offer, min(room, changes.max_rows))
   if turns.is_empty() { return }
-  if turns.size == batch_size { state.ask_for_review(item) }
+  if turns.size == changes.max_rows { state.ask_for_review(item) }
 
   first_id = wave.first_id else state.peek_number(:notice)
   notices = wave.notices + turns.size
@@ -341,8 +339,8 @@ pub fn end_by_sellout(edit state: State, item: Item, now: Moment) {
 
 // Returns a batch of the items whose sold-out wave takes no more sales.
 pub fn old_sellouts(state: State, now: Moment, pause: Pause) -> List<Item> {
-  state.sellouts.all_by(it => it.at).through(now - pause).limit(sweep_size).keys()
-    + state.sellouts.all_by(it => it.at).from(now + pause).limit(sweep_size).keys()
+  state.sellouts.all_by(it => it.at).through(now - pause).limit(changes.max_rows_when_full).keys()
+    + state.sellouts.all_by(it => it.at).from(now + pause).limit(changes.max_rows_when_full).keys()
 }
 
 pub fn remove_old_sellouts(edit state: State, now: Moment, pause: Pause) {

@@ -2,6 +2,7 @@
 import random
 import ./answers
 import ./catalog { Name, Price, Quantity }
+import ./changes
 import ./estimate { History }
 import ./notices
 import ./review_list
@@ -159,13 +160,13 @@ test "a purchase withdraws the buyer's notices of other variants" {
 }
 
 test "a wave that's too large for one change goes on in the next" {
-  var state = line_of(batch_size + 2)
-  expect restock(edit state, red, batch_size).ends_with(" s{batch_size}")
-  expect told(edit state) == "s{batch_size + 1} s{batch_size + 2}"
+  var state = line_of(changes.max_rows + 2)
+  expect restock(edit state, red, changes.max_rows).ends_with(" s{changes.max_rows}")
+  expect told(edit state) == "s{changes.max_rows + 1} s{changes.max_rows + 2}"
 }
 
 test "a batch ends after a long line, and the items that it left are still due" {
-  var state = line_of(batch_size)
+  var state = line_of(changes.max_rows)
   for item in [red, blue] { stock.publish(edit state, item, 1, 100, start) }
   expect review_batch(edit state, due_items(state, start, pause), start, pause) == 1
   expect due_items(state, start, pause) == [red]
@@ -182,7 +183,7 @@ test "when memory is short, a sign-in lists a product in place of its many items
 }
 
 test "a sellout's unwatched notices are removed in batches, and a later restock's are kept" {
-  count = sweep_size + 3
+  count = changes.max_rows_when_full + 3
   var state = line_of(count)
   _ = restock(edit state, red, count)
   for ticket in 1..=count { watches.cancel(edit state, "s{ticket}", ticket) }
