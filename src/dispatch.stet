@@ -10,8 +10,8 @@ import ./lapses { LapseAfter }
 import ./memory
 import ./presence
 import ./review_list
-import ./state { database, NoticeKey, State }
-import ./strays
+import ./state { database }
+import ./strays { Sweep }
 import ./waves
 
 // Whatever asks for a review within one tick shares a single pass over the item's line.
@@ -31,7 +31,7 @@ pub fn run(warm_up: Duration, pause: waves.Pause, lapse_after: LapseAfter) {
   }
 
   warm_up_end = Clock.monotonic() + warm_up
-  var is_warm = false, sweep = Sweep {}, queue = List<Item>()
+  var is_warm = false, sweep = Sweep(), queue = List<Item>()
 
   // Waves and removals each wait after a failure of their own, so that neither holds up the other.
   var waves_from = Clock.monotonic(), removals_from = Clock.monotonic()
@@ -63,21 +63,6 @@ fn has_warmed_up(end: MonotonicTime) -> Bool {
   if Clock.monotonic() < end { return false }
   time_left = end + max_extra_warm_up - Clock.monotonic()
   time_left <= tick or not arrivals.are_backed_up(time_left)
-}
-
-// A pass over all of the notices. Another follows it if anything has ended since it began.
-type Sweep { endings: Int? = none, last_key: NoticeKey? = none }
-
-// Returns the strays among the next few notices.
-fn Sweep.advance(edit self, state: State) -> List<NoticeKey> {
-  if @last_key is none {
-    if @endings == state.peek_number(:ending) { return [] }
-    @endings = state.peek_number(:ending)
-  }
-
-  keys = strays.next_keys(state, @last_key)
-  @last_key = keys.last()
-  strays.among(state, keys)
 }
 
 // This comes before the waves, which may be waiting for the memory that it frees.

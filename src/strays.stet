@@ -10,12 +10,29 @@ import ./state { item_of, NoticeKey, Place, State, Watch }
 import ./watches
 import ./wave_rules { is_stray }
 
+// A pass over all of the notices. Another follows it if anything has ended since it began.
+pub type Sweep { endings: Int? = none, last_key: NoticeKey? = none }
+
+pub fn Sweep.new() -> Sweep { Sweep {} }
+
+// Returns the strays among the next few notices.
+pub fn Sweep.advance(edit self, state: State) -> List<NoticeKey> {
+  if @last_key is none {
+    if @endings == state.peek_number(:ending) { return [] }
+    @endings = state.peek_number(:ending)
+  }
+
+  keys = next_keys(state, @last_key)
+  @last_key = keys.last()
+  among(state, keys)
+}
+
 // Returns as many notices as one small change could remove, from the first or from after this one.
 pub fn next_keys(state: State, last: NoticeKey?) -> List<NoticeKey> {
   state.notices.all().after(last).limit(changes.max_rows_when_full).keys()
 }
 
-pub fn among(state: State, keys: [NoticeKey]) -> List<NoticeKey> {
+fn among(state: State, keys: [NoticeKey]) -> List<NoticeKey> {
   claim every key: NoticeKey { result.has(key) == (keys.has(key) and is_stray(state, key)) }
 
   // Reading a shopper's watches again for each of their notices would be slow.
