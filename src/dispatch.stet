@@ -1,15 +1,12 @@
 // The background task that sends waves, ends the watches that lapse and clears up after sellouts.
 // No other code gives out a notice.
-import error
 import tasks
 import server/listener
 import ./arrivals
-import ./catalog { Item }
 import ./changes
 import ./lapses { LapseAfter }
-import ./memory
 import ./presence
-import ./review_list
+import ./review_queue { ReviewQueue }
 import ./state { database }
 import ./strays { Sweep }
 import ./waves
@@ -31,7 +28,7 @@ pub fn run(warm_up: Duration, pause: waves.Pause, lapse_after: LapseAfter) {
   }
 
   warm_up_end = Clock.monotonic() + warm_up
-  var is_warm = false, sweep = Sweep(), queue = List<Item>()
+  var is_warm = false, sweep = Sweep(), queue = ReviewQueue()
 
   // Waves and removals each wait after a failure of their own, so that neither holds up the other.
   var waves_from = Clock.monotonic(), removals_from = Clock.monotonic()
@@ -49,11 +46,16 @@ pub fn run(warm_up: Duration, pause: waves.Pause, lapse_after: LapseAfter) {
     }
 
     if not is_warm or Clock.monotonic() < waves_from { continue }
-    queue = review_some(queue, pause) catch e {
+    progress = queue.review_for(tick, pause) catch e {
       if tasks.is_canceled() { return }
       Log.line("can't save a wave: {e}")
       waves_from = Clock.monotonic() + retry_delay
-      []
+      continue
+    }
+
+    if progress is :no_room {
+      Log.line("can't save a wave: memory is short")
+      waves_from = Clock.monotonic() + retry_delay
     }
   }
 }
@@ -98,48 +100,4 @@ fn lapse(pause: waves.Pause, lapse_after: LapseAfter) {
       lapses.check_batch(edit state, places, now, pause, lapse_after, rows)
     })
   }
-}
-
-// Reviews the items in the queue for about a tick. If that isn't enough, the product that it was on
-// goes to the back, so that a slow one doesn't hold up the others.
-fn review_some(take queue: List<Item>, pause: waves.Pause) -> List<Item> {
-  began = Clock.monotonic()
-  add_due_items(edit queue, pause)
-  until = Clock.monotonic() + max(tick, Clock.monotonic() - began)  // A huge list is slow to make.
-  rows = changes.rows_that_fit()
-  var done = 0
-
-  // A shutdown hangs up on idle apps first, so a wave would go to the slowest.
-  while done < queue.size and not listener.is_stopping() {
-    check_room()
-    rest = queue[done..]
-    done += changes.save((state, tx) => {
-      waves.review_batch(edit state, rest, tx.now, pause, rows)
-    })
-
-    if Clock.monotonic() >= until {
-      return queue[done..].sorted_by(item => item.0 == queue[done - 1].0)
-    }
-  }
-
-  []
-}
-
-// A product that's in the queue gets no more items, so that those which keep asking for a review
-// can't starve its others.
-fn add_due_items(edit queue: List<Item>, pause: waves.Pause) {
-  for product in database.state().to_expand.all().keys() {
-    check_room()
-    changes.save((state, _) => review_list.expand(edit state, product))
-  }
-
-  if database.state().to_review.size() > 0 { check_room() }  // The list may be long.
-  queued = Set.of(queue.map(item => item.0))
-  for item in take waves.due_items(database.state(), Clock.now(), pause) {
-    if not queued.has(item.0) { queue.push(item) }
-  }
-}
-
-fn check_room() {
-  if not memory.has_room_for(:wave) { fail error.new(507, "memory is short") }
 }
