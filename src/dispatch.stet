@@ -9,7 +9,7 @@ import ./presence
 import ./review_queue { ReviewQueue }
 import ./state { database }
 import ./strays { Sweep }
-import ./waves
+import ./waves { Pause }
 
 // Whatever asks for a review within one tick shares a single pass over the item's line.
 const tick = 100ms
@@ -19,7 +19,7 @@ const sweeps_per_tick = 20
 
 // After a restart, apps get `warm_up` to reconnect, or the waves would go to the quickest.
 // Lapses don't wait for that.
-pub fn run(warm_up: Duration, pause: waves.Pause, lapse_after: LapseAfter) {
+pub fn run(warm_up: Duration, pause: Pause, lapse_after: LapseAfter) {
   claim before waves.review_batch(pause: used) { used == pause }
   claim before waves.due_items(pause: used) { used == pause }
   claim before waves.remove_old_sellouts(pause: used) { used == pause }
@@ -27,65 +27,70 @@ pub fn run(warm_up: Duration, pause: waves.Pause, lapse_after: LapseAfter) {
     used == pause and time == lapse_after
   }
 
-  warm_up_end = Clock.monotonic() + warm_up
-  var is_warm = false, sweep = Sweep(), queue = ReviewQueue()
-
-  // Waves and removals each wait after a failure of their own, so that neither holds up the other.
-  var waves_from = Clock.monotonic(), removals_from = Clock.monotonic()
-  while tasks.sleep(if queue.is_empty() { tick } else { 0s }) is :woke {
-    is_warm = is_warm or has_warmed_up(warm_up_end)
-    if Clock.monotonic() >= removals_from {
-      {
-        lapse(pause, lapse_after)
-        if is_warm { clear_up(edit sweep, pause) }
-      } catch e {
-        if tasks.is_canceled() { return }
-        Log.line("can't save a lapse or a sweep: {e}")
-        removals_from = Clock.monotonic() + retry_delay
-      }
-    }
-
-    if not is_warm or Clock.monotonic() < waves_from { continue }
-    progress = queue.review_for(tick, pause) catch e {
-      if tasks.is_canceled() { return }
-      Log.line("can't save a wave: {e}")
-      waves_from = Clock.monotonic() + retry_delay
-      continue
-    }
-
-    if progress is :no_room {
-      Log.line("can't save a wave: memory is short")
-      waves_from = Clock.monotonic() + retry_delay
-    }
+  var start = WarmUp { end: Clock.monotonic() + warm_up }
+  var removals = Removals {}, reviews = Reviews {}
+  while tasks.sleep(if reviews.queue.is_empty() { tick } else { 0s }) is :woke {
+    is_warm = start.is_over()
+    removals.step(is_warm, pause, lapse_after)
+    if is_warm { reviews.step(pause) }
   }
 }
 
+// ## Waiting
+
+type WarmUp { end: MonotonicTime, has_ended: Bool = false }
+
 // The warm-up goes on while sign-ins are backed up, or it would pass over apps that were in time.
-fn has_warmed_up(end: MonotonicTime) -> Bool {
-  if Clock.monotonic() < end { return false }
-  time_left = end + max_extra_warm_up - Clock.monotonic()
-  time_left <= tick or not arrivals.are_backed_up(time_left)
+fn WarmUp.is_over(edit self) -> Bool {
+  if not @has_ended and Clock.monotonic() >= @end {
+    time_left = @end + max_extra_warm_up - Clock.monotonic()
+    @has_ended = time_left <= tick or not arrivals.are_backed_up(time_left)
+  }
+
+  @has_ended
 }
 
-// This comes before the waves, which may be waiting for the memory that it frees.
-fn clear_up(edit sweep: Sweep, pause: waves.Pause) {
-  for _ in 0..sweeps_per_tick {
-    var next = sweep
-    found = next.advance(database.state())
-    sellouts = waves.old_sellouts(database.state(), Clock.now(), pause)
-    if not found.is_empty() or not sellouts.is_empty() {
-      changes.save_even_if_full((state, tx) => {
-        strays.remove(edit state, found)
-        waves.remove_old_sellouts(edit state, tx.now, pause)
-      })
-    }
+// Rests a job that couldn't be done. Each job has its own, so that neither holds up the other.
+type Backoff { until: MonotonicTime? = none }
 
-    sweep = next  // After a failure, the same notices are tried again.
+fn Backoff.allows_work(self) -> Bool {
+  not tasks.is_canceled() and not (@until is some(time) and Clock.monotonic() < time)
+}
+
+fn Backoff.begin(edit self, reason: LogLine) {
+  if not tasks.is_canceled() { Log.line(reason) }
+  @until = Clock.monotonic() + retry_delay
+}
+
+// ## Waves
+
+type Reviews { queue: ReviewQueue = ReviewQueue(), backoff: Backoff = Backoff {} }
+
+fn Reviews.step(edit self, pause: Pause) {
+  if not @backoff.allows_work() { return }
+  progress = @queue.review_for(tick, pause) catch e {
+    return @backoff.begin("can't save a wave: {e}")
+  }
+
+  if progress is :no_room { @backoff.begin("can't save a wave: memory is short") }
+}
+
+// ## Lapses and sweeps
+
+type Removals { sweep: Sweep = Sweep(), backoff: Backoff = Backoff {} }
+
+fn Removals.step(edit self, is_warm: Bool, pause: Pause, lapse_after: LapseAfter) {
+  if not @backoff.allows_work() { return }
+  {
+    lapse(pause, lapse_after)
+    if is_warm { clear_up(edit @sweep, pause) }
+  } catch e {
+    @backoff.begin("can't save a lapse or a sweep: {e}")
   }
 }
 
 // This comes before the waves, so that they don't spend a place on a watch whose time is up.
-fn lapse(pause: waves.Pause, lapse_after: LapseAfter) {
+fn lapse(pause: Pause, lapse_after: LapseAfter) {
   rows = changes.rows_that_fit_now()
   for _ in 0..changes.max_rows / rows {
     now = Clock.now()
@@ -99,5 +104,22 @@ fn lapse(pause: waves.Pause, lapse_after: LapseAfter) {
     changes.save_even_if_full((state, _) => {
       lapses.check_batch(edit state, places, now, pause, lapse_after, rows)
     })
+  }
+}
+
+// This comes before the waves, which may be waiting for the memory that it frees.
+fn clear_up(edit sweep: Sweep, pause: Pause) {
+  for _ in 0..sweeps_per_tick {
+    var next = sweep
+    found = next.advance(database.state())
+    sellouts = waves.old_sellouts(database.state(), Clock.now(), pause)
+    if not found.is_empty() or not sellouts.is_empty() {
+      changes.save_even_if_full((state, tx) => {
+        strays.remove(edit state, found)
+        waves.remove_old_sellouts(edit state, tx.now, pause)
+      })
+    }
+
+    sweep = next  // After a failure, the same notices are tried again.
   }
 }
