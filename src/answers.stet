@@ -1,16 +1,18 @@
 // What a shopper's answers do to the state.
 import ./catalog { Item, Name }
 import ./line
+import ./notice_rules { keeps_notices }
 import ./notices
+import ./pass_rules {
+  frees_only_passes, has_ever_passed, has_passed, is_from, keeps_other_notices, shrinks_by_one,
+  takes_back,
+}
 import ./question_rules { keeps_turns, tracks_questions }
 import ./questions
 import ./rejection { Rejection }
 import ./state { item_of, notice_key, Notice, only_affects, Place, State, Ticket }
 import ./watches
-import ./wave_rules {
-  current_wave, frees_only_passes, has_ever_passed, has_passed, is_from, keeps_notices,
-  keeps_other_notices, shrinks_by_one, takes_back,
-}
+import ./wave_rules { current_wave }
 import ./waves { Pause }
 
 // Says that a watch is still wanted.

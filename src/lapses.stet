@@ -1,10 +1,11 @@
 // Ends the watches whose questions have gone unanswered for too long.
 import ./catalog { Name }
+import ./notice_rules { counts_news, keeps_notices, sweeps_strays, tells_nobody }
 import ./question_rules { is_time_up, keeps_turns, tracks_questions }
 import ./questions
 import ./state { Place, SessionId, State }
 import ./watches
-import ./wave_rules { counts_news, forgets_nobody, keeps_notices, sweeps_strays, tells_nobody }
+import ./wave_rules { forgets_nobody }
 import ./waves { Pause }
 
 // How long a question stays open before its watch may lapse.

@@ -1,8 +1,9 @@
 // The terms that the claims about turns, questions and lapses use. They call none of the code that
 // they judge.
 import ./catalog { Item, Name }
+import ./notice_rules { is_same_notice }
 import ./state { NoticeKey, Place, State }
-import ./wave_rules { is_same_notice, is_untouched, tells_only_waiters }
+import ./wave_rules { is_untouched, tells_only_waiters }
 
 // ## Turns
 

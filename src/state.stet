@@ -3,12 +3,11 @@ import server/saved_state
 import server/store
 import ./catalog { Item, Name, Price, Quantity }
 import ./estimate { History, PerSale }
+import ./notice_rules { counts_news, is_newcomer, keeps_notice, sweeps_strays, tells_nobody }
+import ./pass_rules { frees_only_passes, takes_back }
 import ./question_rules { counts_only_turns, keeps_turns, times_visits, tracks_questions }
 import ./sessions { lists_present }
-import ./wave_rules {
-  counts_news, forgets_nobody, frees_only_passes, is_newcomer, is_review, keeps_notice,
-  sweeps_strays, takes_back, tells_nobody,
-}
+import ./wave_rules { forgets_nobody, is_review }
 import ./wish { Wish }
 
 // An item that's in stock. `restock` is new each time that it comes back after selling out.

@@ -1,14 +1,14 @@
 // What the shop's news does to the state.
 import ./catalog { Item, Name, Price, Quantity }
+import ./notice_rules {
+  counts_news, is_newcomer, is_told_buyer, keeps_notice, keeps_notices, sweeps_strays, tells_nobody,
+}
 import ./notices
 import ./rejection { Rejection }
 import ./sessions { lists_present }
 import ./state { NoticeKey, Offer, Place, Sellout, State }
 import ./watches
-import ./wave_rules {
-  counts_news, forgets_nobody, is_newcomer, is_told_buyer, keeps_notice, keeps_notices, keeps_waves,
-  sweeps_strays, tells_nobody,
-}
+import ./wave_rules { forgets_nobody, keeps_waves }
 import ./waves
 
 const max_offers = 1_000_000

@@ -6,9 +6,9 @@
 // memory is too full for a large change. They count for nothing meanwhile.
 import ./catalog { Name }
 import ./changes
+import ./notice_rules { is_stray }
 import ./state { item_of, NoticeKey, Place, State, Watch }
 import ./watches
-import ./wave_rules { is_stray }
 
 // A pass over all of the notices. Another follows it if anything has ended since it began.
 pub type Sweep { endings: Int? = none, last_key: NoticeKey? = none }

@@ -1,6 +1,9 @@
 // Starts and ends watches. A watch is never edited, so it has had its terms for as long as it has
 // had its place in line.
 import ./catalog { Item, Name }
+import ./notice_rules {
+  counts_news, is_same_notice, is_stray, is_watching, keeps_notices, sweeps_strays, tells_nobody,
+}
 import ./notices
 import ./question_rules { tracks_questions }
 import ./questions
@@ -9,10 +12,7 @@ import ./review_list
 import ./sessions { lists_present }
 import ./state { notice_key, NoticeKey, only_affects, Place, State, Ticket, Watch }
 import ./strays
-import ./wave_rules {
-  counts_news, forgets_nobody, is_same_notice, is_stray, is_watching, keeps_notices, sweeps_strays,
-  tells_nobody,
-}
+import ./wave_rules { forgets_nobody }
 import ./wish { Wish }
 
 const max_watches = 1_000_000

@@ -1,21 +1,14 @@
-// What reviewing an item may do, and what it has to, in terms of the states before and after. The
-// claims in waves.stet are made of these. They call none of the code that they judge.
+// The terms that the claims about waves use: what reviewing an item may do, and what it has to.
+// They call none of the code that they judge.
 import ./catalog { Item, Name }
 import ./line
-import ./notices
+import ./notice_rules { has_heard, is_told, notice_of }
+import ./pass_rules { has_ever_passed }
 import ./review_list
 import ./sessions { lists_present }
-import ./state { Notice, NoticeKey, State, Ticket, Wave }
+import ./state { State, Ticket, Wave }
 
 // ## Who is told
-
-pub spec fn notice_of(state: State, shopper: Name, item: Item) -> Notice? {
-  state.notices.row((shopper, item.0, item.1, item.2))
-}
-
-pub spec fn is_told(before: State, after: State, shopper: Name, item: Item) -> Bool {
-  notice_of(after, shopper, item) != notice_of(before, shopper, item)
-}
 
 // Notices are given only for stock that's there, and only to those who are waiting for it.
 pub spec fn tells_only_waiters(before: State, after: State, item: Item) -> Bool {
@@ -44,64 +37,7 @@ pub spec fn is_fair(before: State, after: State, item: Item) -> Bool {
   }
 }
 
-// ## Each shopper counts once
-
-// A shopper who has been told still has that same notice, unless the item has sold out. If they've
-// passed it, it stays passed, and whether they've taken a pass back is the same too.
-pub spec fn keeps_notice(before: State, after: State, shopper: Name, item: Item) -> Bool {
-  if notices.given_id(before, shopper, item) is some(id) and after.offers.row(item) is not none {
-    notices.given_id(after, shopper, item) == id
-      and (has_passed(after, shopper, item) or not has_passed(before, shopper, item))
-      and has_unpassed(after, shopper, item) == has_unpassed(before, shopper, item)
-  }
-}
-
-pub spec fn keeps_notices(before: State, after: State) -> Bool {
-  every shopper: Name, item: Item { keeps_notice(before, after, shopper, item) }
-}
-
-pub spec fn is_watching(state: State, shopper: Name, item: Item) -> Bool {
-  any ticket: Ticket { line.wants(state, shopper, item, ticket) }
-}
-
-// Whether the shopper has been told about the item, and still has a watch for it.
-pub spec fn is_told_buyer(state: State, shopper: Name, item: Item) -> Bool {
-  notice_of(state, shopper, item) is not none and is_watching(state, shopper, item)
-}
-
-// Whether the shopper has neither a notice of the item nor a place in its line, as after buying it.
-pub spec fn is_newcomer(state: State, shopper: Name, item: Item) -> Bool {
-  notice_of(state, shopper, item) is none
-    and every ticket: Ticket { not line.wants(state, shopper, item, ticket) }
-}
-
-// ## Nothing piles up
-
-// Whether this is a notice of an item that has sold out since, and that its shopper has no watch
-// for.
-pub spec fn is_stray(state: State, key: NoticeKey) -> Bool {
-  state.notices.row(key) is not none
-    and not has_heard(state, key.0, (key.1, key.2, key.3))
-    and not is_watching(state, key.0, (key.1, key.2, key.3))
-}
-
-// A change that leaves a new stray asks for a sweep, and a stray stays one until it's removed.
-pub spec fn sweeps_strays(before: State, after: State) -> Bool {
-  asks = after.last_number(:ending) - before.last_number(:ending)
-  asks >= 0 and every key: NoticeKey {
-    if is_stray(before, key) {
-      is_stray(after, key) or after.notices.row(key) is none
-    } else if is_stray(after, key) {
-      asks > 0
-    }
-  }
-}
-
 // ## How many are told, and when
-
-pub spec fn has_heard(state: State, shopper: Name, item: Item) -> Bool {
-  notices.given_id(state, shopper, item) is not none
-}
 
 // The number of connected shoppers who have been given a notice of this restock.
 pub spec fn audience(state: State, item: Item) -> Int {
@@ -178,34 +114,6 @@ pub spec fn is_untouched(before: State, after: State, item: Item) -> Bool {
     and every shopper: Name { not is_told(before, after, shopper, item) }
 }
 
-// ## Other changes
-
-// A notice is still the same one when it passes to another watch.
-pub spec fn is_same_notice(before: State, after: State, key: NoticeKey) -> Bool {
-  (was, notice) = (before.notices.row(key), after.notices.row(key))
-  notice?.id == was?.id and notice?.restock == was?.restock
-}
-
-pub spec fn tells_nobody(before: State, after: State) -> Bool {
-  every key: NoticeKey {
-    after.notices.row(key) is none or is_same_notice(before, after, key)
-  }
-}
-
-// The wave has the same count, estimate and pause as before, unless its item has sold out.
-spec fn keeps_wave(before: State, after: State, item: Item) -> Bool {
-  (was, wave) = (before.waves.row(item), after.waves.row(item))
-  (wave is none and after.offers.row(item) is none)
-    or (wave?.notices == was?.notices
-      and wave?.per_sale == was?.per_sale
-      and wave?.last_notice_at == was?.last_notice_at
-      and wave?.first_id == was?.first_id)
-}
-
-pub spec fn keeps_waves(before: State, after: State) -> Bool {
-  every item: Item { keeps_wave(before, after, item) }
-}
-
 pub spec fn is_review(before: State, after: State, now: Moment, pause: Duration) -> Bool {
   identical(after.offers, before.offers)
     and identical(after.watches, before.watches)
@@ -218,59 +126,20 @@ pub spec fn is_review(before: State, after: State, now: Moment, pause: Duration)
     }
 }
 
-// ## Passes
+// ## Changes that aren't reviews
 
-pub spec fn has_passed(state: State, shopper: Name, item: Item) -> Bool {
-  notice_of(state, shopper, item)?.is_passed == true
+// The wave has the same count, estimate and pause as before, unless its item has sold out.
+pub spec fn keeps_wave(before: State, after: State, item: Item) -> Bool {
+  (was, wave) = (before.waves.row(item), after.waves.row(item))
+  (wave is none and after.offers.row(item) is none)
+    or (wave?.notices == was?.notices
+      and wave?.per_sale == was?.per_sale
+      and wave?.last_notice_at == was?.last_notice_at
+      and wave?.first_id == was?.first_id)
 }
 
-spec fn has_unpassed(state: State, shopper: Name, item: Item) -> Bool {
-  notice_of(state, shopper, item)?.was_unpassed == true
-}
-
-pub spec fn has_ever_passed(state: State, shopper: Name, item: Item) -> Bool {
-  has_passed(state, shopper, item) or has_unpassed(state, shopper, item)
-}
-
-// The shopper's passed notice is theirs again, and shows that it was passed. No other has changed.
-pub spec fn takes_back(before: State, after: State, shopper: Name, item: Item) -> Bool {
-  notice_of(before, shopper, item) is some(notice)
-    and notice.is_passed
-    and notice_of(after, shopper, item) == Notice { ..notice, is_passed: false, was_unpassed: true }
-    and keeps_other_notices(before, after, shopper, item)
-}
-
-pub spec fn keeps_other_notices(before: State, after: State, shopper: Name, item: Item) -> Bool {
-  every key: NoticeKey {
-    key == (shopper, item.0, item.1, item.2) or after.notices.row(key) == before.notices.row(key)
-  }
-}
-
-// Whether this wave gave the shopper their notice. `review` claims that the ids do show that.
-pub spec fn is_from(state: State, shopper: Name, item: Item, wave: Wave?) -> Bool {
-  notices.given_id(state, shopper, item) is some(id)
-    and wave?.first_id is some(first)
-    and id >= first
-}
-
-// The wave counts one notice less, and is otherwise the same.
-pub spec fn shrinks_by_one(before: State, after: State, item: Item) -> Bool {
-  before.waves.row(item) is some(was)
-    and after.waves.row(item) is some(wave)
-    and wave.notices == was.notices - 1
-    and was == Wave { ..wave, notices: was.notices }
-}
-
-// A wave loses a place only to the first pass of a shopper whom it told.
-pub spec fn frees_only_passes(before: State, after: State) -> Bool {
-  every item: Item {
-    keeps_wave(before, after, item)
-      or (shrinks_by_one(before, after, item) and any shopper: Name {
-        is_from(before, shopper, item, before.waves.row(item))
-          and has_passed(after, shopper, item)
-          and not has_ever_passed(before, shopper, item)
-      })
-  }
+pub spec fn keeps_waves(before: State, after: State) -> Bool {
+  every item: Item { keeps_wave(before, after, item) }
 }
 
 // ## Nobody is forgotten
@@ -293,20 +162,6 @@ pub spec fn forgets_nobody(state: State) -> Bool {
 pub proof fn forgets_nobody_at_start(state: State) {
   require every shopper: Name { state.sessions.row(shopper) is none }
   claim forgets_nobody(state) and lists_present(state)
-}
-
-// A connected shopper's count of news rises whenever a notice comes to stand for a watch of theirs,
-// and never falls.
-pub spec fn counts_news(before: State, after: State) -> Bool {
-  every shopper: Name, item: Item, ticket: Ticket {
-    if after.sessions.row(shopper) is not none {
-      is_news = notices.stands_for(after, shopper, item, ticket)
-        and not (notices.stands_for(before, shopper, item, ticket)
-          and is_same_notice(before, after, (shopper, item.0, item.1, item.2)))
-      (after.news.row(shopper) else 0) - (before.news.row(shopper) else 0)
-        >= if is_news { 1 } else { 0 }
-    }
-  }
 }
 
 // ## Lemmas

@@ -3,6 +3,10 @@ import ./catalog { Item, Name }
 import ./changes
 import ./estimate
 import ./line
+import ./notice_rules {
+  counts_news, is_told, is_told_buyer, keeps_notices, notice_of, sweeps_strays,
+}
+import ./pass_rules { has_ever_passed, is_from }
 import ./question_rules {
   counts_only_turns, gains_turn, has_turn, keeps_turns, tracks_questions, would_count,
 }
@@ -11,9 +15,8 @@ import ./sessions { lists_present }
 import ./state { Place, notice_key, Notice, NoticeKey, Offer, Sellout, State, Wave }
 import ./watches
 import ./wave_rules {
-  audience, counts_news, counts_notices, current_wave, forgets_nobody, has_ever_passed, is_due,
-  is_fair, is_from, is_paused, is_review, is_told, is_told_buyer, is_untouched, keeps_notices,
-  notice_of, stops_at_size, sweeps_strays, tells_only_waiters,
+  audience, counts_notices, current_wave, forgets_nobody, is_due, is_fair, is_paused, is_review,
+  is_untouched, stops_at_size, tells_only_waiters,
 }
 
 // How long a wave has to buy before the next is sent.
