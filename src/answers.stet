@@ -50,7 +50,7 @@ pub fn pass(edit state: State, shopper: Name, id: Int, now: Moment, pause: Pause
   claim if succeeds {
     any item: Item {
       notices.given_id(old state, shopper, item) == id
-        and not notices.knows(state, shopper, item)
+        and not notices.has_standing_notice(state, shopper, item)
         and if has_passed(old state, shopper, item) {
           identical(state, old state)
         } else {
@@ -128,8 +128,9 @@ pub fn unpass(edit state: State, shopper: Name, id: Int) {
   // Whatever the id, every notice that stood still does, nobody else's comes to stand, and each
   // line has just the same people waiting in it.
   claim every each: Name, item: Item {
-    notices.knows(state, each, item) == notices.knows(old state, each, item)
-      or (each == shopper and notices.knows(state, each, item))
+    notices.has_standing_notice(state, each, item)
+        == notices.has_standing_notice(old state, each, item)
+      or (each == shopper and notices.has_standing_notice(state, each, item))
   }
 
   claim every item: Item, ticket: Ticket {

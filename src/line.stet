@@ -5,7 +5,7 @@ import ./sessions { lists_present }
 import ./state { Offer, State, Ticket, Watch }
 
 // A shopper who is to be told, and the watch that got them there.
-pub data Turn { shopper: Name, ticket: Ticket }
+pub data Recipient { shopper: Name, ticket: Ticket }
 
 // Whether this is one of the shopper's watches, and accepts the item's size and color.
 pub spec fn wants(state: State, shopper: Name, item: Item, ticket: Ticket) -> Bool {
@@ -23,51 +23,51 @@ pub spec fn waiter(state: State, item: Item, offer: Offer, ticket: Ticket) -> Na
   if notices.given_id(state, watch.shopper, item) is none { watch.shopper } else { none }
 }
 
-pub spec fn are_distinct(turns: [Turn]) -> Bool {
-  every j in 0..turns.size {
-    every i in 0..j { turns[i].shopper != turns[j].shopper }
+pub spec fn are_distinct(chosen: [Recipient]) -> Bool {
+  every j in 0..chosen.size {
+    every i in 0..j { chosen[i].shopper != chosen[j].shopper }
   }
 }
 
 // Returns the first `count` shoppers in line for an item, or all of them if there are fewer.
-pub fn first(state: State, item: Item, offer: Offer, count: Int) -> List<Turn> {
+pub fn first(state: State, item: Item, offer: Offer, count: Int) -> List<Recipient> {
   claim result.size <= max(count, 0)
   claim are_distinct(result)
-  claim every turn in result { waiter(state, item, offer, turn.ticket) == turn.shopper }
+  claim every one in result { waiter(state, item, offer, one.ticket) == one.shopper }
 
   // Whoever is left out asked after all who are chosen, and there was no room for them.
   claim every ticket: Ticket {
     if lists_present(state) and waiter(state, item, offer, ticket) is some(shopper) {
-      (any turn in result { turn.shopper == shopper })
-        or (result.size >= count and every turn in result { turn.ticket < ticket })
+      (any one in result { one.shopper == shopper })
+        or (result.size >= count and every one in result { one.ticket < ticket })
     }
   }
 
-  var turns = List<Turn>(), shoppers = Set<Name>()
+  var chosen = List<Recipient>(), shoppers = Set<Name>()
   for row in state.present.all().under(item.0) {
-    invariant turns.size <= max(count, 0)
-    invariant every turn in turns { waiter(state, item, offer, turn.ticket) == turn.shopper }
-    invariant are_distinct(turns) and every turn in turns { shoppers.has(turn.shopper) }
+    invariant chosen.size <= max(count, 0)
+    invariant every one in chosen { waiter(state, item, offer, one.ticket) == one.shopper }
+    invariant are_distinct(chosen) and every one in chosen { shoppers.has(one.shopper) }
     invariant every name in shoppers {
-      any turn in turns { turn.shopper == name }
+      any one in chosen { one.shopper == name }
     }
 
     invariant every ticket: Ticket {
       if _rest.rows_left().has((item.0, ticket)) {
-        every turn in turns { turn.ticket < ticket }
+        every one in chosen { one.ticket < ticket }
       } else if lists_present(state) and waiter(state, item, offer, ticket) is some(shopper) {
         shoppers.has(shopper)
       }
     }
 
-    if turns.size >= count { break }
+    if chosen.size >= count { break }
     watch = state.watches.get(row.key()) else panic("a watch that ends leaves `present`")
     if is_waiting(state, watch, item, offer) and shoppers.add(watch.shopper) {
-      turns.push(Turn { shopper: watch.shopper, ticket: row.key().1 })
+      chosen.push(Recipient { shopper: watch.shopper, ticket: row.key().1 })
     }
   }
 
-  turns
+  chosen
 }
 
 pub fn is_waiting(state: State, watch: Watch, item: Item, offer: Offer) -> Bool {

@@ -54,7 +54,7 @@ fn Feed.send_lapses(edit self, edit connection: listener.Connection, session: Se
 }
 
 spec fn is_owed(state: State, shopper: Name, sent: Sent, item: Item) -> Bool {
-  notices.knows(state, shopper, item)
+  notices.has_standing_notice(state, shopper, item)
     and notices.given_id(state, shopper, item) is some(id)
     and not sent.covers(id)
 }
@@ -170,7 +170,7 @@ pub fn notice_to_send(
   }
 
   // A notice that stands for one of those watches is never held back, and keeps its id.
-  claim if result is not none { notices.knows(state, shopper, item) }
+  claim if result is not none { notices.has_standing_notice(state, shopper, item) }
   claim every (place, watch) in own {
     if place.0 == item.0
         and state.watches.row(place) == watch

@@ -12,15 +12,17 @@ pub spec fn notice_of(state: State, shopper: Name, item: Item) -> Notice? {
   state.notices.row((shopper, item.0, item.1, item.2))
 }
 
-pub spec fn has_heard(state: State, shopper: Name, item: Item) -> Bool {
+// Whether the shopper has a notice of the item's current restock, whether or not it stands.
+pub spec fn has_current_notice(state: State, shopper: Name, item: Item) -> Bool {
   notices.given_id(state, shopper, item) is not none
 }
 
-pub spec fn is_told(before: State, after: State, shopper: Name, item: Item) -> Bool {
+// Whether the change touches the shopper's notice of the item, which for a review means a new one.
+pub spec fn gets_notice(before: State, after: State, shopper: Name, item: Item) -> Bool {
   notice_of(after, shopper, item) != notice_of(before, shopper, item)
 }
 
-// A notice is still the same one when it passes to another watch.
+// A notice is still the same one when it has been passed, or its pass has been taken back.
 pub spec fn is_same_notice(before: State, after: State, key: NoticeKey) -> Bool {
   (was, notice) = (before.notices.row(key), after.notices.row(key))
   notice?.id == was?.id and notice?.restock == was?.restock
@@ -53,7 +55,7 @@ pub spec fn is_watching(state: State, shopper: Name, item: Item) -> Bool {
 }
 
 // Whether the shopper has been told about the item, and still has a watch for it.
-pub spec fn is_told_buyer(state: State, shopper: Name, item: Item) -> Bool {
+pub spec fn is_counted_buyer(state: State, shopper: Name, item: Item) -> Bool {
   notice_of(state, shopper, item) is not none and is_watching(state, shopper, item)
 }
 
@@ -69,7 +71,7 @@ pub spec fn is_newcomer(state: State, shopper: Name, item: Item) -> Bool {
 // for.
 pub spec fn is_stray(state: State, key: NoticeKey) -> Bool {
   state.notices.row(key) is not none
-    and not has_heard(state, key.0, (key.1, key.2, key.3))
+    and not has_current_notice(state, key.0, (key.1, key.2, key.3))
     and not is_watching(state, key.0, (key.1, key.2, key.3))
 }
 

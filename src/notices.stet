@@ -23,7 +23,7 @@ pub spec fn stands_for(state: State, shopper: Name, item: Item, ticket: Ticket) 
 }
 
 // Whether the shopper has a notice of the item that stands.
-pub spec fn knows(state: State, shopper: Name, item: Item) -> Bool {
+pub spec fn has_standing_notice(state: State, shopper: Name, item: Item) -> Bool {
   any ticket: Ticket { stands_for(state, shopper, item, ticket) }
 }
 
@@ -124,7 +124,7 @@ pub fn priced_back_in(state: State, item: Item, price: Price, old_price: Price) 
 }
 
 // Wakes the shopper's connections if a notice that they already have stands for their new watch.
-pub fn take_up(edit state: State, place: Place, watch: Watch) {
+pub fn wake_for_new_watch(edit state: State, place: Place, watch: Watch) {
   proved require state.watches.row(place) == watch
 
   claim every shopper: Name { state.news_count(shopper) >= (old state).news_count(shopper) }

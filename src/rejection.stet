@@ -4,5 +4,5 @@ pub type Rejection =
   | denied   // The sign-in is wrong.
   | bad      // A name or a number is malformed or out of range.
   | missing  // The shopper has no such watch or notice.
-  | full     // A quota has been reached.
+  | full     // A quota has been reached, or memory is short.
   | down     // The broker can't do it now.

@@ -262,7 +262,8 @@ pub State is saved_state.Stored {
           or (takes_back(before, after, shopper, item) and only_affects(before, after, shopper))
       }
 
-      // No notice outlasts both its shopper's watches and its restock.
+      // A notice that outlasts both its shopper's watches and its restock is a stray. A change that
+      // leaves one asks for a sweep, and nothing makes it count again.
       proved require if before.has_fresh_numbers() { sweeps_strays(before, after) }
 
       // A sold-out wave takes no sales once its item is back.

@@ -1,7 +1,8 @@
 // What the shop's news does to the state.
 import ./catalog { Item, Name, Price, Quantity }
 import ./notice_rules {
-  counts_news, is_newcomer, is_told_buyer, keeps_notice, keeps_notices, sweeps_strays, tells_nobody,
+  counts_news, is_counted_buyer, is_newcomer, keeps_notice, keeps_notices, sweeps_strays,
+  tells_nobody,
 }
 import ./notices
 import ./rejection { Rejection }
@@ -113,7 +114,7 @@ pub fn record_sale(
   // watch for it.
   claim if (old state).waves.row(item) is some(was) and left > 0 {
     state.waves.row(item)?.sales
-      == was.sales + if is_told_buyer(old state, shopper, item) { 1 } else { 0 }
+      == was.sales + if is_counted_buyer(old state, shopper, item) { 1 } else { 0 }
   }
 
   // A sale wakes no connection.

@@ -112,7 +112,7 @@ pub fn start(
   watch = Watch { shopper, wish }
   state.watches.insert((product, ticket), watch)
   if state.sessions.has(shopper) { state.present.put((product, ticket), ()) }
-  notices.take_up(edit state, (product, ticket), watch)
+  notices.wake_for_new_watch(edit state, (product, ticket), watch)
   review_list.announce(edit state, product, watch)
   ticket
 }

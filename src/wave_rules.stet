@@ -2,7 +2,7 @@
 // They call none of the code that they judge.
 import ./catalog { Item, Name }
 import ./line
-import ./notice_rules { has_heard, is_told, notice_of }
+import ./notice_rules { gets_notice, has_current_notice, notice_of }
 import ./pass_rules { has_ever_passed }
 import ./review_list
 import ./sessions { lists_present }
@@ -13,7 +13,7 @@ import ./state { State, Ticket, Wave }
 // Notices are given only for stock that's there, and only to those who are waiting for it.
 pub spec fn tells_only_waiters(before: State, after: State, item: Item) -> Bool {
   every shopper: Name {
-    if is_told(before, after, shopper, item) {
+    if gets_notice(before, after, shopper, item) {
       notice_of(after, shopper, item) is some(notice)
         and before.offers.row(item) is some(offer)
         and notice.restock == offer.restock
@@ -27,12 +27,12 @@ pub spec fn tells_only_waiters(before: State, after: State, item: Item) -> Bool 
 // If anyone is given a notice, so is everyone waiting who asked before them.
 pub spec fn is_fair(before: State, after: State, item: Item) -> Bool {
   every later: Name, ticket: Ticket {
-    if is_told(before, after, later, item)
+    if gets_notice(before, after, later, item)
         and notice_of(after, later, item)?.ticket is some(turn)
         and ticket < turn
         and before.offers.row(item) is some(offer)
         and line.waiter(before, item, offer, ticket) is some(earlier) {
-      is_told(before, after, earlier, item)
+      gets_notice(before, after, earlier, item)
     }
   }
 }
@@ -41,7 +41,7 @@ pub spec fn is_fair(before: State, after: State, item: Item) -> Bool {
 
 // The number of connected shoppers who have been given a notice of this restock.
 pub spec fn audience(state: State, item: Item) -> Int {
-  state.sessions.entries().count(entry => has_heard(state, entry.0, item))
+  state.sessions.entries().count(entry => has_current_notice(state, entry.0, item))
 }
 
 // The item's wave, unless a whole pause lies between its last notice and now.
@@ -111,7 +111,7 @@ pub spec fn stops_at_size(
 pub spec fn is_untouched(before: State, after: State, item: Item) -> Bool {
   after.waves.row(item) == before.waves.row(item)
     and after.to_review.row(item) == before.to_review.row(item)
-    and every shopper: Name { not is_told(before, after, shopper, item) }
+    and every shopper: Name { not gets_notice(before, after, shopper, item) }
 }
 
 pub spec fn is_review(before: State, after: State, now: Moment, pause: Duration) -> Bool {
@@ -169,7 +169,7 @@ pub proof fn forgets_nobody_at_start(state: State) {
 pub proof fn audience_stays(before: State, after: State, item: Item) {
   require identical(after.sessions, before.sessions)
   require every shopper: Name {
-    has_heard(after, shopper, item) == has_heard(before, shopper, item)
+    has_current_notice(after, shopper, item) == has_current_notice(before, shopper, item)
   }
 
   claim audience(after, item) == audience(before, item)
@@ -177,9 +177,10 @@ pub proof fn audience_stays(before: State, after: State, item: Item) {
 
 pub proof fn audience_grows(before: State, after: State, item: Item, shopper: Name) {
   require identical(after.sessions, before.sessions) and before.sessions.row(shopper) is not none
-  require has_heard(after, shopper, item) and not has_heard(before, shopper, item)
+  require has_current_notice(after, shopper, item) and not has_current_notice(before, shopper, item)
   require every other: Name {
-    other == shopper or has_heard(after, other, item) == has_heard(before, other, item)
+    other == shopper
+      or has_current_notice(after, other, item) == has_current_notice(before, other, item)
   }
 
   claim audience(after, item) == audience(before, item) + 1
@@ -189,8 +190,8 @@ pub proof fn audience_grows(before: State, after: State, item: Item, shopper: Na
     count_differs_at(
       entries,
       at,
-      entry => has_heard(after, entry.0, item),
-      entry => has_heard(before, entry.0, item),
+      entry => has_current_notice(after, entry.0, item),
+      entry => has_current_notice(before, entry.0, item),
     )
   }
 }

@@ -4,7 +4,7 @@ import ./changes
 import ./estimate
 import ./line
 import ./notice_rules {
-  counts_news, is_told, is_told_buyer, keeps_notices, notice_of, sweeps_strays,
+  counts_news, gets_notice, is_counted_buyer, keeps_notices, notice_of, sweeps_strays,
 }
 import ./pass_rules { has_ever_passed, is_from }
 import ./question_rules {
@@ -81,7 +81,7 @@ pub fn review_batch(
 
   // Nobody is told while a full wave's pause lasts.
   claim every item: Item, shopper: Name {
-    if is_paused(old state, item, now, pause) { not is_told(old state, state, shopper, item) }
+    if is_paused(old state, item, now, pause) { not gets_notice(old state, state, shopper, item) }
   }
 
   // Whatever was saved, and whatever the time is, a few items never summon a crowd at once.
@@ -139,7 +139,7 @@ fn review(edit state: State, item: Item, now: Moment, pause: Pause) {
   // If anyone is due a notice, it tells shoppers until the wave is full or nobody is waiting. Or
   // else it tells 10,000, and asks for another review.
   claim if lists_present(state) and is_due(old state, item, now, pause) {
-    any shopper: Name { is_told(old state, state, shopper, item) }
+    any shopper: Name { gets_notice(old state, state, shopper, item) }
   }
 
   claim if lists_present(state) and is_due(state, item, now, pause) {
@@ -160,7 +160,7 @@ fn review(edit state: State, item: Item, now: Moment, pause: Pause) {
   claim if (old state).has_fresh_numbers() {
     every shopper: Name {
       is_from(state, shopper, item, state.waves.row(item))
-        == (is_told(old state, state, shopper, item)
+        == (gets_notice(old state, state, shopper, item)
           or is_from(old state, shopper, item, current_wave(old state, item, now, pause)))
     }
   }
@@ -198,85 +198,83 @@ fn review(edit state: State, item: Item, now: Moment, pause: Pause) {
   wave = state.waves.get(item)
     else Wave { per_sale: state.history(item.0).per_sale(), last_notice_at: now }
   room = estimate.wave_size(offer.quantity, wave.per_sale) - wave.notices
-  turns = line.first(state, item, offer, min(room, changes.max_rows))
-  if turns.is_empty() { return }
-  if turns.size == changes.max_rows { state.ask_for_review(item) }
+  chosen = line.first(state, item, offer, min(room, changes.max_rows))
+  if chosen.is_empty() { return }
+  if chosen.size == changes.max_rows { state.ask_for_review(item) }
 
   first_id = wave.first_id else state.peek_number(:notice)
-  notices = wave.notices + turns.size
-  give_notices(edit state, item, offer, turns, now, pause)
+  notices = wave.notices + chosen.size
+  give_notices(edit state, item, offer, chosen, now, pause)
   state.waves.put(item, Wave { ..wave, notices, last_notice_at: now, first_id })
-  prove is_told(old state, state, turns[0].shopper, item)
+  prove gets_notice(old state, state, chosen[0].shopper, item)
 }
 
 fn give_notices(
   edit state: State,
   item: Item,
   offer: Offer,
-  turns: [line.Turn],
+  chosen: [line.Recipient],
   now: Moment,
   pause: Pause,
 ) {
-  proved require state.offers.row(item) == offer and line.are_distinct(turns)
-  proved require every turn in turns {
-    line.waiter(state, item, offer, turn.ticket) == turn.shopper
-  }
+  proved require state.offers.row(item) == offer and line.are_distinct(chosen)
+  proved require every one in chosen { line.waiter(state, item, offer, one.ticket) == one.shopper }
 
-  claim are_given(old state, state, item, offer, turns)
-  claim are_counted(old state, state, item.0, turns, now, pause)
-  claim state.last_number(:notice) == (old state).last_number(:notice) + turns.size
+  claim are_given(old state, state, item, offer, chosen)
+  claim are_counted(old state, state, item.0, chosen, now, pause)
+  claim state.last_number(:notice) == (old state).last_number(:notice) + chosen.size
   claim state.last_number(:ending) == (old state).last_number(:ending)
   claim if tracks_questions(old state) { tracks_questions(state) }
   claim counts_news(old state, state)
   claim if (old state).has_fresh_numbers() { state.has_fresh_numbers() }
-  claim audience(state, item) == audience(old state, item) + turns.size
+  claim audience(state, item) == audience(old state, item) + chosen.size
 
-  for at, turn in turns {
-    invariant are_given(old state, state, item, offer, turns[..at])
+  for at, one in chosen {
+    invariant are_given(old state, state, item, offer, chosen[..at])
     invariant state.last_number(:notice) == (old state).last_number(:notice) + at
     invariant audience(state, item) == audience(old state, item) + at
 
     spec earlier = state
-    notice = Notice { id: state.next_number(:notice), restock: offer.restock, ticket: turn.ticket }
-    state.notices.put(notice_key(turn.shopper, item), notice)
-    questions.count_turn(edit state, (item.0, turn.ticket), now, pause)
-    state.add_news(turn.shopper)
-    proof wave_rules.audience_grows(earlier, state, item, turn.shopper)
+    notice = Notice { id: state.next_number(:notice), restock: offer.restock, ticket: one.ticket }
+    state.notices.put(notice_key(one.shopper, item), notice)
+    questions.count_turn(edit state, (item.0, one.ticket), now, pause)
+    state.add_news(one.shopper)
+    proof wave_rules.audience_grows(earlier, state, item, one.shopper)
   }
 }
 
-// Whether each of these turns has its notice, and no other notice has changed.
+// Whether each of these recipients has their notice, and no other notice has changed.
 spec fn are_given(
   before: State,
   after: State,
   item: Item,
   offer: Offer,
-  turns: [line.Turn],
+  chosen: [line.Recipient],
 ) -> Bool {
-  (every turn in turns {
-    notice_of(after, turn.shopper, item) is some(notice)
+  (every one in chosen {
+    notice_of(after, one.shopper, item) is some(notice)
       and notice.restock == offer.restock
-      and notice.ticket == turn.ticket
-      and not has_ever_passed(after, turn.shopper, item)
+      and notice.ticket == one.ticket
+      and not has_ever_passed(after, one.shopper, item)
       and notice.id > before.last_number(:notice)
   })
     and every key: NoticeKey {
       after.notices.row(key) == before.notices.row(key)
-        or ((key.1, key.2, key.3) == item and any turn in turns { turn.shopper == key.0 })
+        or ((key.1, key.2, key.3) == item and any one in chosen { one.shopper == key.0 })
     }
 }
 
-// Whether each of these turns has been counted if it should be, and no other.
+// Whether each of these recipients' turns has been counted if it should be, and no other.
 spec fn are_counted(
   before: State,
   after: State,
   product: Name,
-  turns: [line.Turn],
+  chosen: [line.Recipient],
   now: Moment,
   pause: Pause,
 ) -> Bool {
   every place: Place {
-    is_turn = place.0 == product and any turn in turns { turn.ticket == place.1 }
+    is_turn = place.0 == product and any one in chosen { one.ticket == place.1 }
     if is_turn and would_count(before, place, now, pause) {
       gains_turn(before, after, place, now)
     } else {
@@ -304,7 +302,8 @@ pub fn free_place(edit state: State, item: Item, id: Int, now: Moment, pause: Pa
 // before it says who bought it.
 pub fn credit_sale(edit state: State, shopper: Name, item: Item, now: Moment, pause: Pause) {
   // A sale that has no running wave joins the one that sold out less than a pause ago, if any.
-  claim if not is_told_buyer(old state, shopper, item) or (old state).waves.row(item) is not none {
+  claim if not is_counted_buyer(old state, shopper, item)
+      or (old state).waves.row(item) is not none {
     identical(state.histories, old state.histories)
       and identical(state.sellouts, old state.sellouts)
   } else if (old state).sellouts.row(item) is some(Sellout { wave, at })
