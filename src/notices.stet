@@ -3,7 +3,7 @@
 import ./catalog { Item, Name, Price }
 import ./line { wants }
 import ./sessions { lists_present }
-import ./state { Offer, item_of, notice_key, Notice, NoticeKey, Place, State, Ticket, Watch }
+import ./state { item_of, notice_key, Notice, NoticeKey, Offer, Place, State, Ticket, Watch }
 
 // The id of the notice that the shopper has been given since the item came into stock.
 pub spec fn given_id(state: State, shopper: Name, item: Item) -> Int? {
@@ -46,16 +46,6 @@ pub fn standing_notice(state: State, shopper: Name, item: Item, own: [(Place, Wa
   }
 
   claim result is none or result == state.notices.row((shopper, item.0, item.1, item.2))
-
-  // Whatever was saved, no notice stands for a shopper who no longer has a watch on the product, or
-  // none that goes as high as its price.
-  claim if result is not none {
-    state.offers.row(item) is some(offer) and any ticket: Ticket {
-      state.watches.row((item.0, ticket)) is some(watch)
-        and watch.shopper == shopper
-        and watch.wish.max_price >= offer.price
-    }
-  }
 
   notice = try state.notices.get(notice_key(shopper, item))
   offer = try state.offers.get(item)
