@@ -167,9 +167,9 @@ fn ask(edit inboxes: Inboxes, device: Device, request: Str) -> Text {
 }
 
 fn connect(edit inboxes: Inboxes, device: Device) {
-  inboxes[connection(device)] = Inbox {}
-  expect ask(edit inboxes, device, "SHOPPER {device.shopper} {scene.signature(device.shopper)}")
-    == "OK"
+  name = connection(device)
+  inboxes[name] = Inbox {}
+  expect sort_out(edit inboxes[name], scene.connect(name, device.shopper)) == "OK"
 }
 
 fn item_words(at: Int) -> Text { "{items[at].0} {items[at].1} {items[at].2}" }

@@ -3,8 +3,8 @@ import runtime
 import tasks
 import server/scenarios { close, send_sigterm, set_disk_fault, wait, write_bytes }
 import ./scene {
-  join, pause, publish, receive, reconnect_shop, restart, send, sign_in, status, told, warm_up,
-  with_broker,
+  connect, join, pause, publish, receive, reconnect, reconnect_shop, restart, send, sign_in, status,
+  told, warm_up, with_broker,
 }
 
 with scenarios
@@ -85,8 +85,7 @@ test "whatever fails, a sale changes the stock and the watch together" {
     reply = simulate(() => send("shop", "SOLD ann coat M red 1"))
 
     restart()
-    close("ann")
-    expect sign_in("ann") == "OK"
+    expect reconnect("ann") == "OK"
     was_saved = status("coat M red", "stock") == "1"
     expect was_saved or reply != "OK"
     expect send("ann", "LIST") == if was_saved { "OK 0" } else { "OK 1\nWATCH 1 coat * * 5000" }
@@ -97,10 +96,7 @@ test "a wave that can't be saved goes out once the disk has room, to those who a
   with_broker(() => {
     for shopper in shoppers { join(shopper, "coat * * 5000") }
     restart()
-    for shopper in shoppers {
-      close(shopper)
-      expect sign_in(shopper) == "OK"
-    }
+    for shopper in shoppers { expect reconnect(shopper) == "OK" }
 
     publish("STOCK coat M red 1 4500")
     set_disk_fault(:full)
@@ -122,8 +118,7 @@ test "connections that end while the disk is bad don't lock their shopper out" {
   fault = each(scenarios.DiskFault.full, :error, :slow(20s))
   with_broker(() => {
     devices = List.filled_by(32, i => "device-{i}")
-    hello = "SHOPPER ann {scene.signature("ann")}"
-    for device in devices { expect send(device, hello) == "OK" }
+    for device in devices { expect connect(device, "ann") == "OK" }
     expect sign_in("ann") == "ERR full"
     close("ann")
 
@@ -133,7 +128,7 @@ test "connections that end while the disk is bad don't lock their shopper out" {
     wait(1m)
     set_disk_fault(:ok)
     wait(1m)
-    for device in devices { expect send(device, hello) == "OK" }
+    for device in devices { expect connect(device, "ann") == "OK" }
   })
 }
 
@@ -184,7 +179,7 @@ test "whatever fails, a pass that's repeated frees one place" {
     reply = simulate(() => send("a", "PASS 1"))
 
     restart()
-    was_saved = scene.reconnect("a") == "OK"
+    was_saved = reconnect("a") == "OK"
     expect was_saved or reply != "OK"
     expect status("coat M red", "wave") == if was_saved { "1" } else { "2" }
     expect send("a", "PASS 1") == "OK"
@@ -201,7 +196,7 @@ test "whatever fails, a pass that's taken back stays so, and the next frees no p
     reply = simulate(() => send("a", "UNPASS 1"))
 
     restart()
-    greeting = scene.reconnect("a")
+    greeting = reconnect("a")
     expect greeting == "OK\nNOTICE 1 coat M red 4500" or (greeting == "OK" and reply != "OK")
     expect send("a", "PASS 1") == "OK"
     expect status("coat M red", "wave") == "1"
@@ -214,7 +209,7 @@ test "when memory is full, a shopper can still take back a pass" {
     publish("STOCK coat M red 1 4500")
     expect told(["ann"]) == "ann"
     expect send("ann", "PASS 1") == "OK"
-    expect scene.connect("tablet", "ann") == "OK"
+    expect connect("tablet", "ann") == "OK"
     runtime.simulate_memory_shortage(true)
     expect send("ann", "UNPASS 1") == "OK"
     expect receive("tablet") == "NOTICE 1 coat M red 4500"
@@ -231,7 +226,7 @@ test "when memory is full, a shopper can still answer" {
     expect send("ann", request) == "OK"
 
     runtime.simulate_memory_shortage(false)
-    expect scene.reconnect("ann") == greeting
+    expect reconnect("ann") == greeting
   })
 }
 
@@ -250,7 +245,7 @@ test "a shopper who leaves while the disk is bad is away, and has a whole pause 
     if not is_back_at_once { wait(1m) }
 
     var greeting = sign_in("ann")
-    while not greeting.starts_with("OK") { greeting = scene.reconnect("ann") }
+    while not greeting.starts_with("OK") { greeting = reconnect("ann") }
     expect greeting == "OK\nCONFIRM 1 coat"
     wait(5s)
     expect receive("ann") == ""

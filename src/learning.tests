@@ -1,6 +1,6 @@
 // Tests of what the estimate learns from the shop's reports, against the real main.
 import server/scenarios { wait }
-import ./scene { join_crowd, pause, publish, restart, status, warm_up, with_broker }
+import ./scene { coat, join_crowd, line_up, pause, publish, restart, status, with_broker }
 
 with scenarios
 
@@ -17,11 +17,9 @@ test "a delivery of fifty variants doesn't inflate the estimate" {
   })
 }
 
-const coat = "coat M red"
-
 // Three coats come in, and the first 15 shoppers are told.
 fn send_wave(watchers: Size) {
-  _ = join_crowd(watchers, _ => "{coat} 5000")
+  _ = line_up(watchers)
   publish("STOCK {coat} 3 4500")
   wait(1s)
   expect status(coat, "wave") == "15"
@@ -36,12 +34,12 @@ test "the estimate is the same whether the sales or the sellout are reported fir
     if order is not :sales_first { publish("STOCK {coat} 0 4500") }
     if order is :sellout_and_restart_first { restart() }
     for at in 0..3 {
-      publish("SOLD s{at} {coat} {if order is :sales_first { 2 - at } else { 0 }}")
+      publish("SOLD s{at + 1} {coat} {if order is :sales_first { 2 - at } else { 0 }}")
     }
 
     expect status(coat, "per_sale") == "3.5"
 
-    publish("SOLD s2 {coat} 0")
+    publish("SOLD s3 {coat} 0")
     expect status(coat, "per_sale") == "3.5"
     expect status(coat, "wave") == "0"
   })
@@ -57,7 +55,7 @@ test "a sold-out wave takes sales for one pause from the sellout, even if that's
     }
 
     wait(pause / 2 + if is_in_time { -2s } else { 0s })
-    publish("SOLD s0 {coat} 0")
+    publish("SOLD s1 {coat} 0")
     expect status(coat, "per_sale") == if is_in_time { "4.2" } else { "3.3" }
 
     wait(3s)
@@ -71,7 +69,7 @@ test "a sold-out wave takes no sales once its item has been back" {
     send_wave(15)
     for quantity in [0, 1] { publish("STOCK {coat} {quantity} 9000") }
     if is_gone_again { publish("STOCK {coat} 0 9000") }
-    publish("SOLD s0 {coat} 0")
+    publish("SOLD s1 {coat} 0")
     expect status(coat, "per_sale") == "3.3"
   })
 }

@@ -1,6 +1,8 @@
 // Tests of the protocol, against the real main.
 import server/scenarios { checkpoint, close, send_sigterm, wait, write_bytes }
-import ./scene { join, publish, restart, send, shop_token, sign_in, signature, status, with_broker }
+import ./scene {
+  join, publish, reconnect, restart, send, shop_token, sign_in, signature, status, with_broker,
+}
 
 with scenarios
 
@@ -83,8 +85,7 @@ test "a watch that's sent again keeps its ticket, even after a power failure" {
     expect send("ann", "WATCH coat M,L * 6000") == "OK 2"
 
     restart()
-    close("ann")
-    expect sign_in("ann") == "OK"
+    expect reconnect("ann") == "OK"
     expect send("ann", "WATCH coat L,M,L * 5000") == "OK 1"
     expect send("ann", "LIST") == "OK 2\nWATCH 1 coat L,M * 5000\nWATCH 2 coat L,M * 6000"
   })

@@ -2,7 +2,8 @@
 import tasks
 import server/scenarios { close, wait }
 import ./scene {
-  join, pause, publish, receive, restart, send, sign_in, signature, told, warm_up, with_broker,
+  connect, heard, join, pause, publish, receive, reconnect, restart, send, sign_in, told, warm_up,
+  with_broker,
 }
 
 with scenarios
@@ -10,7 +11,7 @@ with scenarios
 test "a notice is pushed once, to each of the shopper's devices" {
   with_broker(() => {
     join("ann", "coat M * 5000")
-    expect send("tablet", "SHOPPER ann {signature("ann")}") == "OK"
+    expect connect("tablet", "ann") == "OK"
     publish("STOCK coat L red 2 4500")
     publish("STOCK coat M red 2 4500")
     for device in ["ann", "tablet"] { expect receive(device) == "NOTICE 1 coat M red 4500" }
@@ -27,8 +28,7 @@ test "a notice is sent again on a new connection, but only while it's true" {
     expect receive("ann") == "NOTICE 1 coat M red 4500"
 
     restart()
-    close("ann")
-    expect sign_in("ann") == "OK\nNOTICE 1 coat M red 4500"
+    expect reconnect("ann") == "OK\nNOTICE 1 coat M red 4500"
 
     close("ann")
     publish("STOCK coat M red 2 5001")
@@ -59,10 +59,7 @@ test "after a restart, the first wave goes by place in line and not by who recon
 
     restart()
     publish("STOCK coat M red 1 4500")
-    for shopper in shoppers.reversed() {
-      close(shopper)
-      expect sign_in(shopper) == "OK"
-    }
+    for shopper in shoppers.reversed() { expect reconnect(shopper) == "OK" }
 
     wait(warm_up)
     expect told(shoppers) == "a b c d e"
@@ -76,7 +73,7 @@ test "connections that send nothing, or half a line, don't delay the first wave"
     _ = tasks.all(
       () => wait(warm_up),
       () => {
-        expect scene.reconnect("ann") == "OK"
+        expect reconnect("ann") == "OK"
         publish("STOCK coat M red 3 4500")
         for n in 0..50 { _ = scenarios.write_bytes("silent-{n}", "", 0s) }
         _ = scenarios.write_bytes("halfway", "SHOPPER bo", 0s)
@@ -134,8 +131,7 @@ test "a restart neither skips the pause nor loses the next wave" {
     expect told(shoppers) == "a b c d e"
 
     restart()
-    close("f")
-    expect sign_in("f") == "OK"
+    expect reconnect("f") == "OK"
     wait(pause - 10s)
     expect receive("f") == ""
     wait(10s)

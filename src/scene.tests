@@ -45,6 +45,12 @@ pub fn receive(connection: Str) -> Text {
   write_bytes(connection, "", 300ms).bytes().utf8_lossy().trim_end()
 }
 
+// Returns the reply, and the news that follows it.
+pub fn send_and_listen(connection: Str, request: Str) -> Text {
+  reply = send(connection, request)
+  "{reply}\n{receive(connection)}".trim_end()
+}
+
 fn connect_shop() { expect send("shop", "SHOP {shop_token}") == "OK" }
 
 pub fn reconnect_shop() {
@@ -86,19 +92,15 @@ pub fn join(shopper: Str, terms: Str) {
   expect send(shopper, "WATCH {terms}").starts_with("OK ")
 }
 
-// Lines up that many shoppers, each with the terms for their position, and returns their names.
+// Lines up s1, s2 and so on, each with the terms for their position, and returns their names.
 pub fn join_crowd(count: Size, terms: fn(Int) -> Text) -> List<Text> {
-  crowd = List.filled_by(count, at => "s{at}")
+  crowd = List.filled_by(count, at => "s{at + 1}")
   for at, shopper in crowd { join(shopper, terms(at)) }
   crowd
 }
 
 // Has s1, s2 and so on watch the coat, so that each has their own number as a ticket.
-pub fn line_up(count: Size) -> List<Text> {
-  crowd = List.filled_by(count, at => "s{at + 1}")
-  for shopper in crowd { join(shopper, "{coat} 5000") }
-  crowd
-}
+pub fn line_up(count: Size) -> List<Text> { join_crowd(count, _ => "{coat} 5000") }
 
 // Returns those of the shoppers who have a new notice.
 pub fn told(shoppers: [Str]) -> Text {

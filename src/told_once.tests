@@ -1,18 +1,17 @@
 // Tests that a shopper counts once in a restock, whatever they do, against the real main.
 import server/scenarios { close, wait }
 import ./scene {
-  connect, join, join_crowd, pause, publish, receive, restart, send, sign_in, status, warm_up,
-  with_broker,
+  coat, connect, join, line_up, pause, publish, receive, reconnect, restart, send, send_and_listen,
+  sign_in, status, warm_up, with_broker,
 }
 
 with scenarios
 
-const coat = "coat M red"
 const first_notice = "NOTICE 1 coat M red 4500"
 
 // Adds a watch, and returns the notices that follow.
 fn watch(connection: Str, terms: Str = "coat M red 5000") -> Text {
-  lines = "{send(connection, "WATCH {terms}")}\n{receive(connection)}".lines().map(it => Text(it))
+  lines = send_and_listen(connection, "WATCH {terms}").lines().map(it => Text(it))
   expect lines[0].starts_with("OK ")
   lines[1..].join("\n")
 }
@@ -64,8 +63,7 @@ test "a hundred rounds of watching add one notice to the estimate, even across a
     for ticket in 1..=100 {
       if ticket == 51 {
         restart()
-        close("eve")
-        expect sign_in("eve") == "OK"
+        expect reconnect("eve") == "OK"
         wait(warm_up)
       }
 
@@ -77,7 +75,7 @@ test "a hundred rounds of watching add one notice to the estimate, even across a
     wait(pause)
     expect status("coat S blue", "per_sale") == "5.5"
 
-    crowd = join_crowd(200, _ => "{coat} 5000")
+    crowd = line_up(200)
     publish("STOCK {coat} 3 4500")
     for at, shopper in crowd { expect receive(shopper).starts_with("NOTICE ") == (at < 17) }
   })
@@ -155,8 +153,7 @@ test "nothing is left of a notice once its watch has ended and its item has sold
     // Nothing is swept during the warm-up, so the second restart comes before the sweep.
     if has_restart {
       restart()
-      close("eve")
-      expect sign_in("eve") == "OK"
+      expect reconnect("eve") == "OK"
     }
 
     if is_sellout_first { unwatch("eve", 1) } else { publish("STOCK {coat} 0 4500") }

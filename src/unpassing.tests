@@ -3,7 +3,7 @@ import tasks
 import server/scenarios { wait }
 import ./scene {
   coat, connect, heard, join, lapse_after, line_up, pause, publish, receive, reconnect, restart,
-  send, skip, status, told, with_broker,
+  send, send_and_listen, sign_in, skip, status, told, with_broker,
 }
 
 with scenarios
@@ -11,12 +11,6 @@ with scenarios
 // Sends requests that each get OK, and nothing more.
 fn answer(connection: Str, requests: [Str]) {
   for request in requests { expect send(connection, request) == "OK" }
-}
-
-// Returns the reply, and the news that follows it.
-fn send_and_listen(connection: Str, request: Str) -> Text {
-  reply = send(connection, request)
-  "{reply}\n{receive(connection)}".trim_end()
 }
 
 fn tell_ann(terms: Str = coat) {
@@ -147,9 +141,8 @@ test "taking back a pass takes no room from a newcomer" {
     expect told(crowd) == "s1 s2 s3 s4 s5"
     answer("s2", ["PASS 2", "UNPASS 2"])
     expect status(coat, "wave") == "4"
-    expect scene.sign_in("ann") == "OK"
-    reply = send("ann", "WATCH {coat} 5000")
-    expect "{reply}\n{receive("ann")}".trim_end() == "OK 6\nNOTICE 6 {coat} 4500"
+    expect sign_in("ann") == "OK"
+    expect send_and_listen("ann", "WATCH {coat} 5000") == "OK 6\nNOTICE 6 {coat} 4500"
   })
 }
 
