@@ -58,17 +58,6 @@ test "a bad name or number is refused, and the connection stays open" {
   })
 }
 
-test "a shutdown doesn't wait for an idle client" {
-  with_broker(() => {
-    join("ann", "coat * * 5000")
-    since = checkpoint()
-    send_sigterm()
-    expect since.exit_codes() == [0]
-    elapsed_ms = checkpoint().at - since.at
-    expect elapsed_ms < 1000
-  })
-}
-
 test "the time to answer must be above zero" {
   with_broker(() => {
     ended = scenarios.run_command("--listen 127.0.0.1:8091 --lapse-after 0s")

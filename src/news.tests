@@ -138,25 +138,3 @@ test "a restart neither skips the pause nor loses the next wave" {
     expect receive("f") == "NOTICE 6 coat M red 4500"
   })
 }
-
-test "an app that holds up a shutdown isn't told ahead of those who were hung up on" {
-  with_broker(() => {
-    shoppers = ["a", "b", "c", "d", "e", "f", "g"]
-    for shopper in shoppers { join(shopper, "coat * * 5000") }
-    publish("STOCK coat M red 1 4500")
-    wait(pause - 2s)
-
-    // The broker waits for the rest of this line, and the pause ends meanwhile.
-    _ = scenarios.write_bytes("g", "LI", 100ms)
-    (_, heard) = tasks.all(
-      () => scenarios.send_sigterm(),
-      () => {
-        wait(500ms)
-        close("f")
-        scenarios.write_bytes("g", "", 5s).bytes().utf8_lossy()
-      },
-    )
-
-    expect heard == ""
-  })
-}

@@ -112,6 +112,20 @@ pub fn told(shoppers: [Str]) -> Text {
   found.join(" ")
 }
 
+// Connects these shoppers, and returns those who then have a notice.
+pub fn told_after_connecting(names: [Str]) -> Text {
+  var greetings = List<Text>()
+  for shopper in names.reversed() { greetings.insert(0, sign_in(shopper)) }
+
+  wait(warm_up)
+  var found = List<Text>()
+  for at, shopper in names {
+    if "{greetings[at]}{receive(shopper)}".contains("NOTICE") { found.push(shopper) }
+  }
+
+  found.join(" ")
+}
+
 // One coat comes in, and sells out as soon as its wave has gone. Returns what each connection is
 // sent, as in "s1: NOTICE 1 coat M red 4500", and leaves out those that get nothing.
 pub fn return_coat(connections: [Str]) -> List<Text> {
