@@ -6,25 +6,29 @@ import string
 import time
 import timeit
 
-from harness import allow_many_sockets, expect_wave, shop, shopper, start, timed
+from harness import expect_wave, line_up, run, running, shop, shopper, shut_down
 
 CROWD = int(os.environ.get("CROWD", 3000))
 
 
 def test_crowd():
-    seller = shop()
-    crowd = [shopper(f"s{n}") for n in range(CROWD)]
-    for client in crowd:
-        assert client.ask("WATCH coat M * 5000").startswith("OK ")
+    with running():
+        seller, crowd = shop(), line_up(CROWD, "coat M * 5000")
+        assert seller.ask("STOCK coat M red 3 4500") == "OK"
+        expect_wave(crowd[:15], crowd[15:], " coat M red 4500")
 
-    assert seller.ask("STOCK coat M red 3 4500") == "OK"
-    expect_wave(crowd[:15], crowd[15:], " coat M red 4500")
+        assert seller.ask("SOLD s1 coat M red 2") == "OK"
+        assert seller.ask("STOCK coat M blue 1000000000 5000") == "OK"
+        expect_wave(crowd[1:], crowd[:1], " coat M blue 5000")
 
-    assert seller.ask("SOLD s0 coat M red 2") == "OK"
-    assert seller.ask("STOCK coat M blue 1000000000 5000") == "OK"
-    expect_wave(crowd[1:], crowd[:1], " coat M blue 5000")
+    with running(keep_data=True) as broker:
+        assert shop().ask("STATUS coat M red") == "OK stock=2 wave=15 per_sale=5.0"
+        assert shopper("s1").ask("LIST") == "OK 0"
+        assert shopper("s16").line().endswith(" coat M blue 5000")
+        shut_down(broker)
 
 
+@running()
 def test_largest_shopper():
     """One shopper has the most watches, on lines of the greatest length, for the most variants."""
     seller, app = shop(), shopper("x" * 64)
@@ -61,6 +65,7 @@ def best_time(action):
     return min(timeit.repeat(action, repeat=10, number=1))
 
 
+@running()
 def test_long_lists():
     """Other writers wait for a sign-in, so no watches may make one much slower than plain ones."""
     seller, plain, picky = shop(), shopper("plain"), shopper("picky")
@@ -78,6 +83,7 @@ def test_long_lists():
     assert ratio < 10, ratio
 
 
+@running()
 def test_quiet_changes():
     """A change that's news to nobody costs about the same, however many were told about the item."""
     seller = shop()
@@ -116,54 +122,28 @@ def test_quiet_changes():
         expect_quiet("STOCK {} M 0 {} 1000", "STOCK {} M 0 1000 {}")
 
 
-def test_after_kill():
-    assert shop().ask("STATUS coat M red") == "OK stock=2 wave=15 per_sale=5.0"
-    assert shopper("s0").ask("LIST") == "OK 0"
-    assert shopper("s15").line().endswith(" coat M blue 5000")
-
-
 def test_lapses():
     """The whole crowd is asked at once, and all but the last two lose their watches together."""
-    seller = shop()
-    crowd = [shopper(f"l{n}") for n in range(CROWD)]
-    tickets = [client.ask("WATCH scarf * * 900").removeprefix("OK ") for client in crowd]
-    for color in ["red", "green", "blue"]:
-        time.sleep(0.2)
-        assert seller.ask(f"STOCK scarf M {color} {CROWD} 900") == "OK"
-        notices = [client.line() for client in crowd]
-        assert all(notice.endswith(f" scarf M {color} 900") for notice in notices)
-    for client, ticket in zip(crowd, tickets):
-        assert client.line() == f"CONFIRM {ticket} scarf"
+    with running(pause="100ms", lapse_after="10s") as broker:
+        seller = shop()
+        crowd = [shopper(f"l{n}") for n in range(CROWD)]
+        tickets = [client.ask("WATCH scarf * * 900").removeprefix("OK ") for client in crowd]
+        for color in ["red", "green", "blue"]:
+            time.sleep(0.2)
+            assert seller.ask(f"STOCK scarf M {color} {CROWD} 900") == "OK"
+            notices = [client.line() for client in crowd]
+            assert all(notice.endswith(f" scarf M {color} 900") for notice in notices)
+        for client, ticket in zip(crowd, tickets):
+            assert client.line() == f"CONFIRM {ticket} scarf"
 
-    assert crowd[-2].ask(f"KEEP {tickets[-2]}") == "OK"
-    assert crowd[-1].ask(f"PASS {notices[-1].split()[1]}") == "OK"
-    for client, ticket in zip(crowd[:-2], tickets):
-        assert client.line() == f"LAPSED {ticket} scarf"
-    assert seller.ask("STOCK scarf L red 1 900") == "OK"
-    expect_wave(crowd[-2:], crowd[:-2], " scarf L red 900")
-
-
-def main():
-    allow_many_sockets()
-    broker = start()
-    try:
-        timed(test_crowd)
-        timed(test_largest_shopper)
-        timed(test_long_lists)
-        timed(test_quiet_changes)
-        broker.kill()
-        broker.wait()
-        broker = start()
-        timed(test_after_kill)
-        broker.terminate()
-        assert broker.wait(20) == 0
-        broker = start(pause="100ms", lapse_after="10s")
-        timed(test_lapses)
-        broker.terminate()
-        assert broker.wait(20) == 0
-    finally:
-        broker.kill()
+        assert crowd[-2].ask(f"KEEP {tickets[-2]}") == "OK"
+        assert crowd[-1].ask(f"PASS {notices[-1].split()[1]}") == "OK"
+        for client, ticket in zip(crowd[:-2], tickets):
+            assert client.line() == f"LAPSED {ticket} scarf"
+        assert seller.ask("STOCK scarf L red 1 900") == "OK"
+        expect_wave(crowd[-2:], crowd[:-2], " scarf L red 900")
+        shut_down(broker)
 
 
 if __name__ == "__main__":
-    main()
+    run(test_crowd, test_largest_shopper, test_long_lists, test_quiet_changes, test_lapses)

@@ -63,11 +63,11 @@ def reply(app, request):
     return line
 
 
-def line_up(count):
-    """Has s1, s2 and so on watch any coat, so that each has their own number as a ticket."""
+def line_up(count, terms="coat * * 5000"):
+    """Has s1, s2 and so on watch the same thing, so that each has their own number as a ticket."""
     crowd = [shopper(f"s{n + 1}") for n in range(count)]
     for n, app in enumerate(crowd):
-        assert app.ask("WATCH coat * * 5000") == f"OK {n + 1}"
+        assert app.ask(f"WATCH {terms}") == f"OK {n + 1}"
     return crowd
 
 
@@ -100,6 +100,7 @@ def start(pause="1h", lapse_after="24h", warm_up="0s", **variables):
 
 @contextlib.contextmanager
 def running(keep_data=False, **settings):
+    """Runs a broker for a block or a test, and then kills it."""
     if not keep_data:
         shutil.rmtree("data", ignore_errors=True)
     broker = start(**settings)
@@ -108,6 +109,11 @@ def running(keep_data=False, **settings):
     finally:
         broker.kill()
         broker.wait()
+
+
+def shut_down(broker):
+    broker.terminate()
+    assert broker.wait(20) == 0
 
 
 @contextlib.contextmanager
