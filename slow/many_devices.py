@@ -4,8 +4,8 @@ import pathlib
 import sys
 
 sys.path.append(str(pathlib.Path(__file__).resolve().parent.parent / "test"))
+from filling import fill_and_empty
 from harness import run
-from many_notices import fill_and_empty
 
 
 def test_many_devices():

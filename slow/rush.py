@@ -5,7 +5,7 @@ import sys
 
 sys.path.append(str(pathlib.Path(__file__).resolve().parent.parent / "test"))
 from harness import run, running, shop
-from restarts import expect_first_fifteen, prepare, reconnect
+from reconnecting import expect_first_fifteen, prepare, reconnect
 
 
 def test_full_rush():
