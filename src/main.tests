@@ -58,6 +58,19 @@ test "a bad name or number is refused, and the connection stays open" {
   })
 }
 
+test "a product may have 1,000 items in stock, and one that sells out makes room" {
+  with_broker(() => {
+    for color in 1..=1_000 { publish("STOCK coat M c{color} 1 4500") }
+    expect send("shop", "STOCK coat L red 1 4500") == "ERR full"
+    for line in ["STOCK coat L red 0 4500", "STOCK coat M c1 2 4000", "STOCK hat M red 1 900"] {
+      publish(line)
+    }
+
+    publish("SOLD bob coat M c2 0")
+    publish("STOCK coat L red 1 4500")
+  })
+}
+
 test "the time to answer must be above zero" {
   with_broker(() => {
     ended = scenarios.run_command("--listen 127.0.0.1:8091 --lapse-after 0s")
@@ -112,6 +125,18 @@ test "Bo gets the same replies whatever Ann is watching, and whether or not she 
     ] {
       expect send("bo", request) == reply
     }
+  })
+}
+
+test "a line may end in CR LF and have extra spaces, but a command is in capitals" {
+  with_broker(() => {
+    expect sign_in("ann") == "OK"
+    expect send("ann", "WATCH hat * * 900\r") == "OK 1"
+    expect send("ann", "WATCH  coat  M,L  *  5000") == "OK 2"
+    expect send("ann", "LIST") == "OK 2\nWATCH 2 coat L,M * 5000\nWATCH 1 hat * * 900"
+
+    reply = write_bytes("ann", "list\n", 1s)
+    expect reply.bytes() == "ERR unknown\n".bytes and reply.is_closed()
   })
 }
 

@@ -21,6 +21,16 @@ test "a notice is pushed once, to each of the shopper's devices" {
   })
 }
 
+test "names are compared exactly, and a price of 0 is a price" {
+  with_broker(() => {
+    join("ann", "coat M red 0")
+    for offer in ["Coat M red 1 0", "coat m red 1 0", "coat M red 1 1"] { publish("STOCK {offer}") }
+    expect receive("ann") == ""
+    publish("STOCK coat M red 1 0")
+    expect receive("ann") == "NOTICE 1 coat M red 0"
+  })
+}
+
 test "a notice is sent again on a new connection, but only while it's true" {
   with_broker(() => {
     join("ann", "coat M * 5000")

@@ -85,15 +85,22 @@ def expect_silence(clients, seconds=0.3):
         assert selector.select(seconds) == [], "there were too many notices"
 
 
-def start(pause="1h", lapse_after="24h", warm_up="0s", **variables):
+def launch(pause="1h", lapse_after="24h", warm_up="0s", port=PORT, stderr=None, **variables):
+    """A variable that's given as None is left unset."""
     # By default the pause is never over during a run, however slow the machine is.
     times = ["--pause", pause, "--lapse-after", lapse_after, "--warm-up", warm_up]
     secrets = {"SHOP_TOKENS": f"shop:{SHOP_TOKEN}", "SHOPPER_KEY": SHOPPER_KEY}
-    broker = subprocess.Popen(
-        [os.environ["PROGRAM"], "--listen", f"127.0.0.1:{PORT}", *times],
-        env={**os.environ, **secrets, **variables},
+    environment = {**os.environ, **secrets, **variables}
+    return subprocess.Popen(
+        [os.environ["PROGRAM"], "--listen", f"127.0.0.1:{port}", *times],
+        env={name: value for name, value in environment.items() if value is not None},
         stdout=subprocess.PIPE,
+        stderr=stderr,
     )
+
+
+def start(**settings):
+    broker = launch(**settings)
     assert broker.stdout.readline().startswith(b"listening on")
     return broker
 

@@ -35,6 +35,17 @@ def test_old_stock():
 
 
 @running()
+def test_unfinished_line():
+    ann, old = shopper("ann"), shop()
+    assert ann.ask("WATCH coat * * 5000") == "OK 1"
+    old.socket.sendall(b"STOCK coat M red 3 45")
+    old.socket.shutdown(socket.SHUT_WR)
+    assert old.socket.recv(100) == b""
+    expect_silence([ann])
+    assert shop().ask("STATUS coat M red") == "OK stock=0 wave=0 per_sale=5.0"
+
+
+@running()
 def test_old_pass():
     seller, old = shop(), shopper("ann")
     assert old.ask("WATCH coat * * 5000") == "OK 1"
@@ -173,6 +184,7 @@ def test_side_by_side():
 if __name__ == "__main__":
     run(
         test_old_stock,
+        test_unfinished_line,
         test_old_pass,
         test_finished_sending,
         test_any_reconnect,
