@@ -1,20 +1,18 @@
 #!/usr/bin/env python3
 """Runs the built broker with little memory, which some shoppers then try to fill."""
-import contextlib
 import os
 import time
 from concurrent.futures import ThreadPoolExecutor
 
+from filling import LONGEST_LIST
 from harness import run, running, shop, shopper
-
-NAMES = ",".join(f"{n:019}" for n in range(100))
 
 
 def fill(hoarders):
     """Each adds watches until it's refused. Returns the last one's refusal."""
     for app in hoarders:
         for price in range(100):
-            reply = app.ask(f"WATCH hat {NAMES} {NAMES} {price}")
+            reply = app.ask(f"WATCH hat {LONGEST_LIST} {LONGEST_LIST} {price}")
             if not reply.startswith("OK "):
                 time.sleep(0.05)  # The store may yet free a little.
                 break

@@ -85,7 +85,13 @@ def expect_silence(clients, seconds=0.3):
         assert selector.select(seconds) == [], "there were too many notices"
 
 
-def launch(pause="1h", lapse_after="24h", warm_up="0s", port=PORT, stderr=None, **variables):
+def limit_files(count):
+    resource.setrlimit(resource.RLIMIT_NOFILE, (count, count))
+
+
+def launch(
+    pause="1h", lapse_after="24h", warm_up="0s", port=PORT, max_files=None, stderr=None, **variables
+):
     """A variable that's given as None is left unset."""
     # By default the pause is never over during a run, however slow the machine is.
     times = ["--pause", pause, "--lapse-after", lapse_after, "--warm-up", warm_up]
@@ -96,6 +102,7 @@ def launch(pause="1h", lapse_after="24h", warm_up="0s", port=PORT, stderr=None, 
         env={name: value for name, value in environment.items() if value is not None},
         stdout=subprocess.PIPE,
         stderr=stderr,
+        preexec_fn=max_files and (lambda: limit_files(max_files)),
     )
 
 
@@ -134,7 +141,7 @@ def stalled(broker):
 
 def allow_many_sockets():
     _, most_files = resource.getrlimit(resource.RLIMIT_NOFILE)
-    resource.setrlimit(resource.RLIMIT_NOFILE, (most_files, most_files))
+    limit_files(most_files)
 
 
 def timed(test):

@@ -1,31 +1,22 @@
 #!/usr/bin/env python3
 """Runs the built broker with little memory, and has it owe more notices than fit."""
-from filling import fill_and_empty, read_everything
-from harness import line_up, reply, run, running, shop, shopper
-
-
-@running(STET_MEMORY="64M")
-def test_sale():
-    crowd, seller = line_up(1500), shop()
-    for color in range(300):
-        assert seller.ask(f"STOCK coat M c{color} 3000 4500") == "OK"
-        if color % 5 == 4:
-            read_everything(crowd, 0.3)
-
-    assert seller.ask("SOLD s1 coat M c1 0") == "OK"
-    assert seller.ask("STATUS coat M c1").startswith("OK stock=0 ")
-    assert reply(crowd[0], "LIST") == "OK 0"
-    tablet = shopper("s100")
-    tablet.send("KEEP 100")
-    colors = [notice.split()[4] for notice in iter(tablet.line, "OK")]
-    assert "c0" in colors and "c1" not in colors
-    assert reply(crowd[1], "UNWATCH 2") == "OK"
-    read_everything(crowd, 0.3)
+from filling import fill_and_empty, hoard_watches
+from harness import run
 
 
 def test_long_names():
-    fill_and_empty(shoppers=1600, devices=1, products=1)
+    """The broker leaves a share of its memory for what it doesn't count. The unoptimized build
+    needs about 7 MB more of that, for its code and its larger stacks, and 64M hasn't that to spare.
+    So this has a larger memory, with as many slots. slow/least_memory.py has the 64M."""
+    fill_and_empty(
+        shoppers=1600,
+        devices=1,
+        products=1,
+        head_start=hoard_watches,
+        STET_MEMORY="160M",
+        max_files=2270,  # which leaves 1,637 slots
+    )
 
 
 if __name__ == "__main__":
-    run(test_sale, test_long_names)
+    run(test_long_names)
