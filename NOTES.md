@@ -14,28 +14,22 @@
 11. With few shoppers connected, however long one product's line is, another's notice goes out within two seconds.
 
 ## Other rules
-- A purchase at any price ends the watch, even one above the watch's own.
 - Each variant has its own waves, so a shopper who accepts red and blue is told about both.
 - Tickets and notice ids count up across all shoppers, so their gaps may show how busy the broker is.
 - A `WATCH` with different terms makes another watch at the back of the line, and the first keeps its place. A shopper with several matching watches is told once, at the oldest one's turn.
 - A notice that stands again keeps its id. It takes no room in a wave, doesn't lengthen the pause and adds nothing to the estimate.
-- A shopper who buys an item and watches it again queues for a new notice like a newcomer. Their notices of the other variants just stand again.
+- A shopper who buys one variant and watches again gets no new notices of the others. The old ones just stand again.
 - A notice can be passed, and a pass taken back, while no watch accepts the item, as when its price has risen or its watch has ended.
 - A wave has ended once its pause is over, even if the next hasn't gone out yet, as during the warm-up. A pass then makes no room.
 - Buying after passing adds the sale. Neither that nor taking the pass back puts the notice back in its wave's count, even if nobody was told in its place.
 - The first new notice after an answer is a turn, however soon it comes.
 - A question's time runs while its shopper is away, and while the broker is down. Watches lapse during the warm-up too, but not during a shutdown.
 - A wave that isn't full stays open for whoever connects or starts watching. More stock widens it at once, but its notices so far all count against the new stock. So if a wave was sent for ten, and nine sell and are replaced, the next shoppers wait out the pause. Its pause counts from its last notice.
-- The pause goes by the machine's date. Setting that forward shortens it, and setting it back to a whole pause before a wave's last notice ends that wave. The pause between a watch's turns works the same way.
-- A question's time and a shopper's time connected go by that date too. Setting it forward shortens them, and setting it back only delays a lapse.
-- A purchase counts toward the estimate if the buyer was told about that variant, even in an earlier restock, and has a watch that accepts its size and color. One that has ended or lapsed won't do. Once the item has sold out, a notice is forgotten as soon as its shopper has no such watch.
+- Setting the machine's date forward shortens a pause, a question's time and a shopper's time connected. Setting it back to a whole pause before a wave's last notice, or a watch's last turn, ends that pause, but it only delays a lapse.
+- A purchase counts toward the estimate if the buyer was told about that variant, even in an earlier restock, and has a watch that accepts its size and color.
 - A counted sale that's reported less than one pause after the sellout, and before the item is back, is part of the wave that sold out, also across a restart. If nothing else happened to the product in between, the estimate is what `SOLD` first would give. Otherwise its share is added when it's reported. Repeating `STOCK … 0` doesn't extend that time.
 - A counted sale that belongs to no wave adds one sale to the estimate, and no notices.
-- An item that sells out and comes back starts a new wave at once, from the front of the line, so those who were told before are told again.
+- An item that sells out and comes back starts a new wave at once, without waiting out the pause.
 - A shopper who disconnects after being given a notice still counts toward that wave.
 - Only a shopper's valid sign-in lengthens the warm-up, but it may be one that arrives during the extra time. No later wave waits for sign-ins.
 - No wave goes out during a shutdown. One that falls due then is sent after the next start's warm-up.
-- `SOLD` can only lower the stock. Only `STOCK` raises it, and the latest `STOCK` to arrive wins.
-- A signature doesn't expire. Changing `SHOPPER_KEY` withdraws all of them.
-- Quotas: a shopper may have 100 watches and 32 connections, a watch may list 100 sizes and 100 colors, and a product may have 1,000 items in stock. In all there may be a million watches and a million items in stock. A quantity is at most 10^9, and a price 10^12.
-- The data stops growing in three stages, to leave room for what has to work. At 50% of the memory a new watch gets `ERR full`, at 68% waves wait, and at 74% `STOCK` for an item that isn't in stock gets `ERR full`. They come sooner if the data would take 64%, 70% or 82% beside all the connections that the broker allows, or if that much is in use. Connections may take half of a small memory, which leaves the data 14%, 20% and 32%. Ending a watch doesn't free its notices of items that are still in stock.
